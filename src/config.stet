@@ -21,6 +21,9 @@ pub type Config { pub readonly stamp: Stamp, pub readonly voters: List<Name> }
 
 // The configuration that a cluster starts with.
 pub fn Config.first(names: [Name]) -> Config {
+  claim result.stamp.term == 1
+  claim every name in names { result.voters.has(name) }
+
   var voters = List<Name>()
   for name in names { voters.push_unique(name) }
   Config { stamp: Stamp { term: 1, version: 1 }, voters }
@@ -44,7 +47,7 @@ pub fn Config.reflects(self, change: Change) -> Bool {
 }
 
 // The same voters and version, under a new primary's term.
-pub fn Config.reissued(self, term: Term) -> Config {
+pub fn Config.reissued(take self, term: Term) -> Config {
   Config { stamp: Stamp { term, version: @stamp.version }, voters: @voters }
 }
 

@@ -1,0 +1,35 @@
+// A few nodes for tests, whose messages are delivered by hand.
+import ./config { Name }
+import ./message { Message }
+import ./node { Event, Node }
+
+pub data Bench { nodes: Map<Name, Node>, events: List<Event> = [] }
+
+// Each letter is a node's name, and the first voter is the primary.
+pub fn Bench.new(voters: Str, spares: Str = "") -> Bench {
+  members = names(voters + spares)
+  Bench { nodes: Map.of(members, name => (name, Node.new(name, members, names(voters)))) }
+}
+
+pub fn names(letters: Str) -> List<Name> { letters.char_list().map(letter => "{letter}") }
+
+pub fn Bench.stand(edit self, name: Str) { @nodes[name].stand_for_election(edit @events) }
+
+pub fn Bench.deliver(edit self, message: Message) -> Message? {
+  @nodes[message.to].receive(message, edit @events)
+}
+
+// Lets these nodes talk among themselves until they have nothing more to say.
+pub fn Bench.talk(edit self, group: Str) {
+  loop {
+    requests = names(group)
+      .flat_map(name => @nodes[name].outgoing())
+      .filter(request => group.contains(request.to))
+    if requests.is_empty() { return }
+    for request in requests {
+      if @deliver(request) is some(answer) { _ = @deliver(answer) }
+    }
+  }
+}
+
+pub fn Bench.is_primary(self, name: Str) -> Bool { @nodes[name].role is :primary(_) }

@@ -1,0 +1,199 @@
+// The rules that each node follows. A node has no clock and no network: its host hands it each
+// message, and sends whatever `outgoing` lists, again and again until it's answered.
+import ./config { Config, Name, Stamp, Term }
+import ./log { Log, Position }
+import ./message { Body, Message, Objection, Vote }
+import ./primary { Primary }
+
+pub data Election { answered: List<Name>, granted: List<Name> }
+pub type Role = follower | candidate(Election) | primary(Primary)
+
+// What a node reports to whoever is watching it.
+pub type Event =
+  | elected(Config)
+  | vote_refused(voter: Name, objection: Objection)
+  | gave_up_election(term: Term)
+  | stepped_down(term: Term)
+
+pub type NotAVoter {}
+
+// Everything but the role survives a restart.
+pub type Node {
+  pub readonly name: Name,
+  peers: List<Name>,  // Every other node, whether or not it votes.
+  pub readonly term: Term,
+  pub readonly voted_for: Name?,
+  pub readonly config: Config,
+  pub readonly log: Log,
+  pub readonly role: Role,
+}
+  claim @config.stamp.term <= @term
+  // Only a voter stands for election or serves as primary.
+  claim @role is :follower or @config.voters.has(@name)
+  claim if @role is :primary(_) { @config.stamp.term == @term }
+  // A node never goes back to an older configuration or an earlier term.
+  claim every method {
+    not @config.stamp.is_older_than(old @config.stamp) and @term >= old @term
+  }
+  // It never changes its vote within a term.
+  claim every method {
+    if @term == old @term and old @voted_for is not none { @voted_for == old @voted_for }
+  }
+
+// A node of a new cluster, whose first voter is the primary of term 1.
+pub fn Node.new(name: Name, members: [Name], voters: [Name]) -> Node {
+  require not voters.is_empty()
+
+  Node {
+    name,
+    peers: members.filter(member => member != name),
+    term: 1,
+    voted_for: voters[0],
+    config: Config.first(voters),
+    log: Log.empty(),
+    role: if name == voters[0] { :primary(Primary.new(name)) } else { :follower },
+  }
+}
+
+pub fn Node.restart(edit self) { @role = :follower }
+
+// The requests that haven't been answered yet.
+pub fn Node.outgoing(self) -> List<Message> {
+  // Votes and acknowledgments only ever come from `receive`.
+  claim every request in result { request.body.is_request() }
+
+  match @role {
+    :follower => []
+    :candidate(election) => @config.voters
+      .filter(voter => not election.answered.has(voter))
+      .map(voter => @message_to(voter, :vote_request(@config, @log.end())))
+    :primary(primary) => @peers
+      .filter(peer => not primary.confirmed.has(peer))
+      .map(peer => @message_to(peer, :config(@config, primary.round)))
+  }
+}
+
+// Acts on a message, and returns the answer if it needs one.
+pub fn Node.receive(edit self, message: Message, edit events: List<Event>) -> Message? {
+  // A node never votes for a candidate with an older configuration, or with a log that's behind.
+  claim if result is some(answer) and answer.body is :vote(_, :granted) {
+    message.body is :vote_request(config, log_end)
+      and not config.stamp.is_older_than(old @config.stamp)
+      and not log_end.is_behind((old @log).end())
+      and answer.to == message.from
+      and answer.term == message.term
+      and @term == message.term
+      and @voted_for == message.from
+  }
+
+  // It only confirms a configuration that it holds, in the term and the round that it was asked in.
+  claim if result is some(answer) and answer.body is :config_held(stamp, round) {
+    stamp == @config.stamp
+      and answer.term == message.term
+      and @term == message.term
+      and message.body is :config(_, asked_round)
+      and round == asked_round
+  }
+
+  if message.term < @term {
+    return if message.body.is_request() { @message_to(message.from, :term_is_over) } else { none }
+  }
+
+  if message.term > @term {
+    @follow(edit events)
+    @term = message.term
+    @voted_for = none
+  }
+
+  answer: Body = match message.body {
+    :vote_request(config, log_end) => {
+      @adopt_if_newer(config, edit events)
+      vote = @vote(message.from, config.stamp, log_end)
+      :vote(@config, vote)
+    }
+    :vote(config, vote) => {
+      @count_vote(message.from, vote, edit events)
+      @adopt_if_newer(config, edit events)
+      return none
+    }
+    :config(config, round) => {
+      @follow(edit events)
+      @adopt_if_newer(config, edit events)
+      :config_held(@config.stamp, round)
+    }
+    :config_held(stamp, round) => {
+      if stamp == @config.stamp and edit @role is :primary(primary) {
+        primary.confirm(message.from, round)
+      }
+
+      return none
+    }
+    :term_is_over => return none
+  }
+
+  @message_to(message.from, answer)
+}
+
+fn Node.message_to(self, to: Name, take body: Body) -> Message {
+  Message { from: @name, to, term: @term, body }
+}
+
+fn Node.follow(edit self, edit events: List<Event>) {
+  match @role {
+    :follower => {}
+    :candidate(_) => events.push(:gave_up_election(@term))
+    :primary(_) => events.push(:stepped_down(@term))
+  }
+
+  @role = :follower
+}
+
+// A candidate has to give up, since it was collecting a majority of the wrong voters.
+fn Node.adopt_if_newer(edit self, config: Config, edit events: List<Event>) {
+  proved require config.stamp.term <= @term
+
+  if not @config.stamp.is_older_than(config.stamp) { return }
+  @follow(edit events)
+  @config = config
+}
+
+// Elections
+
+pub fn Node.stand_for_election(edit self, edit events: List<Event>) {
+  if not @config.voters.has(@name) { fail NotAVoter {} }
+  @follow(edit events)
+  @term += 1
+  @voted_for = @name
+  @role = :candidate(Election { answered: [], granted: [] })
+  @count_vote(@name, :granted, edit events)
+}
+
+// A node votes even if it doesn't think that it's a voter. It may not have heard yet that it is.
+fn Node.vote(edit self, candidate: Name, stamp: Stamp, log_end: Position) -> Vote {
+  if stamp.is_older_than(@config.stamp) { return :refused(:older_config) }
+  if log_end.is_behind(@log.end()) { return :refused(:log_behind) }
+  if @voted_for is some(chosen) and chosen != candidate { return :refused(:already_voted) }
+  @voted_for = candidate
+  :granted
+}
+
+fn Node.count_vote(edit self, voter: Name, vote: Vote, edit events: List<Event>) {
+  :candidate(election) = edit @role else return
+  if election.answered.has(voter) { return }
+  election.answered.push(voter)
+  match vote {
+    :granted => election.granted.push(voter)
+    :refused(objection) => events.push(:vote_refused(voter, objection))
+  }
+
+  if @config.is_majority(election.granted) { @take_office(edit events) }
+}
+
+// Reissuing the configuration makes it newer than any that an earlier primary left half spread.
+fn Node.take_office(edit self, edit events: List<Event>) {
+  proved require @role is :candidate(election) and @config.is_majority(election.granted)
+
+  @config = @config.reissued(@term)
+  @role = :primary(Primary.new(@name))
+  events.push(:elected(@config))
+}
