@@ -15,21 +15,28 @@ pub fn names(letters: Str) -> List<Name> { letters.char_list().map(letter => "{l
 
 pub fn Bench.stand(edit self, name: Str) { @nodes[name].stand_for_election(edit @events) }
 
+pub fn Bench.write(edit self, name: Str, count: Size) { @nodes[name].write(count, edit @events) }
+
 pub fn Bench.deliver(edit self, message: Message) -> Message? {
   @nodes[message.to].receive(message, edit @events)
 }
 
 // Lets these nodes talk among themselves until they have nothing more to say.
-pub fn Bench.talk(edit self, group: Str) {
+pub fn Bench.talk(edit self, group: Str, with_log: Bool = true) {
   loop {
     requests = names(group)
       .flat_map(name => @nodes[name].outgoing())
       .filter(request => group.contains(request.to))
+      .filter(request => with_log or request.body is not :entries(_, _))
     if requests.is_empty() { return }
     for request in requests {
       if @deliver(request) is some(answer) { _ = @deliver(answer) }
     }
   }
+}
+
+pub fn Bench.committed(self, name: Str) -> Size? {
+  if @nodes[name].role is :primary(primary) { primary.committed } else { none }
 }
 
 pub fn Bench.is_primary(self, name: Str) -> Bool { @nodes[name].role is :primary(_) }

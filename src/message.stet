@@ -18,6 +18,10 @@ pub type Body =
   // An answer repeats the round, so that the primary can tell a fresh one from a late one.
   | config(config: Config, round: Int)
   | config_held(stamp: Stamp, round: Int)
+  // Only these three concern the log, and none of them carries a configuration.
+  | entries(previous: Position, entries: List<Term>)
+  | entries_held(up_to: Size)
+  | log_differs(last_possible_match: Position)
   // Answers a request from an earlier term.
   | term_is_over
 
@@ -28,6 +32,8 @@ pub fn Body.config_term(self) -> Term {
   }
 }
 
-pub fn Body.is_request(self) -> Bool { self is :vote_request(_, _) | :config(_, _) }
+pub fn Body.is_request(self) -> Bool {
+  self is :vote_request(_, _) | :config(_, _) | :entries(_, _)
+}
 
 pub data Message { from: Name, to: Name, term: Term, body: Body } where body.config_term() <= term

@@ -5,6 +5,8 @@ import ./log { Log, Position }
 import ./message { Body, Message, Objection, Vote }
 import ./primary { Primary }
 
+const max_batch = 100  // The most entries in one message.
+
 pub data Election { answered: List<Name>, granted: List<Name> }
 pub type Role = follower | candidate(Election) | primary(Primary)
 
@@ -14,8 +16,11 @@ pub type Event =
   | vote_refused(voter: Name, objection: Objection)
   | gave_up_election(term: Term)
   | stepped_down(term: Term)
+  | committed_whole_log(size: Size)
+  | dropped_entries(count: Size)
 
 pub type NotAVoter {}
+pub type NotPrimary {}
 
 // Everything but the role survives a restart.
 pub type Node {
@@ -51,7 +56,7 @@ pub fn Node.new(name: Name, members: [Name], voters: [Name]) -> Node {
     voted_for: voters[0],
     config: Config.first(voters),
     log: Log.empty(),
-    role: if name == voters[0] { :primary(Primary.new(name)) } else { :follower },
+    role: if name == voters[0] { :primary(Primary.new(name, inherited: 0)) } else { :follower },
   }
 }
 
@@ -67,10 +72,24 @@ pub fn Node.outgoing(self) -> List<Message> {
     :candidate(election) => @config.voters
       .filter(voter => not election.answered.has(voter))
       .map(voter => @message_to(voter, :vote_request(@config, @log.end())))
-    :primary(primary) => @peers
-      .filter(peer => not primary.confirmed.has(peer))
-      .map(peer => @message_to(peer, :config(@config, primary.round)))
+    :primary(primary) => @configs_to_send(primary) + @entries_to_send(primary)
   }
+}
+
+// Every node is told the configuration, so that one that was removed finds out.
+fn Node.configs_to_send(self, primary: Primary) -> List<Message> {
+  @peers
+    .filter(peer => not primary.confirmed.has(peer))
+    .map(peer => @message_to(peer, :config(@config, primary.round)))
+}
+
+// Only voters are sent the log.
+fn Node.entries_to_send(self, primary: Primary) -> List<Message> {
+  @config.voters.filter(voter => primary.held_by(voter) < @log.size()).map(voter => {
+    start = primary.send_after(voter)
+    batch = @log.entries[start..].first_items(max_batch)
+    @message_to(voter, :entries(@log.position(start), batch))
+  })
 }
 
 // Acts on a message, and returns the answer if it needs one.
@@ -93,6 +112,17 @@ pub fn Node.receive(edit self, message: Message, edit events: List<Event>) -> Me
       and @term == message.term
       and message.body is :config(_, asked_round)
       and round == asked_round
+  }
+
+  // It only acknowledges entries that are in its log.
+  claim if result is some(answer) and answer.body is :entries_held(up_to) {
+    message.body is :entries(previous, entries)
+      and answer.term == message.term
+      and @term == message.term
+      and up_to == previous.index + entries.size
+      and up_to <= @log.size()
+      and @log.has(previous)
+      and every i, term in entries { @log.entries[previous.index + i] == term }
   }
 
   if message.term < @term {
@@ -124,6 +154,21 @@ pub fn Node.receive(edit self, message: Message, edit events: List<Event>) -> Me
     :config_held(stamp, round) => {
       if stamp == @config.stamp and edit @role is :primary(primary) {
         primary.confirm(message.from, round)
+      }
+
+      return none
+    }
+    :entries(previous, entries) => {
+      @follow(edit events)
+      @store(previous, entries, edit events)
+    }
+    :entries_held(up_to) => {
+      @record_held(message.from, up_to, edit events)
+      return none
+    }
+    :log_differs(theirs) => {
+      if edit @role is :primary(primary) {
+        primary.record_difference(message.from, @log.last_possible_match(theirs).index)
       }
 
       return none
@@ -194,6 +239,38 @@ fn Node.take_office(edit self, edit events: List<Event>) {
   proved require @role is :candidate(election) and @config.is_majority(election.granted)
 
   @config = @config.reissued(@term)
-  @role = :primary(Primary.new(@name))
+  @role = :primary(Primary.new(@name, inherited: @log.size()))
   events.push(:elected(@config))
+
+  // Committing this entry commits the inherited ones.
+  if @log.size() > 0 { @append(1, edit events) }
+}
+
+// Replication
+
+pub fn Node.write(edit self, count: Size, edit events: List<Event>) {
+  if @role is not :primary(_) { fail NotPrimary {} }
+  @append(count, edit events)
+}
+
+fn Node.append(edit self, count: Size, edit events: List<Event>) {
+  @log.add(@term, count)
+  @record_held(@name, @log.size(), edit events)
+}
+
+fn Node.record_held(edit self, holder: Name, up_to: Size, edit events: List<Event>) {
+  :primary(primary) = edit @role else return
+  was_committed = primary.committed
+  primary.record_held(holder, up_to)
+  primary.commit(@config)
+  if was_committed < primary.committed and primary.committed == @log.size() {
+    events.push(:committed_whole_log(@log.size()))
+  }
+}
+
+fn Node.store(edit self, previous: Position, entries: [Term], edit events: List<Event>) -> Body {
+  if not @log.has(previous) { return :log_differs(@log.last_possible_match(previous)) }
+  dropped = @log.merge(previous.index, entries)
+  if dropped > 0 { events.push(:dropped_entries(dropped)) }
+  :entries_held(previous.index + entries.size)
 }

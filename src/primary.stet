@@ -1,14 +1,61 @@
 // What a primary has heard from the other nodes during its term.
-import ./config { Name }
+import ./config { Config, Name }
 
 pub type Primary {
-  pub readonly round: Int,
+  pub readonly round: Int = 0,
   // The nodes that have said in this round that they hold the primary's configuration.
   pub readonly confirmed: List<Name>,
+  // How many entries the primary had when it was elected.
+  pub readonly inherited: Size,
+  // This stays 0 until an entry of the primary's own term is committed.
+  pub readonly committed: Size = 0,
+  // How much of the primary's log each node has said that it holds.
+  held: Map<Name, Size> = Map(),
+  // For a node whose log differed from the primary's, how much of it may still match.
+  guesses: Map<Name, Size> = Map(),
 }
 
-pub fn Primary.new(name: Name) -> Primary { Primary { round: 0, confirmed: [name] } }
+pub fn Primary.new(name: Name, inherited: Size) -> Primary {
+  Primary { confirmed: [name], inherited }
+}
 
 pub fn Primary.confirm(edit self, name: Name, round: Int) {
   if round == @round { @confirmed.push_unique(name) }
+}
+
+// A node that hasn't answered isn't known to hold anything.
+pub fn Primary.held_by(self, name: Name) -> Size { @held.get(name) else 0 }
+
+// The entry after which the next batch for this node starts.
+pub fn Primary.send_after(self, name: Name) -> Size {
+  @held.get(name) else @guesses.get(name) else @inherited
+}
+
+pub fn Primary.record_held(edit self, name: Name, up_to: Size) {
+  @held[name] = max(@held_by(name), up_to)
+}
+
+pub fn Primary.record_difference(edit self, name: Name, last_possible_match: Size) {
+  @guesses[name] = min(@send_after(name), last_possible_match)
+}
+
+// An inherited entry can be overwritten even when a majority holds it, so it's only committed along
+// with a later one of this term.
+pub fn Primary.commit(edit self, config: Config) {
+  require not config.voters.is_empty()
+  claim @committed >= old @committed
+  claim if @committed != old @committed {
+    @committed > @inherited
+      and 2 * config.voters.count(voter => @held_by(voter) >= @committed) > config.voters.size
+  }
+
+  in_order = config.voters.map(voter => @held_by(voter)).sorted()
+  middle = config.voters.size - config.majority()
+  reached = in_order[middle]
+  prove in_order[middle..].count(size => size >= reached) == config.majority()
+  prove in_order.count(size => size >= reached) >= config.majority()
+  prove config.voters.map(voter => @held_by(voter)).count(size => size >= reached)
+    >= config.majority()
+  prove config.voters.count(voter => @held_by(voter) >= reached) >= config.majority()
+  if reached > @inherited and reached > @committed { @committed = reached }
 }
