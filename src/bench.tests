@@ -1,7 +1,7 @@
 // A few nodes for tests, whose messages are delivered by hand.
-import ./config { Name }
+import ./config { Change, Name }
 import ./message { Message }
-import ./node { Event, Node }
+import ./node { Event, Node, Outcome }
 
 pub data Bench { nodes: Map<Name, Node>, events: List<Event> = [] }
 
@@ -33,6 +33,14 @@ pub fn Bench.talk(edit self, group: Str, with_log: Bool = true) {
       if @deliver(request) is some(answer) { _ = @deliver(answer) }
     }
   }
+}
+
+// Asks for a step, lets the group talk about anything but the log, and asks again if need be.
+pub fn Bench.step(edit self, name: Str, change: Change, group: Str) -> Outcome {
+  first_outcome = @nodes[name].request_step(change, edit @events)
+  if first_outcome is not :blocked(_) { return first_outcome }
+  @talk(group, with_log: false)
+  @nodes[name].request_step(change, edit @events)
 }
 
 pub fn Bench.committed(self, name: Str) -> Size? {

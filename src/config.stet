@@ -70,7 +70,7 @@ pub fn Config.after(self, change: Change) -> Config {
   claim result.stamp.term == @stamp.term and result.stamp.version == @stamp.version + 1
 
   voters = match change {
-    :add(name) => @voters + [name]
+    :add(name) => copy @voters + [name]
     :remove(name) => @voters.filter(voter => voter != name)
   }
 

@@ -1,6 +1,8 @@
 // The rules that each node follows. A node has no clock and no network: its host hands it each
 // message, and sends whatever `outgoing` lists, again and again until it's answered.
-import ./config { Config, Name, Stamp, Term }
+part steps
+
+import ./config { Change, Config, Name, Stamp, Term, differ_by_at_most_one }
 import ./log { Log, Position }
 import ./message { Body, Message, Objection, Vote }
 import ./primary { Primary }
@@ -35,7 +37,9 @@ pub type Node {
   claim @config.stamp.term <= @term
   // Only a voter stands for election or serves as primary.
   claim @role is :follower or @config.voters.has(@name)
-  claim if @role is :primary(_) { @config.stamp.term == @term }
+  claim if @role is :primary(primary) {
+    @config.stamp.term == @term and primary.confirmed.has(@name)
+  }
   // A node never goes back to an older configuration or an earlier term.
   claim every method {
     not @config.stamp.is_older_than(old @config.stamp) and @term >= old @term
@@ -43,6 +47,10 @@ pub type Node {
   // It never changes its vote within a term.
   claim every method {
     if @term == old @term and old @voted_for is not none { @voted_for == old @voted_for }
+  }
+  // A primary's voters change in no other way than by a step.
+  claim every method except [request_step] {
+    if @role is :primary(_) { @config.voters == (old @config).voters }
   }
 
 // A node of a new cluster, whose first voter is the primary of term 1.
@@ -123,6 +131,18 @@ pub fn Node.receive(edit self, message: Message, edit events: List<Event>) -> Me
       and up_to <= @log.size()
       and @log.has(previous)
       and every i, term in entries { @log.entries[previous.index + i] == term }
+  }
+
+  // A primary only counts a node as holding something when that node says so, in this term.
+  claim if old @role is :primary(before) and @role is :primary(after) {
+    every name: Name {
+      is_its_answer = name == message.from and message.term == @term
+      (before.confirmed.has(name)
+          or not after.confirmed.has(name)
+          or is_its_answer and message.body == :config_held(@config.stamp, before.round))
+        and (after.held_by(name) == before.held_by(name)
+          or is_its_answer and message.body == :entries_held(after.held_by(name)))
+    }
   }
 
   if message.term < @term {
@@ -259,9 +279,13 @@ fn Node.append(edit self, count: Size, edit events: List<Event>) {
 }
 
 fn Node.record_held(edit self, holder: Name, up_to: Size, edit events: List<Event>) {
+  if edit @role is :primary(primary) { primary.record_held(holder, up_to) }
+  @commit(edit events)
+}
+
+fn Node.commit(edit self, edit events: List<Event>) {
   :primary(primary) = edit @role else return
   was_committed = primary.committed
-  primary.record_held(holder, up_to)
   primary.commit(@config)
   if was_committed < primary.committed and primary.committed == @log.size() {
     events.push(:committed_whole_log(@log.size()))

@@ -1,4 +1,4 @@
-import ./bench { Bench }
+import ./bench { Bench, names }
 
 test "a majority elects a primary, which reissues the configuration in its term" {
   var bench = Bench("abc", spares: "d")
@@ -96,4 +96,82 @@ test "inherited entries aren't committed until one of the new term is" {
   expect bench.nodes["b"].log.size() == 100 and bench.committed("a") == 0
   bench.talk("ab")
   expect bench.committed("a") == 151
+}
+
+fn only(holders: Str, needed: Int) -> Shortfall { Shortfall { holders: names(holders), needed } }
+
+test "steps go ahead of a backlog" {
+  var bench = Bench("abc", spares: "d")
+  bench.write("a", 5)
+  bench.talk("abc")
+  bench.write("a", 1000)
+  expect bench.step("a", :add("d"), "ab") == :began
+  expect bench.step("a", :remove("c"), "abd") == :began
+  expect bench.nodes["a"].config.voters == names("abd") and bench.committed("a") == 5
+}
+
+test "a step waits for a majority of the new voters to hold the configuration and the writes" {
+  var bench = Bench("abc", spares: "de")
+  bench.write("a", 5)
+  bench.talk("ab")
+  expect bench.step("a", :add("d"), "ab") == :began
+
+  no_config = Blocker.config_not_held(Stamp { term: 1, version: 2 }, only("ab", 3))
+  no_writes = Blocker.writes_not_held(5, only("ab", 3))
+  expect bench.step("a", :add("e"), "abe") == :blocked([no_config, no_writes])
+  expect bench.step("a", :add("e"), "abd") == :blocked([no_writes])
+  bench.talk("ad")
+  expect bench.step("a", :add("e"), "a") == :began
+}
+
+test "a new primary takes no step until it has committed in its own term" {
+  var bench = Bench("abc", spares: "d")
+  bench.write("a", 5)
+  bench.talk("abc")
+  bench.stand("b")
+  expect bench.step("b", :add("d"), "abc") fails NotPrimary {}
+  bench.talk("abc", with_log: false)
+  expect bench.step("b", :add("d"), "abc") == :blocked([:opening_entry_not_held(6, only("b", 2))])
+  bench.talk("bc")
+  expect bench.step("b", :add("d"), "b") == :began
+}
+
+test "a deposed primary can't take a step on the strength of late answers" {
+  var bench = Bench("abc", spares: "d")
+  late = bench.deliver(bench.nodes["a"].outgoing()[0]) else panic("no answer")
+  bench.talk("abc")
+  bench.stand("b")
+  bench.talk("bc")
+  expect bench.step("a", :add("d"), "a") is :blocked(_)
+  _ = bench.deliver(late)
+  expect bench.step("a", :add("d"), "a") is :blocked(_)
+}
+
+test "a step that changes nothing, or removes the primary, is refused" {
+  var bench = Bench("ab", spares: "c")
+  expect bench.step("a", :add("b"), "ab") == :refused(:already_a_voter)
+  expect bench.step("a", :remove("c"), "ab") == :refused(:not_a_voter)
+  expect bench.step("a", :remove("a"), "ab") == :refused(:is_the_primary)
+}
+
+test "removing a slow voter commits what the rest hold" {
+  var bench = Bench("ab")
+  bench.write("a", 5)
+  expect bench.step("a", :remove("b"), "ab") == :began
+  expect bench.committed("a") == 5
+}
+
+test "the node with the newest log can win once it has learned the newest configuration" {
+  var bench = Bench("abc", spares: "d")
+  bench.write("a", 1)
+  bench.talk("ab")
+  expect bench.step("a", :add("d"), "ac") == :began
+  bench.talk("acd", with_log: false)
+
+  bench.stand("b")
+  bench.talk("bcd")
+  expect bench.events.has(:vote_refused("c", :older_config))
+  bench.stand("b")
+  bench.talk("bcd")
+  expect bench.is_primary("b") and bench.nodes["b"].config.voters == names("abcd")
 }

@@ -1,10 +1,12 @@
 // What a primary has heard from the other nodes during its term.
-import ./config { Config, Name }
+import ./config { Change, Config, Name }
 
 pub type Primary {
   pub readonly round: Int = 0,
   // The nodes that have said in this round that they hold the primary's configuration.
   pub readonly confirmed: List<Name>,
+  // The step that this round was started for, while it's waiting.
+  pub readonly requested: Change? = none,
   // How many entries the primary had when it was elected.
   pub readonly inherited: Size,
   // This stays 0 until an entry of the primary's own term is committed.
@@ -18,6 +20,15 @@ pub type Primary {
 pub fn Primary.new(name: Name, inherited: Size) -> Primary {
   Primary { confirmed: [name], inherited }
 }
+
+// Forgets who has confirmed the configuration, so that they're all asked again.
+pub fn Primary.start_round(edit self, own_name: Name, take requested: Change?) {
+  @round += 1
+  @confirmed = [own_name]
+  @requested = requested
+}
+
+pub fn Primary.forget_request(edit self) { @requested = none }
 
 pub fn Primary.confirm(edit self, name: Name, round: Int) {
   if round == @round { @confirmed.push_unique(name) }

@@ -1,0 +1,119 @@
+// When a primary may change the voters.
+part of node
+
+// The voters that are known to hold something, when they're fewer than a majority.
+pub data Shortfall { holders: List<Name>, needed: Int }
+
+pub type Blocker =
+  | config_not_held(stamp: Stamp, shortfall: Shortfall)
+  | writes_not_held(up_to: Size, shortfall: Shortfall)
+  // A new primary doesn't know which inherited writes were committed until this entry is.
+  | opening_entry_not_held(index: Size, shortfall: Shortfall)
+
+pub type Refusal = already_a_voter | not_a_voter | is_the_primary
+pub type Outcome = began | refused(Refusal) | blocked(List<Blocker>)
+
+spec fn majority_confirmed(config: Config, primary: Primary) -> Bool {
+  2 * config.voters.count(voter => primary.confirmed.has(voter)) > config.voters.size
+}
+
+spec fn majority_holds(config: Config, primary: Primary, index: Int) -> Bool {
+  2 * config.voters.count(voter => primary.held_by(voter) >= index) > config.voters.size
+}
+
+// Nothing here depends on how far the log has run ahead of what's committed.
+spec fn is_ready(config: Config, primary: Primary) -> Bool {
+  majority_confirmed(config, primary)
+    and majority_holds(config, primary, primary.committed)
+    and (primary.inherited == 0 or majority_holds(config, primary, primary.inherited + 1))
+}
+
+// Begins the step if it can. If it's blocked, ask again once more messages have arrived.
+pub fn Node.request_step(edit self, change: Change, edit events: List<Event>) -> Outcome {
+  claim succeeds == (old @role is :primary(_))
+  claim differ_by_at_most_one((old @config).voters, @config.voters)
+  claim @log == old @log
+
+  // No step begins until a majority holds the configuration and the committed writes.
+  claim if succeeds and result is :began {
+    old @role is :primary(primary)
+      and is_ready(old @config, primary)
+      and @config.reflects(change)
+      and (old @config).stamp.is_older_than(@config.stamp)
+  } else {
+    @config == old @config
+  }
+
+  // A step is neither begun nor refused on answers from before it was asked for.
+  claim if succeeds and result is not :blocked(_) {
+    old @role is :primary(primary)
+      and majority_confirmed(old @config, primary)
+      and (primary.requested == change or (old @config).voters.size == 1)
+  }
+
+  // Nothing else holds a step up, and so a backlog of uncommitted writes doesn't.
+  claim if old @role is :primary(primary) and primary.requested == change {
+    if is_ready(old @config, primary) and not (old @config).reflects(change) {
+      succeeds and (result is :began or change == :remove(@name))
+    }
+  }
+
+  :primary(primary) = edit @role else fail NotPrimary {}
+
+  // A primary may have been deposed without knowing it, so it asks everyone afresh.
+  if primary.requested != change { primary.start_round(@name, requested: change) }
+
+  // A refusal waits for the configuration too. Until that has spread, a failover could replace it
+  // with one in which the same step has already begun.
+  config_blocker = config_blocker_of(@config, primary)
+  if config_blocker is none and refusal(@config, @name, change) is some(reason) {
+    primary.forget_request()
+    return :refused(reason)
+  }
+
+  blockers = [config_blocker, log_blocker_of(@config, primary)].filter_map(blocker => blocker)
+  if not blockers.is_empty() { return :blocked(blockers) }
+
+  primary.start_round(@name, requested: none)
+  @config = @config.after(change)
+  @commit(edit events)  // The new majority may already hold more than the old one did.
+  :began
+}
+
+// What keeps this primary's configuration from being safe from a failover, if anything does.
+pub fn Node.config_blocker(self) -> Blocker? {
+  :primary(primary) = @role else fail NotPrimary {}
+  config_blocker_of(@config, primary)
+}
+
+fn refusal(config: Config, primary_name: Name, change: Change) -> Refusal? {
+  match change {
+    :add(_) if config.reflects(change) => :already_a_voter
+    :remove(_) if config.reflects(change) => :not_a_voter
+    :remove(name) if name == primary_name => :is_the_primary
+    else => none
+  }
+}
+
+fn config_blocker_of(config: Config, primary: Primary) -> Blocker? {
+  claim (result is none) == majority_confirmed(config, primary)
+
+  holders = config.voters.filter(voter => primary.confirmed.has(voter))
+  :config_not_held(config.stamp, try shortfall(config, holders))
+}
+
+fn log_blocker_of(config: Config, primary: Primary) -> Blocker? {
+  claim (result is none)
+    == (majority_holds(config, primary, primary.committed)
+      and (primary.inherited == 0 or majority_holds(config, primary, primary.inherited + 1)))
+
+  is_opening = primary.inherited > 0 and primary.committed <= primary.inherited
+  index = if is_opening { primary.inherited + 1 } else { primary.committed }
+  lack = try shortfall(config, config.voters.filter(voter => primary.held_by(voter) >= index))
+  if is_opening { :opening_entry_not_held(index, lack) } else { :writes_not_held(index, lack) }
+}
+
+fn shortfall(config: Config, take holders: List<Name>) -> Shortfall? {
+  if holders.size >= config.majority() { return none }
+  Shortfall { holders, needed: config.majority() }
+}
