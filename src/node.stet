@@ -48,9 +48,9 @@ pub type Node {
   claim every method {
     if @term == old @term and old @voted_for is not none { @voted_for == old @voted_for }
   }
-  // A primary's voters change in no other way than by a step.
+  // A candidate's voters never change, and a primary's change only by a step.
   claim every method except [request_step] {
-    if @role is :primary(_) { @config.voters == (old @config).voters }
+    if @role is not :follower { @config.voters == (old @config).voters }
   }
 
 // A node of a new cluster, whose first voter is the primary of term 1.
@@ -64,7 +64,7 @@ pub fn Node.new(name: Name, members: [Name], voters: [Name]) -> Node {
     voted_for: voters[0],
     config: Config.first(voters),
     log: Log.empty(),
-    role: if name == voters[0] { :primary(Primary.new(name, inherited: 0)) } else { :follower },
+    role: if name == voters[0] { :primary(Primary.new(name, opening: 0)) } else { :follower },
   }
 }
 
@@ -259,11 +259,11 @@ fn Node.take_office(edit self, edit events: List<Event>) {
   proved require @role is :candidate(election) and @config.is_majority(election.granted)
 
   @config = @config.reissued(@term)
-  @role = :primary(Primary.new(@name, inherited: @log.size()))
+  @role = :primary(Primary.new(@name, opening: @log.size() + 1))
   events.push(:elected(@config))
 
-  // Committing this entry commits the inherited ones.
-  if @log.size() > 0 { @append(1, edit events) }
+  // This entry commits the inherited ones, and displaces any others that earlier primaries left.
+  @append(1, edit events)
 }
 
 // Replication

@@ -35,7 +35,7 @@ test "a node votes once in a term, even if it restarts" {
 test "a candidate with an older configuration is refused, and learns the newer one" {
   var bench = Bench("abc")
   bench.stand("b")
-  bench.talk("ab")
+  bench.talk("ab", with_log: false)
   bench.stand("c")
   bench.stand("c")
   bench.events.clear()
@@ -174,4 +174,13 @@ test "the node with the newest log can win once it has learned the newest config
   bench.stand("b")
   bench.talk("bcd")
   expect bench.is_primary("b") and bench.nodes["b"].config.voters == names("abcd")
+}
+
+test "a primary that's elected with an empty log still displaces uncommitted writes" {
+  var bench = Bench("abc")
+  bench.write("a", 3)
+  bench.stand("b")
+  bench.talk("bc")
+  bench.talk("abc")
+  expect bench.nodes["a"].log.entries == [2]
 }

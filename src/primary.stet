@@ -7,8 +7,9 @@ pub type Primary {
   pub readonly confirmed: List<Name>,
   // The step that this round was started for, while it's waiting.
   pub readonly requested: Change? = none,
-  // How many entries the primary had when it was elected.
-  pub readonly inherited: Size,
+  // The index of the entry that the primary added when it was elected. It's 0 for a cluster's first
+  // primary, which inherits nothing.
+  pub readonly opening: Size,
   // This stays 0 until an entry of the primary's own term is committed.
   pub readonly committed: Size = 0,
   // How much of the primary's log each node has said that it holds.
@@ -17,9 +18,7 @@ pub type Primary {
   guesses: Map<Name, Size> = Map(),
 }
 
-pub fn Primary.new(name: Name, inherited: Size) -> Primary {
-  Primary { confirmed: [name], inherited }
-}
+pub fn Primary.new(name: Name, opening: Size) -> Primary { Primary { confirmed: [name], opening } }
 
 // Forgets who has confirmed the configuration, so that they're all asked again.
 pub fn Primary.start_round(edit self, own_name: Name, take requested: Change?) {
@@ -39,7 +38,7 @@ pub fn Primary.held_by(self, name: Name) -> Size { @held.get(name) else 0 }
 
 // The entry after which the next batch for this node starts.
 pub fn Primary.send_after(self, name: Name) -> Size {
-  @held.get(name) else @guesses.get(name) else @inherited
+  @held.get(name) else @guesses.get(name) else max(@opening - 1, 0)
 }
 
 pub fn Primary.record_held(edit self, name: Name, up_to: Size) {
@@ -56,7 +55,7 @@ pub fn Primary.commit(edit self, config: Config) {
   require not config.voters.is_empty()
   claim @committed >= old @committed
   claim if @committed != old @committed {
-    @committed > @inherited
+    @committed >= @opening
       and 2 * config.voters.count(voter => @held_by(voter) >= @committed) > config.voters.size
   }
 
@@ -68,5 +67,5 @@ pub fn Primary.commit(edit self, config: Config) {
   prove config.voters.map(voter => @held_by(voter)).count(size => size >= reached)
     >= config.majority()
   prove config.voters.count(voter => @held_by(voter) >= reached) >= config.majority()
-  if reached > @inherited and reached > @committed { @committed = reached }
+  if reached >= @opening and reached > @committed { @committed = reached }
 }

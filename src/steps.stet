@@ -25,7 +25,7 @@ spec fn majority_holds(config: Config, primary: Primary, index: Int) -> Bool {
 spec fn is_ready(config: Config, primary: Primary) -> Bool {
   majority_confirmed(config, primary)
     and majority_holds(config, primary, primary.committed)
-    and (primary.inherited == 0 or majority_holds(config, primary, primary.inherited + 1))
+    and majority_holds(config, primary, primary.opening)
 }
 
 // Begins the step if it can. If it's blocked, ask again once more messages have arrived.
@@ -103,14 +103,15 @@ fn config_blocker_of(config: Config, primary: Primary) -> Blocker? {
 }
 
 fn log_blocker_of(config: Config, primary: Primary) -> Blocker? {
-  claim (result is none)
-    == (majority_holds(config, primary, primary.committed)
-      and (primary.inherited == 0 or majority_holds(config, primary, primary.inherited + 1)))
+  claim (result is none) == majority_holds(config, primary, max(primary.committed, primary.opening))
 
-  is_opening = primary.inherited > 0 and primary.committed <= primary.inherited
-  index = if is_opening { primary.inherited + 1 } else { primary.committed }
+  index = max(primary.committed, primary.opening)
   lack = try shortfall(config, config.voters.filter(voter => primary.held_by(voter) >= index))
-  if is_opening { :opening_entry_not_held(index, lack) } else { :writes_not_held(index, lack) }
+  if index > primary.committed {
+    :opening_entry_not_held(index, lack)
+  } else {
+    :writes_not_held(index, lack)
+  }
 }
 
 fn shortfall(config: Config, take holders: List<Name>) -> Shortfall? {

@@ -1,0 +1,161 @@
+// Runs the nodes on a network that loses, repeats and reorders messages, while they restart, stand
+// for election and change their voters at random. The checks look at what the nodes really hold,
+// and use none of their rules.
+import random
+import ./bench { Bench, names }
+import ./config { Change, Name, Term }
+import ./message { Message }
+import ./node { Node }
+
+const everyone = "abcde"
+
+type Trial {
+  rng: random.Rng,
+  bench: Bench,
+  in_flight: List<Message> = [],
+  cut_off: List<Name> = [],  // These can talk only to each other.
+  stalled: List<Name> = [],  // These receive no log entries.
+  primaries: Map<Term, Name> = Map(),
+  committed: List<Term> = [],  // The longest log that any primary has called committed.
+  committed_in: Map<Term, Size> = Map(),
+  requests: Map<Term, Request> = Map(),  // The step that each term's primary is working on.
+  steps_begun: Int = 0,
+}
+
+data Request { change: Change, committed_before: Size }
+
+fn Trial.any_name(edit self) -> Name { names(everyone)[@rng.below(everyone.size)] }
+
+fn Trial.some_names(edit self) -> List<Name> {
+  count = @rng.below(4)
+  @rng.sample(names(everyone), count)
+}
+
+fn Trial.act(edit self) {
+  name = @any_name()
+  match @rng.below(300) {
+    0..=2 => @cut_off = @some_names()
+    3 => @stalled = @some_names()
+    4 => @bench.nodes[name].restart()
+    5..=7 => @bench.stand(name) catch _ {}  // It may not be a voter.
+    8..=13 => if @bench.is_primary(name) {
+      @bench.write(name, if @rng.chance(0.2) { 130 } else { 1 })
+    }
+    14..=79 => if @bench.is_primary(name) { @request_step(name) }
+    80..=139 => @in_flight.extend(@bench.nodes[name].outgoing())
+    else => @deliver_one()
+  }
+}
+
+// A message that's held up may arrive long after the fault is mended.
+fn Trial.deliver_one(edit self) {
+  if @in_flight.is_empty() { return }
+  at = @rng.below(@in_flight.size)
+  message = copy @in_flight[at]
+  is_held_up = @cut_off.has(message.from) != @cut_off.has(message.to)
+    or (message.body is :entries(_, _) and @stalled.has(message.to))
+  if @rng.chance(if is_held_up { 0.7 } else { 0.9 }) { _ = @in_flight.swap_remove(at) }
+  if is_held_up { return }
+
+  voter_stamp = stamp_of(@bench.nodes[message.to])
+  answer = @bench.deliver(message) else return
+  if answer.body is :vote(_, :granted) {
+    expect stamp_of(@bench.nodes[message.from]) >= voter_stamp
+  }
+
+  @in_flight.push(answer)
+}
+
+fn stamp_of(node: Node) -> (Term, Int) { (node.config.stamp.term, node.config.stamp.version) }
+
+fn Trial.request_step(edit self, name: Name) {
+  before = copy @bench.nodes[name]
+  if not @requests.has(before.term) {
+    target = @any_name()
+    change: Change = if before.config.voters.has(target) { :remove(target) } else { :add(target) }
+    @requests[before.term] = Request { change, committed_before: @committed.size }
+  }
+
+  request = copy @requests[before.term]
+  outcome = @bench.nodes[name].request_step(request.change, edit @bench.events)
+  if outcome is :blocked(_) { return }
+  _ = @requests.swap_remove(before.term)
+  if outcome is not :began { return }
+
+  @steps_begun += 1
+  voters = before.config.voters
+  new_voters = @bench.nodes[name].config.voters
+  expect names(everyone).count(each_name => voters.has(each_name) != new_voters.has(each_name)) == 1
+
+  writes = @committed[..max(request.committed_before, @committed_by(before.term))]
+  expect 2 * voters.count(voter => stamp_of(@bench.nodes[voter]) >= stamp_of(before)) > voters.size
+  expect 2 * voters.count(voter => holds(@bench.nodes[voter], writes)) > voters.size
+}
+
+fn holds(node: Node, entries: [Term]) -> Bool {
+  node.log.entries.first_items(entries.size) == entries
+}
+
+// How many entries were committed in this term or an earlier one.
+fn Trial.committed_by(self, term: Term) -> Size {
+  @committed_in.filter_map((other, size) => if other <= term { size } else { none }).max() else 0
+}
+
+fn Trial.check_primaries(edit self) {
+  for name, node in @bench.nodes {
+    :primary(primary) = node.role else continue
+    expect @primaries.get_or_insert(node.term, name) == name
+    expect holds(node, @committed[..@committed_by(node.term)])
+
+    shared = min(primary.committed, @committed.size)
+    expect holds(node, @committed[..shared])
+    @committed.extend(node.log.entries[shared..primary.committed])
+    @committed_in[node.term] = primary.committed
+  }
+}
+
+// Once the faults are over, somebody can win, and then every voter has every committed write.
+fn Trial.check_recovery(edit self) {
+  for name in names(everyone.repeat(3)) {
+    @bench.stand(name) catch _ { continue }
+    @bench.talk(everyone)
+    @check_primaries()
+    if not @bench.is_primary(name) { continue }
+
+    winner = @bench.nodes[name]
+    expect @committed == winner.log.entries
+    for voter in winner.config.voters { expect @bench.nodes[voter].log == winner.log }
+    return
+  }
+
+  panic("nobody could be elected")
+}
+
+fn run_trial(seed: Int) -> Trial {
+  voter_count = 1 + seed.floor_mod(everyone.size)
+  var trial = Trial {
+    rng: random.new(seed),
+    bench: Bench(everyone[..voter_count], spares: everyone[voter_count..]),
+  }
+
+  for _ in 0..5000 {
+    trial.act()
+    trial.check_primaries()
+  }
+
+  trial.check_recovery()
+  trial
+}
+
+test "no term has two primaries, no committed write is lost, and no step begins early" {
+  set_time_limit(120s)
+  var steps = 0, elections = 0
+  for seed in 0..1000 {
+    trial = run_trial(seed)
+    steps += trial.steps_begun
+    elections += trial.primaries.size
+  }
+
+  // Trials in which nothing happened would pass too.
+  expect steps > 5000 and elections > 5000
+}
