@@ -1,0 +1,94 @@
+// The nodes, the network between them and the clock.
+import ./config { Name, Term }
+import ./network { Fault, Network }
+import ./node { Event, Node }
+import ./transcript { Transcript, describe_event, describe_node }
+
+pub type Cluster {
+  pub readonly nodes: Map<Name, Node>,
+  pub network: Network,
+  pub readonly now: Int = 0,
+  pub readonly transcript: Transcript,
+  // Clients follow the latest election, and never go back to an earlier primary.
+  last_elected: Name,
+  last_elected_term: Term = 1,
+}
+
+pub fn Cluster.new(voters: [Name], spares: [Name]) -> Cluster {
+  require not voters.is_empty()
+
+  members = voters + spares
+  Cluster {
+    nodes: Map.of(members, name => (name, Node.new(name, members, voters))),
+    network: Network(members),
+    transcript: Transcript.empty(),
+    last_elected: voters[0],
+  }
+}
+
+pub fn Cluster.say(edit self, line: Str) { @transcript.add(@now, line) }
+
+// The primary that writes and steps are sent to.
+pub fn Cluster.primary(self) -> read Node? {
+  node = @nodes[@last_elected]
+  if node.role is :primary(_) { node } else { none }
+}
+
+pub fn Cluster.write(edit self, count: Size) {
+  var events = List<Event>()
+  @nodes[@last_elected].write(count, edit events) catch _ {
+    @say("the writes are rejected: there is no primary")
+  }
+
+  @report(@last_elected, events)
+}
+
+pub fn Cluster.elect(edit self, name: Name) {
+  if @network.is_down(name) { return @say("{name} can't stand: it is down") }
+  var events = List<Event>()
+  @nodes[name].stand_for_election(edit events) catch _ {
+    @say("{name} can't stand: it isn't a voter in its own configuration")
+  }
+
+  @report(name, events)
+}
+
+pub fn Cluster.apply(edit self, fault: Fault, name: Name) {
+  // A node that's down is left as a follower, so it has nothing to send.
+  if fault is :crash | :restart { @nodes[name].restart() }
+  @network.apply(fault, name)
+}
+
+pub fn Cluster.show_status(edit self) {
+  for name, node in @nodes {
+    @transcript.add(@now, describe_node(node, @network.is_down(name)))
+  }
+}
+
+pub fn Cluster.send_requests(edit self) {
+  for _, node in @nodes {
+    for request in take node.outgoing() { @network.send(request, @now) }
+  }
+}
+
+// Moves the clock on, and delivers the messages that are then due.
+pub fn Cluster.advance_to(edit self, tick: Int) {
+  @now = tick
+  for message in @network.take_arrivals(tick) {
+    var events = List<Event>()
+    if @nodes[message.to].receive(message, edit events) is some(answer) {
+      @network.send(answer, tick)
+    }
+
+    @report(message.to, events)
+  }
+}
+
+fn Cluster.report(edit self, name: Name, events: [Event]) {
+  for event in events {
+    @say(describe_event(name, event))
+    if event is :elected(config) and config.stamp.term > @last_elected_term {
+      (@last_elected, @last_elected_term) = (name, config.stamp.term)
+    }
+  }
+}
