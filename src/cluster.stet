@@ -1,8 +1,8 @@
 // The nodes, the network between them and the clock.
-import ./config { Name, Term }
+import ./config { Change, Name, Term }
 import ./network { Fault, Network }
-import ./node { Event, Node }
-import ./transcript { Transcript, describe_event, describe_node }
+import ./node { Event, Node, Outcome }
+import ./transcript { Transcript, describe_config, describe_event, describe_node }
 
 pub type Cluster {
   pub readonly nodes: Map<Name, Node>,
@@ -41,6 +41,18 @@ pub fn Cluster.write(edit self, count: Size) {
   }
 
   @report(@last_elected, events)
+}
+
+// Fails if there's no primary. If the step begins, that's announced under its title.
+pub fn Cluster.request_step(edit self, change: Change, title: Str) -> Outcome {
+  var events = List<Event>()
+  outcome = @nodes[@last_elected].request_step(change, edit events)
+  if outcome is :began {
+    @say("{title} proceeds: configuration {describe_config(@nodes[@last_elected].config)}")
+  }
+
+  @report(@last_elected, events)
+  outcome
 }
 
 pub fn Cluster.elect(edit self, name: Name) {

@@ -1,0 +1,130 @@
+import random
+import ./bench { names }
+import ./config { Change }
+import ./network { Fault }
+
+const everyone = "abcde"
+
+fn Simulation.states(self) -> List<Text> {
+  List.filled_by(@admin.steps.size, at => @admin.describe(at))
+}
+
+test "a slow voter is replaced long before the backlog clears" {
+  var simulation = Simulation(names("abc"), names("d"))
+  for name in names("bc") { simulation.cluster.apply(:slow(50), name) }
+  simulation.cluster.write(1000)
+  simulation.admin.queue_replacement("c", "d")
+  simulation.wait(8)
+  expect simulation.states() == ["step 1 (add d) is finished", "step 2 (remove c) is finished"]
+  expect simulation.cluster.nodes["b"].log.size() == 0 and simulation.cluster.now == 8
+}
+
+test "a voter stays if its replacement is refused" {
+  var simulation = Simulation(names("abc"), [])
+  simulation.admin.queue_replacement("c", "b")
+  simulation.wait(none)
+  expect simulation.states() == [
+    "step 1 (add b) is refused: it is already a voter",
+    "step 2 (remove c) is refused: its replacement wasn't added",
+  ]
+}
+
+test "a step that a failover undid can come back with the next one" {
+  var simulation = Simulation(names("abc"), [])
+  simulation.admin.queue(:remove("b"))
+  simulation.wait(2)
+  simulation.cluster.network.partition(["a"])
+  simulation.cluster.elect("b")
+  simulation.wait(2)
+
+  // b has won, but its configuration never spreads. So it mustn't refuse to remove itself.
+  simulation.cluster.network.partition(["b"])
+  simulation.wait(none)
+  expect simulation.cluster.transcript.text.contains("is undone by b's election")
+  expect simulation.admin.steps[0].state is :blocked(_)
+
+  simulation.cluster.apply(:crash, "b")
+  simulation.cluster.network.heal()
+  for _ in 0..2 {
+    simulation.cluster.elect("a")
+    simulation.wait(none)
+  }
+
+  expect simulation.states() == ["step 1 (remove b) is finished"]
+}
+
+fn changed(take voters: Set<Name>, change: Change) -> Set<Name> {
+  match change {
+    :add(name) => { expect voters.add(name) }
+    :remove(name) => { expect voters.swap_remove(name) }
+  }
+
+  voters
+}
+
+// The primary's voters are what the finished steps made them, and perhaps the one that's under way.
+fn Simulation.check_voters(self, first_voters: Str) {
+  primary = @cluster.primary() else return
+  var expected = Set.of(names(first_voters))
+  for step in @admin.steps {
+    if step.state is :finished | :spreading(_) { expected = changed(expected, step.change) }
+  }
+
+  expect Set.of(primary.config.voters) == expected
+}
+
+fn Simulation.act_at_random(edit self, edit rng: random.Rng) {
+  name = names(everyone)[rng.below(everyone.size)]
+  other = names(everyone)[rng.below(everyone.size)]
+  ticks = Ticks(rng.below(6))
+  faults: List<Fault> = [:crash, :restart, :restart, :stall, :slow(ticks), :delay(ticks), :resume]
+  is_spreading = @admin.steps.any(step => step.state is :spreading(_))
+  match rng.below(12) {
+    // Chance alone seldom brings a failover at the worst moment.
+    0..=5 if is_spreading and @cluster.primary() is some(primary) => {
+      @cluster.network.partition([copy primary.name])
+      @cluster.elect(name)
+    }
+    0 => @admin.queue(if rng.chance(0.5) { :add(name) } else { :remove(name) })
+    1 => @admin.queue_replacement(name, other)
+    2 => @cluster.write(Size(rng.below(150)))
+    3 | 4 => @cluster.elect(name)
+    5 => @cluster.network.partition([name, other])
+    6 | 7 => @cluster.network.heal()
+    else => @cluster.apply(faults[rng.below(faults.size)], name)
+  }
+
+  @wait(if rng.chance(0.1) { none } else { Ticks(rng.below(4)) })
+}
+
+test "whatever fails, the voters are what the steps' states say, and every step ends once it's mended" {
+  set_time_limit(120s)
+  var undone = 0
+  for seed in 0..1500 {
+    voters = everyone[..1 + seed % everyone.size]
+    var simulation = Simulation(names(voters), names(everyone[voters.size..]))
+    var rng = random.new(seed)
+    for _ in 0..80 {
+      simulation.act_at_random(edit rng)
+      simulation.check_voters(voters)
+    }
+
+    simulation.cluster.network.heal()
+    for name in names(everyone) {
+      simulation.cluster.apply(:restart, name)
+      simulation.cluster.apply(:resume, name)
+    }
+
+    for name in names(everyone.repeat(3)) {
+      if simulation.cluster.primary() is none { simulation.cluster.elect(name) }
+      simulation.wait(none)
+      simulation.check_voters(voters)
+    }
+
+    expect simulation.cluster.primary() is not none
+    expect simulation.admin.steps.all(step => step.state is :finished | :refused(_))
+    undone += simulation.cluster.transcript.text.count("is undone")
+  }
+
+  expect undone > 50
+}
