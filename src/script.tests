@@ -1,0 +1,51 @@
+fn command(line: Str) -> Command { parse("voters a b\nspares c\n{line}").lines[0].command }
+
+fn mistake(source: [u8]) -> Text {
+  _ = parse(source) catch found { return "{found.line_number}: {found.message}" }
+  "accepted"
+}
+
+test "comments, blank lines and extra spaces are ignored" {
+  expect parse("# Setup\r\n\r\nvoters a b\r\nspares c\nspares d\n\twait   3 # Briefly\n")
+    == Script {
+      voters: ["a", "b"],
+      spares: ["c", "d"],
+      lines: [Line { text: "wait 3", command: :wait(3) }],
+    }
+}
+
+test "each command" {
+  expect command("add c") == :change(:add("c"))
+  expect command("remove b") == :change(:remove("b"))
+  expect command("replace b with c") == :replace("b", "c")
+  expect command("write 4294967295") == :write(4_294_967_295)
+  expect command("elect b") == :elect("b")
+  expect command("crash a c") == :fault(:crash, ["a", "c"])
+  expect command("restart a") == :fault(:restart, ["a"])
+  expect command("stall b") == :fault(:stall, ["b"])
+  expect command("resume b") == :fault(:resume, ["b"])
+  expect command("slow b c by 7") == :fault(:slow(7), ["b", "c"])
+  expect command("delay b by 0") == :fault(:delay(0), ["b"])
+  expect command("partition a b") == :partition(["a", "b"])
+  expect command("heal") == :heal
+  expect command("wait") == :wait(none)
+  expect command("status") == :status
+}
+
+test "a mistake is reported with its line" {
+  expect mistake("") == "1: {voters_first}"
+  expect mistake("\nspares a") == "2: {voters_first}"
+  expect mistake("voters") == "1: expected at least one name"
+  expect mistake("voters a,b").starts_with("1: `a,b` isn't a name")
+  expect mistake("voters a\nspares a") == "2: `a` is declared twice"
+  expect mistake("voters a\nvoters b").starts_with("2: the voters are listed only once")
+  expect mistake("voters a\nwait\nspares b") == "3: spares are listed straight after the voters"
+  expect mistake("voters a\nadd z") == "2: `z` isn't among the voters or spares"
+  expect mistake("voters a\nspares b c\nadd b c") == "3: expected `add NODE`"
+  expect mistake("voters a\nreplace a with a") == "2: `a` can't replace itself"
+  expect mistake("voters a\nslow by 3") == "2: expected `slow NODE... by TICKS`"
+  expect mistake("voters a\nwait -1") == "2: `-1` isn't a whole number from 0 to 4294967295"
+  expect mistake("voters a\nwrite 4294967296").starts_with("2: `4294967296` isn't a whole number")
+  expect mistake("voters a\njump") == "2: `jump` isn't a command"
+  expect mistake(concat(["voters a\n", [u8(255)]])) == "2: the line isn't UTF-8"
+}
