@@ -23,8 +23,8 @@ pub data Step {
 
 pub type Admin {
   pub readonly steps: List<Step> = [],
-  current: Size = 0,   // The steps before this one are finished or refused.
-  report_at: Int = 0,  // When the current step's wait will have become worth reporting.
+  pub readonly current: Size = 0,  // The steps before this one are finished or refused.
+  report_at: Int = 0,              // When the current step's wait will have become worth reporting.
   last_report: Text = "",
 }
 

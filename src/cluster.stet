@@ -43,10 +43,13 @@ pub fn Cluster.write(edit self, count: Size) {
   @report(@last_elected, events)
 }
 
-// Fails if there's no primary. If the step begins, that's announced under its title.
+// If the step begins, that's announced under its title.
 pub fn Cluster.request_step(edit self, change: Change, title: Str) -> Outcome {
   var events = List<Event>()
-  outcome = @nodes[@last_elected].request_step(change, edit events)
+  outcome = @nodes[@last_elected].request_step(change, edit events) catch _ {
+    panic("a step is only requested when there is a primary")
+  }
+
   if outcome is :began {
     @say("{title} proceeds: configuration {describe_config(@nodes[@last_elected].config)}")
   }

@@ -1,8 +1,10 @@
-// Lets time pass for a cluster and its administrator.
+// Plays a script against a cluster and its administrator.
 import ./admin { Admin }
 import ./cluster { Cluster }
 import ./config { Name }
 import ./network { Ticks }
+import ./script { Command, Script }
+import ./transcript { describe_config }
 
 pub data Simulation { cluster: Cluster, admin: Admin }
 
@@ -10,6 +12,48 @@ pub fn Simulation.new(voters: [Name], spares: [Name]) -> Simulation {
   require not voters.is_empty()
 
   Simulation { cluster: Cluster(voters, spares), admin: Admin() }
+}
+
+// Plays every line, and then waits until nothing more can happen.
+pub fn run(script: Script) -> Simulation {
+  var simulation = Simulation(script.voters, script.spares)
+  for line in script.lines {
+    simulation.cluster.say("> {line.text}")
+    simulation.perform(line.command)
+  }
+
+  simulation.wait(none)
+  simulation
+}
+
+// The transcript, followed by how each step stands and who is in charge.
+pub fn Simulation.report(self) -> Text {
+  var report = "{@cluster.transcript.text}\nAt the end:\n"
+  for at in 0..@admin.steps.size { report.add("  {@admin.describe(at)}\n") }
+  report.add(match @cluster.primary() {
+    some(node) => "  {node.name} is the primary, in configuration {describe_config(node.config)}\n"
+    none => "  there is no primary\n"
+  })
+
+  report
+}
+
+// Only `wait` takes any time.
+fn Simulation.perform(edit self, command: Command) {
+  match command {
+    :change(change) => @admin.queue(change)
+    :replace(leaving, joining) => @admin.queue_replacement(leaving, joining)
+    :write(count) => @cluster.write(count)
+    :elect(name) => @cluster.elect(name)
+    :fault(fault, names) => for name in names { @cluster.apply(fault, name) }
+    :partition(names) => @cluster.network.partition(names)
+    :heal => @cluster.network.heal()
+    :wait(ticks) => @wait(ticks)
+    :status => {
+      @cluster.show_status()
+      for at in @admin.current..@admin.steps.size { @cluster.say(@admin.describe(at)) }
+    }
+  }
 }
 
 // With no number of ticks, this waits until nothing more can happen. That time always comes: nodes

@@ -1,0 +1,14 @@
+# A step waits until a majority of the current voters holds the configuration and the committed
+# writes. Here the configuration is missing first, and then the writes are.
+voters a b c
+spares d e
+crash c d
+write 10
+wait
+add d
+wait
+stall d
+restart d
+add e
+wait
+resume d
