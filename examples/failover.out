@@ -15,12 +15,12 @@
    14  > crash b
    14  > heal
    14  > elect a
-   14  a steps down as the primary of term 1
+   14  a steps down as the primary of term 1: it is standing again
    14  > elect a
-   14  a gives up the election for term 2
+   14  a gives up the election for term 2: it is standing again
    14  > wait
    16  c refuses to vote for a: its configuration is older
-   16  a gives up the election for term 3
+   16  a gives up the election for term 3: it has adopted a newer configuration
    17  > elect c
    19  c is elected, in configuration (term 4, version 2) with voters a b c d
    23  c has committed its whole log, up to entry 12

@@ -23,7 +23,7 @@ test "a failover, and the old primary's return" {
     "2  a has committed its whole log, up to entry 2",
     "5  b is elected, in configuration (term 2, version 1) with voters a b c",
     "7  b has committed its whole log, up to entry 3",
-    "9  a steps down as the primary of term 1",
+    "9  a steps down as the primary of term 1: it has heard of a later term",
     "9  a drops 1 uncommitted entry",
     "11  a: follower, term 2, log 3, configuration (term 2, version 1) with voters a b c",
     "11  b: primary, term 2, log 3 (3 committed), configuration (term 2, version 1) with voters a b c",
@@ -39,6 +39,21 @@ test "clients don't go back to a deposed primary that hasn't heard" {
   cluster.settle()
   cluster.apply(:crash, "b")
   expect cluster.nodes["a"].role is :primary(_) and cluster.primary() is none
+}
+
+test "a candidate that is short of votes shows them, and gives up when a rival wins" {
+  var cluster = Cluster(names("abc"), [])
+  cluster.network.partition(["c"])
+  cluster.elect("b")
+  cluster.elect("c")
+  cluster.settle()
+  cluster.show_status()
+  expect cluster.transcript.text.contains("c: candidate (votes from c, 2 needed), term 2")
+  cluster.network.heal()
+  cluster.settle()
+  expect cluster.transcript.text.contains(
+    "c gives up the election for term 2: another candidate has won"
+  )
 }
 
 test "a write or an election that can't start says why" {

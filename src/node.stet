@@ -12,12 +12,20 @@ const max_batch = 100  // The most entries in one message.
 pub data Election { answered: List<Name>, granted: List<Name> }
 pub type Role = follower | candidate(Election) | primary(Primary)
 
+// Why a candidate or a primary gives up its role.
+pub table Cause  | text: Str {
+  later_term     | "it has heard of a later term"
+  newer_config   | "it has adopted a newer configuration"
+  rival_won      | "another candidate has won"
+  standing_again | "it is standing again"
+}
+
 // What a node reports to whoever is watching it.
 pub type Event =
   | elected(Config)
   | vote_refused(voter: Name, objection: Objection)
-  | gave_up_election(term: Term)
-  | stepped_down(term: Term)
+  | gave_up_election(term: Term, cause: Cause)
+  | stepped_down(term: Term, cause: Cause)
   | committed_whole_log(size: Size)
   | dropped_entries(count: Size)
 
@@ -150,7 +158,7 @@ pub fn Node.receive(edit self, message: Message, edit events: List<Event>) -> Me
   }
 
   if message.term > @term {
-    @follow(edit events)
+    @follow(:later_term, edit events)
     @term = message.term
     @voted_for = none
   }
@@ -167,7 +175,7 @@ pub fn Node.receive(edit self, message: Message, edit events: List<Event>) -> Me
       return none
     }
     :config(config, round) => {
-      @follow(edit events)
+      @follow(:rival_won, edit events)
       @adopt_if_newer(config, edit events)
       :config_held(@config.stamp, round)
     }
@@ -179,7 +187,7 @@ pub fn Node.receive(edit self, message: Message, edit events: List<Event>) -> Me
       return none
     }
     :entries(previous, entries) => {
-      @follow(edit events)
+      @follow(:rival_won, edit events)
       @store(previous, entries, edit events)
     }
     :entries_held(up_to) => {
@@ -203,11 +211,11 @@ fn Node.message_to(self, to: Name, take body: Body) -> Message {
   Message { from: @name, to, term: @term, body }
 }
 
-fn Node.follow(edit self, edit events: List<Event>) {
+fn Node.follow(edit self, cause: Cause, edit events: List<Event>) {
   match @role {
     :follower => {}
-    :candidate(_) => events.push(:gave_up_election(@term))
-    :primary(_) => events.push(:stepped_down(@term))
+    :candidate(_) => events.push(:gave_up_election(@term, cause))
+    :primary(_) => events.push(:stepped_down(@term, cause))
   }
 
   @role = :follower
@@ -218,7 +226,7 @@ fn Node.adopt_if_newer(edit self, config: Config, edit events: List<Event>) {
   proved require config.stamp.term <= @term
 
   if not @config.stamp.is_older_than(config.stamp) { return }
-  @follow(edit events)
+  @follow(:newer_config, edit events)
   @config = config
 }
 
@@ -226,7 +234,7 @@ fn Node.adopt_if_newer(edit self, config: Config, edit events: List<Event>) {
 
 pub fn Node.stand_for_election(edit self, edit events: List<Event>) {
   if not @config.voters.has(@name) { fail NotAVoter {} }
-  @follow(edit events)
+  @follow(:standing_again, edit events)
   @term += 1
   @voted_for = @name
   @role = :candidate(Election { answered: [], granted: [] })

@@ -11,7 +11,7 @@ test "a majority elects a primary, which reissues the configuration in its term"
   expect bench.nodes["d"].config.stamp == Stamp { term: 2, version: 1 }
 
   bench.talk("ab")
-  expect not bench.is_primary("a") and bench.events.has(:stepped_down(1))
+  expect not bench.is_primary("a") and bench.events.has(:stepped_down(1, :later_term))
 }
 
 test "a lone voter elects itself, and a spare can't stand" {
@@ -40,7 +40,7 @@ test "a candidate with an older configuration is refused, and learns the newer o
   bench.stand("c")
   bench.events.clear()
   bench.talk("ac")
-  expect bench.events == [:vote_refused("a", :older_config), :gave_up_election(3)]
+  expect bench.events == [:vote_refused("a", :older_config), :gave_up_election(3, :newer_config)]
   expect bench.nodes["c"].config == bench.nodes["b"].config
 
   bench.stand("c")

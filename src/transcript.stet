@@ -20,8 +20,8 @@ pub fn describe_event(name: Name, event: Event) -> Text {
   match event {
     :elected(config) => "{name} is elected, in configuration {describe_config(config)}"
     :vote_refused(voter, objection) => "{voter} refuses to vote for {name}: {objection.text}"
-    :gave_up_election(term) => "{name} gives up the election for term {term}"
-    :stepped_down(term) => "{name} steps down as the primary of term {term}"
+    :gave_up_election(term, cause) => "{name} gives up the election for term {term}: {cause.text}"
+    :stepped_down(term, cause) => "{name} steps down as the primary of term {term}: {cause.text}"
     :committed_whole_log(size) => "{name} has committed its whole log, up to entry {size}"
     :dropped_entries(count) =>
       "{name} drops {count.with_noun("uncommitted entry", "uncommitted entries")}"
@@ -32,7 +32,8 @@ pub fn describe_node(node: Node, is_down: Bool) -> Text {
   role = match node.role {
     _ if is_down => "down"
     :follower => if node.config.voters.has(node.name) { "follower" } else { "not a voter" }
-    :candidate(_) => "candidate"
+    :candidate(election) =>
+      "candidate (votes from {election.granted.join(" ")}, {node.config.majority()} needed)"
     :primary(_) => "primary"
   }
 
