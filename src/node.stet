@@ -60,6 +60,20 @@ pub type Node {
   claim every method except [request_step] {
     if @role is not :follower { @config.voters == (old @config).voters }
   }
+  // Confirmations aren't carried over to another configuration.
+  claim every method {
+    if @role is :primary(primary) and @config.stamp != (old @config).stamp {
+      primary.confirmed == [@name]
+    }
+  }
+  // A new primary assumes nothing of the others' logs, and opens its term after all that it
+  // inherits.
+  claim every method {
+    if @role is :primary(primary) and (old @role is not :primary(_) or @term != old @term) {
+      primary.opening == (old @log).size() + 1
+        and every other: Name { other == @name or primary.held_by(other) == 0 }
+    }
+  }
 
 // A node of a new cluster, whose first voter is the primary of term 1.
 pub fn Node.new(name: Name, members: [Name], voters: [Name]) -> Node {

@@ -51,6 +51,10 @@ pub fn Node.request_step(edit self, change: Change, edit events: List<Event>) ->
       and (primary.requested == change or (old @config).voters.size == 1)
   }
 
+  claim if old @role is :primary(before) and before.requested != change {
+    @role is :primary(after) and after.round > before.round and after.confirmed == [@name]
+  }
+
   // Nothing else holds a step up, and so a backlog of uncommitted writes doesn't.
   claim if old @role is :primary(primary) and primary.requested == change {
     if is_ready(old @config, primary) and not (old @config).reflects(change) {
