@@ -5,6 +5,9 @@
   entries that it inherited were committed. It takes the safe reading: it adds one entry in its own
   term, and begins no step until a majority holds that entry. So after a failover a step does wait
   for the inherited backlog, though never for later writes.
+- **Should a step be refused if the new voters have no reachable majority?** The spec only asks about
+  the current voters, so it proceeds. Adding a dead node to a lone voter stops all commits and later
+  steps until that node is back.
 - **May the primary remove itself?** The spec doesn't say. Here that step is refused, and the
   administrator elects another voter first.
 
@@ -18,3 +21,22 @@
 6. No term has two primaries.
 7. What I'm told about a step is true: a finished step stays finished, and a refused one never takes
    effect.
+
+## Other rules that a user would notice
+- The primary asks the voters to confirm its configuration afresh for each step, so with more than
+  one voter a step waits a round trip before it proceeds or is refused.
+- A wait is printed once it has lasted two ticks, and again whenever its reason changes.
+- Writes and steps go to the winner of the latest term. If that node is down or has stepped down,
+  writes are rejected and steps wait, even if an earlier primary still thinks that it's in charge.
+- An election that fails still raises the term, so it deposes a primary that hears of it. A node that
+  has missed some terms may need more than one `elect`.
+- A candidate that is shown a newer configuration adopts it and gives up that election.
+- Every node is sent the configuration, but only voters are sent the log, up to 100 entries for each
+  round trip. So a spare starts to catch up when it's added.
+- Entry numbers include the one entry that each elected primary adds.
+- A fault loses the messages in flight that it blocks. Those that a crashed node had already sent
+  still arrive, and `slow`, `delay` and `resume` only affect messages that are sent later.
+- `restart` on a running node restarts it, so a primary loses its role.
+- Names are made of ASCII letters, digits, `-`, `_` and `.`, and a script's numbers go from 0 to
+  4,294,967,295. Logs are kept in memory, at 8 bytes for each entry on each node.
+- The whole script is checked before any of it runs.
