@@ -55,6 +55,14 @@ pub fn Node.request_step(edit self, change: Change, edit events: List<Event>) ->
     @role is :primary(after) and after.round > before.round and after.confirmed == [@name]
   }
 
+  // A blocked step is remembered, and asking again loses none of the answers.
+  claim if succeeds and result is :blocked(_) {
+    @role is :primary(after)
+      and after.requested == change
+      and old @role is :primary(before)
+      and (before.requested != change or after == before)
+  }
+
   // Nothing else holds a step up, and so a backlog of uncommitted writes doesn't.
   claim if old @role is :primary(primary) and primary.requested == change {
     if is_ready(old @config, primary) and not (old @config).reflects(change) {
