@@ -86,10 +86,13 @@ pub proof fn majorities_overlap(before: Config, change: Change, a: [Name], b: [N
 
   match change {
     :add(name) => {
+      // Among the larger set of voters, the two majorities add up to more than the whole.
       counts_overlap(before.voters + [name], voter => a.has(voter), voter => b.has(voter))
     }
     :remove(name) => {
       removal_takes_one(before.voters, name, b)
+
+      // The same goes for the voters before a removal.
       counts_overlap(before.voters, voter => a.has(voter), voter => b.has(voter))
     }
   }
