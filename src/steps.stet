@@ -28,6 +28,31 @@ spec fn is_ready(config: Config, primary: Primary) -> Bool {
     and majority_holds(config, primary, primary.opening)
 }
 
+// It lists just these holders, and the smallest number of voters that is more than half.
+spec fn is_shortfall_of(shortfall: Shortfall, config: Config, holders: [Name]) -> Bool {
+  shortfall.holders == holders
+    and holders.size < shortfall.needed
+    and 2 * (shortfall.needed - 1) <= config.voters.size < 2 * shortfall.needed
+}
+
+spec fn holders_of(config: Config, primary: Primary, index: Int) -> [Name] {
+  config.voters.filter(voter => primary.held_by(voter) >= index)
+}
+
+// Whether all that a blocker says agrees with what the primary has heard.
+spec fn is_accurate(blocker: Blocker, config: Config, primary: Primary) -> Bool {
+  match blocker {
+    :config_not_held(stamp, lack) => stamp == config.stamp
+      and is_shortfall_of(lack, config, config.voters.filter(voter => primary.confirmed.has(voter)))
+    :writes_not_held(up_to, lack) => up_to == primary.committed
+      and primary.committed >= primary.opening
+      and is_shortfall_of(lack, config, holders_of(config, primary, up_to))
+    :opening_entry_not_held(index, lack) => index == primary.opening
+      and primary.committed < primary.opening
+      and is_shortfall_of(lack, config, holders_of(config, primary, index))
+  }
+}
+
 // Begins the step if it can. If it's blocked, ask again once more messages have arrived.
 pub fn Node.request_step(edit self, change: Change, edit events: List<Event>) -> Outcome {
   claim succeeds == (old @role is :primary(_))
@@ -63,6 +88,27 @@ pub fn Node.request_step(edit self, change: Change, edit events: List<Event>) ->
       and (before.requested != change or after == before)
   }
 
+  // Each blocker is accurate, and there's one for each majority that is missing.
+  claim if succeeds and result is :blocked(blockers) {
+    @role is :primary(primary)
+      and not blockers.is_empty()
+      and (every blocker in blockers { is_accurate(blocker, @config, primary) })
+      and (blockers[0] is :config_not_held(_, _)) == not majority_confirmed(@config, primary)
+      and blockers.size
+        == Int(not majority_confirmed(@config, primary))
+          + Int(not majority_holds(@config, primary, max(primary.committed, primary.opening)))
+      and (blockers.size == 1 or blockers[1] is not :config_not_held(_, _))
+  }
+
+  // A refusal gives a reason that is true.
+  claim if succeeds and result is :refused(reason) {
+    match reason {
+      :already_a_voter => change is :add(name) and @config.voters.has(name)
+      :not_a_voter => change is :remove(name) and not @config.voters.has(name)
+      :is_the_primary => change == :remove(@name)
+    }
+  }
+
   // Nothing else holds a step up, and so a backlog of uncommitted writes doesn't.
   claim if old @role is :primary(primary) and primary.requested == change {
     if is_ready(old @config, primary) and not (old @config).reflects(change) {
@@ -94,6 +140,14 @@ pub fn Node.request_step(edit self, change: Change, edit events: List<Event>) ->
 
 // What keeps this primary's configuration from being safe from a failover, if anything does.
 pub fn Node.config_blocker(self) -> Blocker? {
+  claim succeeds == (@role is :primary(_))
+  claim if succeeds and @role is :primary(primary) {
+    match result {
+      none => majority_confirmed(@config, primary)
+      some(blocker) => blocker is :config_not_held(_, _) and is_accurate(blocker, @config, primary)
+    }
+  }
+
   :primary(primary) = @role else fail NotPrimary {}
   config_blocker_of(@config, primary)
 }
@@ -109,6 +163,9 @@ fn refusal(config: Config, primary_name: Name, change: Change) -> Refusal? {
 
 fn config_blocker_of(config: Config, primary: Primary) -> Blocker? {
   claim (result is none) == majority_confirmed(config, primary)
+  claim if result is some(blocker) {
+    blocker is :config_not_held(_, _) and is_accurate(blocker, config, primary)
+  }
 
   holders = config.voters.filter(voter => primary.confirmed.has(voter))
   :config_not_held(config.stamp, try shortfall(config, holders))
@@ -116,6 +173,9 @@ fn config_blocker_of(config: Config, primary: Primary) -> Blocker? {
 
 fn log_blocker_of(config: Config, primary: Primary) -> Blocker? {
   claim (result is none) == majority_holds(config, primary, max(primary.committed, primary.opening))
+  claim if result is some(blocker) {
+    blocker is not :config_not_held(_, _) and is_accurate(blocker, config, primary)
+  }
 
   index = max(primary.committed, primary.opening)
   lack = try shortfall(config, config.voters.filter(voter => primary.held_by(voter) >= index))
