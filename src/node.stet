@@ -42,12 +42,19 @@ pub type Node {
   pub readonly log: Log,
   pub readonly role: Role,
 }
+  claim not @peers.has(@name)
   claim @config.stamp.term <= @term
   // Only a voter stands for election or serves as primary.
   claim @role is :follower or @config.voters.has(@name)
   claim if @role is :primary(primary) {
     @config.stamp.term == @term and primary.confirmed.has(@name)
   }
+  // A primary counts itself as holding just what's in its log.
+  claim if @role is :primary(primary) {
+    primary.held_by(@name) == @log.size() and primary.opening <= @log.size()
+  }
+  // A candidate has spent its vote on itself.
+  claim if @role is :candidate(election) { @voted_for == @name and election.answered.has(@name) }
   // A node never goes back to an older configuration or an earlier term.
   claim every method {
     not @config.stamp.is_older_than(old @config.stamp) and @term >= old @term
@@ -92,10 +99,32 @@ pub fn Node.new(name: Name, members: [Name], voters: [Name]) -> Node {
 
 pub fn Node.restart(edit self) { @role = :follower }
 
+// Whether a request shows another node this one's own name, term, configuration and log.
+pub spec fn Node.is_own_request(self, request: Message) -> Bool {
+  request.from == @name and request.to != @name and request.term == @term and match request.body {
+    :vote_request(config, log_end) =>
+      @role is :candidate(_) and config == @config and log_end == @log.end()
+    :config(config, round) =>
+      @role is :primary(primary) and config == @config and round == primary.round
+    :entries(previous, entries) => @role is :primary(_)
+      and @log.has(previous)
+      and entries.is_prefix_of(@log.entries[previous.index..])
+    else => false
+  }
+}
+
 // The requests that haven't been answered yet.
 pub fn Node.outgoing(self) -> List<Message> {
   // Votes and acknowledgments only ever come from `receive`.
   claim every request in result { request.body.is_request() }
+  claim every request in result { @is_own_request(request) }
+
+  // A candidate asks every voter that hasn't answered.
+  claim if @role is :candidate(election) {
+    every voter in @config.voters {
+      election.answered.has(voter) or any request in result { request.to == voter }
+    }
+  }
 
   match @role {
     :follower => []
@@ -124,6 +153,8 @@ fn Node.entries_to_send(self, primary: Primary) -> List<Message> {
 
 // Acts on a message, and returns the answer if it needs one.
 pub fn Node.receive(edit self, message: Message, edit events: List<Event>) -> Message? {
+  require message.from != @name
+
   // A node never votes for a candidate with an older configuration, or with a log that's behind.
   claim if result is some(answer) and answer.body is :vote(_, :granted) {
     message.body is :vote_request(config, log_end)
@@ -165,6 +196,24 @@ pub fn Node.receive(edit self, message: Message, edit events: List<Event>) -> Me
         and (after.held_by(name) == before.held_by(name)
           or is_its_answer and message.body == :entries_held(after.held_by(name)))
     }
+  }
+
+  // A candidate only counts a vote that was granted in this term, and it never changes the
+  // configuration or the log that the voters judged.
+  claim if @role is :candidate(after) {
+    old @role is :candidate(before)
+      and @term == old @term
+      and @config == old @config
+      and @log == old @log
+      and every voter in after.granted { has_granted(voter, before, message, @term) }
+  }
+
+  // It only takes office with such votes from a majority of that configuration.
+  claim if @role is :primary(_) and old @role is not :primary(_) {
+    spec voters = (old @config).voters
+    old @role is :candidate(before)
+      and @term == old @term
+      and 2 * voters.count(voter => has_granted(voter, before, message, @term)) > voters.size
   }
 
   if message.term < @term {
@@ -246,13 +295,32 @@ fn Node.adopt_if_newer(edit self, config: Config, edit events: List<Event>) {
 
 // Elections
 
+// Whether a voter's vote was counted already, or is granted by this message.
+pub spec fn has_granted(voter: Name, election: Election, message: Message, term: Term) -> Bool {
+  election.granted.has(voter)
+    or voter == message.from and message.term == term and message.body is :vote(_, :granted)
+}
+
 pub fn Node.stand_for_election(edit self, edit events: List<Event>) {
+  claim succeeds == (old @config).voters.has(@name)
+  claim if fails { identical(self, old self) }
+
+  // An election starts in a new term with the candidate's own vote, and no other.
+  claim if succeeds {
+    @term == old @term + 1 and @voted_for == @name and match @role {
+      :follower => false
+      :candidate(election) =>
+        election.granted == [@name] and @config == old @config and @log == old @log
+      :primary(_) => (old @config).voters == [@name]
+    }
+  }
+
   if not @config.voters.has(@name) { fail NotAVoter {} }
   @follow(:standing_again, edit events)
   @term += 1
   @voted_for = @name
-  @role = :candidate(Election { answered: [], granted: [] })
-  @count_vote(@name, :granted, edit events)
+  @role = :candidate(Election { answered: [@name], granted: [@name] })
+  if @config.is_majority([@name]) { @take_office(edit events) }
 }
 
 // A node votes even if it doesn't think that it's a voter. It may not have heard yet that it is.
@@ -281,26 +349,26 @@ fn Node.take_office(edit self, edit events: List<Event>) {
   proved require @role is :candidate(election) and @config.is_majority(election.granted)
 
   @config = @config.reissued(@term)
-  @role = :primary(Primary.new(@name, opening: @log.size() + 1))
-  events.push(:elected(@config))
 
   // This entry commits the inherited ones, and displaces any others that earlier primaries left.
-  @append(1, edit events)
+  @log.add(@term, 1)
+  @role = :primary(Primary.new(@name, opening: @log.size()))
+  events.push(:elected(@config))
+  @commit(edit events)
 }
 
 // Replication
 
 pub fn Node.write(edit self, count: Size, edit events: List<Event>) {
-  if @role is not :primary(_) { fail NotPrimary {} }
-  @append(count, edit events)
-}
-
-fn Node.append(edit self, count: Size, edit events: List<Event>) {
+  :primary(primary) = edit @role else fail NotPrimary {}
   @log.add(@term, count)
-  @record_held(@name, @log.size(), edit events)
+  primary.record_held(@name, @log.size())
+  @commit(edit events)
 }
 
 fn Node.record_held(edit self, holder: Name, up_to: Size, edit events: List<Event>) {
+  proved require holder != @name
+
   if edit @role is :primary(primary) { primary.record_held(holder, up_to) }
   @commit(edit events)
 }
@@ -315,6 +383,8 @@ fn Node.commit(edit self, edit events: List<Event>) {
 }
 
 fn Node.store(edit self, previous: Position, entries: [Term], edit events: List<Event>) -> Body {
+  proved require @role is :follower
+
   if not @log.has(previous) { return :log_differs(@log.last_possible_match(previous)) }
   dropped = @log.merge(previous.index, entries)
   if dropped > 0 { events.push(:dropped_entries(dropped)) }

@@ -18,7 +18,10 @@ pub type Primary {
   guesses: Map<Name, Size> = Map(),
 }
 
-pub fn Primary.new(name: Name, opening: Size) -> Primary { Primary { confirmed: [name], opening } }
+// The primary's own log ends with its opening entry.
+pub fn Primary.new(name: Name, opening: Size) -> Primary {
+  Primary { confirmed: [name], opening, held: Map.of_pairs([(name, opening)]) }
+}
 
 // Forgets who has confirmed the configuration, so that they're all asked again.
 pub fn Primary.start_round(edit self, own_name: Name, take requested: Change?) {
