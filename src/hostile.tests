@@ -5,7 +5,7 @@ import random
 import ./bench { Bench, names }
 import ./config { Change, Name, Term }
 import ./message { Message }
-import ./node { Node }
+import ./watch { Watch, holds, stamp_of }
 
 const everyone = "abcde"
 
@@ -15,9 +15,7 @@ type Trial {
   in_flight: List<Message> = [],
   cut_off: List<Name> = [],  // These can talk only to each other.
   stalled: List<Name> = [],  // These receive no log entries.
-  primaries: Map<Term, Name> = Map(),
-  committed: List<Term> = [],  // The longest log that any primary has called committed.
-  committed_in: Map<Term, Size> = Map(),
+  watch: Watch = Watch(),
   requests: Map<Term, Request> = Map(),  // The step that each term's primary is working on.
   steps_begun: Int = 0,
 }
@@ -66,14 +64,12 @@ fn Trial.deliver_one(edit self) {
   @in_flight.push(answer)
 }
 
-fn stamp_of(node: Node) -> (Term, Int) { (node.config.stamp.term, node.config.stamp.version) }
-
 fn Trial.request_step(edit self, name: Name) {
   before = copy @bench.nodes[name]
   if not @requests.has(before.term) {
     target = @any_name()
     change: Change = if before.config.voters.has(target) { :remove(target) } else { :add(target) }
-    @requests[before.term] = Request { change, committed_before: @committed.size }
+    @requests[before.term] = Request { change, committed_before: @watch.committed.size }
   }
 
   request = copy @requests[before.term]
@@ -87,31 +83,9 @@ fn Trial.request_step(edit self, name: Name) {
   new_voters = @bench.nodes[name].config.voters
   expect names(everyone).count(each_name => voters.has(each_name) != new_voters.has(each_name)) == 1
 
-  writes = @committed[..max(request.committed_before, @committed_by(before.term))]
+  writes = @watch.committed[..max(request.committed_before, @watch.committed_by(before.term))]
   expect 2 * voters.count(voter => stamp_of(@bench.nodes[voter]) >= stamp_of(before)) > voters.size
   expect 2 * voters.count(voter => holds(@bench.nodes[voter], writes)) > voters.size
-}
-
-fn holds(node: Node, entries: [Term]) -> Bool {
-  node.log.entries.first_items(entries.size) == entries
-}
-
-// How many entries were committed in this term or an earlier one.
-fn Trial.committed_by(self, term: Term) -> Size {
-  @committed_in.filter_map((other, size) => if other <= term { size } else { none }).max() else 0
-}
-
-fn Trial.check_primaries(edit self) {
-  for name, node in @bench.nodes {
-    :primary(primary) = node.role else continue
-    expect @primaries.get_or_insert(node.term, name) == name
-    expect holds(node, @committed[..@committed_by(node.term)])
-
-    shared = min(primary.committed, @committed.size)
-    expect holds(node, @committed[..shared])
-    @committed.extend(node.log.entries[shared..primary.committed])
-    @committed_in[node.term] = primary.committed
-  }
 }
 
 // Once the faults are over, somebody can win, and then every voter has every committed write.
@@ -119,11 +93,11 @@ fn Trial.check_recovery(edit self) {
   for name in names(everyone.repeat(3)) {
     @bench.stand(name) catch _ { continue }
     @bench.talk(everyone)
-    @check_primaries()
+    @watch.check_primaries(@bench.nodes)
     if not @bench.is_primary(name) { continue }
 
     winner = @bench.nodes[name]
-    expect @committed == winner.log.entries
+    expect @watch.committed == winner.log.entries
     for voter in winner.config.voters { expect @bench.nodes[voter].log == winner.log }
     return
   }
@@ -140,7 +114,7 @@ fn run_trial(seed: Int) -> Trial {
 
   for _ in 0..5000 {
     trial.act()
-    trial.check_primaries()
+    trial.watch.check_primaries(trial.bench.nodes)
   }
 
   trial.check_recovery()
@@ -153,7 +127,7 @@ test "no term has two primaries, no committed write is lost, and no step begins 
   for seed in 0..1000 {
     trial = run_trial(seed)
     steps += trial.steps_begun
-    elections += trial.primaries.size
+    elections += trial.watch.primaries.size
   }
 
   // Trials in which nothing happened would pass too.

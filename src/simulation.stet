@@ -39,7 +39,7 @@ pub fn Simulation.report(self) -> Text {
 }
 
 // Only `wait` takes any time.
-fn Simulation.perform(edit self, command: Command) {
+pub fn Simulation.perform(edit self, command: Command) {
   match command {
     :change(change) => @admin.queue(change)
     :replace(leaving, joining) => @admin.queue_replacement(leaving, joining)

@@ -1,0 +1,38 @@
+// An observer of a whole cluster. It looks at what the nodes really hold, and uses none of their
+// rules.
+import ./config { Name, Term }
+import ./node { Node }
+
+pub type Watch {
+  pub readonly primaries: Map<Term, Name> = Map(),
+  // The longest log that any primary has called committed.
+  pub readonly committed: List<Term> = [],
+  committed_in: Map<Term, Size> = Map(),
+}
+
+pub fn Watch.new() -> Watch { Watch {} }
+
+pub fn stamp_of(node: Node) -> (Term, Int) { (node.config.stamp.term, node.config.stamp.version) }
+
+pub fn holds(node: Node, entries: [Term]) -> Bool {
+  node.log.entries.first_items(entries.size) == entries
+}
+
+// How many entries were committed in this term or an earlier one.
+pub fn Watch.committed_by(self, term: Term) -> Size {
+  @committed_in.filter_map((other, size) => if other <= term { size } else { none }).max() else 0
+}
+
+// No term has two primaries, and each primary has all that was committed by its term.
+pub fn Watch.check_primaries(edit self, nodes: Map<Name, Node>) {
+  for name, node in nodes {
+    :primary(primary) = node.role else continue
+    expect @primaries.get_or_insert(node.term, name) == name
+    expect holds(node, @committed[..@committed_by(node.term)])
+
+    shared = min(primary.committed, @committed.size)
+    expect holds(node, @committed[..shared])
+    @committed.extend(node.log.entries[shared..primary.committed])
+    @committed_in[node.term] = primary.committed
+  }
+}
