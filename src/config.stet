@@ -78,30 +78,63 @@ pub fn Config.after(self, change: Change) -> Config {
 }
 
 // A step can't split the cluster: a majority from before it and one from after it share a voter.
-pub proof fn majorities_overlap(before: Config, change: Change, a: [Name], b: [Name]) {
-  require not before.reflects(change)
-  claim if before.is_majority(a) and before.after(change).is_majority(b) {
-    any name in a { b.has(name) }
-  }
+pub proof fn majorities_overlap(
+  a: Config,
+  b: Config,
+  in_a: fn(Name) -> Bool,
+  in_b: fn(Name) -> Bool,
+) {
+  require differ_by_at_most_one(a.voters, b.voters)
+  require 2 * a.voters.count(in_a) > a.voters.size, 2 * b.voters.count(in_b) > b.voters.size
+  claim any name in a.voters { in_a(name) and in_b(name) }
 
-  match change {
-    :add(name) => {
-      // Among the larger set of voters, the two majorities add up to more than the whole.
-      counts_overlap(before.voters + [name], voter => a.has(voter), voter => b.has(voter))
-    }
-    :remove(name) => {
-      removal_takes_one(before.voters, name, b)
-
-      // The same goes for the voters before a removal.
-      counts_overlap(before.voters, voter => a.has(voter), voter => b.has(voter))
-    }
+  // Among the larger set of voters, the two majorities add up to more than the whole.
+  if b.voters.all(name => a.voters.has(name)) {
+    overlap_in_larger(a.voters, b.voters, in_a, in_b)
+  } else {
+    overlap_in_larger(b.voters, a.voters, in_b, in_a)
   }
 }
 
-proof fn removal_takes_one(voters: [Name], name: Name, group: [Name]) {
-  require voters.all_distinct(voter => voter)
+proof fn overlap_in_larger(
+  larger: [Name],
+  smaller: [Name],
+  f: fn(Name) -> Bool,
+  g: fn(Name) -> Bool,
+) {
+  require larger.all_distinct(name => name), smaller.all_distinct(name => name)
+  require differ_by_at_most_one(larger, smaller), smaller.all(name => larger.has(name))
+  require 2 * larger.count(f) > larger.size, 2 * smaller.count(g) > smaller.size
+  claim any name in smaller { f(name) and g(name) }
 
-  spec rest = voters.filter(voter => voter != name)
-  claim rest.size == voters.size - Int(voters.has(name))
-  claim rest.count(voter => group.has(voter)) <= voters.count(voter => group.has(voter))
+  shared_count(larger, smaller, g)
+  shared_count(larger, smaller, _ => true)
+  at_most_one_outside(larger, smaller)
+  counts_overlap(larger, f, name => smaller.has(name) and g(name))
+}
+
+proof fn at_most_one_outside(a: [Name], b: [Name]) {
+  require a.all_distinct(name => name), differ_by_at_most_one(a, b)
+  claim a.count(name => b.has(name)) >= a.size - 1
+
+  if a.find_where(name => not b.has(name)) is some(at) {
+    count_differs_at(a, at, name => b.has(name), _ => true)
+  }
+}
+
+proof fn shared_count(larger: [Name], smaller: [Name], f: fn(Name) -> Bool) {
+  require larger.all_distinct(name => name), smaller.all_distinct(name => name)
+  require smaller.all(name => larger.has(name))
+  claim larger.count(name => smaller.has(name) and f(name)) == smaller.count(f)
+
+  if smaller.last() is some(last) and larger.find(last) is some(at) {
+    spec rest = smaller[..smaller.size - 1]
+    shared_count(larger, rest, f)
+    count_differs_at(
+      larger,
+      at,
+      name => smaller.has(name) and f(name),
+      name => rest.has(name) and f(name),
+    )
+  }
 }
