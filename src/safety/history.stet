@@ -3,7 +3,7 @@
 // A history records what each node stood by in each term, and what each term's primary did. The
 // facts in `is_sound` are simple enough for any one node to keep, and the theorems follow from
 // them.
-part elections
+part elections, growth
 
 import ../config { Config, Name, Stamp, Term, differ_by_at_most_one, majorities_overlap }
 
