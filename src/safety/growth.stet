@@ -18,7 +18,7 @@ spec fn Reign.leads_to(self, later: Reign) -> Bool {
   later.bid == @bid and later.electors == @electors
 }
 
-spec fn History.keeps_pledges_in(self, later: History) -> Bool {
+pub spec fn History.keeps_pledges_in(self, later: History) -> Bool {
   every name: Name {
     every term: Term { @pledge(name, term).leads_to(later.pledge(name, term)) }
   }
@@ -37,7 +37,7 @@ pub spec fn History.leads_to(self, later: History) -> Bool {
     }
 }
 
-proof fn stays_settled(history: History, later: History) {
+pub proof fn stays_settled(history: History, later: History) {
   require history.keeps_pledges_in(later)
   claim every config: Config {
     if history.is_settled(config) { later.is_settled(config) }

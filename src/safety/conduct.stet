@@ -1,0 +1,343 @@
+// Ties the real nodes and messages to a history: what it means for them to fit one, and why a node
+// that acts lawfully leaves everything fitting the next one.
+import ../config { Config, Name, Term, differ_by_at_most_one }
+import ../message { Message }
+import ../node { Election, Node }
+import ../primary { Primary }
+import ./history {
+  Bid, History, Pledge, Reign, pledging_is_sound, reigning_is_sound, stays_settled,
+  term_has_one_winner,
+}
+
+pub spec fn bid_of(node: Node) -> Bid { Bid { candidate: node.name, config: node.config } }
+
+// A new cluster's nodes count as having voted in term 1, though there was no election.
+spec fn vote_fits(history: History, node: Node) -> Bool {
+  spec vote = history.pledge(node.name, node.term).vote
+  match node.voted_for {
+    none => vote is none
+    some(candidate) => node.term == 1
+      or vote is some(bid)
+        and bid.candidate == candidate
+        and history.pledge(candidate, node.term).vote == bid
+  }
+}
+
+spec fn candidate_fits(history: History, node: Node, election: Election) -> Bool {
+  node.config.stamp.term < node.term
+    and history.pledge(node.name, node.term).vote == bid_of(node)
+    and every voter in election.granted { history.pledge(voter, node.term).vote == bid_of(node) }
+}
+
+spec fn primary_fits(history: History, node: Node, primary: Primary) -> Bool {
+  history.reigns.get(node.term) is some(reign)
+    and reign.bid.candidate == node.name
+    and reign.latest == node.config
+    and every name in primary.confirmed { history.has_confirmed(name, node.config.stamp) }
+}
+
+// A node has only won terms that it has reached, and isn't still standing in.
+spec fn wins_fit(history: History, node: Node) -> Bool {
+  every term: Term {
+    if history.reigns.get(term) is some(reign) and reign.bid.candidate == node.name {
+      term < node.term or term == node.term and node.role is not :candidate(_)
+    }
+  }
+}
+
+pub spec fn node_fits(history: History, node: Node) -> Bool {
+  opaque
+  node.config.stamp.term >= 1
+    and history.is_kept_by(node.name, node.term)
+    and history.pledge(node.name, node.term).stamp == node.config.stamp
+    and history.is_issued(node.config)
+    and vote_fits(history, node)
+    and wins_fit(history, node)
+    and match node.role {
+      :follower => true
+      :candidate(election) => candidate_fits(history, node, election)
+      :primary(primary) => primary_fits(history, node, primary)
+    }
+}
+
+// Whether all that a message says is backed by the history. That stays so however late it arrives.
+pub spec fn message_fits(history: History, message: Message) -> Bool {
+  opaque
+  spec vote = history.pledge(message.from, message.term).vote
+  message.from != message.to and match message.body {
+    :vote_request(config, _) => history.is_issued(config)
+      and vote == Bid { candidate: message.from, config }
+    :vote(config, answer) => history.is_issued(config)
+      and (answer is :refused(_)
+        or vote is not none and vote == history.pledge(message.to, message.term).vote)
+    :config(config, _) => history.is_issued(config)
+    :config_held(stamp, _) =>
+      stamp.term != message.term or history.has_confirmed(message.from, stamp)
+    :entries(_, _) | :entries_held(_) | :log_differs(_) | :term_is_over => true
+  }
+}
+
+// What a node may do
+
+spec fn has_new_vote(before: Node, after: Node) -> Bool {
+  after.voted_for is not none and (after.term != before.term or before.voted_for is none)
+}
+
+pub spec fn votes_lawfully(history: History, before: Node, after: Node) -> Bool {
+  if has_new_vote(before, after) and after.voted_for is some(candidate) {
+    if candidate == after.name {
+      after.term > before.term
+    } else {
+      history.pledge(candidate, after.term).vote is some(bid)
+        and bid.candidate == candidate
+        and not bid.config.stamp.is_older_than(before.config.stamp)
+    }
+  } else {
+    after.term != before.term or after.voted_for == before.voted_for
+  }
+}
+
+// Whether this voter is for the candidate, which was standing already or has just stood.
+pub spec fn supports(history: History, before: Node, after: Node, voter: Name) -> Bool {
+  if after.term == before.term {
+    history.pledge(voter, after.term).vote == bid_of(before)
+  } else {
+    voter == after.name
+  }
+}
+
+spec fn is_standing(before: Node, after: Node) -> Bool {
+  if after.term == before.term {
+    before.role is :candidate(_)
+  } else {
+    after.voted_for == after.name
+  }
+}
+
+pub spec fn takes_office_lawfully(
+  history: History,
+  before: Node,
+  after: Node,
+  primary: Primary,
+) -> Bool {
+  spec voters = before.config.voters
+  is_standing(before, after)
+    and 2 * voters.count(voter => supports(history, before, after, voter)) > voters.size
+    and after.config.voters == voters
+    and primary.confirmed == [after.name]
+}
+
+pub spec fn serves_lawfully(history: History, before: Node, after: Node, primary: Primary) -> Bool {
+  (after.config == before.config
+      or history.is_settled(before.config)
+        and before.config.stamp.is_older_than(after.config.stamp)
+        and differ_by_at_most_one(before.config.voters, after.config.voters))
+    and every name in primary.confirmed {
+      name == after.name or history.has_confirmed(name, after.config.stamp)
+    }
+}
+
+spec fn stays_primary(before: Node, after: Node) -> Bool {
+  before.role is :primary(_) and after.term == before.term
+}
+
+pub spec fn is_lawful(history: History, before: Node, after: Node) -> Bool {
+  after.name == before.name
+    and after.term >= before.term
+    and not after.config.stamp.is_older_than(before.config.stamp)
+    and votes_lawfully(history, before, after)
+    and match after.role {
+      :follower => history.is_issued(after.config)
+      :candidate(election) => is_standing(before, after)
+        and after.config == before.config
+        and every voter in election.granted { supports(history, before, after, voter) }
+      :primary(primary) => if stays_primary(before, after) {
+        serves_lawfully(history, before, after, primary)
+      } else {
+        takes_office_lawfully(history, before, after, primary)
+      }
+    }
+}
+
+// The next history
+
+spec fn pledge_after(history: History, before: Node, after: Node) -> Pledge {
+  spec vote: Bid? = if has_new_vote(before, after) and after.voted_for is some(candidate) {
+    if candidate == after.name {
+      bid_of(before)
+    } else {
+      history.pledge(candidate, after.term).vote
+    }
+  } else {
+    history.pledge(after.name, after.term).vote
+  }
+
+  Pledge { vote, stamp: after.config.stamp }
+}
+
+spec fn pledged(history: History, before: Node, after: Node) -> History {
+  history.with_pledge(after.name, after.term, pledge_after(history, before, after))
+}
+
+spec fn electors(history: History, before: Node, after: Node) -> [Name] {
+  before.config.voters.filter(voter => supports(history, before, after, voter))
+}
+
+spec fn reign_after(history: History, before: Node, after: Node) -> Reign {
+  if stays_primary(before, after) and history.reigns.get(after.term) is some(reign) {
+    spec previous = if after.config == reign.latest { reign.previous } else { reign.latest }
+    Reign { ..reign, latest: after.config, previous }
+  } else {
+    Reign {
+      bid: bid_of(before),
+      electors: electors(history, before, after),
+      latest: after.config,
+      previous: after.config,
+    }
+  }
+}
+
+pub spec fn history_after(history: History, before: Node, after: Node) -> History {
+  opaque
+  if after.role is :primary(_) {
+    pledged(history, before, after).with_reign(after.term, reign_after(history, before, after))
+  } else {
+    pledged(history, before, after)
+  }
+}
+
+// Whether the later history differs only in what this node has done.
+pub spec fn is_grown_by(history: History, later: History, actor: Name) -> Bool {
+  history.leads_to(later)
+    and (every name: Name {
+      every term: Term {
+        name == actor or later.pledge(name, term) == history.pledge(name, term)
+      }
+    })
+    and every term: Term {
+      if later.reigns.get(term) is some(reign) {
+        reign.bid.candidate == actor or history.reigns.get(term) == reign
+      }
+    }
+}
+
+pub proof fn message_still_fits(history: History, later: History, message: Message) {
+  require history.leads_to(later), message_fits(history, message)
+  claim message_fits(later, message)
+
+  unfold message_fits(history, message)
+  unfold message_fits(later, message)
+}
+
+pub proof fn bystander_still_fits(history: History, later: History, actor: Name, node: Node) {
+  require is_grown_by(history, later, actor), node_fits(history, node), node.name != actor
+  claim node_fits(later, node)
+
+  unfold node_fits(history, node)
+  unfold node_fits(later, node)
+  prove later.is_kept_by(node.name, node.term) by {
+    unfold history.is_kept_by(node.name, node.term)
+    unfold later.is_kept_by(node.name, node.term)
+  }
+
+  prove vote_fits(later, node)
+  prove wins_fit(later, node)
+}
+
+proof fn pledge_is_allowed(history: History, before: Node, after: Node) {
+  require node_fits(history, before), is_lawful(history, before, after)
+  claim history.allows_pledge(
+    after.name,
+    before.term,
+    after.term,
+    pledge_after(history, before, after),
+  )
+
+  unfold node_fits(history, before)
+  unfold history.is_kept_by(before.name, before.term)
+}
+
+proof fn reign_is_allowed(history: History, before: Node, after: Node) {
+  require node_fits(history, before), is_lawful(history, before, after), after.role is :primary(_)
+
+  spec middle = pledged(history, before, after)
+
+  require middle.is_sound(), history.leads_to(middle)
+
+  claim middle.allows_reign(after.term, reign_after(history, before, after))
+  claim stays_primary(before, after) or history.reigns.get(after.term) is none
+
+  unfold node_fits(history, before)
+  if stays_primary(before, after) {
+    stays_settled(history, middle)
+  } else {
+    spec winners = electors(history, before, after)
+    spec voters = before.config.voters
+    count_same(
+      voters,
+      voter => winners.has(voter),
+      voter => supports(history, before, after, voter),
+    )
+    prove every voter in winners { middle.pledge(voter, after.term).vote == bid_of(before) }
+    prove middle.has_won(bid_of(before), after.term, winners) by {
+      unfold middle.has_won(bid_of(before), after.term, winners)
+    }
+
+    term_has_one_winner(middle, bid_of(before), after.term, winners)
+  }
+}
+
+proof fn actor_still_fits(history: History, before: Node, after: Node) {
+  require node_fits(history, before), is_lawful(history, before, after)
+
+  spec later = history_after(history, before, after)
+
+  require history.leads_to(later),
+    pledged(history, before, after).is_kept_by(after.name, after.term)
+
+  claim node_fits(later, after)
+
+  unfold node_fits(history, before)
+  unfold node_fits(later, after)
+  unfold history_after(history, before, after)
+  unfold history.is_kept_by(before.name, before.term)
+  prove later.is_kept_by(after.name, after.term) by {
+    unfold pledged(history, before, after).is_kept_by(after.name, after.term)
+    unfold later.is_kept_by(after.name, after.term)
+  }
+
+  prove later.is_issued(after.config)
+  prove vote_fits(later, after)
+  prove wins_fit(later, after)
+  prove if after.role is :candidate(election) { candidate_fits(later, after, election) }
+  prove if after.role is :primary(primary) { primary_fits(later, after, primary) }
+}
+
+pub proof fn lawful_change_is_sound(history: History, before: Node, after: Node) {
+  require history.is_sound(), node_fits(history, before), is_lawful(history, before, after)
+
+  spec later = history_after(history, before, after)
+  claim later.is_sound(), is_grown_by(history, later, after.name), node_fits(later, after)
+
+  spec middle = pledged(history, before, after)
+  unfold history_after(history, before, after)
+  prove history.is_kept_by(before.name, before.term) by { unfold node_fits(history, before) }
+  pledge_is_allowed(history, before, after)
+  pledging_is_sound(
+    history,
+    after.name,
+    before.term,
+    after.term,
+    pledge_after(history, before, after),
+  )
+  if after.role is :primary(_) {
+    reign_is_allowed(history, before, after)
+    reigning_is_sound(middle, after.term, reign_after(history, before, after))
+    prove reign_after(history, before, after).bid.candidate == after.name by {
+      unfold node_fits(history, before)
+    }
+  }
+
+  prove history.leads_to(later)
+  actor_still_fits(history, before, after)
+}
