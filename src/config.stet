@@ -21,7 +21,7 @@ pub type Config { pub readonly stamp: Stamp, pub readonly voters: List<Name> }
 
 // The configuration that a cluster starts with.
 pub fn Config.first(names: [Name]) -> Config {
-  claim result.stamp.term == 1
+  claim result.stamp.term == 1 and result.stamp.version == 1
   claim every name in names { result.voters.has(name) }
 
   var voters = List<Name>()

@@ -32,6 +32,10 @@ pub fn Body.config_term(self) -> Term {
   }
 }
 
+pub spec fn Body.shows(self, config: Config) -> Bool {
+  self is :vote_request(shown, _) | :vote(shown, _) | :config(shown, _) and shown == config
+}
+
 pub fn Body.is_request(self) -> Bool {
   self is :vote_request(_, _) | :config(_, _) | :entries(_, _)
 }

@@ -1,6 +1,6 @@
 // The rules that each node follows. A node has no clock and no network: its host hands it each
 // message, and sends whatever `outgoing` lists, again and again until it's answered.
-part steps
+part steps, reactions
 
 import ./config { Change, Config, Name, Stamp, Term, differ_by_at_most_one }
 import ./log { Log, Position }
@@ -85,6 +85,7 @@ pub type Node {
 // A node of a new cluster, whose first voter is the primary of term 1.
 pub fn Node.new(name: Name, members: [Name], voters: [Name]) -> Node {
   require not voters.is_empty()
+  claim result.name == name and result.is_new(Config.first(voters), voters[0])
 
   Node {
     name,
@@ -95,6 +96,18 @@ pub fn Node.new(name: Name, members: [Name], voters: [Name]) -> Node {
     log: Log.empty(),
     role: if name == voters[0] { :primary(Primary.new(name, opening: 0)) } else { :follower },
   }
+}
+
+pub spec fn Node.is_new(self, config: Config, first_primary: Name) -> Bool {
+  @term == 1
+    and @voted_for == first_primary
+    and @config == config
+    and @log.size() == 0
+    and match @role {
+      :follower => true
+      :candidate(_) => false
+      :primary(primary) => @name == first_primary and primary.confirmed == [@name]
+    }
 }
 
 pub fn Node.restart(edit self) { @role = :follower }
@@ -154,6 +167,7 @@ fn Node.entries_to_send(self, primary: Primary) -> List<Message> {
 // Acts on a message, and returns the answer if it needs one.
 pub fn Node.receive(edit self, message: Message, edit events: List<Event>) -> Message? {
   require message.from != @name
+  claim is_reaction(old self, message, self, result)
 
   // A node never votes for a candidate with an older configuration, or with a log that's behind.
   claim if result is some(answer) and answer.body is :vote(_, :granted) {

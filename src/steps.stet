@@ -80,6 +80,15 @@ pub fn Node.request_step(edit self, change: Change, edit events: List<Event>) ->
     @role is :primary(after) and after.round > before.round and after.confirmed == [@name]
   }
 
+  // The primary stays in office, and counts nobody new as holding its configuration.
+  claim if old @role is :primary(before) {
+    @role is :primary(after) and every name in after.confirmed {
+      name == @name or @config == old @config and before.confirmed.has(name)
+    }
+  }
+
+  claim if fails { identical(self, old self) }
+
   // A blocked step is remembered, and asking again loses none of the answers.
   claim if succeeds and result is :blocked(_) {
     @role is :primary(after)

@@ -1,8 +1,10 @@
 // Ties the real nodes and messages to a history: what it means for them to fit one, and why a node
 // that acts lawfully leaves everything fitting the next one.
-import ../config { Config, Name, Term, differ_by_at_most_one }
+part messages, recording
+
+import ../config { Config, Name, Stamp, Term, differ_by_at_most_one }
 import ../message { Message }
-import ../node { Election, Node }
+import ../node { Election, Node, has_granted, is_reaction }
 import ../primary { Primary }
 import ./history {
   Bid, History, Pledge, Reign, pledging_is_sound, reigning_is_sound, stays_settled,
@@ -65,7 +67,8 @@ pub spec fn message_fits(history: History, message: Message) -> Bool {
   opaque
   spec vote = history.pledge(message.from, message.term).vote
   message.from != message.to and match message.body {
-    :vote_request(config, _) => history.is_issued(config)
+    :vote_request(config, _) => message.term > 1
+      and history.is_issued(config)
       and vote == Bid { candidate: message.from, config }
     :vote(config, answer) => history.is_issued(config)
       and (answer is :refused(_)

@@ -27,6 +27,8 @@ pub spec fn History.pledge(self, name: Name, term: Term) -> Pledge {
   @pledges.get((name, term)) else Pledge { vote: none, stamp: Stamp { term: 1, version: 1 } }
 }
 
+pub spec fn History.primary_of(self, term: Term) -> Name? { @reigns.get(term)?.bid.candidate }
+
 pub spec fn Reign.has_stepped(self) -> Bool { @previous.stamp != @latest.stamp }
 
 spec fn are_close(a: Config, b: Config) -> Bool {

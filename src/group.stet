@@ -1,0 +1,103 @@
+// All of a cluster's nodes, with the rules that they keep together. Those hold whichever nodes act,
+// in any order, and however their messages are lost, repeated or overtaken.
+//
+// `past` is only there for the proofs. Each method shows that its node acted lawfully, and
+// src/safety has the rest of the argument.
+import ./config { Change, Config, Name, Term }
+import ./message { Message }
+import ./node { Event, Node, Outcome, has_granted }
+import ./safety/conduct { all_fit, bid_of, is_lawful, message_fits, node_fits, record, supports }
+import ./safety/history { History }
+
+pub type Group { pub readonly nodes: Map<Name, Node>, past: ProofOnly<History> }
+  claim all_fit(@past, @nodes)
+  // No term has two primaries, even at different times.
+  claim every name, node in @nodes {
+    node.name == name and (node.role is not :primary(_) or @primary_of(node.term) == name)
+  }
+  claim every method {
+    every term: Term {
+      if (old self).primary_of(term) is some(name) { @primary_of(term) == name }
+    }
+  }
+  // A message that has been sent may arrive at any later time.
+  claim every method {
+    every message: Message {
+      if (old self).may_arrive(message) { @may_arrive(message) }
+    }
+  }
+
+// The node that won this term, whether or not it's still the primary.
+pub spec fn Group.primary_of(self, term: Term) -> Name? { @past.primary_of(term) }
+
+// This is true of every message that a node has sent.
+pub spec fn Group.may_arrive(self, message: Message) -> Bool { message_fits(@past, message) }
+
+pub fn Group.new(voters: [Name], members: [Name]) -> Group {
+  require not voters.is_empty()
+
+  nodes = Map.of(members, name => (name, Node.new(name, members, voters)))
+  proof conduct.new_nodes_fit(Config.first(voters), voters[0], nodes)
+  Group { nodes, past: proof_only(conduct.first_history(Config.first(voters), voters[0])) }
+}
+
+pub fn Group.outgoing(self, name: Name) -> List<Message> {
+  claim every request in result { @may_arrive(request) }
+
+  requests = @nodes[name].outgoing()
+  prove every request in requests { @may_arrive(request) } by {
+    conduct.request_fits(@past, @nodes[name], request)
+  }
+
+  requests
+}
+
+// Hands a message to the node that it's for, and returns any answer.
+pub fn Group.deliver(edit self, message: Message, edit events: List<Event>) -> Message? {
+  proved require @may_arrive(message)
+  claim if result is some(answer) { @may_arrive(answer) }
+
+  spec before = @nodes
+  spec past = @past
+  answer = @nodes[message.to].receive(message, edit events)
+  spec (was, node) = (before[message.to], @nodes[message.to])
+  proof conduct.receiving_is_lawful(@past, was, message, node, answer)
+  record(edit @past, proof_only(before), @nodes, message.to)
+  proof if answer is some(sent) { conduct.answer_fits(past, was, message, node, sent) }
+  answer
+}
+
+pub fn Group.stand_for_election(edit self, name: Name, edit events: List<Event>) {
+  spec before = @nodes
+  @nodes[name].stand_for_election(edit events)
+  proof unfold node_fits(@past, before[name])
+  record(edit @past, proof_only(before), @nodes, name)
+}
+
+pub fn Group.write(edit self, name: Name, count: Size, edit events: List<Event>) {
+  spec before = @nodes
+  @nodes[name].write(count, edit events)
+  proof unfold node_fits(@past, before[name])
+  record(edit @past, proof_only(before), @nodes, name)
+}
+
+pub fn Group.request_step(
+  edit self,
+  name: Name,
+  change: Change,
+  edit events: List<Event>,
+) -> Outcome {
+  spec before = @nodes
+  outcome = @nodes[name].request_step(change, edit events)
+  proof unfold node_fits(@past, before[name])
+  proof unfold @past.is_settled(before[name].config)
+  record(edit @past, proof_only(before), @nodes, name)
+  outcome
+}
+
+pub fn Group.restart(edit self, name: Name) {
+  spec before = @nodes
+  @nodes[name].restart()
+  proof unfold node_fits(@past, before[name])
+  record(edit @past, proof_only(before), @nodes, name)
+}

@@ -1,0 +1,61 @@
+// All that a message can make a node do, gathered into one relation for the proof about the whole
+// cluster. `Node.receive` claims it.
+part of node
+
+pub spec fn is_reaction(before: Node, message: Message, after: Node, answer: Message?) -> Bool {
+  after.name == before.name
+    and after.term == max(before.term, message.term)
+    and not after.config.stamp.is_older_than(before.config.stamp)
+    and vote_reacts(before, message, after)
+    and role_reacts(before, message, after)
+    and if answer is some(sent) { is_answer(message, after, sent) }
+}
+
+spec fn vote_reacts(before: Node, message: Message, after: Node) -> Bool {
+  spec kept: Name? = if after.term == before.term { before.voted_for } else { none }
+  after.voted_for == kept
+    or kept is none
+      and after.voted_for == message.from
+      and after.term == message.term
+      and message.body is :vote_request(config, log_end)
+      and not config.stamp.is_older_than(before.config.stamp)
+      and not log_end.is_behind(before.log.end())
+}
+
+spec fn role_reacts(before: Node, message: Message, after: Node) -> Bool {
+  match (before.role, after.role) {
+    (_, :follower) => after.config == before.config or message.body.shows(after.config)
+    _ if after.term != before.term => false
+    (:candidate(election), :candidate(next)) => after.config == before.config
+      and every voter in next.granted { has_granted(voter, election, message, after.term) }
+    (:candidate(election), :primary(primary)) => {
+      spec voters = before.config.voters
+      2 * voters.count(voter => has_granted(voter, election, message, after.term)) > voters.size
+        and after.config.voters == voters
+        and primary.confirmed == [after.name]
+    }
+    (:primary(primary), :primary(next)) => after.config == before.config
+      and every name in next.confirmed {
+        primary.confirmed.has(name)
+          or name == message.from
+            and message.term == after.term
+            and message.body == :config_held(after.config.stamp, primary.round)
+      }
+    else => false
+  }
+}
+
+spec fn is_answer(message: Message, node: Node, answer: Message) -> Bool {
+  answer.from == node.name
+    and answer.to == message.from
+    and answer.term == node.term
+    and match answer.body {
+      :vote(config, vote) => config == node.config
+        and message.body is :vote_request(_, _)
+        and message.term == node.term
+        and (vote is :refused(_) or node.voted_for == message.from)
+      :config_held(stamp, _) => stamp == node.config.stamp
+      :entries_held(_) | :log_differs(_) | :term_is_over => true
+      :vote_request(_, _) | :config(_, _) | :entries(_, _) => false
+    }
+}

@@ -1,0 +1,54 @@
+// Why the messages that nodes send fit the history, and why acting on one is lawful.
+part of conduct
+
+pub proof fn request_fits(history: History, node: Node, request: Message) {
+  require node_fits(history, node), node.is_own_request(request)
+  claim message_fits(history, request)
+
+  unfold node_fits(history, node)
+  unfold message_fits(history, request)
+}
+
+pub proof fn receiving_is_lawful(
+  history: History,
+  before: Node,
+  message: Message,
+  after: Node,
+  answer: Message?,
+) {
+  require node_fits(history, before), message_fits(history, message), message.to == before.name
+  require is_reaction(before, message, after, answer)
+  claim is_lawful(history, before, after)
+
+  unfold node_fits(history, before)
+  unfold message_fits(history, message)
+  prove votes_lawfully(history, before, after)
+  if before.role is :candidate(election) and after.term == before.term {
+    prove every voter: Name {
+      if has_granted(voter, election, message, after.term) {
+        supports(history, before, after, voter)
+      }
+    }
+  }
+}
+
+pub proof fn answer_fits(
+  history: History,
+  before: Node,
+  message: Message,
+  after: Node,
+  answer: Message,
+) {
+  require node_fits(history, before), message_fits(history, message), message.to == before.name
+  require is_reaction(before, message, after, answer)
+
+  spec later = history_after(history, before, after)
+
+  require node_fits(later, after)
+
+  claim message_fits(later, answer)
+
+  unfold node_fits(later, after)
+  unfold message_fits(history, message)
+  unfold message_fits(later, answer)
+}

@@ -1,0 +1,76 @@
+// The history of a whole cluster: how it starts, and how it's kept up to date.
+part of conduct
+
+pub spec fn all_fit(history: History, nodes: Map<Name, Node>) -> Bool {
+  history.is_sound()
+    and every name, node in nodes { node.name == name and node_fits(history, node) }
+}
+
+// Brings the history up to date after one node has acted.
+pub fn record(
+  edit history: ProofOnly<History>,
+  before: ProofOnly<Map<Name, Node>>,
+  nodes: Map<Name, Node>,
+  actor: Name,
+) {
+  proved require all_fit(history, before), before.has(actor), nodes.has(actor)
+  proved require every name: Name {
+    name == actor or identical(nodes.get(name), before.get(name))
+  }
+
+  proved require is_lawful(history, before[actor], nodes[actor])
+  claim identical(history, proof_only(history_after(old history, before[actor], nodes[actor])))
+  claim all_fit(history, nodes), (old history).leads_to(history)
+  claim every message: Message {
+    if message_fits(old history, message) { message_fits(history, message) }
+  }
+
+  claim every name, node in nodes {
+    node.role is not :primary(_) or history.primary_of(node.term) == name
+  }
+
+  spec later = history_after(history, before[actor], nodes[actor])
+  proof lawful_change_is_sound(history, before[actor], nodes[actor])
+  prove every name, node in nodes { node_fits(later, node) } by {
+    if name != actor { bystander_still_fits(history, later, actor, node) }
+  }
+
+  prove every message: Message {
+    if message_fits(history, message) { message_fits(later, message) }
+  } by {
+    message_still_fits(history, later, message)
+  }
+
+  prove every name, node in nodes {
+    node.role is not :primary(_) or later.primary_of(node.term) == name
+  } by {
+    unfold node_fits(later, node)
+  }
+
+  history = proof_only(later)
+}
+
+pub spec fn first_history(config: Config, primary: Name) -> History {
+  spec reign = Reign {
+    bid: Bid { candidate: primary, config },
+    electors: [],
+    latest: config,
+    previous: config,
+  }
+
+  History { pledges: SpecMap(), reigns: SpecMap<Term, Reign>().with_entry(1, reign) }
+}
+
+pub proof fn new_nodes_fit(config: Config, primary: Name, nodes: Map<Name, Node>) {
+  require config.stamp == Stamp { term: 1, version: 1 }
+  require every name, node in nodes { node.name == name and node.is_new(config, primary) }
+
+  spec history = first_history(config, primary)
+  claim all_fit(history, nodes)
+
+  prove history.is_sound()
+  prove every _, node in nodes { node_fits(history, node) } by {
+    unfold node_fits(history, node)
+    unfold history.is_kept_by(node.name, node.term)
+  }
+}
