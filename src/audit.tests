@@ -24,7 +24,7 @@ fn Audit.new(voters: [Name], spares: [Name]) -> Audit {
   var header = "voters {voters.join(" ")}\n"
   if not spares.is_empty() { header.add("spares {spares.join(" ")}\n") }
   started = Simulation(voters, spares)
-  Audit { nodes_before: started.cluster.nodes, simulation: started, header }
+  Audit { nodes_before: started.cluster.group.nodes, simulation: started, header }
 }
 
 fn Audit.play(edit self, line: Str) {
@@ -66,18 +66,18 @@ fn Audit.check(edit self) {
   @checked_up_to += unchecked.size
   @check_steps(unchecked)
 
-  @watch.check_primaries(@simulation.cluster.nodes)
+  @watch.check_primaries(@simulation.cluster.group.nodes)
   for line in unchecked.lines() {
     reasons =
       line.cut_text(" is blocked: ").1 else line.cut_text(" isn't finished: ").1 else continue
     for reason in reasons.split_text("; ") { @check_reason(reason) }
   }
 
-  @nodes_before = @simulation.cluster.nodes
+  @nodes_before = @simulation.cluster.group.nodes
 }
 
 fn Audit.check_votes(edit self) {
-  for name, node in @simulation.cluster.nodes {
+  for name, node in @simulation.cluster.group.nodes {
     before = @nodes_before[name]
     if (node.term, node.voted_for) == (before.term, before.voted_for) { continue }
     candidate = node.voted_for else continue
@@ -97,7 +97,7 @@ fn Audit.check_steps(self, announcements: Str) {
     return
   }
 
-  nodes = @simulation.cluster.nodes
+  nodes = @simulation.cluster.group.nodes
   var voters = copy @nodes_before[primary.name].config.voters
   var version = @nodes_before[primary.name].config.stamp.version
   for line in announcements.lines().filter(line => line.contains(" proceeds: ")) {
@@ -132,7 +132,7 @@ fn Audit.check_reason(self, reason: Str) {
   expect holders.has(primary.name) and holders.size < needed
   expect holders == primary.config.voters.filter(voter => holders.has(voter))
 
-  nodes = @simulation.cluster.nodes
+  nodes = @simulation.cluster.group.nodes
   shortfall = "by only {holders.join(" ")} ({needed} voters needed)"
   if reason.starts_with("configuration") {
     (term, version) = stamp_of(primary)
@@ -190,7 +190,7 @@ fn Audit.recover(edit self) {
 
   primary = @simulation.cluster.primary() else panic("nobody could be elected")
   for voter in primary.config.voters {
-    expect @simulation.cluster.nodes[voter].log.entries == @watch.committed
+    expect @simulation.cluster.group.nodes[voter].log.entries == @watch.committed
   }
 }
 

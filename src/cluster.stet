@@ -1,25 +1,31 @@
 // The nodes, the network between them and the clock.
 import ./config { Change, Name, Term }
+import ./group { Group }
+import ./message { Message }
 import ./network { Fault, Network }
 import ./node { Event, Node, Outcome }
 import ./transcript { Transcript, describe_config, describe_event, describe_node }
 
 pub type Cluster {
-  pub readonly nodes: Map<Name, Node>,
-  pub network: Network,
+  pub readonly group: Group,
+  pub readonly network: Network,
   pub readonly now: Int = 0,
   pub readonly transcript: Transcript,
   // Clients follow the latest election, and never go back to an earlier primary.
   last_elected: Name,
   last_elected_term: Term = 1,
 }
+  // Only what a node has sent is ever delivered, so the group's rules hold in every run.
+  claim every message: Message {
+    if @network.carries(message) { @group.may_arrive(message) }
+  }
 
 pub fn Cluster.new(voters: [Name], spares: [Name]) -> Cluster {
   require not voters.is_empty()
 
   members = voters + spares
   Cluster {
-    nodes: Map.of(members, name => (name, Node.new(name, members, voters))),
+    group: Group(voters, members),
     network: Network(members),
     transcript: Transcript.empty(),
     last_elected: voters[0],
@@ -30,13 +36,13 @@ pub fn Cluster.say(edit self, line: Str) { @transcript.add(@now, line) }
 
 // The primary that writes and steps are sent to.
 pub fn Cluster.primary(self) -> read Node? {
-  node = @nodes[@last_elected]
+  node = @group.nodes[@last_elected]
   if node.role is :primary(_) { node } else { none }
 }
 
 pub fn Cluster.write(edit self, count: Size) {
   var events = List<Event>()
-  @nodes[@last_elected].write(count, edit events) catch _ {
+  @group.write(@last_elected, count, edit events) catch _ {
     @say("the writes are rejected: there is no primary")
   }
 
@@ -46,12 +52,12 @@ pub fn Cluster.write(edit self, count: Size) {
 // If the step begins, that's announced under its title.
 pub fn Cluster.request_step(edit self, change: Change, title: Str) -> Outcome {
   var events = List<Event>()
-  outcome = @nodes[@last_elected].request_step(change, edit events) catch _ {
+  outcome = @group.request_step(@last_elected, change, edit events) catch _ {
     panic("a step is only requested when there is a primary")
   }
 
   if outcome is :began {
-    @say("{title} proceeds: configuration {describe_config(@nodes[@last_elected].config)}")
+    @say("{title} proceeds: configuration {describe_config(@group.nodes[@last_elected].config)}")
   }
 
   @report(@last_elected, events)
@@ -61,7 +67,7 @@ pub fn Cluster.request_step(edit self, change: Change, title: Str) -> Outcome {
 pub fn Cluster.elect(edit self, name: Name) {
   if @network.is_down(name) { return @say("{name} can't stand: it is down") }
   var events = List<Event>()
-  @nodes[name].stand_for_election(edit events) catch _ {
+  @group.stand_for_election(name, edit events) catch _ {
     @say("{name} can't stand: it isn't a voter in its own configuration")
   }
 
@@ -70,19 +76,23 @@ pub fn Cluster.elect(edit self, name: Name) {
 
 pub fn Cluster.apply(edit self, fault: Fault, name: Name) {
   // A node that's down is left as a follower, so it has nothing to send.
-  if fault is :crash | :restart { @nodes[name].restart() }
+  if fault is :crash | :restart { @group.restart(name) }
   @network.apply(fault, name)
 }
 
+pub fn Cluster.partition(edit self, names: [Name]) { @network.partition(names) }
+
+pub fn Cluster.heal(edit self) { @network.heal() }
+
 pub fn Cluster.show_status(edit self) {
-  for name, node in @nodes {
+  for name, node in @group.nodes {
     @transcript.add(@now, describe_node(node, @network.is_down(name)))
   }
 }
 
 pub fn Cluster.send_requests(edit self) {
-  for _, node in @nodes {
-    for request in take node.outgoing() { @network.send(request, @now) }
+  for name, _ in @group.nodes {
+    for request in take @group.outgoing(name) { @network.send(request, @now) }
   }
 }
 
@@ -91,9 +101,7 @@ pub fn Cluster.advance_to(edit self, tick: Int) {
   @now = tick
   for message in @network.take_arrivals(tick) {
     var events = List<Event>()
-    if @nodes[message.to].receive(message, edit events) is some(answer) {
-      @network.send(answer, tick)
-    }
+    if @group.deliver(message, edit events) is some(answer) { @network.send(answer, tick) }
 
     @report(message.to, events)
   }

@@ -11,11 +11,11 @@ test "a failover, and the old primary's return" {
   var cluster = Cluster(names("abc"), names("d"))
   cluster.write(2)
   cluster.settle()
-  cluster.network.partition(["a"])
+  cluster.partition(["a"])
   cluster.write(1)
   cluster.elect("b")
   cluster.settle()
-  cluster.network.heal()
+  cluster.heal()
   cluster.settle()
   cluster.apply(:crash, "c")
   cluster.show_status()
@@ -34,22 +34,22 @@ test "a failover, and the old primary's return" {
 
 test "clients don't go back to a deposed primary that hasn't heard" {
   var cluster = Cluster(names("abc"), [])
-  cluster.network.partition(["a"])
+  cluster.partition(["a"])
   cluster.elect("b")
   cluster.settle()
   cluster.apply(:crash, "b")
-  expect cluster.nodes["a"].role is :primary(_) and cluster.primary() is none
+  expect cluster.group.nodes["a"].role is :primary(_) and cluster.primary() is none
 }
 
 test "a candidate that is short of votes shows them, and gives up when a rival wins" {
   var cluster = Cluster(names("abc"), [])
-  cluster.network.partition(["c"])
+  cluster.partition(["c"])
   cluster.elect("b")
   cluster.elect("c")
   cluster.settle()
   cluster.show_status()
   expect cluster.transcript.text.contains("c: candidate (votes from c, 2 needed), term 2")
-  cluster.network.heal()
+  cluster.heal()
   cluster.settle()
   expect cluster.transcript.text.contains(
     "c gives up the election for term 2: another candidate has won"

@@ -27,8 +27,20 @@ pub type Network {
   partition_count: Int = 0,
   in_flight: List<Packet> = [],  // In the order that they were sent.
 }
+  // The network makes up no message.
+  claim every method except [send] {
+    every message: Message {
+      if @carries(message) { (old self).carries(message) }
+    }
+  }
+
+pub spec fn Network.carries(self, message: Message) -> Bool {
+  any packet in @in_flight { packet.message == message }
+}
 
 pub fn Network.new(members: [Name]) -> Network {
+  claim every message: Message { not result.carries(message) }
+
   Network { conditions: Map.of(members, name => (name, Condition {})) }
 }
 
@@ -60,6 +72,10 @@ pub fn Network.heal(edit self) {
 }
 
 pub fn Network.send(edit self, take message: Message, now: Int) {
+  claim every other: Message {
+    if @carries(other) { other == message or (old self).carries(other) }
+  }
+
   arrives = now + (travel_time(@conditions, message) else return)
 
   // Nodes repeat a request until it's answered, and copies would pile up on a slow link.
@@ -70,6 +86,8 @@ pub fn Network.send(edit self, take message: Message, now: Int) {
 pub fn Network.next_arrival(self) -> Int? { @in_flight.map(packet => packet.arrives).min() }
 
 pub fn Network.take_arrivals(edit self, now: Int) -> List<Message> {
+  claim every message in result { (old self).carries(message) }
+
   var arrived = List<Message>()
   for packet in take replace(edit @in_flight, []) {
     if packet.arrives <= now { arrived.push(take packet.message) } else { @in_flight.push(packet) }

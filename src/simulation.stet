@@ -46,8 +46,8 @@ pub fn Simulation.perform(edit self, command: Command) {
     :write(count) => @cluster.write(count)
     :elect(name) => @cluster.elect(name)
     :fault(fault, names) => for name in names { @cluster.apply(fault, name) }
-    :partition(names) => @cluster.network.partition(names)
-    :heal => @cluster.network.heal()
+    :partition(names) => @cluster.partition(names)
+    :heal => @cluster.heal()
     :wait(ticks) => @wait(ticks)
     :status => {
       @cluster.show_status()

@@ -16,7 +16,7 @@ test "a slow voter is replaced long before the backlog clears" {
   simulation.admin.queue_replacement("c", "d")
   simulation.wait(8)
   expect simulation.states() == ["step 1 (add d) is finished", "step 2 (remove c) is finished"]
-  expect simulation.cluster.nodes["b"].log.size() == 0 and simulation.cluster.now == 8
+  expect simulation.cluster.group.nodes["b"].log.size() == 0 and simulation.cluster.now == 8
 }
 
 test "a voter stays if its replacement is refused" {
@@ -33,18 +33,18 @@ test "a step that a failover undid can come back with the next one" {
   var simulation = Simulation(names("abc"), [])
   simulation.admin.queue(:remove("b"))
   simulation.wait(2)
-  simulation.cluster.network.partition(["a"])
+  simulation.cluster.partition(["a"])
   simulation.cluster.elect("b")
   simulation.wait(2)
 
   // b has won, but its configuration never spreads. So it mustn't refuse to remove itself.
-  simulation.cluster.network.partition(["b"])
+  simulation.cluster.partition(["b"])
   simulation.wait(none)
   expect simulation.cluster.transcript.text.contains("is undone by b's election")
   expect simulation.admin.steps[0].state is :blocked(_)
 
   simulation.cluster.apply(:crash, "b")
-  simulation.cluster.network.heal()
+  simulation.cluster.heal()
   for _ in 0..2 {
     simulation.cluster.elect("a")
     simulation.wait(none)
@@ -82,15 +82,15 @@ fn Simulation.act_at_random(edit self, edit rng: random.Rng) {
   match rng.below(12) {
     // Chance alone seldom brings a failover at the worst moment.
     0..=5 if is_spreading and @cluster.primary() is some(primary) => {
-      @cluster.network.partition([copy primary.name])
+      @cluster.partition([copy primary.name])
       @cluster.elect(name)
     }
     0 => @admin.queue(if rng.chance(0.5) { :add(name) } else { :remove(name) })
     1 => @admin.queue_replacement(name, other)
     2 => @cluster.write(Size(rng.below(150)))
     3 | 4 => @cluster.elect(name)
-    5 => @cluster.network.partition([name, other])
-    6 | 7 => @cluster.network.heal()
+    5 => @cluster.partition([name, other])
+    6 | 7 => @cluster.heal()
     else => @cluster.apply(faults[rng.below(faults.size)], name)
   }
 
@@ -109,7 +109,7 @@ test "whatever fails, the voters are what the steps' states say, and every step 
       simulation.check_voters(voters)
     }
 
-    simulation.cluster.network.heal()
+    simulation.cluster.heal()
     for name in names(everyone) {
       simulation.cluster.apply(:restart, name)
       simulation.cluster.apply(:resume, name)
