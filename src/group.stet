@@ -4,6 +4,7 @@
 // `past` is only there for the proofs. Each method shows that its node acted lawfully, and
 // src/safety has the rest of the argument.
 import ./config { Change, Config, Name, Term }
+import ./log { Position }
 import ./message { Message }
 import ./node { Event, Node, Outcome, has_granted }
 import ./safety/conduct { all_fit, bid_of, is_lawful, message_fits, node_fits, record, supports }
@@ -27,11 +28,21 @@ pub type Group { pub readonly nodes: Map<Name, Node>, past: ProofOnly<History> }
     }
   }
 
+pub spec fn Group.has(self, node: Node) -> Bool { identical(@nodes.get(node.name), some(node)) }
+
 // The node that won this term, whether or not it's still the primary.
 pub spec fn Group.primary_of(self, term: Term) -> Name? { @past.primary_of(term) }
 
 // This is true of every message that a node has sent.
 pub spec fn Group.may_arrive(self, message: Message) -> Bool { message_fits(@past, message) }
+
+// An entry's index and term identify it, and all that comes before it, on every node.
+pub proof fn logs_match(group: Group, a: Node, b: Node, entry: Position) {
+  require group.has(a), group.has(b), a.log.has(entry), b.log.has(entry)
+  claim a.log.entries[..entry.index] == b.log.entries[..entry.index]
+
+  conduct.node_logs_match(group.past, a, b, entry)
+}
 
 pub fn Group.new(voters: [Name], members: [Name]) -> Group {
   require not voters.is_empty()

@@ -31,6 +31,12 @@ pub fn Log.has(self, position: Position) -> Bool {
 
 pub fn Log.add(edit self, term: Term, count: Size) { @entries.grow_by(count, term) }
 
+// Whether this log is the earlier one, followed by any number of entries of this term.
+pub spec fn Log.continues(self, earlier: Log, term: Term) -> Bool {
+  earlier.entries.is_prefix_of(@entries)
+    and every at in earlier.size()..@size() { @entries[at] == term }
+}
+
 // The last entry that this log could share with one that ends at `end`.
 pub fn Log.last_possible_match(self, end: Position) -> Position {
   @position(@entries.first_items(end.index).partition_point(term => term <= end.term))
@@ -43,6 +49,10 @@ pub fn Log.merge(edit self, start: Size, entries: [Term]) -> Size {
   claim @entries.size >= start + entries.size
   claim every i in 0..start { @entries[i] == (old @entries)[i] }
   claim every i, term in entries { @entries[start + i] == term }
+
+  // If the log changes at all, it ends with these entries, and isn't just the old one cut short.
+  claim @entries == old @entries
+    or @entries.size == start + entries.size and not @entries.is_prefix_of(old @entries)
 
   // A late or repeated message removes nothing.
   claim if every i, term in entries { ((old @entries).get(start + i) else term) == term } {

@@ -106,7 +106,8 @@ pub spec fn Node.is_new(self, config: Config, first_primary: Name) -> Bool {
     and match @role {
       :follower => true
       :candidate(_) => false
-      :primary(primary) => @name == first_primary and primary.confirmed == [@name]
+      :primary(primary) =>
+        @name == first_primary and primary.confirmed == [@name] and primary.opening == 0
     }
 }
 
@@ -248,7 +249,9 @@ pub fn Node.receive(edit self, message: Message, edit events: List<Event>) -> Me
     }
     :vote(config, vote) => {
       @count_vote(message.from, vote, edit events)
-      @adopt_if_newer(config, edit events)
+
+      // A voter that has a newer configuration always refuses.
+      if vote is :refused(_) { @adopt_if_newer(config, edit events) }
       return none
     }
     :config(config, round) => {
@@ -351,16 +354,19 @@ fn Node.count_vote(edit self, voter: Name, vote: Vote, edit events: List<Event>)
   if election.answered.has(voter) { return }
   election.answered.push(voter)
   match vote {
-    :granted => election.granted.push(voter)
+    :granted => {
+      election.granted.push(voter)
+      if @config.is_majority(election.granted) { @take_office(edit events) }
+    }
     :refused(objection) => events.push(:vote_refused(voter, objection))
   }
-
-  if @config.is_majority(election.granted) { @take_office(edit events) }
 }
 
 // Reissuing the configuration makes it newer than any that an earlier primary left half spread.
 fn Node.take_office(edit self, edit events: List<Event>) {
   proved require @role is :candidate(election) and @config.is_majority(election.granted)
+  claim @log.entries == (old @log).entries + [@term]
+  claim @role is :primary(primary) and primary.opening == @log.size()
 
   @config = @config.reissued(@term)
 
@@ -398,6 +404,10 @@ fn Node.commit(edit self, edit events: List<Event>) {
 
 fn Node.store(edit self, previous: Position, entries: [Term], edit events: List<Event>) -> Body {
   proved require @role is :follower
+  claim @log == old @log
+    or (old @log).has(previous)
+      and @log.entries == (old @log).entries[..previous.index] + entries
+      and not @log.entries.is_prefix_of((old @log).entries)
 
   if not @log.has(previous) { return :log_differs(@log.last_possible_match(previous)) }
   dropped = @log.merge(previous.index, entries)

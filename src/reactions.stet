@@ -7,6 +7,7 @@ pub spec fn is_reaction(before: Node, message: Message, after: Node, answer: Mes
     and after.term == max(before.term, message.term)
     and not after.config.stamp.is_older_than(before.config.stamp)
     and vote_reacts(before, message, after)
+    and log_reacts(before, message, after)
     and role_reacts(before, message, after)
     and if answer is some(sent) { is_answer(message, after, sent) }
 }
@@ -22,6 +23,20 @@ spec fn vote_reacts(before: Node, message: Message, after: Node) -> Bool {
       and not log_end.is_behind(before.log.end())
 }
 
+spec fn log_reacts(before: Node, message: Message, after: Node) -> Bool {
+  if after.role is :primary(primary) and before.role is :candidate(_) {
+    after.log.entries == before.log.entries + [after.term] and primary.opening == after.log.size()
+  } else {
+    after.log == before.log
+      or after.role is :follower
+        and after.term == message.term
+        and message.body is :entries(previous, entries)
+        and before.log.has(previous)
+        and after.log.entries == before.log.entries[..previous.index] + entries
+        and not after.log.entries.is_prefix_of(before.log.entries)
+  }
+}
+
 spec fn role_reacts(before: Node, message: Message, after: Node) -> Bool {
   match (before.role, after.role) {
     (_, :follower) => after.config == before.config or message.body.shows(after.config)
@@ -35,6 +50,7 @@ spec fn role_reacts(before: Node, message: Message, after: Node) -> Bool {
         and primary.confirmed == [after.name]
     }
     (:primary(primary), :primary(next)) => after.config == before.config
+      and next.opening == primary.opening
       and every name in next.confirmed {
         primary.confirmed.has(name)
           or name == message.from

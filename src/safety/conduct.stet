@@ -3,15 +3,18 @@
 part messages, recording
 
 import ../config { Config, Name, Stamp, Term, differ_by_at_most_one }
+import ../log { Log, Position }
 import ../message { Message }
 import ../node { Election, Node, has_granted, is_reaction }
 import ../primary { Primary }
 import ./history {
-  Bid, History, Pledge, Reign, pledging_is_sound, reigning_is_sound, stays_settled,
-  term_has_one_winner,
+  Bid, History, Pledge, Reign, agree, entry_is_a_copy, has_entry, logs_match, stays_explained,
+  pledging_is_sound, reigning_is_sound, stays_settled, term_has_one_winner,
 }
 
-pub spec fn bid_of(node: Node) -> Bid { Bid { candidate: node.name, config: node.config } }
+pub spec fn bid_of(node: Node) -> Bid {
+  Bid { candidate: node.name, config: node.config, log_end: node.log.end() }
+}
 
 // A new cluster's nodes count as having voted in term 1, though there was no election.
 spec fn vote_fits(history: History, node: Node) -> Bool {
@@ -35,6 +38,8 @@ spec fn primary_fits(history: History, node: Node, primary: Primary) -> Bool {
   history.reigns.get(node.term) is some(reign)
     and reign.bid.candidate == node.name
     and reign.latest == node.config
+    and reign.log == node.log
+    and reign.opening == primary.opening
     and every name in primary.confirmed { history.has_confirmed(name, node.config.stamp) }
 }
 
@@ -53,6 +58,8 @@ pub spec fn node_fits(history: History, node: Node) -> Bool {
     and history.is_kept_by(node.name, node.term)
     and history.pledge(node.name, node.term).stamp == node.config.stamp
     and history.is_issued(node.config)
+    and history.explains(node.log.entries)
+    and (every written in node.log.entries { written <= node.term })
     and vote_fits(history, node)
     and wins_fit(history, node)
     and match node.role {
@@ -67,16 +74,19 @@ pub spec fn message_fits(history: History, message: Message) -> Bool {
   opaque
   spec vote = history.pledge(message.from, message.term).vote
   message.from != message.to and match message.body {
-    :vote_request(config, _) => message.term > 1
+    :vote_request(config, log_end) => message.term > 1
       and history.is_issued(config)
-      and vote == Bid { candidate: message.from, config }
+      and vote == Bid { candidate: message.from, config, log_end }
     :vote(config, answer) => history.is_issued(config)
       and (answer is :refused(_)
         or vote is not none and vote == history.pledge(message.to, message.term).vote)
     :config(config, _) => history.is_issued(config)
     :config_held(stamp, _) =>
       stamp.term != message.term or history.has_confirmed(message.from, stamp)
-    :entries(_, _) | :entries_held(_) | :log_differs(_) | :term_is_over => true
+    :entries(previous, entries) => history.reigns.get(message.term) is some(reign)
+      and reign.log.has(previous)
+      and entries.is_prefix_of(reign.log.entries[previous.index..])
+    :entries_held(_) | :log_differs(_) | :term_is_over => true
   }
 }
 
@@ -94,6 +104,7 @@ pub spec fn votes_lawfully(history: History, before: Node, after: Node) -> Bool 
       history.pledge(candidate, after.term).vote is some(bid)
         and bid.candidate == candidate
         and not bid.config.stamp.is_older_than(before.config.stamp)
+        and not bid.log_end.is_behind(before.log.end())
     }
   } else {
     after.term != before.term or after.voted_for == before.voted_for
@@ -128,6 +139,8 @@ pub spec fn takes_office_lawfully(
     and 2 * voters.count(voter => supports(history, before, after, voter)) > voters.size
     and after.config.voters == voters
     and primary.confirmed == [after.name]
+    and after.log.size() == before.log.size() + 1
+    and primary.opening == after.log.size()
 }
 
 pub spec fn serves_lawfully(history: History, before: Node, after: Node, primary: Primary) -> Bool {
@@ -135,6 +148,8 @@ pub spec fn serves_lawfully(history: History, before: Node, after: Node, primary
       or history.is_settled(before.config)
         and before.config.stamp.is_older_than(after.config.stamp)
         and differ_by_at_most_one(before.config.voters, after.config.voters))
+    and before.role is :primary(earlier)
+    and primary.opening == earlier.opening
     and every name in primary.confirmed {
       name == after.name or history.has_confirmed(name, after.config.stamp)
     }
@@ -144,21 +159,31 @@ spec fn stays_primary(before: Node, after: Node) -> Bool {
   before.role is :primary(_) and after.term == before.term
 }
 
+// A follower's log only changes by copying more of its primary's.
+pub spec fn stores_lawfully(history: History, before: Node, after: Node) -> Bool {
+  after.log == before.log
+    or history.reigns.get(after.term) is some(reign)
+      and after.log.entries.is_prefix_of(reign.log.entries)
+      and not after.log.entries.is_prefix_of(before.log.entries)
+}
+
 pub spec fn is_lawful(history: History, before: Node, after: Node) -> Bool {
   after.name == before.name
     and after.term >= before.term
     and not after.config.stamp.is_older_than(before.config.stamp)
     and votes_lawfully(history, before, after)
     and match after.role {
-      :follower => history.is_issued(after.config)
+      :follower => history.is_issued(after.config) and stores_lawfully(history, before, after)
       :candidate(election) => is_standing(before, after)
         and after.config == before.config
+        and after.log == before.log
         and every voter in election.granted { supports(history, before, after, voter) }
-      :primary(primary) => if stays_primary(before, after) {
-        serves_lawfully(history, before, after, primary)
-      } else {
-        takes_office_lawfully(history, before, after, primary)
-      }
+      :primary(primary) => after.log.continues(before.log, after.term)
+        and if stays_primary(before, after) {
+          serves_lawfully(history, before, after, primary)
+        } else {
+          takes_office_lawfully(history, before, after, primary)
+        }
     }
 }
 
@@ -189,13 +214,15 @@ spec fn electors(history: History, before: Node, after: Node) -> [Name] {
 spec fn reign_after(history: History, before: Node, after: Node) -> Reign {
   if stays_primary(before, after) and history.reigns.get(after.term) is some(reign) {
     spec previous = if after.config == reign.latest { reign.previous } else { reign.latest }
-    Reign { ..reign, latest: after.config, previous }
+    Reign { ..reign, latest: after.config, previous, log: after.log }
   } else {
     Reign {
       bid: bid_of(before),
       electors: electors(history, before, after),
       latest: after.config,
       previous: after.config,
+      log: after.log,
+      opening: after.log.size(),
     }
   }
 }
@@ -243,6 +270,7 @@ pub proof fn bystander_still_fits(history: History, later: History, actor: Name,
     unfold later.is_kept_by(node.name, node.term)
   }
 
+  stays_explained(history, later, node.log.entries, node.log.entries)
   prove vote_fits(later, node)
   prove wins_fit(later, node)
 }
@@ -265,7 +293,7 @@ proof fn reign_is_allowed(history: History, before: Node, after: Node) {
 
   spec middle = pledged(history, before, after)
 
-  require middle.is_sound(), history.leads_to(middle)
+  require history.is_sound(), middle.is_sound(), history.leads_to(middle)
 
   claim middle.allows_reign(after.term, reign_after(history, before, after))
   claim stays_primary(before, after) or history.reigns.get(after.term) is none
@@ -287,6 +315,14 @@ proof fn reign_is_allowed(history: History, before: Node, after: Node) {
     }
 
     term_has_one_winner(middle, bid_of(before), after.term, winners)
+    prove history.reigns.get(after.term) is none
+
+    // Nobody has written in this term yet.
+    prove every at, written in before.log.entries { written != after.term } by {
+      entry_is_a_copy(history, before.log.entries, Position { term: written, index: Size(at + 1) })
+    }
+
+    stays_explained(history, middle, before.log.entries, after.log.entries[..before.log.size()])
   }
 }
 
@@ -295,7 +331,9 @@ proof fn actor_still_fits(history: History, before: Node, after: Node) {
 
   spec later = history_after(history, before, after)
 
-  require history.leads_to(later),
+  require history.is_sound(),
+    later.is_sound(),
+    history.leads_to(later),
     pledged(history, before, after).is_kept_by(after.name, after.term)
 
   claim node_fits(later, after)
@@ -310,6 +348,14 @@ proof fn actor_still_fits(history: History, before: Node, after: Node) {
   }
 
   prove later.is_issued(after.config)
+  prove later.explains(after.log.entries) by {
+    if after.log == before.log {
+      stays_explained(history, later, before.log.entries, after.log.entries)
+    } else if later.reigns.get(after.term) is some(reign) {
+      stays_explained(later, later, reign.log.entries, after.log.entries)
+    }
+  }
+
   prove vote_fits(later, after)
   prove wins_fit(later, after)
   prove if after.role is :candidate(election) { candidate_fits(later, after, election) }

@@ -15,12 +15,23 @@ spec fn Pledge.leads_to(self, later: Pledge) -> Bool {
 }
 
 spec fn Reign.leads_to(self, later: Reign) -> Bool {
-  later.bid == @bid and later.electors == @electors
+  later.bid == @bid
+    and later.electors == @electors
+    and later.opening == @opening
+    and @log.entries.is_prefix_of(later.log.entries)
 }
 
 pub spec fn History.keeps_pledges_in(self, later: History) -> Bool {
   every name: Name {
     every term: Term { @pledge(name, term).leads_to(later.pledge(name, term)) }
+  }
+}
+
+pub spec fn History.keeps_reigns_in(self, later: History) -> Bool {
+  every term: Term {
+    if @reigns.get(term) is some(reign) {
+      later.reigns.get(term) is some(next) and reign.leads_to(next)
+    }
   }
 }
 
@@ -30,11 +41,7 @@ pub spec fn History.leads_to(self, later: History) -> Bool {
     and (every config: Config {
       if @is_issued(config) { later.is_issued(config) }
     })
-    and every term: Term {
-      if @reigns.get(term) is some(reign) {
-        later.reigns.get(term) is some(next) and reign.leads_to(next)
-      }
-    }
+    and @keeps_reigns_in(later)
 }
 
 pub proof fn stays_settled(history: History, later: History) {
@@ -132,18 +139,24 @@ pub proof fn pledging_is_sound(
   }
 
   prove every other: Term {
-    if history.reigns.get(other) is some(reign) { later.has_sound_configs(other, reign) }
+    if history.reigns.get(other) is some(reign) {
+      later.has_sound_configs(other, reign) and later.has_sound_log(other, reign)
+    }
   } by {
-    if history.reigns.get(other) is some(reign) { configs_stay_sound(history, later, other, reign) }
+    if history.reigns.get(other) is some(reign) {
+      configs_stay_sound(history, later, other, reign)
+      stays_explained(history, later, reign.log.entries, reign.log.entries)
+    }
   }
 }
 
 // Whether a primary may take office with this record of its term, or update the record to this.
 pub spec fn History.allows_reign(self, term: Term, next: Reign) -> Bool {
-  next.latest.stamp.term == term and match @reigns.get(term) {
+  next.latest.stamp.term == term and next.has_log_of(term) and match @reigns.get(term) {
     none => @has_won(next.bid, term, next.electors)
       and next.latest.voters == next.bid.config.voters
       and next.previous == next.latest
+      and @explains(next.log.entries[..max(next.opening - 1, 0)])
     some(reign) => reign.leads_to(next)
       and if next.latest == reign.latest {
         next.previous == reign.previous
@@ -192,6 +205,23 @@ proof fn new_configs_are_sound(history: History, term: Term, next: Reign) {
   }
 }
 
+proof fn logs_stay_sound(history: History, term: Term, next: Reign, other: Term) {
+  require history.is_sound(), history.allows_reign(term, next)
+
+  spec later = history.with_reign(term, next)
+  claim if later.reigns.get(other) is some(reign) { later.has_sound_log(other, reign) }
+
+  prove history.keeps_reigns_in(later)
+  if history.reigns.get(other) is some(reign) {
+    stays_explained(history, later, reign.log.entries, reign.log.entries)
+    if other == term { own_log_is_explained(later, term, next, reign.log.entries) }
+  } else if other == term {
+    spec inherited = next.log.entries[..max(next.opening - 1, 0)]
+    stays_explained(history, later, inherited, inherited)
+    own_log_is_explained(later, term, next, inherited)
+  }
+}
+
 pub proof fn reigning_is_sound(history: History, term: Term, next: Reign) {
   require history.is_sound(), history.allows_reign(term, next)
 
@@ -210,5 +240,11 @@ pub proof fn reigning_is_sound(history: History, term: Term, next: Reign) {
     if later.reigns.get(other) is some(reign) { later.has_sound_configs(other, reign) }
   } by {
     if later.reigns.get(other) is some(reign) { configs_stay_sound(history, later, other, reign) }
+  }
+
+  prove every other: Term {
+    if later.reigns.get(other) is some(reign) { later.has_sound_log(other, reign) }
+  } by {
+    logs_stay_sound(history, term, next, other)
   }
 }

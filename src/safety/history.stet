@@ -3,12 +3,13 @@
 // A history records what each node stood by in each term, and what each term's primary did. The
 // facts in `is_sound` are simple enough for any one node to keep, and the theorems follow from
 // them.
-part elections, growth
+part elections, logs, growth
 
 import ../config { Config, Name, Stamp, Term, differ_by_at_most_one, majorities_overlap }
+import ../log { Log, Position }
 
 // What a candidate shows the voters.
-pub data Bid { candidate: Name, config: Config }
+pub data Bid { candidate: Name, config: Config, log_end: Position }
 
 // A node's vote in one term, and the last configuration that it had in that term.
 pub data Pledge { vote: Bid?, stamp: Stamp }
@@ -19,6 +20,8 @@ pub data Reign {
   electors: List<Name>,
   latest: Config,
   previous: Config,  // The one before the latest step, or the latest if there has been none.
+  log: Log,
+  opening: Size,
 }
 
 pub spec data History { pledges: SpecMap<(Name, Term), Pledge>, reigns: SpecMap<Term, Reign> }
@@ -109,8 +112,14 @@ spec fn History.votes_respect_configs(self) -> Bool {
   }
 }
 
+spec fn History.has_sound_log(self, term: Term, reign: Reign) -> Bool {
+  reign.has_log_of(term) and @explains(reign.log.entries)
+}
+
 pub spec fn History.is_sound(self) -> Bool {
   @votes_respect_configs() and every term: Term {
-    if @reigns.get(term) is some(reign) { @has_sound_configs(term, reign) }
+    if @reigns.get(term) is some(reign) {
+      @has_sound_configs(term, reign) and @has_sound_log(term, reign)
+    }
   }
 }

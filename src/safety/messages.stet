@@ -17,12 +17,20 @@ pub proof fn receiving_is_lawful(
   answer: Message?,
 ) {
   require node_fits(history, before), message_fits(history, message), message.to == before.name
-  require is_reaction(before, message, after, answer)
+  require history.is_sound(), is_reaction(before, message, after, answer)
   claim is_lawful(history, before, after)
 
   unfold node_fits(history, before)
   unfold message_fits(history, message)
   prove votes_lawfully(history, before, after)
+  if message.body is :entries(previous, _) and history.reigns.get(message.term) is some(reign) {
+    if previous.index > 0 and before.log.has(previous) {
+      logs_match(history, before.log.entries, reign.log.entries, previous)
+    }
+  }
+
+  prove if after.role is :follower { stores_lawfully(history, before, after) }
+
   if before.role is :candidate(election) and after.term == before.term {
     prove every voter: Name {
       if has_granted(voter, election, message, after.term) {

@@ -50,12 +50,23 @@ pub fn record(
   history = proof_only(later)
 }
 
+pub proof fn node_logs_match(history: History, a: Node, b: Node, entry: Position) {
+  require node_fits(history, a), node_fits(history, b), a.log.has(entry), b.log.has(entry)
+  claim a.log.entries[..entry.index] == b.log.entries[..entry.index]
+
+  unfold node_fits(history, a)
+  unfold node_fits(history, b)
+  if entry.index > 0 { logs_match(history, a.log.entries, b.log.entries, entry) }
+}
+
 pub spec fn first_history(config: Config, primary: Name) -> History {
   spec reign = Reign {
-    bid: Bid { candidate: primary, config },
+    bid: Bid { candidate: primary, config, log_end: Log.empty().end() },
     electors: [],
     latest: config,
     previous: config,
+    log: Log.empty(),
+    opening: 0,
   }
 
   History { pledges: SpecMap(), reigns: SpecMap<Term, Reign>().with_entry(1, reign) }
@@ -72,5 +83,6 @@ pub proof fn new_nodes_fit(config: Config, primary: Name, nodes: Map<Name, Node>
   prove every _, node in nodes { node_fits(history, node) } by {
     unfold node_fits(history, node)
     unfold history.is_kept_by(node.name, node.term)
+    unfold history.explains(node.log.entries)
   }
 }
