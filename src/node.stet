@@ -106,8 +106,10 @@ pub spec fn Node.is_new(self, config: Config, first_primary: Name) -> Bool {
     and match @role {
       :follower => true
       :candidate(_) => false
-      :primary(primary) =>
-        @name == first_primary and primary.confirmed == [@name] and primary.opening == 0
+      :primary(primary) => @name == first_primary
+        and primary.confirmed == [@name]
+        and primary.opening == 0
+        and every name: Name { primary.held_by(name) == 0 }
     }
 }
 

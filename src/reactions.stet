@@ -48,9 +48,16 @@ spec fn role_reacts(before: Node, message: Message, after: Node) -> Bool {
       2 * voters.count(voter => has_granted(voter, election, message, after.term)) > voters.size
         and after.config.voters == voters
         and primary.confirmed == [after.name]
+        and every name: Name { name == after.name or primary.held_by(name) == 0 }
     }
     (:primary(primary), :primary(next)) => after.config == before.config
       and next.opening == primary.opening
+      and (every name: Name {
+        next.held_by(name) == primary.held_by(name)
+          or name == message.from
+            and message.term == after.term
+            and message.body == :entries_held(next.held_by(name))
+      })
       and every name in next.confirmed {
         primary.confirmed.has(name)
           or name == message.from
@@ -71,7 +78,12 @@ spec fn is_answer(message: Message, node: Node, answer: Message) -> Bool {
         and message.term == node.term
         and (vote is :refused(_) or node.voted_for == message.from)
       :config_held(stamp, _) => stamp == node.config.stamp
-      :entries_held(_) | :log_differs(_) | :term_is_over => true
+      :entries_held(up_to) => message.body is :entries(previous, entries)
+        and message.term == node.term
+        and up_to == previous.index + entries.size
+        and node.log.has(previous)
+        and entries.is_prefix_of(node.log.entries[previous.index..])
+      :log_differs(_) | :term_is_over => true
       :vote_request(_, _) | :config(_, _) | :entries(_, _) => false
     }
 }

@@ -9,7 +9,8 @@ import ../node { Election, Node, has_granted, is_reaction }
 import ../primary { Primary }
 import ./history {
   Bid, History, Pledge, Reign, agree, entry_is_a_copy, has_entry, logs_match, stays_explained,
-  pledging_is_sound, reigning_is_sound, stays_settled, term_has_one_winner,
+  end_is_last, log_stays_kept, stays_acknowledged, pledging_is_sound, reigning_is_sound,
+  stays_settled, term_has_one_winner,
 }
 
 pub spec fn bid_of(node: Node) -> Bid {
@@ -40,7 +41,10 @@ spec fn primary_fits(history: History, node: Node, primary: Primary) -> Bool {
     and reign.latest == node.config
     and reign.log == node.log
     and reign.opening == primary.opening
-    and every name in primary.confirmed { history.has_confirmed(name, node.config.stamp) }
+    and (every name in primary.confirmed { history.has_confirmed(name, node.config.stamp) })
+    and every name: Name {
+      history.has_acknowledged(name, node.term, primary.held_by(name))
+    }
 }
 
 // A node has only won terms that it has reached, and isn't still standing in.
@@ -56,7 +60,9 @@ pub spec fn node_fits(history: History, node: Node) -> Bool {
   opaque
   node.config.stamp.term >= 1
     and history.is_kept_by(node.name, node.term)
+    and history.log_is_kept_by(node.name, node.term)
     and history.pledge(node.name, node.term).stamp == node.config.stamp
+    and history.pledge(node.name, node.term).log == node.log
     and history.is_issued(node.config)
     and history.explains(node.log.entries)
     and (every written in node.log.entries { written <= node.term })
@@ -86,7 +92,8 @@ pub spec fn message_fits(history: History, message: Message) -> Bool {
     :entries(previous, entries) => history.reigns.get(message.term) is some(reign)
       and reign.log.has(previous)
       and entries.is_prefix_of(reign.log.entries[previous.index..])
-    :entries_held(_) | :log_differs(_) | :term_is_over => true
+    :entries_held(up_to) => history.has_acknowledged(message.from, message.term, up_to)
+    :log_differs(_) | :term_is_over => true
   }
 }
 
@@ -139,6 +146,7 @@ pub spec fn takes_office_lawfully(
     and 2 * voters.count(voter => supports(history, before, after, voter)) > voters.size
     and after.config.voters == voters
     and primary.confirmed == [after.name]
+    and (every name: Name { name == after.name or primary.held_by(name) == 0 })
     and after.log.size() == before.log.size() + 1
     and primary.opening == after.log.size()
 }
@@ -150,6 +158,9 @@ pub spec fn serves_lawfully(history: History, before: Node, after: Node, primary
         and differ_by_at_most_one(before.config.voters, after.config.voters))
     and before.role is :primary(earlier)
     and primary.opening == earlier.opening
+    and (every name: Name {
+      name == after.name or history.has_acknowledged(name, after.term, primary.held_by(name))
+    })
     and every name in primary.confirmed {
       name == after.name or history.has_confirmed(name, after.config.stamp)
     }
@@ -200,7 +211,7 @@ spec fn pledge_after(history: History, before: Node, after: Node) -> Pledge {
     history.pledge(after.name, after.term).vote
   }
 
-  Pledge { vote, stamp: after.config.stamp }
+  Pledge { vote, stamp: after.config.stamp, log: after.log }
 }
 
 spec fn pledged(history: History, before: Node, after: Node) -> History {
@@ -257,10 +268,16 @@ pub proof fn message_still_fits(history: History, later: History, message: Messa
 
   unfold message_fits(history, message)
   unfold message_fits(later, message)
+  if message.body is :entries_held(up_to) {
+    stays_acknowledged(history, later, message.from, message.term, up_to)
+  }
 }
 
 pub proof fn bystander_still_fits(history: History, later: History, actor: Name, node: Node) {
-  require is_grown_by(history, later, actor), node_fits(history, node), node.name != actor
+  require history.is_sound(),
+    is_grown_by(history, later, actor),
+    node_fits(history, node),
+    node.name != actor
   claim node_fits(later, node)
 
   unfold node_fits(history, node)
@@ -273,10 +290,38 @@ pub proof fn bystander_still_fits(history: History, later: History, actor: Name,
   stays_explained(history, later, node.log.entries, node.log.entries)
   prove vote_fits(later, node)
   prove wins_fit(later, node)
+  log_stays_kept(history, later, node.name, node.term)
+  if node.role is :primary(primary) {
+    prove every name: Name {
+      later.has_acknowledged(name, node.term, primary.held_by(name))
+    } by {
+      stays_acknowledged(history, later, name, node.term, primary.held_by(name))
+    }
+  }
+}
+
+// An entry is only dropped for a primary that doesn't have it.
+proof fn dropping_is_allowed(history: History, before: Node, after: Node, entry: Position) {
+  require history.is_sound(), node_fits(history, before), is_lawful(history, before, after)
+  require has_entry(before.log.entries, entry), not has_entry(after.log.entries, entry)
+  claim entry.term < after.term, history.is_passed_over(entry, after.term)
+
+  unfold node_fits(history, before)
+  prove after.role is :follower
+  if history.reigns.get(after.term) is some(reign) {
+    if has_entry(reign.log.entries, entry) {
+      logs_match(history, before.log.entries, reign.log.entries, entry)
+      prove after.log.entries.is_prefix_of(before.log.entries)
+    }
+
+    entry_is_a_copy(history, before.log.entries, entry)
+    prove entry.term < after.term and not reign.inherits(entry)
+    unfold history.is_passed_over(entry, after.term)
+  }
 }
 
 proof fn pledge_is_allowed(history: History, before: Node, after: Node) {
-  require node_fits(history, before), is_lawful(history, before, after)
+  require history.is_sound(), node_fits(history, before), is_lawful(history, before, after)
   claim history.allows_pledge(
     after.name,
     before.term,
@@ -286,6 +331,19 @@ proof fn pledge_is_allowed(history: History, before: Node, after: Node) {
 
   unfold node_fits(history, before)
   unfold history.is_kept_by(before.name, before.term)
+  prove every entry: Position {
+    if has_entry(before.log.entries, entry) { not before.log.end().is_behind(entry) }
+  } by {
+    end_is_last(history, before.log, entry)
+  }
+
+  prove every entry: Position {
+    if has_entry(before.log.entries, entry) and not has_entry(after.log.entries, entry) {
+      entry.term < after.term and history.is_passed_over(entry, after.term)
+    }
+  } by {
+    dropping_is_allowed(history, before, after, entry)
+  }
 }
 
 proof fn reign_is_allowed(history: History, before: Node, after: Node) {
@@ -326,6 +384,30 @@ proof fn reign_is_allowed(history: History, before: Node, after: Node) {
   }
 }
 
+proof fn counts_are_acknowledged(
+  history: History,
+  before: Node,
+  after: Node,
+  primary: Primary,
+  name: Name,
+) {
+  require is_lawful(history, before, after), after.role is :primary(own) and identical(own, primary)
+
+  spec later = history_after(history, before, after)
+
+  require history.leads_to(later),
+    later.reigns.get(after.term) is some(reign) and reign.has_log_of(after.term)
+
+  claim later.has_acknowledged(name, after.term, primary.held_by(name))
+
+  if name != after.name and stays_primary(before, after) {
+    stays_acknowledged(history, later, name, after.term, primary.held_by(name))
+  } else {
+    unfold history_after(history, before, after)
+    unfold later.has_acknowledged(name, after.term, primary.held_by(name))
+  }
+}
+
 proof fn actor_still_fits(history: History, before: Node, after: Node) {
   require node_fits(history, before), is_lawful(history, before, after)
 
@@ -335,6 +417,7 @@ proof fn actor_still_fits(history: History, before: Node, after: Node) {
     later.is_sound(),
     history.leads_to(later),
     pledged(history, before, after).is_kept_by(after.name, after.term)
+  require later.log_is_kept_by(after.name, after.term)
 
   claim node_fits(later, after)
 
@@ -358,6 +441,14 @@ proof fn actor_still_fits(history: History, before: Node, after: Node) {
 
   prove vote_fits(later, after)
   prove wins_fit(later, after)
+  if after.role is :primary(primary) {
+    prove every name: Name {
+      later.has_acknowledged(name, after.term, primary.held_by(name))
+    } by {
+      counts_are_acknowledged(history, before, after, primary, name)
+    }
+  }
+
   prove if after.role is :candidate(election) { candidate_fits(later, after, election) }
   prove if after.role is :primary(primary) { primary_fits(later, after, primary) }
 }
@@ -370,7 +461,11 @@ pub proof fn lawful_change_is_sound(history: History, before: Node, after: Node)
 
   spec middle = pledged(history, before, after)
   unfold history_after(history, before, after)
-  prove history.is_kept_by(before.name, before.term) by { unfold node_fits(history, before) }
+  prove history.is_kept_by(before.name, before.term)
+      and history.log_is_kept_by(before.name, before.term) by {
+    unfold node_fits(history, before)
+  }
+
   pledge_is_allowed(history, before, after)
   pledging_is_sound(
     history,
@@ -382,6 +477,7 @@ pub proof fn lawful_change_is_sound(history: History, before: Node, after: Node)
   if after.role is :primary(_) {
     reign_is_allowed(history, before, after)
     reigning_is_sound(middle, after.term, reign_after(history, before, after))
+    log_stays_kept(middle, later, after.name, after.term)
     prove reign_after(history, before, after).bid.candidate == after.name by {
       unfold node_fits(history, before)
     }

@@ -23,7 +23,10 @@ spec fn Reign.leads_to(self, later: Reign) -> Bool {
 
 pub spec fn History.keeps_pledges_in(self, later: History) -> Bool {
   every name: Name {
-    every term: Term { @pledge(name, term).leads_to(later.pledge(name, term)) }
+    (every term: Term { @pledge(name, term).leads_to(later.pledge(name, term)) })
+      and every entry: Position {
+        if @has_held(name, entry) { later.has_held(name, entry) }
+      }
   }
 }
 
@@ -107,10 +110,97 @@ pub spec fn History.allows_pledge(
   spec before = @pledge(name, from)
   from <= term
     and not pledge.stamp.is_older_than(before.stamp)
+    and (every entry: Position {
+      if has_entry(before.log.entries, entry) and not has_entry(pledge.log.entries, entry) {
+        entry.term < term and @is_passed_over(entry, term)
+      }
+    })
     and (pledge.vote == @pledge(name, term).vote
       or @pledge(name, term).vote is none
         and pledge.vote is some(bid)
-        and not bid.config.stamp.is_older_than(before.stamp))
+        and not bid.config.stamp.is_older_than(before.stamp)
+        and every entry: Position {
+          if has_entry(before.log.entries, entry) { not bid.log_end.is_behind(entry) }
+        })
+}
+
+proof fn pledging_keeps_log(history: History, name: Name, from: Term, term: Term, pledge: Pledge) {
+  require history.is_sound(), history.log_is_kept_by(name, from)
+  require history.allows_pledge(name, from, term, pledge)
+
+  spec later = history.with_pledge(name, term, pledge)
+  claim later.log_is_kept_by(name, term)
+  claim every entry: Position {
+    if history.has_held(name, entry) { later.has_held(name, entry) }
+  }
+
+  unfold history.log_is_kept_by(name, from)
+  prove every entry: Position {
+    if history.is_passed_over(entry, from) or history.is_passed_over(entry, term) {
+      entry.term < term and later.is_passed_over(entry, term)
+    }
+  } by {
+    stays_passed_over(history, later, entry, from, term)
+    stays_passed_over(history, later, entry, term, term)
+    unfold later.is_passed_over(entry, term)
+  }
+
+  unfold later.log_is_kept_by(name, term)
+}
+
+proof fn new_vote_respects_log(
+  history: History,
+  name: Name,
+  from: Term,
+  term: Term,
+  pledge: Pledge,
+  entry: Position,
+) {
+  require history.is_sound(), history.log_is_kept_by(name, from)
+  require history.allows_pledge(name, from, term, pledge)
+  require history.pledge(name, term).vote is none, history.has_held(name, entry)
+  claim if pledge.vote is some(bid) {
+    not bid.log_end.is_behind(entry)
+      or history.is_passed_over(entry, term - 1)
+      or history.is_too_late(name, term)
+  }
+
+  unfold history.log_is_kept_by(name, from)
+  if history.reigns.get(term) is some(reign) {
+    unfold history.has_sound_configs(term, reign)
+    unfold history.has_won(reign.bid, term, reign.electors)
+    prove history.is_too_late(name, term)
+  } else {
+    unfold history.is_passed_over(entry, from)
+    unfold history.is_passed_over(entry, term - 1)
+  }
+}
+
+proof fn pledging_respects_logs(
+  history: History,
+  name: Name,
+  from: Term,
+  term: Term,
+  pledge: Pledge,
+  voter: Name,
+  voted_in: Term,
+  entry: Position,
+) {
+  require history.is_sound(), history.is_kept_by(name, from), history.log_is_kept_by(name, from)
+  require history.allows_pledge(name, from, term, pledge)
+
+  spec later = history.with_pledge(name, term, pledge)
+  claim later.vote_respects(voter, voted_in, entry)
+
+  prove history.vote_respects(voter, voted_in, entry) by { unfold history.votes_respect_logs() }
+  prove voted_in <= term or history.pledge(name, voted_in).vote is none by {
+    unfold history.is_kept_by(name, from)
+  }
+
+  stays_passed_over(history, later, entry, voted_in - 1, voted_in - 1)
+  if history.pledge(name, term).vote is none and history.has_held(name, entry) {
+    new_vote_respects_log(history, name, from, term, pledge, entry)
+  }
 }
 
 pub proof fn pledging_is_sound(
@@ -120,19 +210,29 @@ pub proof fn pledging_is_sound(
   term: Term,
   pledge: Pledge,
 ) {
-  require history.is_sound(), history.is_kept_by(name, from)
+  require history.is_sound(), history.is_kept_by(name, from), history.log_is_kept_by(name, from)
   require history.allows_pledge(name, from, term, pledge)
 
   spec later = history.with_pledge(name, term, pledge)
   claim history.leads_to(later)
-  claim later.is_kept_by(name, term)
+  claim later.is_kept_by(name, term), later.log_is_kept_by(name, term)
   claim later.is_sound()
 
   unfold history.is_kept_by(name, from)
+  pledging_keeps_log(history, name, from, term, pledge)
   prove history.keeps_pledges_in(later)
   stays_settled(history, later)
   prove history.leads_to(later)
   prove later.is_kept_by(name, term) by { unfold later.is_kept_by(name, term) }
+  prove every voter: Name {
+    every voted_in: Term {
+      every entry: Position { later.vote_respects(voter, voted_in, entry) }
+    }
+  } by {
+    pledging_respects_logs(history, name, from, term, pledge, voter, voted_in, entry)
+  }
+
+  prove later.votes_respect_logs() by { unfold later.votes_respect_logs() }
   prove later.votes_respect_configs() by {
     unfold history.votes_respect_configs()
     unfold later.votes_respect_configs()
@@ -157,6 +257,7 @@ pub spec fn History.allows_reign(self, term: Term, next: Reign) -> Bool {
       and next.latest.voters == next.bid.config.voters
       and next.previous == next.latest
       and @explains(next.log.entries[..max(next.opening - 1, 0)])
+      and term > 1
     some(reign) => reign.leads_to(next)
       and if next.latest == reign.latest {
         next.previous == reign.previous
@@ -231,6 +332,16 @@ pub proof fn reigning_is_sound(history: History, term: Term, next: Reign) {
 
   reigning_takes_nothing_back(history, term, next)
   new_configs_are_sound(history, term, next)
+  prove every voter: Name {
+    every voted_in: Term {
+      every entry: Position { later.vote_respects(voter, voted_in, entry) }
+    }
+  } by {
+    prove history.vote_respects(voter, voted_in, entry) by { unfold history.votes_respect_logs() }
+    stays_passed_over(history, later, entry, voted_in - 1, voted_in - 1)
+  }
+
+  prove later.votes_respect_logs() by { unfold later.votes_respect_logs() }
   prove later.votes_respect_configs() by {
     unfold history.votes_respect_configs()
     unfold later.votes_respect_configs()

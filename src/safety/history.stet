@@ -3,7 +3,7 @@
 // A history records what each node stood by in each term, and what each term's primary did. The
 // facts in `is_sound` are simple enough for any one node to keep, and the theorems follow from
 // them.
-part elections, logs, growth
+part elections, logs, holding, growth
 
 import ../config { Config, Name, Stamp, Term, differ_by_at_most_one, majorities_overlap }
 import ../log { Log, Position }
@@ -11,8 +11,8 @@ import ../log { Log, Position }
 // What a candidate shows the voters.
 pub data Bid { candidate: Name, config: Config, log_end: Position }
 
-// A node's vote in one term, and the last configuration that it had in that term.
-pub data Pledge { vote: Bid?, stamp: Stamp }
+// A node's vote in one term, and the last configuration and log that it had in that term.
+pub data Pledge { vote: Bid?, stamp: Stamp, log: Log }
 
 // The term of one primary.
 pub data Reign {
@@ -27,7 +27,8 @@ pub data Reign {
 pub spec data History { pledges: SpecMap<(Name, Term), Pledge>, reigns: SpecMap<Term, Reign> }
 
 pub spec fn History.pledge(self, name: Name, term: Term) -> Pledge {
-  @pledges.get((name, term)) else Pledge { vote: none, stamp: Stamp { term: 1, version: 1 } }
+  @pledges.get((name, term))
+    else Pledge { vote: none, stamp: Stamp { term: 1, version: 1 }, log: Log.empty() }
 }
 
 pub spec fn History.primary_of(self, term: Term) -> Name? { @reigns.get(term)?.bid.candidate }
@@ -84,7 +85,7 @@ spec fn History.has_settled_in(self, term: Term, voters: [Name]) -> Bool {
 
 spec fn History.has_sound_configs(self, term: Term, reign: Reign) -> Bool {
   opaque
-  (term == 1 or @has_won(reign.bid, term, reign.electors))
+  (if term == 1 { reign.electors.is_empty() } else { @has_won(reign.bid, term, reign.electors) })
     and term >= 1
     and reign.latest.stamp.term == term
     and reign.previous.stamp.term == term
@@ -117,7 +118,7 @@ spec fn History.has_sound_log(self, term: Term, reign: Reign) -> Bool {
 }
 
 pub spec fn History.is_sound(self) -> Bool {
-  @votes_respect_configs() and every term: Term {
+  @votes_respect_configs() and @votes_respect_logs() and every term: Term {
     if @reigns.get(term) is some(reign) {
       @has_sound_configs(term, reign) and @has_sound_log(term, reign)
     }

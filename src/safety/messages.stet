@@ -52,11 +52,18 @@ pub proof fn answer_fits(
 
   spec later = history_after(history, before, after)
 
-  require node_fits(later, after)
+  require later.is_sound(), history.leads_to(later), node_fits(later, after)
 
   claim message_fits(later, answer)
 
   unfold node_fits(later, after)
   unfold message_fits(history, message)
   unfold message_fits(later, answer)
+  if answer.body is :entries_held(up_to) and message.body is :entries(previous, _) {
+    if previous.index > 0 and later.reigns.get(after.term) is some(reign) {
+      logs_match(later, after.log.entries, reign.log.entries, previous)
+    }
+
+    unfold later.has_acknowledged(after.name, after.term, up_to)
+  }
 }

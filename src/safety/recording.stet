@@ -80,9 +80,14 @@ pub proof fn new_nodes_fit(config: Config, primary: Name, nodes: Map<Name, Node>
   claim all_fit(history, nodes)
 
   prove history.is_sound()
+  prove every name: Name { history.has_acknowledged(name, 1, 0) } by {
+    unfold history.has_acknowledged(name, 1, 0)
+  }
+
   prove every _, node in nodes { node_fits(history, node) } by {
     unfold node_fits(history, node)
     unfold history.is_kept_by(node.name, node.term)
     unfold history.explains(node.log.entries)
+    unfold history.log_is_kept_by(node.name, node.term)
   }
 }

@@ -1,0 +1,109 @@
+// What it means to have acknowledged an entry. A node keeps it, and votes for no log that is behind
+// it, unless a later primary was elected without it.
+part of history
+
+// Whether a node had this entry before it left the term that the entry was written in.
+pub spec fn History.has_held(self, name: Name, entry: Position) -> Bool {
+  has_entry(@pledge(name, entry.term).log.entries, entry)
+}
+
+// Whether a node has held each entry that this term's primary wrote, up to an index.
+pub spec fn History.has_acknowledged(self, name: Name, term: Term, up_to: Size) -> Bool {
+  opaque
+  @reigns.get(term) is some(reign) and up_to <= reign.log.size() and every index: Size {
+    if max(reign.opening, 1) <= index <= up_to { @has_held(name, Position { term, index }) }
+  }
+}
+
+pub spec fn Reign.inherits(self, entry: Position) -> Bool {
+  entry.index < @opening and has_entry(@log.entries, entry)
+}
+
+pub spec fn History.is_passed_over(self, entry: Position, by_term: Int) -> Bool {
+  opaque
+  any term: Term {
+    entry.term < term <= by_term and @reigns.get(term) is some(reign) and not reign.inherits(entry)
+  }
+}
+
+// A vote that comes after the election is over counts for nothing.
+spec fn History.is_too_late(self, name: Name, term: Term) -> Bool {
+  @reigns.get(term) is some(reign) and not reign.electors.has(name)
+}
+
+spec fn History.vote_respects(self, name: Name, term: Term, entry: Position) -> Bool {
+  if entry.term < term and @has_held(name, entry) and @pledge(name, term).vote is some(bid) {
+    not bid.log_end.is_behind(entry) or @is_passed_over(entry, term - 1) or @is_too_late(name, term)
+  }
+}
+
+spec fn History.votes_respect_logs(self) -> Bool {
+  opaque
+  every name: Name {
+    every term: Term {
+      every entry: Position { @vote_respects(name, term, entry) }
+    }
+  }
+}
+
+// Whether a node that is now in this term still has what it held, or has good reason not to.
+pub spec fn History.log_is_kept_by(self, name: Name, term: Term) -> Bool {
+  opaque
+  every entry: Position {
+    if @has_held(name, entry) {
+      entry.term <= term
+        and (has_entry(@pledge(name, term).log.entries, entry) or @is_passed_over(entry, term))
+    }
+  }
+}
+
+pub proof fn stays_passed_over(
+  history: History,
+  later: History,
+  entry: Position,
+  by_term: Int,
+  by_later_term: Int,
+) {
+  require history.is_sound(), history.keeps_reigns_in(later), by_term <= by_later_term
+  claim if history.is_passed_over(entry, by_term) { later.is_passed_over(entry, by_later_term) }
+
+  unfold history.is_passed_over(entry, by_term)
+  unfold later.is_passed_over(entry, by_later_term)
+}
+
+pub proof fn stays_acknowledged(
+  history: History,
+  later: History,
+  name: Name,
+  term: Term,
+  up_to: Size,
+) {
+  require history.leads_to(later), history.has_acknowledged(name, term, up_to)
+  claim later.has_acknowledged(name, term, up_to)
+
+  unfold history.has_acknowledged(name, term, up_to)
+  unfold later.has_acknowledged(name, term, up_to)
+}
+
+pub proof fn log_stays_kept(history: History, later: History, name: Name, term: Term) {
+  require history.is_sound(), history.keeps_reigns_in(later), history.log_is_kept_by(name, term)
+  require every other: Term { later.pledge(name, other) == history.pledge(name, other) }
+  claim later.log_is_kept_by(name, term)
+
+  unfold history.log_is_kept_by(name, term)
+  prove every entry: Position {
+    if history.is_passed_over(entry, term) { later.is_passed_over(entry, term) }
+  } by {
+    stays_passed_over(history, later, entry, term, term)
+  }
+
+  unfold later.log_is_kept_by(name, term)
+}
+
+// Entries' terms never go down, so a log's end isn't behind any of its entries.
+pub proof fn end_is_last(history: History, log: Log, entry: Position) {
+  require history.is_sound(), history.explains(log.entries), has_entry(log.entries, entry)
+  claim not log.end().is_behind(entry)
+
+  entry_is_a_copy(history, log.entries, log.end())
+}
