@@ -12,13 +12,11 @@ import ./safety/history { History }
 
 pub type Group { pub readonly nodes: Map<Name, Node>, past: ProofOnly<History> }
   claim all_fit(@past, @nodes)
-  // No term has two primaries, even at different times.
-  claim every name, node in @nodes {
-    node.name == name and (node.role is not :primary(_) or @primary_of(node.term) == name)
-  }
+  // A term's primary is never changed, and what it has committed is never taken back.
   claim every method {
     every term: Term {
-      if (old self).primary_of(term) is some(name) { @primary_of(term) == name }
+      ((old self).primary_of(term) is none or @primary_of(term) == (old self).primary_of(term))
+        and (old self).committed_in(term).is_prefix_of(@committed_in(term))
     }
   }
   // A message that has been sent may arrive at any later time.
@@ -33,8 +31,32 @@ pub spec fn Group.has(self, node: Node) -> Bool { identical(@nodes.get(node.name
 // The node that won this term, whether or not it's still the primary.
 pub spec fn Group.primary_of(self, term: Term) -> Name? { @past.primary_of(term) }
 
+// The entries that this term's primary has called committed, whether or not it's still the primary.
+pub spec fn Group.committed_in(self, term: Term) -> [Term] { @past.committed_in(term) }
+
 // This is true of every message that a node has sent.
 pub spec fn Group.may_arrive(self, message: Message) -> Bool { message_fits(@past, message) }
+
+// No term has two primaries, even at different times, since `primary_of` never changes.
+pub proof fn term_has_one_primary(group: Group, node: Node) {
+  require group.has(node), node.role is :primary(_)
+  claim group.primary_of(node.term) == node.name
+
+  conduct.primary_has_all_commits(group.past, node, node.term)
+}
+
+// A committed write is never lost, however the voters change: it's on record from the moment that a
+// primary calls it committed, and every primary of that term or a later one has it in its log.
+pub proof fn committed_writes_are_kept(group: Group, node: Node, term: Term) {
+  require group.has(node), term <= node.term
+  claim if node.role is :primary(primary) {
+    primary.committed <= node.log.size()
+      and group.committed_in(node.term) == node.log.entries[..primary.committed]
+      and group.committed_in(term).is_prefix_of(node.log.entries)
+  }
+
+  conduct.primary_has_all_commits(group.past, node, term)
+}
 
 // An entry's index and term identify it, and all that comes before it, on every node.
 pub proof fn logs_match(group: Group, a: Node, b: Node, entry: Position) {
@@ -88,7 +110,7 @@ pub fn Group.stand_for_election(edit self, name: Name, edit events: List<Event>)
 pub fn Group.write(edit self, name: Name, count: Size, edit events: List<Event>) {
   spec before = @nodes
   @nodes[name].write(count, edit events)
-  proof unfold node_fits(@past, before[name])
+  proof conduct.own_work_is_lawful(@past, before[name], @nodes[name])
   record(edit @past, proof_only(before), @nodes, name)
 }
 
@@ -100,8 +122,7 @@ pub fn Group.request_step(
 ) -> Outcome {
   spec before = @nodes
   outcome = @nodes[name].request_step(change, edit events)
-  proof unfold node_fits(@past, before[name])
-  proof unfold @past.is_settled(before[name].config)
+  proof conduct.own_work_is_lawful(@past, before[name], @nodes[name])
   record(edit @past, proof_only(before), @nodes, name)
   outcome
 }

@@ -81,6 +81,27 @@ pub type Node {
         and every other: Name { other == @name or primary.held_by(other) == 0 }
     }
   }
+  claim every method { commits_by_majority(old self, self) }
+
+pub spec fn stays_primary(before: Node, after: Node) -> Bool {
+  before.role is :primary(_) and after.role is :primary(_) and after.term == before.term
+}
+
+// A primary starts with nothing committed. It only commits up to an entry of its own term, once it
+// has counted a majority of its current voters as holding that.
+pub spec fn commits_by_majority(before: Node, after: Node) -> Bool {
+  :primary(primary) = after.role else return true
+  spec was = if stays_primary(before, after) and before.role is :primary(earlier) {
+    earlier.committed
+  } else {
+    0
+  }
+
+  primary.committed == was
+    or primary.committed > was
+      and primary.committed >= primary.opening
+      and majority_holds(after.config, primary, primary.committed)
+}
 
 // A node of a new cluster, whose first voter is the primary of term 1.
 pub fn Node.new(name: Name, members: [Name], voters: [Name]) -> Node {
@@ -109,6 +130,7 @@ pub spec fn Node.is_new(self, config: Config, first_primary: Name) -> Bool {
       :primary(primary) => @name == first_primary
         and primary.confirmed == [@name]
         and primary.opening == 0
+        and primary.committed == 0
         and every name: Name { primary.held_by(name) == 0 }
     }
 }
@@ -382,6 +404,10 @@ fn Node.take_office(edit self, edit events: List<Event>) {
 // Replication
 
 pub fn Node.write(edit self, count: Size, edit events: List<Event>) {
+  claim succeeds == (old @role is :primary(_))
+  claim if succeeds { is_own_work(old self, self) } else { identical(self, old self) }
+  claim if succeeds { @log.size() == (old @log).size() + count }
+
   :primary(primary) = edit @role else fail NotPrimary {}
   @log.add(@term, count)
   primary.record_held(@name, @log.size())

@@ -1,6 +1,26 @@
-// All that a message can make a node do, gathered into one relation for the proof about the whole
-// cluster. `Node.receive` claims it.
+// All that a write, a request for a step or a message can make a node do, gathered into relations
+// for the proof about the whole cluster. The node's methods claim them.
 part of node
+
+// A primary that takes a write or a step stays in office, and hears nothing new of the others.
+pub spec fn is_own_work(before: Node, after: Node) -> Bool {
+  before.role is :primary(primary)
+    and after.role is :primary(next)
+    and (after.name, after.term, after.voted_for) == (before.name, before.term, before.voted_for)
+    and after.log.continues(before.log, after.term)
+    and next.opening == primary.opening
+    and commits_by_majority(before, after)
+    and (every name: Name {
+      name == after.name or next.held_by(name) == primary.held_by(name)
+    })
+    and (every name in next.confirmed {
+      name == after.name or after.config == before.config and primary.confirmed.has(name)
+    })
+    and (after.config == before.config
+      or is_ready(before.config, primary)
+        and before.config.stamp.is_older_than(after.config.stamp)
+        and differ_by_at_most_one(before.config.voters, after.config.voters))
+}
 
 pub spec fn is_reaction(before: Node, message: Message, after: Node, answer: Message?) -> Bool {
   after.name == before.name
@@ -9,6 +29,7 @@ pub spec fn is_reaction(before: Node, message: Message, after: Node, answer: Mes
     and vote_reacts(before, message, after)
     and log_reacts(before, message, after)
     and role_reacts(before, message, after)
+    and commits_by_majority(before, after)
     and if answer is some(sent) { is_answer(message, after, sent) }
 }
 

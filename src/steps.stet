@@ -17,7 +17,7 @@ spec fn majority_confirmed(config: Config, primary: Primary) -> Bool {
   2 * config.voters.count(voter => primary.confirmed.has(voter)) > config.voters.size
 }
 
-spec fn majority_holds(config: Config, primary: Primary, index: Int) -> Bool {
+pub spec fn majority_holds(config: Config, primary: Primary, index: Int) -> Bool {
   2 * config.voters.count(voter => primary.held_by(voter) >= index) > config.voters.size
 }
 
@@ -80,14 +80,7 @@ pub fn Node.request_step(edit self, change: Change, edit events: List<Event>) ->
     @role is :primary(after) and after.round > before.round and after.confirmed == [@name]
   }
 
-  // The primary stays in office, and counts nobody new as holding its configuration.
-  claim if old @role is :primary(before) {
-    @role is :primary(after) and every name in after.confirmed {
-      name == @name or @config == old @config and before.confirmed.has(name)
-    }
-  }
-
-  claim if fails { identical(self, old self) }
+  claim if succeeds { is_own_work(old self, self) } else { identical(self, old self) }
 
   // A blocked step is remembered, and asking again loses none of the answers.
   claim if succeeds and result is :blocked(_) {

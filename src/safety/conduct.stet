@@ -5,12 +5,15 @@ part messages, recording
 import ../config { Config, Name, Stamp, Term, differ_by_at_most_one }
 import ../log { Log, Position }
 import ../message { Message }
-import ../node { Election, Node, has_granted, is_reaction }
+import ../node {
+  Election, Node, commits_by_majority, has_granted, is_own_work, is_reaction, majority_holds,
+  stays_primary,
+}
 import ../primary { Primary }
 import ./history {
   Bid, History, Pledge, Reign, agree, entry_is_a_copy, has_entry, logs_match, stays_explained,
-  end_is_last, log_stays_kept, stays_acknowledged, pledging_is_sound, reigning_is_sound,
-  stays_settled, term_has_one_winner,
+  commits_are_inherited, stays_held, end_is_last, log_stays_kept, stays_acknowledged,
+  pledging_is_sound, reigning_is_sound, stays_settled, term_has_one_winner,
 }
 
 pub spec fn bid_of(node: Node) -> Bid {
@@ -41,6 +44,7 @@ spec fn primary_fits(history: History, node: Node, primary: Primary) -> Bool {
     and reign.latest == node.config
     and reign.log == node.log
     and reign.opening == primary.opening
+    and reign.committed == primary.committed
     and (every name in primary.confirmed { history.has_confirmed(name, node.config.stamp) })
     and every name: Name {
       history.has_acknowledged(name, node.term, primary.held_by(name))
@@ -152,11 +156,12 @@ pub spec fn takes_office_lawfully(
 }
 
 pub spec fn serves_lawfully(history: History, before: Node, after: Node, primary: Primary) -> Bool {
-  (after.config == before.config
+  before.role is :primary(earlier)
+    and (after.config == before.config
       or history.is_settled(before.config)
+        and majority_holds(before.config, earlier, max(earlier.committed, earlier.opening))
         and before.config.stamp.is_older_than(after.config.stamp)
         and differ_by_at_most_one(before.config.voters, after.config.voters))
-    and before.role is :primary(earlier)
     and primary.opening == earlier.opening
     and (every name: Name {
       name == after.name or history.has_acknowledged(name, after.term, primary.held_by(name))
@@ -164,10 +169,6 @@ pub spec fn serves_lawfully(history: History, before: Node, after: Node, primary
     and every name in primary.confirmed {
       name == after.name or history.has_confirmed(name, after.config.stamp)
     }
-}
-
-spec fn stays_primary(before: Node, after: Node) -> Bool {
-  before.role is :primary(_) and after.term == before.term
 }
 
 // A follower's log only changes by copying more of its primary's.
@@ -183,6 +184,7 @@ pub spec fn is_lawful(history: History, before: Node, after: Node) -> Bool {
     and after.term >= before.term
     and not after.config.stamp.is_older_than(before.config.stamp)
     and votes_lawfully(history, before, after)
+    and commits_by_majority(before, after)
     and match after.role {
       :follower => history.is_issued(after.config) and stores_lawfully(history, before, after)
       :candidate(election) => is_standing(before, after)
@@ -223,9 +225,10 @@ spec fn electors(history: History, before: Node, after: Node) -> [Name] {
 }
 
 spec fn reign_after(history: History, before: Node, after: Node) -> Reign {
+  spec committed: Size = if after.role is :primary(primary) { primary.committed } else { 0 }
   if stays_primary(before, after) and history.reigns.get(after.term) is some(reign) {
     spec previous = if after.config == reign.latest { reign.previous } else { reign.latest }
-    Reign { ..reign, latest: after.config, previous, log: after.log }
+    Reign { ..reign, latest: after.config, previous, log: after.log, committed }
   } else {
     Reign {
       bid: bid_of(before),
@@ -234,6 +237,7 @@ spec fn reign_after(history: History, before: Node, after: Node) -> Reign {
       previous: after.config,
       log: after.log,
       opening: after.log.size(),
+      committed,
     }
   }
 }
@@ -346,6 +350,81 @@ proof fn pledge_is_allowed(history: History, before: Node, after: Node) {
   }
 }
 
+// If a primary counts a majority as holding one of its own entries, they have held it.
+proof fn counted_majority_has_held(
+  history: History,
+  before: Node,
+  after: Node,
+  counter: Primary,
+  config: Config,
+  index: Size,
+) {
+  require node_fits(history, before), is_lawful(history, before, after)
+  require after.role is :primary(primary)
+    and index >= max(primary.opening, 1)
+    and every name: Name {
+      counter.held_by(name) <= after.log.size() or name != after.name
+    }
+
+  require majority_holds(config, counter, index)
+  require every name: Name {
+    name == after.name
+      or counter.held_by(name) == 0
+      or stays_primary(before, after)
+        and history.has_acknowledged(name, after.term, counter.held_by(name))
+  }
+
+  spec middle = pledged(history, before, after)
+
+  require history.leads_to(middle), reign_after(history, before, after).has_log_of(after.term)
+
+  claim index <= after.log.size(), middle.is_held_by(config, Position { term: after.term, index })
+
+  spec entry = Position { term: after.term, index }
+  unfold node_fits(history, before)
+  prove every voter in config.voters {
+    if counter.held_by(voter) >= index {
+      index <= after.log.size() and middle.has_held(voter, entry)
+    }
+  } by {
+    unfold history.has_acknowledged(voter, after.term, counter.held_by(voter))
+  }
+
+  unfold middle.is_held_by(config, entry)
+}
+
+proof fn commits_are_allowed(history: History, before: Node, after: Node) {
+  require history.is_sound(), node_fits(history, before), is_lawful(history, before, after)
+  require after.role is :primary(_)
+
+  spec middle = pledged(history, before, after)
+  spec next = reign_after(history, before, after)
+
+  require history.leads_to(middle), next.has_log_of(after.term)
+
+  claim middle.has_sound_commits(after.term, next)
+
+  spec entry = Position { term: after.term, index: next.secured() }
+  unfold node_fits(history, before)
+  unfold middle.has_sound_commits(after.term, next)
+  if after.role is :primary(primary) and entry.index > 0 {
+    if stays_primary(before, after)
+        and before.role is :primary(earlier)
+        and earlier.committed == primary.committed {
+      if after.config != before.config {
+        // The step waited for this.
+        counted_majority_has_held(history, before, after, earlier, before.config, entry.index)
+      } else if history.reigns.get(after.term) is some(reign) {
+        unfold history.has_sound_commits(after.term, reign)
+        stays_held(history, middle, reign.latest, entry)
+        stays_held(history, middle, reign.previous, entry)
+      }
+    } else {
+      counted_majority_has_held(history, before, after, primary, after.config, entry.index)
+    }
+  }
+}
+
 proof fn reign_is_allowed(history: History, before: Node, after: Node) {
   require node_fits(history, before), is_lawful(history, before, after), after.role is :primary(_)
 
@@ -382,6 +461,9 @@ proof fn reign_is_allowed(history: History, before: Node, after: Node) {
 
     stays_explained(history, middle, before.log.entries, after.log.entries[..before.log.size()])
   }
+
+  prove reign_after(history, before, after).has_log_of(after.term)
+  commits_are_allowed(history, before, after)
 }
 
 proof fn counts_are_acknowledged(

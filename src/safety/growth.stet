@@ -18,6 +18,7 @@ spec fn Reign.leads_to(self, later: Reign) -> Bool {
   later.bid == @bid
     and later.electors == @electors
     and later.opening == @opening
+    and later.committed >= @committed
     and @log.entries.is_prefix_of(later.log.entries)
 }
 
@@ -240,34 +241,40 @@ pub proof fn pledging_is_sound(
 
   prove every other: Term {
     if history.reigns.get(other) is some(reign) {
-      later.has_sound_configs(other, reign) and later.has_sound_log(other, reign)
+      later.has_sound_configs(other, reign)
+        and later.has_sound_log(other, reign)
+        and later.has_sound_commits(other, reign)
     }
   } by {
     if history.reigns.get(other) is some(reign) {
       configs_stay_sound(history, later, other, reign)
       stays_explained(history, later, reign.log.entries, reign.log.entries)
+      commits_stay_sound(history, later, other, reign)
     }
   }
 }
 
 // Whether a primary may take office with this record of its term, or update the record to this.
 pub spec fn History.allows_reign(self, term: Term, next: Reign) -> Bool {
-  next.latest.stamp.term == term and next.has_log_of(term) and match @reigns.get(term) {
-    none => @has_won(next.bid, term, next.electors)
-      and next.latest.voters == next.bid.config.voters
-      and next.previous == next.latest
-      and @explains(next.log.entries[..max(next.opening - 1, 0)])
-      and term > 1
-    some(reign) => reign.leads_to(next)
-      and if next.latest == reign.latest {
-        next.previous == reign.previous
-      } else {
-        next.previous == reign.latest
-          and @is_settled(reign.latest)
-          and reign.latest.stamp.is_older_than(next.latest.stamp)
-          and differ_by_at_most_one(reign.latest.voters, next.latest.voters)
-      }
-  }
+  next.latest.stamp.term == term
+    and next.has_log_of(term)
+    and @has_sound_commits(term, next)
+    and match @reigns.get(term) {
+      none => @has_won(next.bid, term, next.electors)
+        and next.latest.voters == next.bid.config.voters
+        and next.previous == next.latest
+        and @explains(next.log.entries[..max(next.opening - 1, 0)])
+        and term > 1
+      some(reign) => reign.leads_to(next)
+        and if next.latest == reign.latest {
+          next.previous == reign.previous
+        } else {
+          next.previous == reign.latest
+            and @is_settled(reign.latest)
+            and reign.latest.stamp.is_older_than(next.latest.stamp)
+            and differ_by_at_most_one(reign.latest.voters, next.latest.voters)
+        }
+    }
 }
 
 proof fn reigning_takes_nothing_back(history: History, term: Term, next: Reign) {
@@ -348,9 +355,14 @@ pub proof fn reigning_is_sound(history: History, term: Term, next: Reign) {
   }
 
   prove every other: Term {
-    if later.reigns.get(other) is some(reign) { later.has_sound_configs(other, reign) }
+    if later.reigns.get(other) is some(reign) {
+      later.has_sound_configs(other, reign) and later.has_sound_commits(other, reign)
+    }
   } by {
-    if later.reigns.get(other) is some(reign) { configs_stay_sound(history, later, other, reign) }
+    if later.reigns.get(other) is some(reign) {
+      configs_stay_sound(history, later, other, reign)
+      commits_stay_sound(history, later, other, reign)
+    }
   }
 
   prove every other: Term {

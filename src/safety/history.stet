@@ -3,7 +3,7 @@
 // A history records what each node stood by in each term, and what each term's primary did. The
 // facts in `is_sound` are simple enough for any one node to keep, and the theorems follow from
 // them.
-part elections, logs, holding, growth
+part elections, logs, holding, commits, growth
 
 import ../config { Config, Name, Stamp, Term, differ_by_at_most_one, majorities_overlap }
 import ../log { Log, Position }
@@ -22,6 +22,7 @@ pub data Reign {
   previous: Config,  // The one before the latest step, or the latest if there has been none.
   log: Log,
   opening: Size,
+  committed: Size,
 }
 
 pub spec data History { pledges: SpecMap<(Name, Term), Pledge>, reigns: SpecMap<Term, Reign> }
@@ -120,7 +121,9 @@ spec fn History.has_sound_log(self, term: Term, reign: Reign) -> Bool {
 pub spec fn History.is_sound(self) -> Bool {
   @votes_respect_configs() and @votes_respect_logs() and every term: Term {
     if @reigns.get(term) is some(reign) {
-      @has_sound_configs(term, reign) and @has_sound_log(term, reign)
+      @has_sound_configs(term, reign)
+        and @has_sound_log(term, reign)
+        and @has_sound_commits(term, reign)
     }
   }
 }

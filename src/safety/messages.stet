@@ -1,4 +1,4 @@
-// Why the messages that nodes send fit the history, and why acting on one is lawful.
+// Why the messages that nodes send fit the history, and why all that a node does is lawful.
 part of conduct
 
 pub proof fn request_fits(history: History, node: Node, request: Message) {
@@ -7,6 +7,16 @@ pub proof fn request_fits(history: History, node: Node, request: Message) {
 
   unfold node_fits(history, node)
   unfold message_fits(history, request)
+}
+
+pub proof fn own_work_is_lawful(history: History, before: Node, after: Node) {
+  require node_fits(history, before), is_own_work(before, after)
+  claim is_lawful(history, before, after)
+
+  unfold node_fits(history, before)
+  if after.config != before.config {
+    prove history.is_settled(before.config) by { unfold history.is_settled(before.config) }
+  }
 }
 
 pub proof fn receiving_is_lawful(

@@ -25,10 +25,6 @@ pub fn record(
     if message_fits(old history, message) { message_fits(history, message) }
   }
 
-  claim every name, node in nodes {
-    node.role is not :primary(_) or history.primary_of(node.term) == name
-  }
-
   spec later = history_after(history, before[actor], nodes[actor])
   proof lawful_change_is_sound(history, before[actor], nodes[actor])
   prove every name, node in nodes { node_fits(later, node) } by {
@@ -41,13 +37,24 @@ pub fn record(
     message_still_fits(history, later, message)
   }
 
-  prove every name, node in nodes {
-    node.role is not :primary(_) or later.primary_of(node.term) == name
-  } by {
-    unfold node_fits(later, node)
+  history = proof_only(later)
+}
+
+pub proof fn primary_has_all_commits(history: History, node: Node, term: Term) {
+  require history.is_sound(), node_fits(history, node)
+  claim if node.role is :primary(primary) {
+    history.primary_of(node.term) == node.name
+      and primary.committed <= node.log.size()
+      and history.committed_in(node.term) == node.log.entries[..primary.committed]
+      and (term > node.term or history.committed_in(term).is_prefix_of(node.log.entries))
   }
 
-  history = proof_only(later)
+  unfold node_fits(history, node)
+  if history.reigns.get(node.term) is some(reign) {
+    unfold history.has_sound_commits(node.term, reign)
+  }
+
+  if term < node.term { commits_are_inherited(history, term, node.term) }
 }
 
 pub proof fn node_logs_match(history: History, a: Node, b: Node, entry: Position) {
@@ -67,6 +74,7 @@ pub spec fn first_history(config: Config, primary: Name) -> History {
     previous: config,
     log: Log.empty(),
     opening: 0,
+    committed: 0,
   }
 
   History { pledges: SpecMap(), reigns: SpecMap<Term, Reign>().with_entry(1, reign) }
