@@ -7,7 +7,9 @@ import ./config { Change, Config, Name, Term }
 import ./log { Position }
 import ./message { Message }
 import ./node { Event, Node, Outcome, has_granted }
-import ./safety/conduct { all_fit, bid_of, is_lawful, message_fits, node_fits, record, supports }
+import ./safety/conduct {
+  all_fit, bid_of, has_config, has_entries, is_lawful, message_fits, node_fits, record, supports,
+}
 import ./safety/history { History }
 
 pub type Group { pub readonly nodes: Map<Name, Node>, past: ProofOnly<History> }
@@ -70,8 +72,8 @@ pub fn Group.new(voters: [Name], members: [Name]) -> Group {
   require not voters.is_empty()
 
   nodes = Map.of(members, name => (name, Node.new(name, members, voters)))
-  proof conduct.new_nodes_fit(Config.first(voters), voters[0], nodes)
-  Group { nodes, past: proof_only(conduct.first_history(Config.first(voters), voters[0])) }
+  proof conduct.new_nodes_fit(members, Config.first(voters), voters[0], nodes)
+  Group { nodes, past: proof_only(conduct.first_history(members, Config.first(voters), voters[0])) }
 }
 
 pub fn Group.outgoing(self, name: Name) -> List<Message> {
@@ -120,10 +122,36 @@ pub fn Group.request_step(
   change: Change,
   edit events: List<Event>,
 ) -> Outcome {
+  // No step begins until a majority of the voters really has the configuration, or a newer one, and
+  // every write that was committed in the primary's term or an earlier one.
+  claim if succeeds and result is :began {
+    spec was = (old @nodes)[name]
+    spec voters = was.config.voters
+    2 * voters.count(voter => has_config(old @nodes, voter, was.config.stamp)) > voters.size
+      and every term: Term {
+        term > was.term
+          or 2 * voters.count(voter => has_entries(@nodes, voter, (old self).committed_in(term)))
+            > voters.size
+      }
+  }
+
+  spec past = @past
   spec before = @nodes
   outcome = @nodes[name].request_step(change, edit events)
+  proof conduct.confirmations_are_true(@past, before, before[name])
   proof conduct.own_work_is_lawful(@past, before[name], @nodes[name])
   record(edit @past, proof_only(before), @nodes, name)
+  proof if outcome is :began {
+    spec voters = before[name].config.voters
+    prove every term: Term {
+      term > before[name].term
+        or 2 * voters.count(voter => has_entries(@nodes, voter, past.committed_in(term)))
+          > voters.size
+    } by {
+      conduct.step_was_held(past, before[name], @nodes, @nodes[name], term)
+    }
+  }
+
   outcome
 }
 

@@ -104,7 +104,7 @@ proof fn caught_up_log_inherits(history: History, term: Term, reign: Reign, entr
   }
 }
 
-proof fn secured_entry_is_inherited(history: History, earlier: Term, term: Term) {
+pub proof fn secured_entry_is_inherited(history: History, earlier: Term, term: Term) {
   require history.is_sound(), earlier < term
   decreases term - earlier
   claim history.inherits_secured(earlier, term)
@@ -158,7 +158,7 @@ proof fn secured_entry_is_inherited(history: History, earlier: Term, term: Term)
   }
 }
 
-spec fn History.inherits_secured(self, earlier: Term, term: Term) -> Bool {
+pub spec fn History.inherits_secured(self, earlier: Term, term: Term) -> Bool {
   if @reigns.get(earlier) is some(writer) and @reigns.get(term) is some(reign) {
     writer.secured() == 0 or reign.inherits(Position { term: earlier, index: writer.secured() })
   }

@@ -1,6 +1,6 @@
 // Ties the real nodes and messages to a history: what it means for them to fit one, and why a node
 // that acts lawfully leaves everything fitting the next one.
-part messages, recording
+part messages, recording, evidence
 
 import ../config { Config, Name, Stamp, Term, differ_by_at_most_one }
 import ../log { Log, Position }
@@ -12,8 +12,8 @@ import ../node {
 import ../primary { Primary }
 import ./history {
   Bid, History, Pledge, Reign, agree, entry_is_a_copy, has_entry, logs_match, stays_explained,
-  commits_are_inherited, stays_held, end_is_last, log_stays_kept, stays_acknowledged,
-  pledging_is_sound, reigning_is_sound, stays_settled, term_has_one_winner,
+  commits_are_inherited, stays_held, secured_entry_is_inherited, end_is_last, log_stays_kept,
+  stays_acknowledged, pledging_is_sound, reigning_is_sound, stays_settled, term_has_one_winner,
 }
 
 pub spec fn bid_of(node: Node) -> Bid {
@@ -63,6 +63,7 @@ spec fn wins_fit(history: History, node: Node) -> Bool {
 pub spec fn node_fits(history: History, node: Node) -> Bool {
   opaque
   node.config.stamp.term >= 1
+    and history.members.has(node.name)
     and history.is_kept_by(node.name, node.term)
     and history.log_is_kept_by(node.name, node.term)
     and history.pledge(node.name, node.term).stamp == node.config.stamp
@@ -473,6 +474,7 @@ proof fn counts_are_acknowledged(
   primary: Primary,
   name: Name,
 ) {
+  require history.members.has(after.name)
   require is_lawful(history, before, after), after.role is :primary(own) and identical(own, primary)
 
   spec later = history_after(history, before, after)

@@ -23,7 +23,7 @@ spec fn Reign.leads_to(self, later: Reign) -> Bool {
 }
 
 pub spec fn History.keeps_pledges_in(self, later: History) -> Bool {
-  every name: Name {
+  later.members == @members and every name: Name {
     (every term: Term { @pledge(name, term).leads_to(later.pledge(name, term)) })
       and every entry: Position {
         if @has_held(name, entry) { later.has_held(name, entry) }

@@ -25,7 +25,11 @@ pub data Reign {
   committed: Size,
 }
 
-pub spec data History { pledges: SpecMap<(Name, Term), Pledge>, reigns: SpecMap<Term, Reign> }
+pub spec data History {
+  members: List<Name>,
+  pledges: SpecMap<(Name, Term), Pledge>,
+  reigns: SpecMap<Term, Reign>,
+}
 
 pub spec fn History.pledge(self, name: Name, term: Term) -> Pledge {
   @pledges.get((name, term))
@@ -43,7 +47,7 @@ spec fn are_close(a: Config, b: Config) -> Bool {
 
 // Whether a node had this configuration, or a newer one, before it left the term that issued it.
 pub spec fn History.has_confirmed(self, name: Name, stamp: Stamp) -> Bool {
-  not @pledge(name, stamp.term).stamp.is_older_than(stamp)
+  @members.has(name) and not @pledge(name, stamp.term).stamp.is_older_than(stamp)
 }
 
 pub spec fn History.is_settled(self, config: Config) -> Bool {

@@ -4,7 +4,7 @@ part of history
 
 // Whether a node had this entry before it left the term that the entry was written in.
 pub spec fn History.has_held(self, name: Name, entry: Position) -> Bool {
-  has_entry(@pledge(name, entry.term).log.entries, entry)
+  @members.has(name) and has_entry(@pledge(name, entry.term).log.entries, entry)
 }
 
 // Whether a node has held each entry that this term's primary wrote, up to an index.
@@ -87,6 +87,7 @@ pub proof fn stays_acknowledged(
 
 pub proof fn log_stays_kept(history: History, later: History, name: Name, term: Term) {
   require history.is_sound(), history.keeps_reigns_in(later), history.log_is_kept_by(name, term)
+  require later.members == history.members
   require every other: Term { later.pledge(name, other) == history.pledge(name, other) }
   claim later.log_is_kept_by(name, term)
 

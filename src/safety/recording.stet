@@ -3,6 +3,7 @@ part of conduct
 
 pub spec fn all_fit(history: History, nodes: Map<Name, Node>) -> Bool {
   history.is_sound()
+    and (every name in history.members { nodes.has(name) })
     and every name, node in nodes { node.name == name and node_fits(history, node) }
 }
 
@@ -66,7 +67,7 @@ pub proof fn node_logs_match(history: History, a: Node, b: Node, entry: Position
   if entry.index > 0 { logs_match(history, a.log.entries, b.log.entries, entry) }
 }
 
-pub spec fn first_history(config: Config, primary: Name) -> History {
+pub spec fn first_history(members: [Name], config: Config, primary: Name) -> History {
   spec reign = Reign {
     bid: Bid { candidate: primary, config, log_end: Log.empty().end() },
     electors: [],
@@ -77,14 +78,15 @@ pub spec fn first_history(config: Config, primary: Name) -> History {
     committed: 0,
   }
 
-  History { pledges: SpecMap(), reigns: SpecMap<Term, Reign>().with_entry(1, reign) }
+  History { members, pledges: SpecMap(), reigns: SpecMap<Term, Reign>().with_entry(1, reign) }
 }
 
-pub proof fn new_nodes_fit(config: Config, primary: Name, nodes: Map<Name, Node>) {
+pub proof fn new_nodes_fit(members: [Name], config: Config, primary: Name, nodes: Map<Name, Node>) {
   require config.stamp == Stamp { term: 1, version: 1 }
+  require every name: Name { members.has(name) == nodes.has(name) }
   require every name, node in nodes { node.name == name and node.is_new(config, primary) }
 
-  spec history = first_history(config, primary)
+  spec history = first_history(members, config, primary)
   claim all_fit(history, nodes)
 
   prove history.is_sound()

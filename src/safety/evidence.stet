@@ -1,0 +1,130 @@
+// Why what a primary has counted is still so: a node that answered it holds that now.
+part of conduct
+
+pub spec fn has_config(nodes: Map<Name, Node>, name: Name, stamp: Stamp) -> Bool {
+  nodes.get(name) is some(node) and not node.config.stamp.is_older_than(stamp)
+}
+
+pub spec fn has_entries(nodes: Map<Name, Node>, name: Name, entries: [Term]) -> Bool {
+  entries.is_empty() or nodes.get(name) is some(node) and entries.is_prefix_of(node.log.entries)
+}
+
+pub proof fn confirmations_are_true(history: History, nodes: Map<Name, Node>, node: Node) {
+  require all_fit(history, nodes), node_fits(history, node)
+  claim if node.role is :primary(primary) {
+    every name in primary.confirmed { has_config(nodes, name, node.config.stamp) }
+  }
+
+  unfold node_fits(history, node)
+  prove every name: Name {
+    if history.has_confirmed(name, node.config.stamp) { has_config(nodes, name, node.config.stamp) }
+  } by {
+    if nodes.get(name) is some(holder) {
+      unfold node_fits(history, holder)
+      unfold history.is_kept_by(name, holder.term)
+    }
+  }
+}
+
+// Whether no later primary has been elected without this one's log, up to an entry of its own.
+pub spec fn is_unchallenged(history: History, node: Node, index: Size) -> Bool {
+  every term: Term {
+    if term > node.term and history.reigns.get(term) is some(reign) {
+      reign.inherits(Position { term: node.term, index })
+    }
+  }
+}
+
+pub proof fn acknowledgment_is_true(
+  history: History,
+  nodes: Map<Name, Node>,
+  node: Node,
+  name: Name,
+  index: Size,
+) {
+  require all_fit(history, nodes), node_fits(history, node)
+  require node.role is :primary(primary) and primary.opening <= index <= primary.held_by(name)
+  require index == 0 or is_unchallenged(history, node, index)
+  claim index <= node.log.size() and has_entries(nodes, name, node.log.entries[..index])
+
+  spec entry = Position { term: node.term, index }
+  unfold node_fits(history, node)
+  if node.role is :primary(primary) and index > 0 {
+    unfold history.has_acknowledged(name, node.term, primary.held_by(name))
+    prove history.has_held(name, entry) and has_entry(node.log.entries, entry)
+    if nodes.get(name) is some(holder) {
+      unfold node_fits(history, holder)
+      unfold history.log_is_kept_by(name, holder.term)
+      prove not history.is_passed_over(entry, holder.term) by {
+        unfold history.is_passed_over(entry, holder.term)
+      }
+
+      logs_match(history, holder.log.entries, node.log.entries, entry)
+    }
+  }
+}
+
+proof fn secured_log_is_unchallenged(history: History, node: Node, index: Size) {
+  require history.is_sound(), node_fits(history, node), node.role is :primary(_)
+  require history.reigns.get(node.term) is some(own)
+    and max(own.opening, 1) <= index <= own.secured()
+  claim is_unchallenged(history, node, index)
+
+  prove every term: Term {
+    if term > node.term and history.reigns.get(term) is some(reign) {
+      reign.inherits(Position { term: node.term, index })
+    }
+  } by {
+    if history.reigns.get(term) is some(reign) and history.reigns.get(node.term) is some(own) {
+      secured_entry_is_inherited(history, node.term, term)
+      entry_is_a_copy(history, reign.log.entries, Position {
+        term: node.term,
+        index: own.secured(),
+      })
+
+      prove own.has_log_of(node.term)
+    }
+  }
+}
+
+// The voters that a step counted hold all that was committed by its term when it began.
+pub proof fn step_was_held(
+  history: History,
+  before: Node,
+  nodes: Map<Name, Node>,
+  after: Node,
+  term: Term,
+) {
+  spec later = history_after(history, before, after)
+
+  require history.is_sound(),
+    node_fits(history, before),
+    all_fit(later, nodes),
+    node_fits(later, after)
+  require is_own_work(before, after), after.config != before.config, after.log == before.log
+  require term <= before.term
+
+  claim 2
+      * before.config.voters.count(voter => has_entries(nodes, voter, history.committed_in(term)))
+    > before.config.voters.size
+
+  if before.role is :primary(primary) {
+    spec index = max(primary.committed, primary.opening)
+    unfold node_fits(history, before)
+    primary_has_all_commits(history, before, term)
+    if term < before.term { commits_are_inherited(history, term, before.term) }
+    prove history.committed_in(term).is_prefix_of(after.log.entries[..index])
+    if index > 0 {
+      unfold history_after(history, before, after)
+      secured_log_is_unchallenged(later, after, index)
+    }
+
+    prove every voter in before.config.voters {
+      if primary.held_by(voter) >= index { has_entries(nodes, voter, history.committed_in(term)) }
+    } by {
+      acknowledgment_is_true(later, nodes, after, voter, index)
+    }
+
+    prove majority_holds(before.config, primary, index)
+  }
+}
