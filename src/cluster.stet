@@ -1,9 +1,10 @@
 // The nodes, the network between them and the clock.
 import ./config { Change, Name, Term }
-import ./group { Group }
+import ./group { Group, blocker_is_true, last_elected_is_latest }
 import ./message { Message }
 import ./network { Fault, Network }
 import ./node { Event, Node, Outcome }
+import ./safety/conduct { has_config, has_entries }
 import ./transcript { Transcript, describe_config, describe_event, describe_node }
 
 pub type Cluster {
@@ -11,9 +12,6 @@ pub type Cluster {
   pub readonly network: Network,
   pub readonly now: Int = 0,
   pub readonly transcript: Transcript,
-  // Clients follow the latest election, and never go back to an earlier primary.
-  last_elected: Name,
-  last_elected_term: Term = 1,
 }
   // Only what a node has sent is ever delivered, so the group's rules hold in every run.
   claim every message: Message {
@@ -28,39 +26,70 @@ pub fn Cluster.new(voters: [Name], spares: [Name]) -> Cluster {
     group: Group(voters, members),
     network: Network(members),
     transcript: Transcript.empty(),
-    last_elected: voters[0],
   }
 }
 
 pub fn Cluster.say(edit self, line: Str) { @transcript.add(@now, line) }
 
-// The primary that writes and steps are sent to.
+// The primary that writes and steps are sent to. Clients follow the latest election, and never go
+// back to an earlier primary.
 pub fn Cluster.primary(self) -> read Node? {
-  node = @group.nodes[@last_elected]
+  node = @group.nodes[@group.last_elected.name]
   if node.role is :primary(_) { node } else { none }
 }
 
 pub fn Cluster.write(edit self, count: Size) {
   var events = List<Event>()
-  @group.write(@last_elected, count, edit events) catch _ {
+  @group.write(@group.last_elected.name, count, edit events) catch _ {
     @say("the writes are rejected: there is no primary")
   }
 
-  @report(@last_elected, events)
+  @report(@group.last_elected.name, events)
 }
 
 // If the step begins, that's announced under its title.
 pub fn Cluster.request_step(edit self, change: Change, title: Str) -> Outcome {
+  // No step begins until a majority of the current voters really has the configuration, and every
+  // write that any primary has ever committed.
+  claim if result is :began {
+    spec config = (old @group).nodes[(old @group).last_elected.name].config
+    2 * config.voters.count(voter => has_config((old @group).nodes, voter, config.stamp))
+        > config.voters.size
+      and every term: Term {
+        2 * config.voters.count(
+          voter => has_entries(@group.nodes, voter, (old @group).committed_in(term))
+        ) > config.voters.size
+      }
+  }
+
+  // The holders that a blocker names really do hold what it says.
+  claim if result is :blocked(blockers) {
+    every blocker in blockers {
+      @group.bears_out(blocker, @group.nodes[@group.last_elected.name])
+    }
+  }
+
+  spec before = @group
   var events = List<Event>()
-  outcome = @group.request_step(@last_elected, change, edit events) catch _ {
+  outcome = @group.request_step(@group.last_elected.name, change, edit events) catch _ {
     panic("a step is only requested when there is a primary")
   }
 
-  if outcome is :began {
-    @say("{title} proceeds: configuration {describe_config(@group.nodes[@last_elected].config)}")
+  proof last_elected_is_latest(before, before.nodes[before.last_elected.name])
+  proof if outcome is :blocked(blockers) {
+    spec node = @group.nodes[@group.last_elected.name]
+    prove every blocker in blockers { @group.bears_out(blocker, node) } by {
+      blocker_is_true(@group, node, blocker)
+    }
   }
 
-  @report(@last_elected, events)
+  if outcome is :began {
+    @say(
+      "{title} proceeds: configuration {describe_config(@group.nodes[@group.last_elected.name].config)}"
+    )
+  }
+
+  @report(@group.last_elected.name, events)
   outcome
 }
 
@@ -108,10 +137,5 @@ pub fn Cluster.advance_to(edit self, tick: Int) {
 }
 
 fn Cluster.report(edit self, name: Name, events: [Event]) {
-  for event in events {
-    @say(describe_event(name, event))
-    if event is :elected(config) and config.stamp.term > @last_elected_term {
-      (@last_elected, @last_elected_term) = (name, config.stamp.term)
-    }
-  }
+  for event in events { @say(describe_event(name, event)) }
 }

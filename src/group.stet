@@ -6,14 +6,21 @@
 import ./config { Change, Config, Name, Term }
 import ./log { Position }
 import ./message { Message }
-import ./node { Event, Node, Outcome, has_granted }
-import ./safety/conduct {
-  all_fit, bid_of, has_config, has_entries, is_lawful, message_fits, node_fits, record, supports,
-}
+import ./node { Blocker, Event, Node, Outcome, is_accurate }
+import ./safety/conduct { all_fit, has_config, has_entries, message_fits, node_fits, record }
 import ./safety/history { History }
 
-pub type Group { pub readonly nodes: Map<Name, Node>, past: ProofOnly<History> }
+pub data Winner { name: Name, term: Term }
+
+pub type Group {
+  pub readonly nodes: Map<Name, Node>,
+  pub readonly last_elected: Winner,
+  past: ProofOnly<History>,
+}
   claim all_fit(@past, @nodes)
+  // That is the winner of the latest term that has had one.
+  claim @primary_of(@last_elected.term) == @last_elected.name
+  claim every term: Term { term <= @last_elected.term or @primary_of(term) is none }
   // A term's primary is never changed, and what it has committed is never taken back.
   claim every method {
     every term: Term {
@@ -68,12 +75,54 @@ pub proof fn logs_match(group: Group, a: Node, b: Node, entry: Position) {
   conduct.node_logs_match(group.past, a, b, entry)
 }
 
+// Whether each holder that a blocker names has, right now, what it says that they hold.
+pub spec fn Group.bears_out(self, blocker: Blocker, primary: Node) -> Bool {
+  match blocker {
+    :config_not_held(stamp, lack) => every name in lack.holders { has_config(@nodes, name, stamp) }
+    :writes_not_held(index, lack)
+      | :opening_entry_not_held(index, lack) => every name in lack.holders {
+        index <= primary.log.size() and has_entries(@nodes, name, primary.log.entries[..index])
+      }
+  }
+}
+
+pub proof fn last_elected_is_latest(group: Group, node: Node) {
+  require group.has(node), node.name == group.last_elected.name, node.role is :primary(_)
+  claim every term: Term {
+    if term > node.term {
+      group.primary_of(term) is none and group.committed_in(term).is_empty()
+    }
+  }
+
+  conduct.winner_has_reached(group.past, node, group.last_elected.term)
+}
+
+pub proof fn blocker_is_true(group: Group, node: Node, blocker: Blocker) {
+  require group.has(node), node.name == group.last_elected.name
+  require node.role is :primary(primary) and is_accurate(blocker, node.config, primary)
+  claim group.bears_out(blocker, node)
+
+  last_elected_is_latest(group, node)
+  conduct.confirmations_are_true(group.past, group.nodes, node)
+  if blocker is :writes_not_held(index, lack) | :opening_entry_not_held(index, lack) {
+    prove every name in lack.holders {
+      index <= node.log.size() and has_entries(group.nodes, name, node.log.entries[..index])
+    } by {
+      conduct.acknowledgment_is_true(group.past, group.nodes, node, name, index)
+    }
+  }
+}
+
 pub fn Group.new(voters: [Name], members: [Name]) -> Group {
   require not voters.is_empty()
 
   nodes = Map.of(members, name => (name, Node.new(name, members, voters)))
   proof conduct.new_nodes_fit(members, Config.first(voters), voters[0], nodes)
-  Group { nodes, past: proof_only(conduct.first_history(members, Config.first(voters), voters[0])) }
+  Group {
+    nodes,
+    last_elected: Winner { name: voters[0], term: 1 },
+    past: proof_only(conduct.first_history(members, Config.first(voters), voters[0])),
+  }
 }
 
 pub fn Group.outgoing(self, name: Name) -> List<Message> {
@@ -99,6 +148,7 @@ pub fn Group.deliver(edit self, message: Message, edit events: List<Event>) -> M
   proof conduct.receiving_is_lawful(@past, was, message, node, answer)
   record(edit @past, proof_only(before), @nodes, message.to)
   proof if answer is some(sent) { conduct.answer_fits(past, was, message, node, sent) }
+  @last_elected.note(@nodes[message.to])
   answer
 }
 
@@ -107,6 +157,11 @@ pub fn Group.stand_for_election(edit self, name: Name, edit events: List<Event>)
   @nodes[name].stand_for_election(edit events)
   proof unfold node_fits(@past, before[name])
   record(edit @past, proof_only(before), @nodes, name)
+  @last_elected.note(@nodes[name])
+}
+
+fn Winner.note(edit self, node: Node) {
+  if node.role is :primary(_) and node.term > @term { (@name, @term) = (node.name, node.term) }
 }
 
 pub fn Group.write(edit self, name: Name, count: Size, edit events: List<Event>) {
@@ -122,6 +177,13 @@ pub fn Group.request_step(
   change: Change,
   edit events: List<Event>,
 ) -> Outcome {
+  claim if succeeds and result is :blocked(blockers) {
+    @nodes[name].role is :primary(primary)
+      and every blocker in blockers { is_accurate(blocker, @nodes[name].config, primary) }
+  }
+
+  claim if succeeds { (old @nodes)[name].role is :primary(_) }
+
   // No step begins until a majority of the voters really has the configuration, or a newer one, and
   // every write that was committed in the primary's term or an earlier one.
   claim if succeeds and result is :began {
@@ -138,11 +200,12 @@ pub fn Group.request_step(
   spec past = @past
   spec before = @nodes
   outcome = @nodes[name].request_step(change, edit events)
-  proof conduct.confirmations_are_true(@past, before, before[name])
+
   proof conduct.own_work_is_lawful(@past, before[name], @nodes[name])
   record(edit @past, proof_only(before), @nodes, name)
   proof if outcome is :began {
     spec voters = before[name].config.voters
+    conduct.step_was_confirmed(past, before, before[name], @nodes[name])
     prove every term: Term {
       term > before[name].term
         or 2 * voters.count(voter => has_entries(@nodes, voter, past.committed_in(term)))

@@ -40,7 +40,7 @@ spec fn holders_of(config: Config, primary: Primary, index: Int) -> [Name] {
 }
 
 // Whether all that a blocker says agrees with what the primary has heard.
-spec fn is_accurate(blocker: Blocker, config: Config, primary: Primary) -> Bool {
+pub spec fn is_accurate(blocker: Blocker, config: Config, primary: Primary) -> Bool {
   match blocker {
     :config_not_held(stamp, lack) => stamp == config.stamp
       and is_shortfall_of(lack, config, config.voters.filter(voter => primary.confirmed.has(voter)))

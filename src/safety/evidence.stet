@@ -87,6 +87,22 @@ proof fn secured_log_is_unchallenged(history: History, node: Node, index: Size) 
   }
 }
 
+pub proof fn step_was_confirmed(
+  history: History,
+  nodes: Map<Name, Node>,
+  before: Node,
+  after: Node,
+) {
+  require all_fit(history, nodes), node_fits(history, before)
+  require is_own_work(before, after), after.config != before.config
+
+  spec config = before.config
+  claim 2 * config.voters.count(voter => has_config(nodes, voter, config.stamp))
+    > config.voters.size
+
+  confirmations_are_true(history, nodes, before)
+}
+
 // The voters that a step counted hold all that was committed by its term when it began.
 pub proof fn step_was_held(
   history: History,

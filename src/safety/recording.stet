@@ -22,6 +22,15 @@ pub fn record(
   proved require is_lawful(history, before[actor], nodes[actor])
   claim identical(history, proof_only(history_after(old history, before[actor], nodes[actor])))
   claim all_fit(history, nodes), (old history).leads_to(history)
+  claim every term: Term {
+    history.primary_of(term)
+      == if term == nodes[actor].term and nodes[actor].role is :primary(_) {
+        some(actor)
+      } else {
+        (old history).primary_of(term)
+      }
+  }
+
   claim every message: Message {
     if message_fits(old history, message) { message_fits(history, message) }
   }
@@ -38,6 +47,8 @@ pub fn record(
     message_still_fits(history, later, message)
   }
 
+  proof unfold history_after(history, before[actor], nodes[actor])
+  proof primary_has_all_commits(later, nodes[actor], 0)
   history = proof_only(later)
 }
 
@@ -56,6 +67,13 @@ pub proof fn primary_has_all_commits(history: History, node: Node, term: Term) {
   }
 
   if term < node.term { commits_are_inherited(history, term, node.term) }
+}
+
+pub proof fn winner_has_reached(history: History, node: Node, term: Term) {
+  require node_fits(history, node)
+  claim if history.primary_of(term) == node.name { term <= node.term }
+
+  unfold node_fits(history, node)
 }
 
 pub proof fn node_logs_match(history: History, a: Node, b: Node, entry: Position) {
