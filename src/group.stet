@@ -67,6 +67,14 @@ pub proof fn committed_writes_are_kept(group: Group, node: Node, term: Term) {
   conduct.primary_has_all_commits(group.past, node, term)
 }
 
+// Even while there's no primary, some node has it.
+pub proof fn committed_writes_are_held(group: Group, term: Term) {
+  require not group.committed_in(term).is_empty()
+  claim any name: Name { has_entries(group.nodes, name, group.committed_in(term)) }
+
+  conduct.commits_are_held(group.past, group.nodes, term)
+}
+
 // An entry's index and term identify it, and all that comes before it, on every node.
 pub proof fn logs_match(group: Group, a: Node, b: Node, entry: Position) {
   require group.has(a), group.has(b), a.log.has(entry), b.log.has(entry)

@@ -144,3 +144,51 @@ pub proof fn step_was_held(
     prove majority_holds(before.config, primary, index)
   }
 }
+
+proof fn holder_keeps_commits(
+  history: History,
+  nodes: Map<Name, Node>,
+  name: Name,
+  term: Term,
+  reign: Reign,
+) {
+  spec entry = Position { term, index: reign.secured() }
+
+  require all_fit(history, nodes), history.reigns.get(term) == reign, history.has_held(name, entry)
+
+  claim has_entries(nodes, name, history.committed_in(term))
+
+  if nodes.get(name) is some(holder) {
+    unfold node_fits(history, holder)
+    unfold history.log_is_kept_by(name, holder.term)
+    prove every later: Term { later <= term or history.inherits_secured(term, later) } by {
+      secured_entry_is_inherited(history, term, later)
+    }
+
+    prove not history.is_passed_over(entry, holder.term) by {
+      unfold history.is_passed_over(entry, holder.term)
+    }
+
+    entry_is_a_copy(history, holder.log.entries, entry)
+  }
+}
+
+pub proof fn commits_are_held(history: History, nodes: Map<Name, Node>, term: Term) {
+  require all_fit(history, nodes), not history.committed_in(term).is_empty()
+  claim any name: Name { has_entries(nodes, name, history.committed_in(term)) }
+
+  if history.reigns.get(term) is some(reign) {
+    spec entry = Position { term, index: reign.secured() }
+    unfold history.has_sound_commits(term, reign)
+    spec config = if history.is_held_by(reign.latest, entry) {
+      reign.latest
+    } else {
+      reign.previous
+    }
+
+    unfold history.is_held_by(config, entry)
+    if config.voters.first_where(voter => history.has_held(voter, entry)) is some(holder) {
+      holder_keeps_commits(history, nodes, holder, term, reign)
+    }
+  }
+}
