@@ -149,11 +149,24 @@ pub fn Group.deliver(edit self, message: Message, edit events: List<Event>) -> M
   proved require @may_arrive(message)
   claim if result is some(answer) { @may_arrive(answer) }
 
+  // A vote never goes to a node that is standing with an older configuration than the voter's.
+  claim if result is some(answer) and answer.body is :vote(_, :granted) {
+    if (old @nodes).get(answer.to) is some(candidate)
+        and candidate.role is :candidate(_)
+        and candidate.term == answer.term {
+      not candidate.config.stamp.is_older_than((old @nodes)[message.to].config.stamp)
+    }
+  }
+
   spec before = @nodes
   spec past = @past
   answer = @nodes[message.to].receive(message, edit events)
   spec (was, node) = (before[message.to], @nodes[message.to])
   proof conduct.receiving_is_lawful(@past, was, message, node, answer)
+  proof if before.get(message.from) is some(sender) {
+    conduct.request_is_current(@past, sender, message)
+  }
+
   record(edit @past, proof_only(before), @nodes, message.to)
   proof if answer is some(sent) { conduct.answer_fits(past, was, message, node, sent) }
   @last_elected.note(@nodes[message.to])

@@ -9,6 +9,17 @@ pub proof fn request_fits(history: History, node: Node, request: Message) {
   unfold message_fits(history, request)
 }
 
+// However late a request for a vote is, it shows the configuration that its candidate still has.
+pub proof fn request_is_current(history: History, node: Node, request: Message) {
+  require node_fits(history, node), message_fits(history, request), request.from == node.name
+  claim if request.body is :vote_request(config, _) and request.term == node.term {
+    node.role is not :candidate(_) or config == node.config
+  }
+
+  unfold node_fits(history, node)
+  unfold message_fits(history, request)
+}
+
 pub proof fn own_work_is_lawful(history: History, before: Node, after: Node) {
   require node_fits(history, before), is_own_work(before, after)
   claim is_lawful(history, before, after)
