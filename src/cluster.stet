@@ -120,9 +120,7 @@ pub fn Cluster.show_status(edit self) {
 }
 
 pub fn Cluster.send_requests(edit self) {
-  for name, _ in @group.nodes {
-    for request in take @group.outgoing(name) { @network.send(request, @now) }
-  }
+  for request in take @group.outgoing() { @network.send(request, @now) }
 }
 
 // Moves the clock on, and delivers the messages that are then due.

@@ -133,12 +133,20 @@ pub fn Group.new(voters: [Name], members: [Name]) -> Group {
   }
 }
 
-pub fn Group.outgoing(self, name: Name) -> List<Message> {
+// The requests of every node, in the order that the nodes were listed.
+pub fn Group.outgoing(self) -> List<Message> {
   claim every request in result { @may_arrive(request) }
 
-  requests = @nodes[name].outgoing()
-  prove every request in requests { @may_arrive(request) } by {
-    conduct.request_fits(@past, @nodes[name], request)
+  var requests = List<Message>()
+  for _, node in @nodes {
+    invariant every request in requests { @may_arrive(request) }
+
+    own = node.outgoing()
+    prove every request in own { @may_arrive(request) } by {
+      conduct.request_fits(@past, node, request)
+    }
+
+    requests.append(own)
   }
 
   requests
@@ -160,7 +168,10 @@ pub fn Group.deliver(edit self, message: Message, edit events: List<Event>) -> M
 
   spec before = @nodes
   spec past = @past
-  answer = @nodes[message.to].receive(message, edit events)
+  edit receiver = @nodes[message.to]
+  answer = receiver.receive(message, edit events)
+  @last_elected.note(receiver)
+
   spec (was, node) = (before[message.to], @nodes[message.to])
   proof conduct.receiving_is_lawful(@past, was, message, node, answer)
   proof if before.get(message.from) is some(sender) {
@@ -169,7 +180,6 @@ pub fn Group.deliver(edit self, message: Message, edit events: List<Event>) -> M
 
   record(edit @past, proof_only(before), @nodes, message.to)
   proof if answer is some(sent) { conduct.answer_fits(past, was, message, node, sent) }
-  @last_elected.note(@nodes[message.to])
   answer
 }
 
