@@ -56,6 +56,22 @@ test "a candidate that is short of votes shows them, and gives up when a rival w
   )
 }
 
+test "a candidate shows how many votes it needs, however few it has" {
+  var cluster = Cluster(names("abcdef"), [])
+  cluster.partition(names("bc"))
+  cluster.elect("b")
+  cluster.settle()
+  cluster.show_status()
+  expect cluster.transcript.text.contains("b: candidate (votes from b c, 4 needed), term 2")
+}
+
+test "restarting a primary that is running ends its role, and keeps its log" {
+  var cluster = Cluster(names("ab"), [])
+  cluster.write(3)
+  cluster.apply(:restart, "a")
+  expect cluster.primary() is none and cluster.group.nodes["a"].log.size() == 3
+}
+
 test "a write or an election that can't start says why" {
   var cluster = Cluster(names("ab"), names("c"))
   cluster.apply(:crash, "a")

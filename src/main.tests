@@ -35,6 +35,20 @@ test "steps that are refused or left blocked end the tool with 1" with scenarios
   })
 }
 
+test "one step that is refused, or has begun but isn't finished, ends the tool with 1"
+    with scenarios {
+  with_tool(() => {
+    refused = run_command("", input: "voters a b\nspares c\nremove c\nadd c")
+    expect refused.exit_code == 1
+    expect refused.stdout.contains("  step 1 (remove c) is refused: it isn't a voter\n")
+    expect refused.stdout.contains("  step 2 (add c) is finished\n")
+
+    unfinished = run_command("", input: "voters a\nspares b\ncrash b\nadd b")
+    expect unfinished.exit_code == 1
+    expect unfinished.stdout.contains("  step 1 (add b) has begun but isn't finished: ")
+  })
+}
+
 test "a step after a failover waits for a primary, and then for the inherited writes"
     with scenarios {
   with_tool(() => {

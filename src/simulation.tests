@@ -29,6 +29,22 @@ test "a voter stays if its replacement is refused" {
   ]
 }
 
+test "a step that lacks both the configuration and the writes gives both reasons" {
+  var simulation = Simulation(names("abc"), names("de"))
+  simulation.cluster.apply(:stall, "c")
+  simulation.cluster.apply(:stall, "d")
+  simulation.cluster.write(5)
+  simulation.admin.queue(:add("d"))
+  simulation.wait(none)
+  simulation.cluster.partition(names("ad"))
+  simulation.admin.queue(:add("e"))
+  simulation.wait(none)
+  expect simulation.states()[1]
+    == "step 2 (add e) is blocked: "
+      + "configuration (term 1, version 2) is confirmed by only a d (3 voters needed); "
+      + "committed writes up to entry 5 are held by only a b (3 voters needed)"
+}
+
 test "a step that a failover undid can come back with the next one" {
   var simulation = Simulation(names("abc"), [])
   simulation.admin.queue(:remove("b"))
