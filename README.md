@@ -56,25 +56,61 @@ of the new voters has confirmed it. In between, a failover can undo it, and it's
 
 ## The code
 src/node.stet and src/steps.stet have the rules that each node follows, and know nothing of the
-simulation. src/network.stet carries their messages, and src/admin.stet drives the steps.
+simulation. src/group.stet holds all the nodes, and states the rules that they keep together.
+src/network.stet carries their messages, and src/admin.stet drives the steps.
+
+src/safety/ is the proof of the group's rules, and does nothing at run time. Start at history.stet.
+The two main arguments are in elections.stet and commits.stet, and conduct.stet ties them to the
+real nodes.
 
 ## What's proved
-These hold for one node, in any state and for any message:
+**For the whole cluster,** with any number of nodes, in any order of writes, steps, elections and
+restarts, and however messages are lost, repeated, delayed or reordered. That includes every run of
+the command, since its network is proved to deliver only what a node has sent.
+- No term has two primaries.
+- A committed write is never lost, however the voters change. Every primary of its term or a later
+  one has it, in the same place, and even while there's no primary some node has it.
+- No step begins until a majority of the current voters really has the configuration, or a newer
+  one, and a majority really has every write that has been committed.
+- A node never votes for a candidate whose configuration is older than its own.
+- The holders that a blocker names really hold what it says.
+
+**For one node,** in any state and for any message from another node:
 - A step adds or removes at most one voter, and a primary's voters change in no other way. Any
   majority from before a step shares a voter with any majority from after it.
 - No step begins until the primary has counted a majority of the current voters as holding the
   configuration, and a majority as holding all that it has committed or inherited. It counts another
-  node only on that node's own answer in the current term, and a node only answers for what it holds.
+  node only on that node's own answer in the current term, and itself for just what's in its log. A
+  node only answers for what it holds.
 - Once it has those majorities, a step that changes a voter other than the primary does begin,
   however long the backlog is.
-- A node never votes for a candidate with an older configuration, never changes its vote within a
-  term, and never goes back to an older configuration.
+- A blocked step has one blocker for each majority that is missing. Each names the right
+  configuration or entry, just the voters that the primary has counted, and the smallest number that
+  is a majority. A refusal's reason is true.
+- A node's requests carry its own term, configuration and log. A candidate counts only the votes
+  that were granted in its term, and takes office only with a majority of them.
+- A node never changes its vote within a term, and never goes back to an older configuration.
+
+**Where the proofs stop:**
+- They say that nothing goes wrong, and not that an election is ever won or a write ever committed.
+- The rules about steps and blockers are for the latest primary, which is the only one that the
+  command asks. For a deposed primary that hasn't heard, it's proved that a step waits for the writes
+  committed in its own term and earlier ones, but not later ones.
+- A node may hold more than the primary has heard of, so a blocker may leave out a holder.
+- An entry is just its index and its term, and a restart loses nothing but a node's role.
+- They end at the values that the nodes return. The administrator and all that's printed aren't
+  proved, and nor is it proved that a run ends without a panic or fits in memory.
+
+That no node is handed a message from itself is checked at run time.
 
 ## What's only tested
-- That those rules together keep the whole cluster safe: no term has two primaries, no committed
-  write is lost, and the majorities that a step counts really hold the configuration and the writes.
-  This is tried in 1,000 random runs of five nodes, with lost, repeated and reordered messages,
-  partitions and restarts.
+- That what's printed about a step is true of the nodes, that a step gets past a backlog in two
+  round trips, and that a primary can be elected and bring every voter up to date once the faults
+  are mended. This is tried in 500 random scripts, with rules 1 to 6 of NOTES.md checked on the way.
 - That finished steps stay finished, that refused ones take no effect, and that every step ends once
   the faults are mended and there's a primary. This is tried in 1,500 random runs.
-- The simulated network, the reading of scripts, and all that's printed.
+- That a deposed primary's step also waits for every write that was committed before it was asked
+  for. This is tried, along with the cluster's other rules, in 1,000 random runs of five nodes, with
+  lost, repeated and reordered messages, partitions and restarts.
+- What each fault does to the network, the reading of scripts, the exit codes and the rest of what's
+  printed.
