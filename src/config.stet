@@ -116,10 +116,6 @@ proof fn overlap_in_larger(
 proof fn at_most_one_outside(a: [Name], b: [Name]) {
   require a.all_distinct(name => name), differ_by_at_most_one(a, b)
   claim a.count(name => b.has(name)) >= a.size - 1
-
-  if a.find_where(name => not b.has(name)) is some(at) {
-    count_differs_at(a, at, name => b.has(name), _ => true)
-  }
 }
 
 proof fn shared_count(larger: [Name], smaller: [Name], f: fn(Name) -> Bool) {

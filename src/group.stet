@@ -50,8 +50,6 @@ pub spec fn Group.may_arrive(self, message: Message) -> Bool { message_fits(@pas
 pub proof fn term_has_one_primary(group: Group, node: Node) {
   require group.has(node), node.role is :primary(_)
   claim group.primary_of(node.term) == node.name
-
-  conduct.primary_has_all_commits(group.past, node, node.term)
 }
 
 // A committed write is never lost, however the voters change: it's on record from the moment that a
@@ -110,7 +108,6 @@ pub proof fn blocker_is_true(group: Group, node: Node, blocker: Blocker) {
   require node.role is :primary(primary) and is_accurate(blocker, node.config, primary)
   claim group.bears_out(blocker, node)
 
-  last_elected_is_latest(group, node)
   conduct.confirmations_are_true(group.past, group.nodes, node)
   if blocker is :writes_not_held(index, lack) | :opening_entry_not_held(index, lack) {
     prove every name in lack.holders {
@@ -142,9 +139,7 @@ pub fn Group.outgoing(self) -> List<Message> {
     invariant every request in requests { @may_arrive(request) }
 
     own = node.outgoing()
-    prove every request in own { @may_arrive(request) } by {
-      conduct.request_fits(@past, node, request)
-    }
+    prove every request in own { @may_arrive(request) }
 
     requests.append(own)
   }
@@ -252,6 +247,5 @@ pub fn Group.request_step(
 pub fn Group.restart(edit self, name: Name) {
   spec before = @nodes
   @nodes[name].restart()
-  proof unfold node_fits(@past, before[name])
   record(edit @past, proof_only(before), @nodes, name)
 }

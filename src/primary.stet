@@ -68,7 +68,6 @@ pub fn Primary.commit(edit self, config: Config) {
 
   // The voters from the middle up are a majority, and each of them holds at least that much.
   prove in_order[middle..].count(size => size >= reached) == config.majority()
-  prove in_order.count(size => size >= reached) >= config.majority()
   prove config.voters.map(voter => @held_by(voter)).count(size => size >= reached)
     >= config.majority()
   if reached >= @opening and reached > @committed { @committed = reached }

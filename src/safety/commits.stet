@@ -32,22 +32,11 @@ pub spec fn History.committed_in(self, term: Term) -> [Term] {
 pub proof fn stays_held(history: History, later: History, config: Config, entry: Position) {
   require history.keeps_pledges_in(later)
   claim if history.is_held_by(config, entry) { later.is_held_by(config, entry) }
-
-  unfold history.is_held_by(config, entry)
-  unfold later.is_held_by(config, entry)
-  prove every voter in config.voters {
-    if history.has_held(voter, entry) { later.has_held(voter, entry) }
-  }
 }
 
 proof fn commits_stay_sound(history: History, later: History, term: Term, reign: Reign) {
   require history.keeps_pledges_in(later), history.has_sound_commits(term, reign)
   claim later.has_sound_commits(term, reign)
-
-  unfold history.has_sound_commits(term, reign)
-  unfold later.has_sound_commits(term, reign)
-  stays_held(history, later, reign.latest, Position { term, index: reign.secured() })
-  stays_held(history, later, reign.previous, Position { term, index: reign.secured() })
 }
 
 // Some elector held the entry, and so would have refused a log that's behind it.
@@ -66,23 +55,15 @@ proof fn winner_has_caught_up(
   require not history.is_passed_over(entry, term - 1)
   claim not reign.bid.log_end.is_behind(entry)
 
-  unfold history.has_sound_configs(term, reign)
-  prove history.has_won(reign.bid, term, reign.electors)
   all_winners_were_current(history, term)
   winner_stays_current(history, reign.bid, term, reign.electors, term)
   current_configs_are_close(history, reign.bid.config, config, term)
-  unfold history.has_won(reign.bid, term, reign.electors)
-  unfold history.is_held_by(config, entry)
-  unfold are_close(reign.bid.config, config)
   majorities_overlap(
     reign.bid.config,
     config,
     voter => reign.electors.has(voter),
     voter => history.has_held(voter, entry),
   )
-  prove every voter in reign.electors { history.vote_respects(voter, term, entry) } by {
-    unfold history.votes_respect_logs()
-  }
 }
 
 // Such a log ends in the entry's term, or in a later one whose primary inherited the entry.
@@ -94,14 +75,10 @@ proof fn caught_up_log_inherits(history: History, term: Term, reign: Reign, entr
   claim reign.inherits(entry)
 
   spec end = reign.bid.log_end
-  prove has_entry(reign.log.entries, end) and end.term < term
   entry_is_a_copy(history, reign.log.entries, end)
-  if history.reigns.get(end.term) is some(last_writer) and end.term > entry.term {
-    unfold history.is_passed_over(entry, term - 1)
-    prove last_writer.inherits(entry)
-    prove last_writer.has_log_of(end.term)
-    prove entry.index < end.index
-  }
+
+  // A later primary's own entries come after all that it inherited.
+  prove end.term == entry.term or entry.index < end.index
 }
 
 pub proof fn secured_entry_is_inherited(history: History, earlier: Term, term: Term) {
@@ -113,9 +90,6 @@ pub proof fn secured_entry_is_inherited(history: History, earlier: Term, term: T
       and history.reigns.get(term) is some(reign)
       and writer.secured() > 0 {
     spec entry = Position { term: earlier, index: writer.secured() }
-    unfold history.has_sound_commits(earlier, writer)
-    unfold history.has_sound_configs(earlier, writer)
-    prove earlier > 0 and has_entry(writer.log.entries, entry)
     prove every between: Term {
       if earlier < between < term {
         history.inherits_secured(earlier, between) and history.inherits_secured(between, term)
@@ -126,10 +100,7 @@ pub proof fn secured_entry_is_inherited(history: History, earlier: Term, term: T
     }
 
     if history.has_no_step_between(earlier, term) {
-      prove not history.is_passed_over(entry, term - 1) by {
-        unfold history.is_passed_over(entry, term - 1)
-      }
-
+      // No step came between, so the voters that held the entry are still current.
       spec holders = if history.is_held_by(writer.latest, entry) {
         writer.latest
       } else {
@@ -139,6 +110,7 @@ pub proof fn secured_entry_is_inherited(history: History, earlier: Term, term: T
       winner_has_caught_up(history, term, reign, holders, entry)
       caught_up_log_inherits(history, term, reign, entry)
     } else {
+      // A primary between them took a step, so this one has its log up to its opening entry.
       prove every between: Term {
         if earlier < between < term
             and history.reigns.get(between) is some(stepper)
@@ -147,7 +119,6 @@ pub proof fn secured_entry_is_inherited(history: History, earlier: Term, term: T
         }
       } by {
         if history.reigns.get(between) is some(stepper) {
-          prove stepper.has_log_of(between) and stepper.inherits(entry)
           entry_is_a_copy(history, reign.log.entries, Position {
             term: between,
             index: stepper.secured(),

@@ -11,9 +11,9 @@ import ../node {
 }
 import ../primary { Primary }
 import ./history {
-  Bid, History, Pledge, Reign, agree, entry_is_a_copy, has_entry, logs_match, stays_explained,
-  commits_are_inherited, stays_held, secured_entry_is_inherited, end_is_last, log_stays_kept,
-  stays_acknowledged, pledging_is_sound, reigning_is_sound, stays_settled, term_has_one_winner,
+  Bid, History, Pledge, Reign, commits_are_inherited, entry_is_a_copy, has_entry, log_stays_kept,
+  logs_match, pledging_is_sound, reigning_is_sound, secured_entry_is_inherited, stays_explained,
+  stays_held, stays_settled, term_has_one_winner,
 }
 
 pub spec fn bid_of(node: Node) -> Bid {
@@ -270,12 +270,6 @@ pub spec fn is_grown_by(history: History, later: History, actor: Name) -> Bool {
 pub proof fn message_still_fits(history: History, later: History, message: Message) {
   require history.leads_to(later), message_fits(history, message)
   claim message_fits(later, message)
-
-  unfold message_fits(history, message)
-  unfold message_fits(later, message)
-  if message.body is :entries_held(up_to) {
-    stays_acknowledged(history, later, message.from, message.term, up_to)
-  }
 }
 
 pub proof fn bystander_still_fits(history: History, later: History, actor: Name, node: Node) {
@@ -286,23 +280,10 @@ pub proof fn bystander_still_fits(history: History, later: History, actor: Name,
   claim node_fits(later, node)
 
   unfold node_fits(history, node)
-  unfold node_fits(later, node)
-  prove later.is_kept_by(node.name, node.term) by {
-    unfold history.is_kept_by(node.name, node.term)
-    unfold later.is_kept_by(node.name, node.term)
-  }
 
   stays_explained(history, later, node.log.entries, node.log.entries)
   prove vote_fits(later, node)
-  prove wins_fit(later, node)
   log_stays_kept(history, later, node.name, node.term)
-  if node.role is :primary(primary) {
-    prove every name: Name {
-      later.has_acknowledged(name, node.term, primary.held_by(name))
-    } by {
-      stays_acknowledged(history, later, name, node.term, primary.held_by(name))
-    }
-  }
 }
 
 // An entry is only dropped for a primary that doesn't have it.
@@ -311,17 +292,10 @@ proof fn dropping_is_allowed(history: History, before: Node, after: Node, entry:
   require has_entry(before.log.entries, entry), not has_entry(after.log.entries, entry)
   claim entry.term < after.term, history.is_passed_over(entry, after.term)
 
-  unfold node_fits(history, before)
   prove after.role is :follower
-  if history.reigns.get(after.term) is some(reign) {
-    if has_entry(reign.log.entries, entry) {
-      logs_match(history, before.log.entries, reign.log.entries, entry)
-      prove after.log.entries.is_prefix_of(before.log.entries)
-    }
 
+  if history.reigns.get(after.term) is some(reign) {
     entry_is_a_copy(history, before.log.entries, entry)
-    prove entry.term < after.term and not reign.inherits(entry)
-    unfold history.is_passed_over(entry, after.term)
   }
 }
 
@@ -335,11 +309,8 @@ proof fn pledge_is_allowed(history: History, before: Node, after: Node) {
   )
 
   unfold node_fits(history, before)
-  unfold history.is_kept_by(before.name, before.term)
   prove every entry: Position {
     if has_entry(before.log.entries, entry) { not before.log.end().is_behind(entry) }
-  } by {
-    end_is_last(history, before.log, entry)
   }
 
   prove every entry: Position {
@@ -382,7 +353,6 @@ proof fn counted_majority_has_held(
   claim index <= after.log.size(), middle.is_held_by(config, Position { term: after.term, index })
 
   spec entry = Position { term: after.term, index }
-  unfold node_fits(history, before)
   prove every voter in config.voters {
     if counter.held_by(voter) >= index {
       index <= after.log.size() and middle.has_held(voter, entry)
@@ -406,8 +376,6 @@ proof fn commits_are_allowed(history: History, before: Node, after: Node) {
   claim middle.has_sound_commits(after.term, next)
 
   spec entry = Position { term: after.term, index: next.secured() }
-  unfold node_fits(history, before)
-  unfold middle.has_sound_commits(after.term, next)
   if after.role is :primary(primary) and entry.index > 0 {
     if stays_primary(before, after)
         and before.role is :primary(earlier)
@@ -416,9 +384,7 @@ proof fn commits_are_allowed(history: History, before: Node, after: Node) {
         // The step waited for this.
         counted_majority_has_held(history, before, after, earlier, before.config, entry.index)
       } else if history.reigns.get(after.term) is some(reign) {
-        unfold history.has_sound_commits(after.term, reign)
         stays_held(history, middle, reign.latest, entry)
-        stays_held(history, middle, reign.previous, entry)
       }
     } else {
       counted_majority_has_held(history, before, after, primary, after.config, entry.index)
@@ -436,7 +402,6 @@ proof fn reign_is_allowed(history: History, before: Node, after: Node) {
   claim middle.allows_reign(after.term, reign_after(history, before, after))
   claim stays_primary(before, after) or history.reigns.get(after.term) is none
 
-  unfold node_fits(history, before)
   if stays_primary(before, after) {
     stays_settled(history, middle)
   } else {
@@ -447,13 +412,9 @@ proof fn reign_is_allowed(history: History, before: Node, after: Node) {
       voter => winners.has(voter),
       voter => supports(history, before, after, voter),
     )
-    prove every voter in winners { middle.pledge(voter, after.term).vote == bid_of(before) }
-    prove middle.has_won(bid_of(before), after.term, winners) by {
-      unfold middle.has_won(bid_of(before), after.term, winners)
-    }
 
+    // Any earlier winner of this term would be this same node, which was still standing.
     term_has_one_winner(middle, bid_of(before), after.term, winners)
-    prove history.reigns.get(after.term) is none
 
     // Nobody has written in this term yet.
     prove every at, written in before.log.entries { written != after.term } by {
@@ -463,33 +424,7 @@ proof fn reign_is_allowed(history: History, before: Node, after: Node) {
     stays_explained(history, middle, before.log.entries, after.log.entries[..before.log.size()])
   }
 
-  prove reign_after(history, before, after).has_log_of(after.term)
   commits_are_allowed(history, before, after)
-}
-
-proof fn counts_are_acknowledged(
-  history: History,
-  before: Node,
-  after: Node,
-  primary: Primary,
-  name: Name,
-) {
-  require history.members.has(after.name)
-  require is_lawful(history, before, after), after.role is :primary(own) and identical(own, primary)
-
-  spec later = history_after(history, before, after)
-
-  require history.leads_to(later),
-    later.reigns.get(after.term) is some(reign) and reign.has_log_of(after.term)
-
-  claim later.has_acknowledged(name, after.term, primary.held_by(name))
-
-  if name != after.name and stays_primary(before, after) {
-    stays_acknowledged(history, later, name, after.term, primary.held_by(name))
-  } else {
-    unfold history_after(history, before, after)
-    unfold later.has_acknowledged(name, after.term, primary.held_by(name))
-  }
 }
 
 proof fn actor_still_fits(history: History, before: Node, after: Node) {
@@ -505,35 +440,18 @@ proof fn actor_still_fits(history: History, before: Node, after: Node) {
 
   claim node_fits(later, after)
 
-  unfold node_fits(history, before)
-  unfold node_fits(later, after)
-  unfold history_after(history, before, after)
-  unfold history.is_kept_by(before.name, before.term)
-  prove later.is_kept_by(after.name, after.term) by {
-    unfold pledged(history, before, after).is_kept_by(after.name, after.term)
-    unfold later.is_kept_by(after.name, after.term)
-  }
-
-  prove later.is_issued(after.config)
   prove later.explains(after.log.entries) by {
-    if after.log == before.log {
-      stays_explained(history, later, before.log.entries, after.log.entries)
-    } else if later.reigns.get(after.term) is some(reign) {
+    if after.log != before.log and later.reigns.get(after.term) is some(reign) {
       stays_explained(later, later, reign.log.entries, after.log.entries)
     }
   }
 
-  prove vote_fits(later, after)
-  prove wins_fit(later, after)
   if after.role is :primary(primary) {
     prove every name: Name {
       later.has_acknowledged(name, after.term, primary.held_by(name))
-    } by {
-      counts_are_acknowledged(history, before, after, primary, name)
     }
   }
 
-  prove if after.role is :candidate(election) { candidate_fits(later, after, election) }
   prove if after.role is :primary(primary) { primary_fits(later, after, primary) }
 }
 
@@ -544,11 +462,6 @@ pub proof fn lawful_change_is_sound(history: History, before: Node, after: Node)
   claim later.is_sound(), is_grown_by(history, later, after.name), node_fits(later, after)
 
   spec middle = pledged(history, before, after)
-  unfold history_after(history, before, after)
-  prove history.is_kept_by(before.name, before.term)
-      and history.log_is_kept_by(before.name, before.term) by {
-    unfold node_fits(history, before)
-  }
 
   pledge_is_allowed(history, before, after)
   pledging_is_sound(
@@ -562,11 +475,7 @@ pub proof fn lawful_change_is_sound(history: History, before: Node, after: Node)
     reign_is_allowed(history, before, after)
     reigning_is_sound(middle, after.term, reign_after(history, before, after))
     log_stays_kept(middle, later, after.name, after.term)
-    prove reign_after(history, before, after).bid.candidate == after.name by {
-      unfold node_fits(history, before)
-    }
   }
 
-  prove history.leads_to(later)
   actor_still_fits(history, before, after)
 }

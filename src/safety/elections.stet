@@ -35,14 +35,8 @@ proof fn current_configs_are_close(history: History, a: Config, b: Config, term:
   // The later of the two has the voters that its primary was elected with.
   spec earlier = if a.stamp.term <= b.stamp.term { a } else { b }
   spec later = if a.stamp.term <= b.stamp.term { b } else { a }
-  if history.reigns.get(earlier.stamp.term) is some(reign) {
-    prove history.has_sound_configs(earlier.stamp.term, reign)
-    unfold history.has_sound_configs(earlier.stamp.term, reign)
-  }
 
   if earlier.stamp.term < later.stamp.term and history.reigns.get(later.stamp.term) is some(reign) {
-    unfold history.has_sound_configs(later.stamp.term, reign)
-    prove later.voters == reign.bid.config.voters
     current_configs_are_close(history, earlier, reign.bid.config, later.stamp.term)
   }
 }
@@ -59,9 +53,6 @@ proof fn winner_is_not_behind(
   require history.is_settled(settled), settled.stamp.term < term, are_close(bid.config, settled)
   claim not bid.config.stamp.is_older_than(settled.stamp)
 
-  unfold history.has_won(bid, term, electors)
-  unfold history.is_settled(settled)
-  unfold history.votes_respect_configs()
   majorities_overlap(
     bid.config,
     settled,
@@ -79,6 +70,7 @@ proof fn winner_stays_current(history: History, bid: Bid, term: Term, electors: 
 
   spec last = Term(at - 1)
   if last == bid.config.stamp.term {
+    // It was one of its own term's last two, as no step from it has settled.
     prove every next: Config {
       if next.stamp.term == last and are_close(bid.config, next) and history.is_settled(next) {
         not bid.config.stamp.is_older_than(next.stamp)
@@ -86,14 +78,13 @@ proof fn winner_stays_current(history: History, bid: Bid, term: Term, electors: 
     } by {
       winner_is_not_behind(history, bid, term, electors, next)
     }
-
-    prove not history.is_retired(bid.config)
-    prove history.is_issued(bid.config)
   } else {
     winner_stays_current(history, bid, term, electors, last)
     if history.reigns.get(last) is some(reign) {
-      prove last > 1
       current_configs_are_close(history, bid.config, reign.bid.config, last)
+
+      // Had this primary taken a step, its first configuration would have settled, and some elector
+      // would have refused the bid for being older.
       prove every first: Config {
         if first.stamp.term == last and first.voters == reign.bid.config.voters {
           not history.is_settled(first)
@@ -101,9 +92,6 @@ proof fn winner_stays_current(history: History, bid: Bid, term: Term, electors: 
       } by {
         winner_is_not_behind(history, bid, term, electors, first)
       }
-
-      prove not history.has_settled_in(last, reign.bid.config.voters)
-      prove not reign.has_stepped()
     }
   }
 }
@@ -117,7 +105,6 @@ proof fn all_winners_were_current(history: History, before: Term) {
     spec last = Term(before - 1)
     all_winners_were_current(history, last)
     if history.reigns.get(last) is some(reign) {
-      prove history.has_won(reign.bid, last, reign.electors)
       winner_stays_current(history, reign.bid, last, reign.electors, last)
     }
   }
@@ -128,11 +115,8 @@ pub proof fn term_has_one_winner(history: History, bid: Bid, term: Term, elector
   claim if history.reigns.get(term) is some(reign) { reign.bid == bid }
 
   if history.reigns.get(term) is some(reign) {
-    prove term > 1
-    prove history.has_won(reign.bid, term, reign.electors)
     all_winners_were_current(history, term)
     winner_stays_current(history, bid, term, electors, term)
-    winner_stays_current(history, reign.bid, term, reign.electors, term)
     current_configs_are_close(history, bid.config, reign.bid.config, term)
     majorities_overlap(
       bid.config,

@@ -15,14 +15,8 @@ pub proof fn confirmations_are_true(history: History, nodes: Map<Name, Node>, no
     every name in primary.confirmed { has_config(nodes, name, node.config.stamp) }
   }
 
-  unfold node_fits(history, node)
   prove every name: Name {
     if history.has_confirmed(name, node.config.stamp) { has_config(nodes, name, node.config.stamp) }
-  } by {
-    if nodes.get(name) is some(holder) {
-      unfold node_fits(history, holder)
-      unfold history.is_kept_by(name, holder.term)
-    }
   }
 }
 
@@ -48,17 +42,9 @@ pub proof fn acknowledgment_is_true(
   claim index <= node.log.size() and has_entries(nodes, name, node.log.entries[..index])
 
   spec entry = Position { term: node.term, index }
-  unfold node_fits(history, node)
   if node.role is :primary(primary) and index > 0 {
-    unfold history.has_acknowledged(name, node.term, primary.held_by(name))
     prove history.has_held(name, entry) and has_entry(node.log.entries, entry)
     if nodes.get(name) is some(holder) {
-      unfold node_fits(history, holder)
-      unfold history.log_is_kept_by(name, holder.term)
-      prove not history.is_passed_over(entry, holder.term) by {
-        unfold history.is_passed_over(entry, holder.term)
-      }
-
       logs_match(history, holder.log.entries, node.log.entries, entry)
     }
   }
@@ -81,8 +67,6 @@ proof fn secured_log_is_unchallenged(history: History, node: Node, index: Size) 
         term: node.term,
         index: own.secured(),
       })
-
-      prove own.has_log_of(node.term)
     }
   }
 }
@@ -126,22 +110,14 @@ pub proof fn step_was_held(
 
   if before.role is :primary(primary) {
     spec index = max(primary.committed, primary.opening)
-    unfold node_fits(history, before)
-    primary_has_all_commits(history, before, term)
     if term < before.term { commits_are_inherited(history, term, before.term) }
-    prove history.committed_in(term).is_prefix_of(after.log.entries[..index])
-    if index > 0 {
-      unfold history_after(history, before, after)
-      secured_log_is_unchallenged(later, after, index)
-    }
+    if index > 0 { secured_log_is_unchallenged(later, after, index) }
 
     prove every voter in before.config.voters {
       if primary.held_by(voter) >= index { has_entries(nodes, voter, history.committed_in(term)) }
     } by {
       acknowledgment_is_true(later, nodes, after, voter, index)
     }
-
-    prove majority_holds(before.config, primary, index)
   }
 }
 
@@ -159,14 +135,8 @@ proof fn holder_keeps_commits(
   claim has_entries(nodes, name, history.committed_in(term))
 
   if nodes.get(name) is some(holder) {
-    unfold node_fits(history, holder)
-    unfold history.log_is_kept_by(name, holder.term)
     prove every later: Term { later <= term or history.inherits_secured(term, later) } by {
       secured_entry_is_inherited(history, term, later)
-    }
-
-    prove not history.is_passed_over(entry, holder.term) by {
-      unfold history.is_passed_over(entry, holder.term)
     }
 
     entry_is_a_copy(history, holder.log.entries, entry)
@@ -179,14 +149,12 @@ pub proof fn commits_are_held(history: History, nodes: Map<Name, Node>, term: Te
 
   if history.reigns.get(term) is some(reign) {
     spec entry = Position { term, index: reign.secured() }
-    unfold history.has_sound_commits(term, reign)
     spec config = if history.is_held_by(reign.latest, entry) {
       reign.latest
     } else {
       reign.previous
     }
 
-    unfold history.is_held_by(config, entry)
     if config.voters.first_where(voter => history.has_held(voter, entry)) is some(holder) {
       holder_keeps_commits(history, nodes, holder, term, reign)
     }

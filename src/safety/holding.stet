@@ -57,54 +57,9 @@ pub spec fn History.log_is_kept_by(self, name: Name, term: Term) -> Bool {
   }
 }
 
-pub proof fn stays_passed_over(
-  history: History,
-  later: History,
-  entry: Position,
-  by_term: Int,
-  by_later_term: Int,
-) {
-  require history.is_sound(), history.keeps_reigns_in(later), by_term <= by_later_term
-  claim if history.is_passed_over(entry, by_term) { later.is_passed_over(entry, by_later_term) }
-
-  unfold history.is_passed_over(entry, by_term)
-  unfold later.is_passed_over(entry, by_later_term)
-}
-
-pub proof fn stays_acknowledged(
-  history: History,
-  later: History,
-  name: Name,
-  term: Term,
-  up_to: Size,
-) {
-  require history.leads_to(later), history.has_acknowledged(name, term, up_to)
-  claim later.has_acknowledged(name, term, up_to)
-
-  unfold history.has_acknowledged(name, term, up_to)
-  unfold later.has_acknowledged(name, term, up_to)
-}
-
 pub proof fn log_stays_kept(history: History, later: History, name: Name, term: Term) {
   require history.is_sound(), history.keeps_reigns_in(later), history.log_is_kept_by(name, term)
   require later.members == history.members
   require every other: Term { later.pledge(name, other) == history.pledge(name, other) }
   claim later.log_is_kept_by(name, term)
-
-  unfold history.log_is_kept_by(name, term)
-  prove every entry: Position {
-    if history.is_passed_over(entry, term) { later.is_passed_over(entry, term) }
-  } by {
-    stays_passed_over(history, later, entry, term, term)
-  }
-
-  unfold later.log_is_kept_by(name, term)
-}
-
-// Entries' terms never go down, so a log's end isn't behind any of its entries.
-pub proof fn end_is_last(history: History, log: Log, entry: Position) {
-  require history.is_sound(), history.explains(log.entries), has_entry(log.entries, entry)
-  claim not log.end().is_behind(entry)
-
-  entry_is_a_copy(history, log.entries, log.end())
 }

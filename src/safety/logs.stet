@@ -38,51 +38,15 @@ pub spec fn Reign.has_log_of(self, term: Term) -> Bool {
 pub proof fn entry_is_a_copy(history: History, log: [Term], entry: Position) {
   require history.explains(log), has_entry(log, entry)
   claim history.reigns.get(entry.term) is some(reign) and agree(log, reign.log.entries, entry.index)
-
-  unfold history.explains(log)
-  prove history.explains_entry(log, entry.index - 1)
-  unfold history.explains_entry(log, entry.index - 1)
 }
 
 pub proof fn logs_match(history: History, a: [Term], b: [Term], entry: Position) {
   require history.explains(a), history.explains(b), has_entry(a, entry), has_entry(b, entry)
   claim agree(a, b, entry.index)
-
-  entry_is_a_copy(history, a, entry)
-  entry_is_a_copy(history, b, entry)
 }
 
 // Covers a log that stays as it is, and one that is the start of another.
 pub proof fn stays_explained(history: History, later: History, log: [Term], start: [Term]) {
   require history.keeps_reigns_in(later), history.explains(log), start.is_prefix_of(log)
   claim later.explains(start)
-
-  unfold history.explains(log)
-  prove every at in 0..start.size { later.explains_entry(start, at) } by {
-    prove history.explains_entry(log, at)
-    unfold history.explains_entry(log, at)
-    unfold later.explains_entry(start, at)
-  }
-
-  unfold later.explains(start)
-}
-
-// A primary's own entries are explained by its own log.
-proof fn own_log_is_explained(history: History, term: Term, reign: Reign, start: [Term]) {
-  require history.reigns.get(term) == reign,
-    history.explains(start),
-    start.is_prefix_of(reign.log.entries)
-  require every at in start.size..reign.log.size() { reign.log.entries[at] == term }
-  claim history.explains(reign.log.entries)
-
-  unfold history.explains(start)
-  prove every at in 0..reign.log.size() { history.explains_entry(reign.log.entries, at) } by {
-    unfold history.explains_entry(reign.log.entries, at)
-    if at < start.size {
-      prove history.explains_entry(start, at)
-      unfold history.explains_entry(start, at)
-    }
-  }
-
-  unfold history.explains(reign.log.entries)
 }

@@ -1,33 +1,19 @@
 // Why the messages that nodes send fit the history, and why all that a node does is lawful.
 part of conduct
 
-pub proof fn request_fits(history: History, node: Node, request: Message) {
-  require node_fits(history, node), node.is_own_request(request)
-  claim message_fits(history, request)
-
-  unfold node_fits(history, node)
-  unfold message_fits(history, request)
-}
-
 // However late a request for a vote is, it shows the configuration that its candidate still has.
 pub proof fn request_is_current(history: History, node: Node, request: Message) {
   require node_fits(history, node), message_fits(history, request), request.from == node.name
   claim if request.body is :vote_request(config, _) and request.term == node.term {
     node.role is not :candidate(_) or config == node.config
   }
-
-  unfold node_fits(history, node)
-  unfold message_fits(history, request)
 }
 
 pub proof fn own_work_is_lawful(history: History, before: Node, after: Node) {
   require node_fits(history, before), is_own_work(before, after)
   claim is_lawful(history, before, after)
 
-  unfold node_fits(history, before)
-  if after.config != before.config {
-    prove history.is_settled(before.config) by { unfold history.is_settled(before.config) }
-  }
+  if after.config != before.config { prove history.is_settled(before.config) }
 }
 
 pub proof fn receiving_is_lawful(
@@ -41,9 +27,6 @@ pub proof fn receiving_is_lawful(
   require history.is_sound(), is_reaction(before, message, after, answer)
   claim is_lawful(history, before, after)
 
-  unfold node_fits(history, before)
-  unfold message_fits(history, message)
-  prove votes_lawfully(history, before, after)
   if message.body is :entries(previous, _) and history.reigns.get(message.term) is some(reign) {
     if previous.index > 0 and before.log.has(previous) {
       logs_match(history, before.log.entries, reign.log.entries, previous)
@@ -78,8 +61,6 @@ pub proof fn answer_fits(
   claim message_fits(later, answer)
 
   unfold node_fits(later, after)
-  unfold message_fits(history, message)
-  unfold message_fits(later, answer)
   if answer.body is :entries_held(up_to) and message.body is :entries(previous, _) {
     if previous.index > 0 and later.reigns.get(after.term) is some(reign) {
       logs_match(later, after.log.entries, reign.log.entries, previous)

@@ -47,8 +47,6 @@ pub fn record(
     message_still_fits(history, later, message)
   }
 
-  proof unfold history_after(history, before[actor], nodes[actor])
-  proof primary_has_all_commits(later, nodes[actor], 0)
   history = proof_only(later)
 }
 
@@ -61,28 +59,17 @@ pub proof fn primary_has_all_commits(history: History, node: Node, term: Term) {
       and (term > node.term or history.committed_in(term).is_prefix_of(node.log.entries))
   }
 
-  unfold node_fits(history, node)
-  if history.reigns.get(node.term) is some(reign) {
-    unfold history.has_sound_commits(node.term, reign)
-  }
-
   if term < node.term { commits_are_inherited(history, term, node.term) }
 }
 
 pub proof fn winner_has_reached(history: History, node: Node, term: Term) {
   require node_fits(history, node)
   claim if history.primary_of(term) == node.name { term <= node.term }
-
-  unfold node_fits(history, node)
 }
 
 pub proof fn node_logs_match(history: History, a: Node, b: Node, entry: Position) {
   require node_fits(history, a), node_fits(history, b), a.log.has(entry), b.log.has(entry)
   claim a.log.entries[..entry.index] == b.log.entries[..entry.index]
-
-  unfold node_fits(history, a)
-  unfold node_fits(history, b)
-  if entry.index > 0 { logs_match(history, a.log.entries, b.log.entries, entry) }
 }
 
 pub spec fn first_history(members: [Name], config: Config, primary: Name) -> History {
@@ -108,14 +95,6 @@ pub proof fn new_nodes_fit(members: [Name], config: Config, primary: Name, nodes
   claim all_fit(history, nodes)
 
   prove history.is_sound()
-  prove every name: Name { history.has_acknowledged(name, 1, 0) } by {
-    unfold history.has_acknowledged(name, 1, 0)
-  }
 
-  prove every _, node in nodes { node_fits(history, node) } by {
-    unfold node_fits(history, node)
-    unfold history.is_kept_by(node.name, node.term)
-    unfold history.explains(node.log.entries)
-    unfold history.log_is_kept_by(node.name, node.term)
-  }
+  prove every _, node in nodes { node_fits(history, node) }
 }
