@@ -92,6 +92,8 @@ pub proof fn majorities_overlap(
   if b.voters.all(name => a.voters.has(name)) {
     overlap_in_larger(a.voters, b.voters, in_a, in_b)
   } else {
+    // The one name that differs is in b.
+    prove every name in a.voters { b.voters.has(name) }
     overlap_in_larger(b.voters, a.voters, in_b, in_a)
   }
 }
@@ -107,15 +109,27 @@ proof fn overlap_in_larger(
   require 2 * larger.count(f) > larger.size, 2 * smaller.count(g) > smaller.size
   claim any name in smaller { f(name) and g(name) }
 
+  sizes_differ_by_at_most_one(larger, smaller)
   shared_count(larger, smaller, g)
-  shared_count(larger, smaller, _ => true)
-  at_most_one_outside(larger, smaller)
+
+  // This is the sum that has to exceed the whole.
+  prove larger.count(f) + larger.count(name => smaller.has(name) and g(name)) > larger.size
   counts_overlap(larger, f, name => smaller.has(name) and g(name))
 }
 
-proof fn at_most_one_outside(a: [Name], b: [Name]) {
-  require a.all_distinct(name => name), differ_by_at_most_one(a, b)
-  claim a.count(name => b.has(name)) >= a.size - 1
+proof fn sizes_differ_by_at_most_one(a: [Name], b: [Name]) {
+  require a.all_distinct(name => name), b.all_distinct(name => name)
+  require differ_by_at_most_one(a, b), b.all(name => a.has(name))
+  claim a.size <= b.size + 1
+
+  shared_count(a, b, _ => true)
+
+  // Every name but this one is shared.
+  if a.find_where(name => not b.has(name)) is some(at) {
+    count_differs_at(a, at, name => b.has(name), _ => true)
+  }
+
+  count_same(a, name => b.has(name), name => b.has(name) and true)
 }
 
 proof fn shared_count(larger: [Name], smaller: [Name], f: fn(Name) -> Bool) {
