@@ -69,6 +69,23 @@ test "a step that a failover undid can come back with the next one" {
   expect simulation.states() == ["step 1 (remove b) is finished"]
 }
 
+// What a `status` at the end of this script says about the first open step.
+fn status_of_step(source: Str) -> Text {
+  transcript = run(script.parse("{source}\nstatus")).cluster.transcript.text
+  shown = transcript.cut_text("> status\n").1 else panic("there is no status")
+  line = shown.lines().first_where(text => text.contains("  step ")) else panic("there is no step")
+  line.cut_text("  step ").1 else panic("the line has a step")
+}
+
+test "status gives no reason that an election or a crash has just made untrue" {
+  expect status_of_step("voters a\nspares b\nrestart a\nadd b\nwait\nelect a")
+    == "1 (add b) is next"
+  expect status_of_step("voters a b\nspares c\ncrash b\nadd c\nwait\ncrash a")
+    == "1 (add c) is blocked: there is no primary"
+  expect status_of_step("voters a\nspares b\ncrash b\nadd b\nwait\nelect a")
+    == "1 (add b) has begun but isn't finished: there is no primary"
+}
+
 fn changed(take voters: Set<Name>, change: Change) -> Set<Name> {
   match change {
     :add(name) => { expect voters.add(name) }
