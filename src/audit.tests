@@ -177,6 +177,8 @@ fn Audit.play_at_random(edit self, edit rng: random.Rng) {
     })
   }
 
+  // The administrator hasn't acted on that line yet, but what's shown has to be true all the same.
+  if rng.chance(0.25) { @play("status") }
   @play(if rng.chance(0.1) { "wait" } else { "wait {rng.below(4)}" })
 }
 
