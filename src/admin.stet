@@ -1,6 +1,6 @@
 // The administrator, who takes steps one at a time and sees each one through any failover.
 import ./cluster { Cluster }
-import ./config { Change, Name }
+import ./config { Change, Name, Term }
 import ./node { Blocker, Node, Refusal, Shortfall }
 import ./transcript { describe_stamp }
 
@@ -14,6 +14,11 @@ pub type State =
   | finished
   | refused(reason: Text)
 
+fn State.without_primary(self) -> State {
+  reason = "there is no primary"
+  if self is :spreading(_) { :spreading(reason) } else { :blocked(reason) }
+}
+
 pub data Step {
   change: Change,
   needs_previous: Bool,  // Whether it's the second half of a replacement.
@@ -26,6 +31,7 @@ pub type Admin {
   pub readonly current: Size = 0,  // The steps before this one are finished or refused.
   report_at: Int = 0,              // When the current step's wait will have become worth reporting.
   last_report: Text = "",
+  asked_term: Term? = none,  // The term of the primary that the current step's state came from.
 }
 
 pub fn Admin.new() -> Admin { Admin {} }
@@ -46,6 +52,7 @@ pub fn Admin.act(edit self, edit cluster: Cluster) {
     if @steps[@current].state is :queued { @start_waiting(cluster.now) }
     state = @try_current(edit cluster)
     @steps[@current].state = state
+    @asked_term = cluster.primary()?.term
     if state is :blocked(_) | :spreading(_) {
       if @next_report(cluster.now) is none { @report(edit cluster) }
       return
@@ -72,10 +79,7 @@ fn Admin.try_current(edit self, edit cluster: Cluster) -> State {
     return :refused("its replacement wasn't added")
   }
 
-  primary = cluster.primary() else {
-    reason = "there is no primary"
-    return if step.state is :spreading(_) { :spreading(reason) } else { :blocked(reason) }
-  }
+  primary = cluster.primary() else return step.state.without_primary()
 
   // An undone step can come back, if a later election goes to a node that has it.
   if step.has_begun and primary.config.reflects(step.change) {
@@ -112,8 +116,24 @@ fn Admin.report(edit self, edit cluster: Cluster) {
   @last_report = line
 }
 
-pub fn Admin.describe(self, at: Size) -> Text {
-  state = match @steps[at].state {
+// Shows the steps that are still open, without taking any of them further.
+pub fn Admin.show_status(self, edit cluster: Cluster) {
+  for at in @current..@steps.size { cluster.say(@describe_as(at, @state_now(at, cluster))) }
+}
+
+// A crash or an election may have come since the last tick, and then the reason for a wait is
+// stale.
+fn Admin.state_now(self, at: Size, cluster: Cluster) -> State {
+  state = @steps[at].state
+  if state is :queued { return state }
+  primary = cluster.primary() else return state.without_primary()
+  if primary.term == @asked_term { state } else { :queued }
+}
+
+pub fn Admin.describe(self, at: Size) -> Text { @describe_as(at, @steps[at].state) }
+
+fn Admin.describe_as(self, at: Size, state: State) -> Text {
+  words = match state {
     :queued => if at == @current { "is next" } else { "is queued behind step {@current + 1}" }
     :blocked(reason) => "is blocked: {reason}"
     :spreading(reason) => "has begun but isn't finished: {reason}"
@@ -121,7 +141,7 @@ pub fn Admin.describe(self, at: Size) -> Text {
     :refused(reason) => "is refused: {reason}"
   }
 
-  "{@title(at)} {state}"
+  "{@title(at)} {words}"
 }
 
 fn Admin.title(self, at: Size) -> Text {

@@ -51,7 +51,7 @@ pub fn Simulation.perform(edit self, command: Command) {
     :wait(ticks) => @wait(ticks)
     :status => {
       @cluster.show_status()
-      for at in @admin.current..@admin.steps.size { @cluster.say(@admin.describe(at)) }
+      @admin.show_status(edit @cluster)
     }
   }
 }
