@@ -86,6 +86,14 @@ test "status gives no reason that an election or a crash has just made untrue" {
     == "1 (add b) has begun but isn't finished: there is no primary"
 }
 
+test "a voter whose answer is on its way isn't said to lack the writes" {
+  // d has had all ten entries since tick 26, but a won't hear that until tick 47.
+  source = "voters a b c\nspares d\nstall c\nwrite 10\nwait\ndelay d by 20\nreplace c with d"
+  expect status_of_step("{source}\nwait 30")
+    == "2 (remove c) is blocked: "
+      + "committed writes up to entry 10 are confirmed by only a b (3 voters needed)"
+}
+
 fn changed(take voters: Set<Name>, change: Change) -> Set<Name> {
   match change {
     :add(name) => { expect voters.add(name) }
