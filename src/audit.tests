@@ -15,9 +15,10 @@ type Audit {
   header: Text,      // The script's `voters` and `spares` lines.
   lines: Text = "",  // The rest of it, so far.
   watch: Watch = Watch(),
-  nodes_before: Map<Name, Node>,                       // As they were at the last check.
-  checked_up_to: Size = 0,                             // In the transcript.
+  nodes_before: Map<Name, Node>,  // As they were at the last check.
+  checked_up_to: Size = 0,  // In the transcript.
   stood_with: Map<(Name, Term), (Term, Int)> = Map(),  // Each candidate's configuration.
+  answered: Map<(Name, Term), Size> = Map(),  // How much log each node has been heard to hold.
 }
 
 fn Audit.new(voters: [Name], spares: [Name]) -> Audit {
@@ -53,9 +54,26 @@ fn Audit.wait(edit self, ticks: u32?) {
     }
 
     if is_over { return }
+    @overhear(now + 1)
     @simulation.cluster.advance_to(now + 1)
     @check()
   }
+}
+
+fn Audit.overhear(edit self, tick: Int) {
+  var network = copy @simulation.cluster.network
+  for message in network.take_arrivals(tick) {
+    :entries_held(up_to) = message.body else continue
+    edit most = @answered.get_or_insert((message.from, message.term), 0)
+    most = max(most, up_to)
+  }
+}
+
+// The primary, and each voter whose answer for this entry has reached it.
+fn Audit.confirmers(self, primary: Node, index: Int) -> List<Name> {
+  primary.config.voters.filter(
+    voter => voter == primary.name or (@answered.get((voter, primary.term)) else 0) >= index
+  )
 }
 
 fn Audit.check(edit self) {
@@ -120,7 +138,8 @@ fn names_after(text: Str, marker: Str) -> List<Name> {
 }
 
 // A wait is only ever for the configuration, the committed writes or the first entry of the term.
-// The holders that it names do hold that, and they are fewer than a majority.
+// The holders that it names do hold that, and they are fewer than a majority. Others may hold
+// it unheard, so it can only say who has confirmed it. For writes, it has to list all who have.
 fn Audit.check_reason(self, reason: Str) {
   primary = @simulation.cluster.primary() else {
     expect reason == "there is no primary"
@@ -133,20 +152,22 @@ fn Audit.check_reason(self, reason: Str) {
   expect holders == primary.config.voters.filter(voter => holders.has(voter))
 
   nodes = @simulation.cluster.group.nodes
-  shortfall = "by only {holders.join(" ")} ({needed} voters needed)"
+  shortfall = "confirmed by only {holders.join(" ")} ({needed} voters needed)"
   if reason.starts_with("configuration") {
     (term, version) = stamp_of(primary)
-    expect reason == "configuration (term {term}, version {version}) is confirmed {shortfall}"
+    expect reason == "configuration (term {term}, version {version}) is {shortfall}"
     expect holders.all(holder => stamp_of(nodes[holder]) >= (term, version))
   } else if primary.term == 1 or @watch.committed.last() == primary.term {
-    expect reason == "committed writes up to entry {@watch.committed.size} are held {shortfall}"
+    expect reason == "committed writes up to entry {@watch.committed.size} are {shortfall}"
     expect holders.all(holder => holds(nodes[holder], @watch.committed))
+    expect holders == @confirmers(primary, @watch.committed.size)
   } else {
     opening = 1 + primary.log.entries.count(term => term < primary.term)
     expect reason
       == "inherited writes, which may be committed, and the new term's entry "
-        + "{opening} are held {shortfall}"
+        + "{opening} are {shortfall}"
     expect holders.all(holder => holds(nodes[holder], primary.log.entries[..opening]))
+    expect holders == @confirmers(primary, opening)
   }
 }
 
