@@ -53,6 +53,7 @@ A script has one command on each line, and `#` starts a comment. A message takes
 
 A step *proceeds* when the primary issues the new configuration, and is *finished* when a majority
 of the new voters has confirmed it. In between, a failover can undo it, and it's then tried again.
+A voter has *confirmed* a configuration or a write once its answer has reached the primary.
 
 ## The code
 src/node.stet and src/steps.stet have the rules that each node follows, and know nothing of the

@@ -11,7 +11,7 @@
    13  step 2 (remove b) is finished
    15  step 3 (add e) proceeds: configuration (term 1, version 4) with voters a c d e
    17  step 3 (add e) is finished
-   19  step 4 (remove c) is blocked: committed writes up to entry 400 are held by only a d (3 voters needed)
+   19  step 4 (remove c) is blocked: committed writes up to entry 400 are confirmed by only a d (3 voters needed)
    23  step 4 (remove c) proceeds: configuration (term 1, version 5) with voters a d e
    25  step 4 (remove c) is finished
   111  a has committed its whole log, up to entry 5200

@@ -11,7 +11,7 @@
     8  > add e
     8  > wait
    10  step 1 (add d) is finished
-   12  step 2 (add e) is blocked: committed writes up to entry 10 are held by only a b (3 voters needed)
+   12  step 2 (add e) is blocked: committed writes up to entry 10 are confirmed by only a b (3 voters needed)
    13  > resume d
    15  step 2 (add e) proceeds: configuration (term 1, version 3) with voters a b c d e
    17  step 2 (add e) is finished

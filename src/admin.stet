@@ -160,13 +160,14 @@ table describe_refusal(refusal: Refusal) -> Str {
 fn describe_blocker(blocker: Blocker) -> Text {
   match blocker {
     :config_not_held(stamp, shortfall) =>
-      "configuration {describe_stamp(stamp)} is confirmed by {describe_shortfall(shortfall)}"
+      "configuration {describe_stamp(stamp)} is {describe_shortfall(shortfall)}"
     :writes_not_held(up_to, shortfall) =>
-      "committed writes up to entry {up_to} are held by {describe_shortfall(shortfall)}"
-    :opening_entry_not_held(index, shortfall) => "inherited writes, which may be committed, and the new term's entry {index} are held by {describe_shortfall(shortfall)}"
+      "committed writes up to entry {up_to} are {describe_shortfall(shortfall)}"
+    :opening_entry_not_held(index, shortfall) => "inherited writes, which may be committed, and the new term's entry {index} are {describe_shortfall(shortfall)}"
   }
 }
 
+// Other voters may hold it too, if their answers haven't reached the primary.
 fn describe_shortfall(shortfall: Shortfall) -> Text {
-  "only {shortfall.holders.join(" ")} ({shortfall.needed} voters needed)"
+  "confirmed by only {shortfall.holders.join(" ")} ({shortfall.needed} voters needed)"
 }

@@ -62,7 +62,7 @@ test "a step after a failover waits for a primary, and then for the inherited wr
     expect ran.stdout.contains("b: primary, term 2, log 4 (none committed in this term), ")
     expect ran.stdout.contains(
       "  step 1 (remove a) is blocked: inherited writes, which may be committed, and the new term's "
-        + "entry 4 are held by only b (2 voters needed)\n  b is the primary"
+        + "entry 4 are confirmed by only b (2 voters needed)\n  b is the primary"
     )
   })
 }

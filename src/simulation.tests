@@ -42,7 +42,7 @@ test "a step that lacks both the configuration and the writes gives both reasons
   expect simulation.states()[1]
     == "step 2 (add e) is blocked: "
       + "configuration (term 1, version 2) is confirmed by only a d (3 voters needed); "
-      + "committed writes up to entry 5 are held by only a b (3 voters needed)"
+      + "committed writes up to entry 5 are confirmed by only a b (3 voters needed)"
 }
 
 test "a step that a failover undid can come back with the next one" {
