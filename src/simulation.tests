@@ -94,6 +94,13 @@ test "a voter whose answer is on its way isn't said to lack the writes" {
       + "committed writes up to entry 10 are confirmed by only a b (3 voters needed)"
 }
 
+test "a second partition doesn't let a step out from behind the first" {
+  second = each("a b", "a b c d")
+  expect status_of_step("voters a b c\nspares d\npartition a\nadd d\npartition {second}\nwait")
+    == "1 (add d) is blocked: "
+      + "configuration (term 1, version 1) is confirmed by only a (2 voters needed)"
+}
+
 fn changed(take voters: Set<Name>, change: Change) -> Set<Name> {
   match change {
     :add(name) => { expect voters.add(name) }
