@@ -33,6 +33,18 @@ pub type Network {
       if @carries(message) { (old self).carries(message) }
     }
   }
+  // Partitions add up until they're healed.
+  claim every method except [heal] {
+    every a: Name {
+      every b: Name {
+        if (old self).separates(a, b) { @separates(a, b) }
+      }
+    }
+  }
+
+spec fn Network.separates(self, a: Name, b: Name) -> Bool {
+  @conditions.get(a)?.side != @conditions.get(b)?.side
+}
 
 pub spec fn Network.carries(self, message: Message) -> Bool {
   any packet in @in_flight { packet.message == message }

@@ -36,6 +36,23 @@ test "partitions add up until they're healed" {
   expect network.ticks_for(note("a", "c")) == 1
 }
 
+test "a message gets through just when no partition has come between its ends" (
+  groups: List<[Bool; 4]>,
+) {
+  members = names("abcd")
+  var network = Network(members)
+  for inside in groups {
+    network.partition(members.filter(name => inside[members.find(name) else panic("a member")]))
+  }
+
+  for i, from in members {
+    for j, to in members {
+      expect (network.ticks_for(note(from, to)) is none)
+        == groups.any(inside => inside[i] != inside[j])
+    }
+  }
+}
+
 test "a crash loses the messages on their way to the node, but not those that it sent" {
   var network = Network(names("ab"))
   network.send(note("a", "b"), 0)
