@@ -45,7 +45,7 @@ A script has one command on each line, and `#` starts a comment. A message takes
 | `wait 10`, `wait` | Lets that many ticks pass, or as many as it takes until nothing more can happen. |
 | `status` | Shows each node, and the steps that are still open. |
 | `crash b c`, `restart b c` | A node keeps its term, vote, configuration and log, but not its role. |
-| `partition b c`, `heal` | Cuts those nodes off from the rest, or ends every partition. |
+| `partition b c`, `heal` | Cuts those nodes off from the rest. Partitions add up until `heal` ends them all. |
 | `stall b c` | No log entries reach those nodes, though everything else does. |
 | `slow b c by 50` | Log entries take that many more ticks to reach them. |
 | `delay b c by 5` | Every message to or from them takes that many more ticks. |

@@ -14,7 +14,8 @@ pub type Fault =
 
 type Condition {
   is_down: Bool = false,
-  side: Int = 0,  // Only nodes on the same side can reach each other.
+  // Whether it's inside each partition. Only nodes on the same side of all can reach each other.
+  side: List<Bool> = [],
   is_stalled: Bool = false,
   log_delay: Ticks = 0,
   delay: Ticks = 0,
@@ -24,7 +25,6 @@ type Packet { arrives: Int, message: Message }
 
 pub type Network {
   conditions: Map<Name, Condition>,
-  partition_count: Int = 0,
   in_flight: List<Packet> = [],  // In the order that they were sent.
 }
   // The network makes up no message.
@@ -72,15 +72,14 @@ pub fn Network.apply(edit self, fault: Fault, name: Name) {
   @lose_blocked_messages()
 }
 
-// Cuts these nodes off from all the others, but not from each other.
+// Cuts these nodes off from all the others. Any earlier partition among them stays.
 pub fn Network.partition(edit self, group: [Name]) {
-  @partition_count += 1
-  for name in group { @conditions[name].side = @partition_count }
+  for name, edit condition in @conditions { condition.side.push(group.has(name)) }
   @lose_blocked_messages()
 }
 
 pub fn Network.heal(edit self) {
-  for _, edit condition in @conditions { condition.side = 0 }
+  for _, edit condition in @conditions { condition.side.clear() }
 }
 
 pub fn Network.send(edit self, take message: Message, now: Int) {
