@@ -14,6 +14,11 @@ test "comments, blank lines and extra spaces are ignored" {
     }
 }
 
+test "a byte-order mark at the start is ignored" {
+  source = each("voters a b\r\nwait\r\n", "# Setup\r\nvoters a b\r\n")
+  expect parse("\u{feff}{source}") == parse(source)
+}
+
 test "each command" {
   expect command("add c") == :change(:add("c"))
   expect command("remove b") == :change(:remove("b"))
