@@ -22,10 +22,11 @@ pub data Mistake { line_number: Int, message: Text }
 type Problem { message: Text }
 
 const voters_first = "a script begins with the voters, as in `voters a b c`"
+const byte_order_mark = "\u{feff}"
 
 pub fn parse(source: [u8]) -> Script {
   var members = List<Name>(), voter_count: Size = 0, lines = List<Line>(), line_number = 0
-  for line in source.split('\n') {
+  for line in (source.strip_prefix(byte_order_mark) else source).split('\n') {
     line_number += 1
     {
       text = line.cut('#').0.utf8() else fail Problem { message: "the line isn't UTF-8" }
