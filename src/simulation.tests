@@ -1,4 +1,5 @@
 import random
+import tasks
 import ./bench { names }
 import ./config { Change }
 import ./network { Fault }
@@ -99,6 +100,15 @@ test "a second partition doesn't let a step out from behind the first" {
   expect status_of_step("voters a b c\nspares d\npartition a\nadd d\npartition {second}\nwait")
     == "1 (add d) is blocked: "
       + "configuration (term 1, version 1) is confirmed by only a (2 voters needed)"
+}
+
+fn report_in_little_memory(source: Str) -> Text {
+  tasks.isolated(limits: tasks.Limits { memory: 1 << 22 }, () => run(script.parse(source)).report())
+}
+
+test "a voter is replaced behind the largest write that a script may have" {
+  source = "voters a b c\nspares d\nstall b c d\nwrite 4294967295\nreplace c with d"
+  expect report_in_little_memory(source).contains("  8  step 2 (remove c) is finished\n")
 }
 
 fn changed(take voters: Set<Name>, change: Change) -> Set<Name> {
