@@ -111,6 +111,15 @@ test "a voter is replaced behind the largest write that a script may have" {
   expect report_in_little_memory(source).contains("  8  step 2 (remove c) is finished\n")
 }
 
+test "a backlog of any size takes little memory, whatever terms it was written in" (
+  counts: [u32; 4],
+) {
+  var source = "voters a b c\nstall b c\n"
+  for count in counts { source.add("write {count}\nelect a\nwait\n") }
+  size = counts.sum(count => Int(count) + 1)
+  expect report_in_little_memory("{source}status").contains("a: primary, term 5, log {size} (")
+}
+
 fn changed(take voters: Set<Name>, change: Change) -> Set<Name> {
   match change {
     :add(name) => { expect voters.add(name) }
