@@ -38,5 +38,6 @@
   still arrive, and `slow`, `delay` and `resume` only affect messages that are sent later.
 - `restart` on a running node restarts it, so a primary loses its role.
 - Names are made of ASCII letters, digits, `-`, `_` and `.`, and a script's numbers go from 0 to
-  4,294,967,295. Logs are kept in memory, at 8 bytes for each entry on each node.
+  4,294,967,295. A backlog takes almost no memory, but every round trip is simulated, so it takes
+  minutes for billions of entries to reach the voters.
 - The whole script is checked before any of it runs.

@@ -1,7 +1,7 @@
 // Plays random scripts a tick at a time, and checks rules 1 to 6 of NOTES.md, and each line about a
 // step, against what the nodes really hold. The command then has to print the same for the script.
 import random
-import ./bench { names }
+import ./bench { names, terms_in }
 import ./config { Name, Term }
 import ./node { Node }
 import ./script
@@ -162,11 +162,11 @@ fn Audit.check_reason(self, reason: Str) {
     expect holders.all(holder => holds(nodes[holder], @watch.committed))
     expect holders == @confirmers(primary, @watch.committed.size)
   } else {
-    opening = 1 + primary.log.entries.count(term => term < primary.term)
+    opening = 1 + terms_in(primary.log).count(term => term < primary.term)
     expect reason
       == "inherited writes, which may be committed, and the new term's entry "
         + "{opening} are {shortfall}"
-    expect holders.all(holder => holds(nodes[holder], primary.log.entries[..opening]))
+    expect holders.all(holder => holds(nodes[holder], primary.log.entries_after(0, opening)))
     expect holders == @confirmers(primary, opening)
   }
 }
@@ -213,7 +213,7 @@ fn Audit.recover(edit self) {
 
   primary = @simulation.cluster.primary() else panic("nobody could be elected")
   for voter in primary.config.voters {
-    expect @simulation.cluster.group.nodes[voter].log.entries == @watch.committed
+    expect terms_in(@simulation.cluster.group.nodes[voter].log) == @watch.committed
   }
 }
 

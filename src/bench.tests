@@ -1,5 +1,6 @@
 // A few nodes for tests, whose messages are delivered by hand.
-import ./config { Change, Name }
+import ./config { Change, Name, Term }
+import ./log { Log }
 import ./message { Message }
 import ./node { Event, Node, Outcome }
 
@@ -12,6 +13,8 @@ pub fn Bench.new(voters: Str, spares: Str = "") -> Bench {
 }
 
 pub fn names(letters: Str) -> List<Name> { letters.char_list().map(letter => "{letter}") }
+
+pub fn terms_in(log: Log) -> List<Term> { log.entries_after(0, log.size()) }
 
 pub fn Bench.stand(edit self, name: Str) { @nodes[name].stand_for_election(edit @events) }
 

@@ -2,7 +2,7 @@
 // for election and change their voters at random. The checks look at what the nodes really hold,
 // and use none of their rules.
 import random
-import ./bench { Bench, names }
+import ./bench { Bench, names, terms_in }
 import ./config { Change, Name, Term }
 import ./message { Message }
 import ./watch { Watch, holds, stamp_of }
@@ -97,8 +97,11 @@ fn Trial.check_recovery(edit self) {
     if not @bench.is_primary(name) { continue }
 
     winner = @bench.nodes[name]
-    expect @watch.committed == winner.log.entries
-    for voter in winner.config.voters { expect @bench.nodes[voter].log == winner.log }
+    expect @watch.committed == terms_in(winner.log)
+    for voter in winner.config.voters {
+      expect terms_in(@bench.nodes[voter].log) == @watch.committed
+    }
+
     return
   }
 

@@ -184,8 +184,7 @@ fn Node.configs_to_send(self, primary: Primary) -> List<Message> {
 fn Node.entries_to_send(self, primary: Primary) -> List<Message> {
   @config.voters.filter(voter => primary.held_by(voter) < @log.size()).map(voter => {
     start = primary.send_after(voter)
-    batch = @log.entries[start..].first_items(max_batch)
-    @message_to(voter, :entries(@log.position(start), batch))
+    @message_to(voter, :entries(@log.position(start), @log.entries_after(start, max_batch)))
   })
 }
 

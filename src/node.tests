@@ -1,4 +1,4 @@
-import ./bench { Bench, names }
+import ./bench { Bench, names, terms_in }
 
 test "a majority elects a primary, which reissues the configuration in its term" {
   var bench = Bench("abc", spares: "d")
@@ -77,7 +77,7 @@ test "a deposed primary's uncommitted writes are replaced" {
   bench.talk("bc")
   bench.stand("c")
   bench.talk("abc")
-  expect bench.nodes["a"].log.entries == [1, 1, 2, 3]
+  expect terms_in(bench.nodes["a"].log) == [1, 1, 2, 3]
   expect bench.events.has(:dropped_entries(3))
 }
 
@@ -182,5 +182,5 @@ test "a primary that's elected with an empty log still displaces uncommitted wri
   bench.stand("b")
   bench.talk("bc")
   bench.talk("abc")
-  expect bench.nodes["a"].log.entries == [2]
+  expect terms_in(bench.nodes["a"].log) == [2]
 }

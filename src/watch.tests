@@ -15,7 +15,7 @@ pub fn Watch.new() -> Watch { Watch {} }
 pub fn stamp_of(node: Node) -> (Term, Int) { (node.config.stamp.term, node.config.stamp.version) }
 
 pub fn holds(node: Node, entries: [Term]) -> Bool {
-  node.log.entries.first_items(entries.size) == entries
+  node.log.entries_after(0, entries.size) == entries
 }
 
 // How many entries were committed in this term or an earlier one.
@@ -32,7 +32,8 @@ pub fn Watch.check_primaries(edit self, nodes: Map<Name, Node>) {
 
     shared = min(primary.committed, @committed.size)
     expect holds(node, @committed[..shared])
-    @committed.extend(node.log.entries[shared..primary.committed])
+    expect primary.committed <= node.log.size()
+    @committed.extend(node.log.entries_after(shared, primary.committed - shared))
     @committed_in[node.term] = primary.committed
   }
 }

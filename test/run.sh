@@ -18,6 +18,12 @@ SCRIPT
 expect_text '    8  step 2 (remove c) is finished'
 expect_text 'a has committed its whole log, up to entry 1000000'
 
+# The largest write that a script may have stays behind a stalled log.
+printf 'voters a b c\nspares d\nstall b c d\nwrite 4294967295\nreplace c with d\nwait\nstatus\n' > script
+"$PROGRAM" script > out
+expect_text '    8  step 2 (remove c) is finished'
+expect_text 'a: primary, term 1, log 4294967295 (0 committed)'
+
 # Each of 50 voters but the primary is replaced while writes go on.
 {
   echo voters $(seq -f 'old%g' 50)
