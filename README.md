@@ -77,8 +77,8 @@ the command, since its network is proved to deliver only what a node has sent.
 - The holders that a blocker names really hold what it says.
 
 **For one node,** in any state and for any message from another node:
-- A step adds or removes at most one voter, and a primary's voters change in no other way. Any
-  majority from before a step shares a voter with any majority from after it.
+- A step adds or removes just the voter that it names, and a primary's voters change in no other
+  way. Any majority from before a step shares a voter with any majority from after it.
 - No step begins until the primary has counted a majority of the current voters as holding the
   configuration, and a majority as holding all that it has committed or inherited. It counts another
   node only on that node's own answer in the current term, and itself for just what's in its log. A

@@ -63,6 +63,7 @@ pub fn Node.request_step(edit self, change: Change, edit events: List<Event>) ->
   claim if succeeds and result is :began {
     old @role is :primary(primary)
       and is_ready(old @config, primary)
+      and not (old @config).reflects(change)
       and @config.reflects(change)
       and (old @config).stamp.is_older_than(@config.stamp)
   } else {
