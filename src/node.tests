@@ -147,6 +147,24 @@ test "a deposed primary can't take a step on the strength of late answers" {
   expect bench.step("a", :add("d"), "a") is :blocked(_)
 }
 
+// No node can know of a failover that happens while its answers are on their way.
+test "a step that a deposed primary begins on fresh answers is overruled" {
+  var bench = Bench("abc", spares: "d")
+  expect bench.step("a", :add("d"), "a") is :blocked(_)
+  on_its_way = bench.deliver(bench.nodes["a"].outgoing()[0]) else panic("no answer")
+  bench.stand("b")
+  bench.talk("bc")
+  for name in names("ac") { expect bench.step("b", :remove(name), "bc") == :began }
+  bench.write("b", 5)
+  expect bench.committed("b") == 6
+
+  _ = bench.deliver(on_its_way)
+  expect bench.step("a", :add("d"), "a") == :began
+  bench.talk("abcd")
+  expect bench.nodes.all((_, node) => node.config.voters == names("b"))
+  expect bench.committed("b") == 6
+}
+
 test "a step that changes nothing, or removes the primary, is refused" {
   var bench = Bench("ab", spares: "c")
   expect bench.step("a", :add("b"), "ab") == :refused(:already_a_voter)
