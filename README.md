@@ -69,8 +69,9 @@ real nodes.
 restarts, and however messages are lost, repeated, delayed or reordered. That includes every run of
 the command, since its network is proved to deliver only what a node has sent.
 - No term has two primaries.
-- A committed write is never lost, however the voters change. Every primary of its term or a later
-  one has it, in the same place, and even while there's no primary some node has it.
+- A committed write is never lost, however the voters change. The primary that committed it has it, and
+  so does every primary of a later term, in the same place. Even while there's no primary, some node
+  has it.
 - No step begins until a majority of the current voters really has the configuration, or a newer
   one, and a majority really has every write that has been committed.
 - A node never votes for a candidate whose configuration is older than its own.
@@ -97,7 +98,8 @@ the command, since its network is proved to deliver only what a node has sent.
 - The rules about steps and blockers are for the latest primary, which is the only one that the
   command asks. For a deposed primary that hasn't heard, it's proved that a step waits for the writes
   committed in its own term and earlier ones, but not later ones.
-- A node may hold more than the primary has heard of, so a blocker may leave out a holder.
+- A blocker lists the voters that have confirmed something, and others may hold it too. That the
+  primary counts every answer that reaches it is only tested.
 - An entry is just its index and its term, and a restart loses nothing but a node's role.
 - They end at the values that the nodes return. The administrator and all that's printed aren't
   proved, and nor is it proved that a run ends without a panic or fits in memory.
@@ -105,13 +107,15 @@ the command, since its network is proved to deliver only what a node has sent.
 That no node is handed a message from itself is checked at run time.
 
 ## What's only tested
-- That what's printed about a step is true of the nodes, that a step gets past a backlog in two
-  round trips, and that a primary can be elected and bring every voter up to date once the faults
-  are mended. This is tried in 500 random scripts, with rules 1 to 6 of NOTES.md checked on the way.
+- That what's printed about a step is true of the nodes, in `status` too, that a step gets past a
+  backlog in two round trips, and that a primary can be elected and bring every voter up to date once
+  the faults are mended. This is tried in 500 random scripts, with rules 1 to 6 of NOTES.md checked
+  on the way.
 - That finished steps stay finished, that refused ones take no effect, and that every step ends once
   the faults are mended and there's a primary. This is tried in 1,500 random runs.
 - That a deposed primary's step also waits for every write that was committed before it was asked
   for. This is tried, along with the cluster's other rules, in 1,000 random runs of five nodes, with
   lost, repeated and reordered messages, partitions and restarts.
+- That a backlog of any size takes little memory.
 - What each fault does to the network, the reading of scripts, the exit codes and the rest of what's
   printed.
