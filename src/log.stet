@@ -44,7 +44,6 @@ fn Log.term_at(self, at: Size) -> Term {
   require at < @count
   claim result == @entries[at]
 
-  proof unfold stand_for(@runs, @entries)
   @runs[@runs.partition_point(run => run.start <= at) - 1].term
 }
 
@@ -72,7 +71,6 @@ pub fn Log.add(edit self, term: Term, count: Size) {
   claim @continues(old self, term) and @size() == (old self).size() + count
 
   if count == 0 { return }
-  proof unfold stand_for(@runs, @entries)
   if @runs.last()?.term != term { @runs.push(Run { term, start: @count }) }
   @count += count
   @entries = proof_only(@entries + range_list(0, count).map(_ => term))
@@ -82,7 +80,6 @@ fn Log.truncate(edit self, size: Size) {
   require size <= @count
   claim @entries == (old @entries)[..size]
 
-  proof unfold stand_for(@runs, @entries)
   @runs.truncate(@runs.partition_point(run => run.start < size))
   @count = size
   @entries = proof_only(@entries[..size])
