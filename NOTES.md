@@ -1,26 +1,7 @@
 # Notes
 
 ## Open questions about the spec
-- **What are "previously committed writes" after a failover?** A new primary can't tell which of the
-  entries that it inherited were committed. It takes the safe reading: it adds one entry in its own
-  term, and begins no step until a majority holds that entry. So after a failover a step does wait
-  for the inherited backlog, though never for later writes. That's so even if the same node is
-  elected again, or nothing was ever written. A shorter wait needs some proof that an inherited entry
-  wasn't committed, which the nodes don't exchange.
-- **Should a step be refused if the new voters have no reachable majority?** The spec only asks about
-  the current voters, so it proceeds. Adding a dead node to a lone voter stops all commits and later
-  steps until that node is back, and so does `replace c with d` among three voters if c and d are
-  both down. The step can't be called off. The alternative is to wait, before a step begins, for a
-  majority of the new voters to answer too.
-- **May the primary remove itself?** The spec doesn't say. Here that step is refused, and the
-  administrator elects another voter first.
-- **Should a replacement be refused as a whole?** If the leaving node is the primary or isn't a voter,
-  `replace` still adds the new one, and only the removal is refused. The alternative is to check both
-  halves first.
-- **Does rule 2 bind a primary that was deposed and hasn't heard?** If a failover comes while its
-  answers are on their way, it can begin a step though its voters lack a write that its successor has
-  committed. No node could know that, and the successor's configuration overrules the step. The
-  command only sends steps to the latest primary, so a script never sees this.
+None.
 
 ## Rules that must always hold
 1. Each step adds or removes at most one voter.
@@ -31,11 +12,26 @@
 5. A committed write is never lost, however the voters change.
 6. No term has two primaries.
 7. What I'm told about a step is true: a finished step stays finished, and a refused one never takes
-   effect.
+   effect, even after later elections.
+8. No step begins until a majority of the new voters has answered since it was asked for.
 
 ## Other rules that a user would notice
-- The primary asks the voters to confirm its configuration afresh for each step, so with more than
-  one voter a step waits a round trip before it proceeds or is refused.
+- The primary asks every node to confirm its configuration afresh for each step, so a step waits a
+  round trip before it proceeds or is refused. Only a lone voter refuses at once.
+- Those confirmations are the answers of rule 8. The new voters are those that the step would leave
+  in place, with any that it adds, and the primary counts itself. The log plays no part.
+- A step that lacks those answers is blocked until they come, and says so after any other reasons. A
+  step that would be refused never waits for them, and never gives that reason.
+- The adding step of `replace X with Y` is refused for the first of these that is true: Y is already
+  a voter, X isn't a voter, or X is the primary. If X becomes the primary and the addition survives,
+  only the removal is refused.
+- A refusal comes when it's the step's turn and a majority has confirmed the current configuration,
+  and goes by the primary of that moment. A step that a failover undid is checked afresh.
+- `remove` of the primary is refused.
+- A new primary adds one entry in its own term, and begins no step until a majority holds it. That's
+  so even if the same node is elected again, or nothing was ever written.
+- A deposed primary that hasn't heard may begin a step, so long as its successor overrules it. The
+  command only sends steps to the latest primary, so a script never sees this.
 - A wait is printed once it has lasted two ticks, and again whenever its reason changes.
 - Writes and steps go to the winner of the latest term. If that node is down or has stepped down,
   writes are rejected and steps wait, even if an earlier primary still thinks that it's in charge.
