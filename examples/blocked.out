@@ -1,10 +1,12 @@
-    0  > crash c d
+    0  > crash c
     0  > write 10
     0  > wait
     2  a has committed its whole log, up to entry 10
     3  > add d
-    3  > wait
+    3  > wait 2
     5  step 1 (add d) proceeds: configuration (term 1, version 2) with voters a b c d
+    5  > crash d
+    5  > wait
     7  step 1 (add d) has begun but isn't finished: configuration (term 1, version 2) is confirmed by only a b (3 voters needed)
     8  > stall d
     8  > restart d

@@ -2,10 +2,12 @@
 # writes. Here the configuration is missing first, and then the writes are.
 voters a b c
 spares d e
-crash c d
+crash c
 write 10
 wait
 add d
+wait 2
+crash d
 wait
 stall d
 restart d

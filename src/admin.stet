@@ -164,10 +164,14 @@ fn describe_blocker(blocker: Blocker) -> Text {
     :writes_not_held(up_to, shortfall) =>
       "committed writes up to entry {up_to} are {describe_shortfall(shortfall)}"
     :opening_entry_not_held(index, shortfall) => "inherited writes, which may be committed, and the new term's entry {index} are {describe_shortfall(shortfall)}"
+    :new_voters_not_heard(voters, shortfall) =>
+      "the new voters would be {voters.join(" ")}, with answers from {describe_holders(shortfall)}"
   }
 }
 
 // Other voters may hold it too, if their answers haven't reached the primary.
-fn describe_shortfall(shortfall: Shortfall) -> Text {
-  "confirmed by only {shortfall.holders.join(" ")} ({shortfall.needed} voters needed)"
+fn describe_shortfall(shortfall: Shortfall) -> Text { "confirmed by {describe_holders(shortfall)}" }
+
+fn describe_holders(shortfall: Shortfall) -> Text {
+  "only {shortfall.holders.join(" ")} ({shortfall.needed} voters needed)"
 }

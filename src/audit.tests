@@ -1,12 +1,13 @@
-// Plays random scripts a tick at a time, and checks rules 1 to 6 of NOTES.md, and each line about a
-// step, against what the nodes really hold. The command then has to print the same for the script.
+// Plays random scripts a tick at a time, and checks rules 1 to 6 and 8 of NOTES.md, and each line
+// about a step, against what the nodes really hold. The command then has to print the same for the
+// script.
 import random
 import ./bench { names, terms_in }
 import ./config { Name, Term }
 import ./node { Node }
 import ./script
 import ./simulation { Simulation }
-import ./watch { Watch, holds, stamp_of }
+import ./watch { Answers, Watch, holds, stamp_of }
 
 const everyone = "abcde"
 
@@ -19,6 +20,7 @@ type Audit {
   checked_up_to: Size = 0,  // In the transcript.
   stood_with: Map<(Name, Term), (Term, Int)> = Map(),  // Each candidate's configuration.
   answered: Map<(Name, Term), Size> = Map(),  // How much log each node has been heard to hold.
+  answers: Map<(Int, Term), Answers> = Map(),  // For each step, from each primary that was asked.
 }
 
 fn Audit.new(voters: [Name], spares: [Name]) -> Audit {
@@ -45,6 +47,7 @@ fn Audit.wait(edit self, ticks: u32?) {
   start = @simulation.cluster.now
   loop {
     @simulation.wait(0)
+    @note_request()
     @check()
     now = @simulation.cluster.now
     is_over = match ticks {
@@ -60,9 +63,17 @@ fn Audit.wait(edit self, ticks: u32?) {
   }
 }
 
+fn Audit.note_request(edit self) {
+  admin = @simulation.admin
+  primary = @simulation.cluster.primary() else return
+  if admin.current == admin.steps.size { return }
+  _ = @answers.get_or_insert((admin.current, primary.term), Answers(@nodes_before[primary.name]))
+}
+
 fn Audit.overhear(edit self, tick: Int) {
   var network = copy @simulation.cluster.network
   for message in network.take_arrivals(tick) {
+    for _, edit answers in @answers { answers.overhear(message) }
     :entries_held(up_to) = message.body else continue
     edit most = @answered.get_or_insert((message.from, message.term), 0)
     most = max(most, up_to)
@@ -86,9 +97,8 @@ fn Audit.check(edit self) {
 
   @watch.check_primaries(@simulation.cluster.group.nodes)
   for line in unchecked.lines() {
-    reasons =
-      line.cut_text(" is blocked: ").1 else line.cut_text(" isn't finished: ").1 else continue
-    for reason in reasons.split_text("; ") { @check_reason(reason) }
+    if line.cut_text(" is blocked: ").1 is some(reasons) { @check_blocked(step_in(line), reasons) }
+    if line.cut_text(" isn't finished: ").1 is some(reason) { @check_reason(reason) }
   }
 
   @nodes_before = @simulation.cluster.group.nodes
@@ -108,7 +118,8 @@ fn Audit.check_votes(edit self) {
 }
 
 // Each step that's announced changes one voter, after a majority has come to hold the configuration
-// and every write that any primary has committed. A primary's voters change in no other way.
+// and every write that any primary has committed, and a majority of the new voters has answered. A
+// primary's voters change in no other way.
 fn Audit.check_steps(self, announcements: Str) {
   primary = @simulation.cluster.primary() else {
     expect not announcements.contains(" proceeds: ")
@@ -126,6 +137,7 @@ fn Audit.check_steps(self, announcements: Str) {
     version += 1
     next = names_after(line, "(term {primary.term}, version {version}) with voters ")
     expect names(everyone).count(name => voters.has(name) != next.has(name)) == 1
+    expect 2 * @answers[(step_in(line), primary.term)].among(next).size > next.size
     voters = next
   }
 
@@ -137,7 +149,38 @@ fn names_after(text: Str, marker: Str) -> List<Name> {
   rest.words().map(word => "{word}")
 }
 
-// A wait is only ever for the configuration, the committed writes or the first entry of the term.
+// The position of the step that a line is about.
+fn step_in(line: Str) -> Int {
+  (names_after(line, "  step ")[0].to_int() else panic("`{line}` has no step number")) - 1
+}
+
+// The voters that a step would leave, or none if this primary would refuse it.
+fn Audit.new_voters(self, step: Int, primary: Node) -> List<Name>? {
+  voters = primary.config.voters
+  match @simulation.admin.steps[step].change {
+    :add(name) if not voters.has(name) => copy voters + [name]
+    :remove(name) if voters.has(name) and name != primary.name =>
+      voters.filter(voter => voter != name)
+    else => none
+  }
+}
+
+// The new voters come last, just when too few of them have answered, and with all who have.
+fn Audit.check_blocked(self, step: Int, text: Str) {
+  var reasons = text.split_text("; ").list()
+  if @simulation.cluster.primary() is some(primary) and @new_voters(step, primary) is some(next) {
+    heard = @answers[(step, primary.term)].among(next)
+    if 2 * heard.size <= next.size {
+      expect reasons.pop()
+        == "the new voters would be {next.join(" ")}, with answers from only {heard.join(" ")} "
+          + "({next.size / 2 + 1} voters needed)"
+    }
+  }
+
+  for reason in reasons { @check_reason(reason) }
+}
+
+// Any other wait is for the configuration, the committed writes or the first entry of the term.
 // The holders that it names do hold that, and they are fewer than a majority. Others may hold
 // it unheard, so it can only say who has confirmed it. For writes, it has to list all who have.
 fn Audit.check_reason(self, reason: Str) {
@@ -253,6 +296,8 @@ test "random scripts keep the rules, and what's printed about their steps is tru
     "is confirmed by",
     "committed writes up to",
     "inherited writes",
+    "is blocked: the new voters",
+    "; the new voters",
   ] {
     expect transcripts.count(event) >= 20
   }

@@ -85,6 +85,9 @@ pub proof fn logs_match(group: Group, a: Node, b: Node, entry: Position) {
 pub spec fn Group.bears_out(self, blocker: Blocker, primary: Node) -> Bool {
   match blocker {
     :config_not_held(stamp, lack) => every name in lack.holders { has_config(@nodes, name, stamp) }
+    :new_voters_not_heard(_, lack) => every name in lack.holders {
+      has_config(@nodes, name, primary.config.stamp)
+    }
     :writes_not_held(index, lack)
       | :opening_entry_not_held(index, lack) => every name in lack.holders {
         index <= primary.log.size() and has_entries(@nodes, name, primary.log.entries[..index])

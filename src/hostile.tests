@@ -5,7 +5,7 @@ import random
 import ./bench { Bench, names, terms_in }
 import ./config { Change, Name, Term }
 import ./message { Message }
-import ./watch { Watch, holds, stamp_of }
+import ./watch { Answers, Watch, holds, stamp_of }
 
 const everyone = "abcde"
 
@@ -20,7 +20,7 @@ type Trial {
   steps_begun: Int = 0,
 }
 
-data Request { change: Change, committed_before: Size }
+data Request { change: Change, committed_before: Size, answers: Answers }
 
 fn Trial.any_name(edit self) -> Name { names(everyone)[@rng.below(everyone.size)] }
 
@@ -55,6 +55,7 @@ fn Trial.deliver_one(edit self) {
   if @rng.chance(if is_held_up { 0.7 } else { 0.9 }) { _ = @in_flight.swap_remove(at) }
   if is_held_up { return }
 
+  for _, edit request in @requests { request.answers.overhear(message) }
   voter_stamp = stamp_of(@bench.nodes[message.to])
   answer = @bench.deliver(message) else return
   if answer.body is :vote(_, :granted) {
@@ -69,7 +70,11 @@ fn Trial.request_step(edit self, name: Name) {
   if not @requests.has(before.term) {
     target = @any_name()
     change: Change = if before.config.voters.has(target) { :remove(target) } else { :add(target) }
-    @requests[before.term] = Request { change, committed_before: @watch.committed.size }
+    @requests[before.term] = Request {
+      change,
+      committed_before: @watch.committed.size,
+      answers: Answers(before),
+    }
   }
 
   request = copy @requests[before.term]
@@ -82,6 +87,7 @@ fn Trial.request_step(edit self, name: Name) {
   voters = before.config.voters
   new_voters = @bench.nodes[name].config.voters
   expect names(everyone).count(each_name => voters.has(each_name) != new_voters.has(each_name)) == 1
+  expect 2 * request.answers.among(new_voters).size > new_voters.size
 
   writes = @watch.committed[..max(request.committed_before, @watch.committed_by(before.term))]
   expect 2 * voters.count(voter => stamp_of(@bench.nodes[voter]) >= stamp_of(before)) > voters.size

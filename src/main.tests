@@ -43,7 +43,7 @@ test "one step that is refused, or has begun but isn't finished, ends the tool w
     expect refused.stdout.contains("  step 1 (remove c) is refused: it isn't a voter\n")
     expect refused.stdout.contains("  step 2 (add c) is finished\n")
 
-    unfinished = run_command("", input: "voters a\nspares b\ncrash b\nadd b")
+    unfinished = run_command("", input: "voters a\nspares b\nadd b\nwait 2\ncrash b")
     expect unfinished.exit_code == 1
     expect unfinished.stdout.contains("  step 1 (add b) has begun but isn't finished: ")
   })

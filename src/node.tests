@@ -105,7 +105,7 @@ test "steps go ahead of a backlog" {
   bench.write("a", 5)
   bench.talk("abc")
   bench.write("a", 1000)
-  expect bench.step("a", :add("d"), "ab") == :began
+  expect bench.step("a", :add("d"), "abd") == :began
   expect bench.step("a", :remove("c"), "abd") == :began
   expect bench.nodes["a"].config.voters == names("abd") and bench.committed("a") == 5
 }
@@ -114,7 +114,7 @@ test "a step waits for a majority of the new voters to hold the configuration an
   var bench = Bench("abc", spares: "de")
   bench.write("a", 5)
   bench.talk("ab")
-  expect bench.step("a", :add("d"), "ab") == :began
+  expect bench.step("a", :add("d"), "abd") == :began
 
   no_config = Blocker.config_not_held(Stamp { term: 1, version: 2 }, only("ab", 3))
   no_writes = Blocker.writes_not_held(5, only("ab", 3))
@@ -122,6 +122,26 @@ test "a step waits for a majority of the new voters to hold the configuration an
   expect bench.step("a", :add("e"), "abd") == :blocked([no_writes])
   bench.talk("ad")
   expect bench.step("a", :add("e"), "a") == :began
+}
+
+test "a step waits for answers from a majority of the new voters, among whom a leaver isn't" {
+  var bench = Bench("abc", spares: "d")
+  expect bench.step("a", :remove("b"), "abd")
+    == :blocked([:new_voters_not_heard(names("ac"), only("a", 2))])
+  expect bench.step("a", :add("d"), "ab")
+    == :blocked([:new_voters_not_heard(names("abcd"), only("ab", 3))])
+  expect bench.step("a", :add("d"), each("ac", "ad")) == :began
+}
+
+test "a new voter's answer from before the step was asked for doesn't count" {
+  var bench = Bench("a", spares: "b")
+  late = bench.deliver(bench.nodes["a"].outgoing()[0]) else panic("no answer")
+  bench.talk("ab")
+  unheard = Outcome.blocked([:new_voters_not_heard(names("ab"), only("a", 2))])
+  expect bench.step("a", :add("b"), "a") == unheard
+  _ = bench.deliver(late)
+  expect bench.step("a", :add("b"), "a") == unheard
+  expect bench.step("a", :add("b"), "ab") == :began
 }
 
 test "a new primary takes no step until it has committed in its own term" {
@@ -151,14 +171,14 @@ test "a deposed primary can't take a step on the strength of late answers" {
 test "a step that a deposed primary begins on fresh answers is overruled" {
   var bench = Bench("abc", spares: "d")
   expect bench.step("a", :add("d"), "a") is :blocked(_)
-  on_its_way = bench.deliver(bench.nodes["a"].outgoing()[0]) else panic("no answer")
+  on_their_way = bench.nodes["a"].outgoing().filter_map(request => bench.deliver(request))
   bench.stand("b")
   bench.talk("bc")
   for name in names("ac") { expect bench.step("b", :remove(name), "bc") == :began }
   bench.write("b", 5)
   expect bench.committed("b") == 6
 
-  _ = bench.deliver(on_its_way)
+  for answer in on_their_way { _ = bench.deliver(answer) }
   expect bench.step("a", :add("d"), "a") == :began
   bench.talk("abcd")
   expect bench.nodes.all((_, node) => node.config.voters == names("b"))
@@ -183,7 +203,7 @@ test "the node with the newest log can win once it has learned the newest config
   var bench = Bench("abc", spares: "d")
   bench.write("a", 1)
   bench.talk("ab")
-  expect bench.step("a", :add("d"), "ac") == :began
+  expect bench.step("a", :add("d"), "acd") == :began
   bench.talk("acd", with_log: false)
 
   bench.stand("b")

@@ -37,13 +37,50 @@ test "a step that lacks both the configuration and the writes gives both reasons
   simulation.cluster.write(5)
   simulation.admin.queue(:add("d"))
   simulation.wait(none)
-  simulation.cluster.partition(names("ad"))
+  simulation.cluster.partition(names("ade"))
   simulation.admin.queue(:add("e"))
   simulation.wait(none)
   expect simulation.states()[1]
     == "step 2 (add e) is blocked: "
       + "configuration (term 1, version 2) is confirmed by only a d (3 voters needed); "
       + "committed writes up to entry 5 are confirmed by only a b (3 voters needed)"
+}
+
+test "no step stops the commits by counting on a node that was already down" {
+  voter_count = each(1..=5)
+  down = names("bcde").filter(_ => each(false, true))
+  name = each(names(everyone))
+  var simulation = Simulation(names(everyone[..voter_count]), names(everyone[voter_count..]))
+  simulation.wait(none)
+  simulation.perform(:fault(:crash, down))
+  was_working = simulation.commits_a_write()
+  simulation.perform(
+    each(Command.change(:add(name)), Command.change(:remove(name)), Command.replace(name, "e"))
+  )
+
+  simulation.wait(none)
+  expect simulation.commits_a_write() == was_working
+}
+
+fn Simulation.commits_a_write(edit self) -> Bool {
+  @cluster.write(1)
+  @wait(none)
+  node = @cluster.group.nodes["a"]
+  node.role is :primary(primary) and primary.committed == node.log.size()
+}
+
+test "a step that a failover undid waits for the new voters to answer the new primary" {
+  source = "voters a b c\nspares d\nadd d\nwait 2\ncrash d\npartition a\nelect b\nwait"
+  expect status_of_step(source)
+    == "1 (add d) is blocked: "
+      + "the new voters would be a b c d, with answers from only b c (3 voters needed)"
+}
+
+test "an answer that has arrived counts, even if that node then fails" {
+  source = "voters a b c\nspares d\ncrash b c\nadd d\nwait\ncrash d\nrestart b\nwait"
+  expect status_of_step(source)
+    == "1 (add d) has begun but isn't finished: "
+      + "configuration (term 1, version 2) is confirmed by only a b (3 voters needed)"
 }
 
 test "a step that a failover undid can come back with the next one" {
@@ -83,7 +120,7 @@ test "status gives no reason that an election or a crash has just made untrue" {
     == "1 (add b) is next"
   expect status_of_step("voters a b\nspares c\ncrash b\nadd c\nwait\ncrash a")
     == "1 (add c) is blocked: there is no primary"
-  expect status_of_step("voters a\nspares b\ncrash b\nadd b\nwait\nelect a")
+  expect status_of_step("voters a\nspares b\nadd b\nwait 2\ncrash b\nwait\nelect a")
     == "1 (add b) has begun but isn't finished: there is no primary"
 }
 
@@ -99,7 +136,8 @@ test "a second partition doesn't let a step out from behind the first" {
   second = each("a b", "a b c d")
   expect status_of_step("voters a b c\nspares d\npartition a\nadd d\npartition {second}\nwait")
     == "1 (add d) is blocked: "
-      + "configuration (term 1, version 1) is confirmed by only a (2 voters needed)"
+      + "configuration (term 1, version 1) is confirmed by only a (2 voters needed); "
+      + "the new voters would be a b c d, with answers from only a (3 voters needed)"
 }
 
 fn report_in_little_memory(source: Str) -> Text {

@@ -9,12 +9,14 @@ pub type Blocker =
   | writes_not_held(up_to: Size, shortfall: Shortfall)
   // A new primary doesn't know which inherited writes were committed until this entry is.
   | opening_entry_not_held(index: Size, shortfall: Shortfall)
+  // Too few of the voters that the step would leave have answered, so it might stop all commits.
+  | new_voters_not_heard(voters: List<Name>, shortfall: Shortfall)
 
 pub type Refusal = already_a_voter | not_a_voter | is_the_primary
 pub type Outcome = began | refused(Refusal) | blocked(List<Blocker>)
 
-spec fn majority_confirmed(config: Config, primary: Primary) -> Bool {
-  2 * config.voters.count(voter => primary.confirmed.has(voter)) > config.voters.size
+spec fn majority_confirmed(voters: [Name], primary: Primary) -> Bool {
+  2 * voters.count(voter => primary.confirmed.has(voter)) > voters.size
 }
 
 pub spec fn majority_holds(config: Config, primary: Primary, index: Int) -> Bool {
@@ -23,16 +25,35 @@ pub spec fn majority_holds(config: Config, primary: Primary, index: Int) -> Bool
 
 // Nothing here depends on how far the log has run ahead of what's committed.
 spec fn is_ready(config: Config, primary: Primary) -> Bool {
-  majority_confirmed(config, primary)
+  majority_confirmed(config.voters, primary)
     and majority_holds(config, primary, primary.committed)
     and majority_holds(config, primary, primary.opening)
 }
 
+spec fn voters_after(config: Config, change: Change) -> [Name] {
+  match change {
+    :add(name) => config.voters + [name]
+    :remove(name) => config.voters.filter(voter => voter != name)
+  }
+}
+
+// Whether this primary may take the step, once it has the majorities.
+spec fn is_allowed(config: Config, primary_name: Name, change: Change) -> Bool {
+  match change {
+    :add(name) => not config.voters.has(name)
+    :remove(name) => config.voters.has(name) and name != primary_name
+  }
+}
+
 // It lists just these holders, and the smallest number of voters that is more than half.
-spec fn is_shortfall_of(shortfall: Shortfall, config: Config, holders: [Name]) -> Bool {
+spec fn is_shortfall_of(shortfall: Shortfall, voters: [Name], holders: [Name]) -> Bool {
   shortfall.holders == holders
     and holders.size < shortfall.needed
-    and 2 * (shortfall.needed - 1) <= config.voters.size < 2 * shortfall.needed
+    and 2 * (shortfall.needed - 1) <= voters.size < 2 * shortfall.needed
+}
+
+spec fn confirmers_of(voters: [Name], primary: Primary) -> [Name] {
+  voters.filter(voter => primary.confirmed.has(voter))
 }
 
 spec fn holders_of(config: Config, primary: Primary, index: Int) -> [Name] {
@@ -43,13 +64,16 @@ spec fn holders_of(config: Config, primary: Primary, index: Int) -> [Name] {
 pub spec fn is_accurate(blocker: Blocker, config: Config, primary: Primary) -> Bool {
   match blocker {
     :config_not_held(stamp, lack) => stamp == config.stamp
-      and is_shortfall_of(lack, config, config.voters.filter(voter => primary.confirmed.has(voter)))
+      and is_shortfall_of(lack, config.voters, confirmers_of(config.voters, primary))
     :writes_not_held(up_to, lack) => up_to == primary.committed
       and primary.committed >= primary.opening
-      and is_shortfall_of(lack, config, holders_of(config, primary, up_to))
+      and is_shortfall_of(lack, config.voters, holders_of(config, primary, up_to))
     :opening_entry_not_held(index, lack) => index == primary.opening
       and primary.committed < primary.opening
-      and is_shortfall_of(lack, config, holders_of(config, primary, index))
+      and is_shortfall_of(lack, config.voters, holders_of(config, primary, index))
+    :new_voters_not_heard(voters, lack) => primary.requested is some(change)
+      and voters == voters_after(config, change)
+      and is_shortfall_of(lack, voters, confirmers_of(voters, primary))
   }
 }
 
@@ -70,10 +94,17 @@ pub fn Node.request_step(edit self, change: Change, edit events: List<Event>) ->
     @config == old @config
   }
 
+  // No step begins until a majority of the voters that it leaves has answered in its own round.
+  claim if succeeds and result is :began {
+    old @role is :primary(primary)
+      and primary.requested == change
+      and majority_confirmed(@config.voters, primary)
+  }
+
   // A step is neither begun nor refused on answers from before it was asked for.
   claim if succeeds and result is not :blocked(_) {
     old @role is :primary(primary)
-      and majority_confirmed(old @config, primary)
+      and majority_confirmed((old @config).voters, primary)
       and (primary.requested == change or (old @config).voters.size == 1)
   }
 
@@ -91,16 +122,21 @@ pub fn Node.request_step(edit self, change: Change, edit events: List<Event>) ->
       and (before.requested != change or after == before)
   }
 
-  // Each blocker is accurate, and there's one for each majority that is missing.
-  claim if succeeds and result is :blocked(blockers) {
-    @role is :primary(primary)
-      and not blockers.is_empty()
+  // Each blocker is accurate, and there's one for each majority that is missing, in this order. A
+  // step that would be refused doesn't miss the new voters.
+  claim if succeeds and result is :blocked(blockers) and @role is :primary(primary) {
+    spec lacks_config = not majority_confirmed(@config.voters, primary)
+    spec lacks_log = not majority_holds(@config, primary, max(primary.committed, primary.opening))
+    spec lacks_answers = is_allowed(@config, @name, change)
+      and not majority_confirmed(voters_after(@config, change), primary)
+    not blockers.is_empty()
       and (every blocker in blockers { is_accurate(blocker, @config, primary) })
-      and (blockers[0] is :config_not_held(_, _)) == not majority_confirmed(@config, primary)
-      and blockers.size
-        == Int(not majority_confirmed(@config, primary))
-          + Int(not majority_holds(@config, primary, max(primary.committed, primary.opening)))
-      and (blockers.size == 1 or blockers[1] is not :config_not_held(_, _))
+      and blockers.size == Int(lacks_config) + Int(lacks_log) + Int(lacks_answers)
+      and every at, blocker in blockers {
+        (blocker is :config_not_held(_, _)) == (lacks_config and at == 0)
+          and (blocker is :new_voters_not_heard(_, _))
+            == (lacks_answers and at == blockers.size - 1)
+      }
   }
 
   // A refusal gives a reason that is true.
@@ -114,8 +150,13 @@ pub fn Node.request_step(edit self, change: Change, edit events: List<Event>) ->
 
   // Nothing else holds a step up, and so a backlog of uncommitted writes doesn't.
   claim if old @role is :primary(primary) and primary.requested == change {
-    if is_ready(old @config, primary) and not (old @config).reflects(change) {
-      succeeds and (result is :began or change == :remove(@name))
+    if is_allowed(old @config, @name, change) {
+      if is_ready(old @config, primary)
+          and majority_confirmed(voters_after(old @config, change), primary) {
+        succeeds and result is :began
+      }
+    } else if majority_confirmed((old @config).voters, primary) {
+      succeeds and result is :refused(_)
     }
   }
 
@@ -127,12 +168,20 @@ pub fn Node.request_step(edit self, change: Change, edit events: List<Event>) ->
   // A refusal waits for the configuration too. Until that has spread, a failover could replace it
   // with one in which the same step has already begun.
   config_blocker = config_blocker_of(@config, primary)
-  if config_blocker is none and refusal(@config, @name, change) is some(reason) {
+  objection = refusal(@config, @name, change)
+  if config_blocker is none and objection is some(reason) {
     primary.forget_request()
     return :refused(reason)
   }
 
-  blockers = [config_blocker, log_blocker_of(@config, primary)].filter_map(blocker => blocker)
+  log_blocker = log_blocker_of(@config, primary)
+  voters_blocker = if objection is none {
+    voters_blocker_of(@config.after(change), primary)
+  } else {
+    none
+  }
+
+  blockers = [config_blocker, log_blocker, voters_blocker].filter_map(blocker => blocker)
   if not blockers.is_empty() { return :blocked(blockers) }
 
   primary.start_round(@name, requested: none)
@@ -146,7 +195,7 @@ pub fn Node.config_blocker(self) -> Blocker? {
   claim succeeds == (@role is :primary(_))
   claim if succeeds and @role is :primary(primary) {
     match result {
-      none => majority_confirmed(@config, primary)
+      none => majority_confirmed(@config.voters, primary)
       some(blocker) => blocker is :config_not_held(_, _) and is_accurate(blocker, @config, primary)
     }
   }
@@ -165,7 +214,7 @@ fn refusal(config: Config, primary_name: Name, change: Change) -> Refusal? {
 }
 
 fn config_blocker_of(config: Config, primary: Primary) -> Blocker? {
-  claim (result is none) == majority_confirmed(config, primary)
+  claim (result is none) == majority_confirmed(config.voters, primary)
   claim if result is some(blocker) {
     blocker is :config_not_held(_, _) and is_accurate(blocker, config, primary)
   }
@@ -177,7 +226,8 @@ fn config_blocker_of(config: Config, primary: Primary) -> Blocker? {
 fn log_blocker_of(config: Config, primary: Primary) -> Blocker? {
   claim (result is none) == majority_holds(config, primary, max(primary.committed, primary.opening))
   claim if result is some(blocker) {
-    blocker is not :config_not_held(_, _) and is_accurate(blocker, config, primary)
+    blocker is :writes_not_held(_, _) | :opening_entry_not_held(_, _)
+      and is_accurate(blocker, config, primary)
   }
 
   index = max(primary.committed, primary.opening)
@@ -187,6 +237,20 @@ fn log_blocker_of(config: Config, primary: Primary) -> Blocker? {
   } else {
     :writes_not_held(index, lack)
   }
+}
+
+// Every node is asked to confirm the current configuration, so one that isn't a voter yet answers
+// too.
+fn voters_blocker_of(next: Config, primary: Primary) -> Blocker? {
+  claim (result is none) == majority_confirmed(next.voters, primary)
+  claim if result is some(blocker) {
+    blocker is :new_voters_not_heard(voters, lack)
+      and voters == next.voters
+      and is_shortfall_of(lack, voters, confirmers_of(voters, primary))
+  }
+
+  lack = try shortfall(next, next.voters.filter(voter => primary.confirmed.has(voter)))
+  :new_voters_not_heard(next.voters, lack)
 }
 
 fn shortfall(config: Config, take holders: List<Name>) -> Shortfall? {

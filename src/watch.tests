@@ -1,6 +1,7 @@
 // An observer of a whole cluster. It looks at what the nodes really hold, and uses none of their
 // rules.
 import ./config { Name, Term }
+import ./message { Message }
 import ./node { Node }
 
 pub type Watch {
@@ -13,6 +14,24 @@ pub type Watch {
 pub fn Watch.new() -> Watch { Watch {} }
 
 pub fn stamp_of(node: Node) -> (Term, Int) { (node.config.stamp.term, node.config.stamp.version) }
+
+// The answers that have reached a primary since it was asked for a step.
+pub type Answers { primary: Name, term: Term, stale_round: Int, senders: List<Name> = [] }
+
+// The node is as it was just before it was asked.
+pub fn Answers.new(node: Node) -> Answers {
+  :primary(primary) = node.role else panic("only a primary is asked")
+  Answers { primary: node.name, term: node.term, stale_round: primary.round }
+}
+
+pub fn Answers.overhear(edit self, message: Message) {
+  :config_held(_, round) = message.body else return
+  if message.term == @term and round > @stale_round { @senders.push(message.from) }
+}
+
+pub fn Answers.among(self, voters: [Name]) -> List<Name> {
+  voters.filter(voter => voter == @primary or @senders.has(voter))
+}
 
 pub fn holds(node: Node, entries: [Term]) -> Bool {
   node.log.entries_after(0, entries.size) == entries

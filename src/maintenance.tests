@@ -1,0 +1,187 @@
+// Whole runs of the command, for the checks that come before a step begins.
+import server/scenarios { CommandResult, run_command }
+import ./main
+
+fn expect_run(source: Str, exit_code: u8, stdout: Str) {
+  scenarios.run(main.main, autostart: false, () => {
+    expect run_command("", input: source) == CommandResult { exit_code, stdout }
+  })
+}
+
+test "a replacement waits for a new voter that is down, while writes go on" with scenarios {
+  source = """
+    voters a b c
+    spares d
+    crash c d
+    replace c with d
+    wait
+    write 10
+    wait
+    status
+    restart d
+    """
+
+  output = """
+        0  > crash c d
+        0  > replace c with d
+        0  > wait
+        2  step 1 (add d) is blocked: the new voters would be a b c d, with answers from only a b (3 voters needed)
+        3  > write 10
+        3  > wait
+        5  a has committed its whole log, up to entry 10
+        6  > status
+        6  a: primary, term 1, log 10 (10 committed), configuration (term 1, version 1) with voters a b c
+        6  b: follower, term 1, log 10, configuration (term 1, version 1) with voters a b c
+        6  c: down, term 1, log 0, configuration (term 1, version 1) with voters a b c
+        6  d: down, term 1, log 0, configuration (term 1, version 1) with voters a b c
+        6  step 1 (add d) is blocked: the new voters would be a b c d, with answers from only a b (3 voters needed)
+        6  step 2 (remove c) is queued behind step 1
+        6  > restart d
+        8  step 1 (add d) proceeds: configuration (term 1, version 2) with voters a b c d
+       10  step 1 (add d) is finished
+       12  step 2 (remove c) proceeds: configuration (term 1, version 3) with voters a b d
+       14  step 2 (remove c) is finished
+
+    At the end:
+      step 1 (add d) is finished
+      step 2 (remove c) is finished
+      a is the primary, in configuration (term 1, version 3) with voters a b d
+
+    """
+
+  expect_run(source, 0, output)
+}
+
+test "a removal waits if too few of the voters that stay have answered" with scenarios {
+  source = """
+    voters a b c
+    crash c
+    remove b
+    wait
+    write 10
+    """
+
+  output = """
+        0  > crash c
+        0  > remove b
+        0  > wait
+        2  step 1 (remove b) is blocked: the new voters would be a c, with answers from only a (2 voters needed)
+        3  > write 10
+        5  a has committed its whole log, up to entry 10
+
+    At the end:
+      step 1 (remove b) is blocked: the new voters would be a c, with answers from only a (2 voters needed)
+      a is the primary, in configuration (term 1, version 1) with voters a b c
+
+    """
+
+  expect_run(source, 1, output)
+}
+
+test "a lone voter waits for the second to answer, each time that it's added" with scenarios {
+  source = """
+    voters a
+    spares b
+    crash b
+    add b
+    wait
+    write 3
+    restart b
+    wait
+    remove b
+    add b
+    """
+
+  output = """
+        0  > crash b
+        0  > add b
+        0  > wait
+        2  step 1 (add b) is blocked: the new voters would be a b, with answers from only a (2 voters needed)
+        2  > write 3
+        2  a has committed its whole log, up to entry 3
+        2  > restart b
+        2  > wait
+        4  step 1 (add b) proceeds: configuration (term 1, version 2) with voters a b
+        6  step 1 (add b) is finished
+        7  > remove b
+        7  > add b
+        9  step 2 (remove b) proceeds: configuration (term 1, version 3) with voters a
+        9  step 2 (remove b) is finished
+       11  step 3 (add b) proceeds: configuration (term 1, version 4) with voters a b
+       13  step 3 (add b) is finished
+
+    At the end:
+      step 1 (add b) is finished
+      step 2 (remove b) is finished
+      step 3 (add b) is finished
+      a is the primary, in configuration (term 1, version 4) with voters a b
+
+    """
+
+  expect_run(source, 0, output)
+}
+
+test "the new voters are the last of three reasons" with scenarios {
+  source = """
+    voters a b c
+    spares d
+    elect b
+    wait 2
+    crash a c
+    add d
+    wait
+    restart c
+    """
+
+  output = """
+        0  > elect b
+        0  > wait 2
+        1  a steps down as the primary of term 1: it has heard of a later term
+        2  b is elected, in configuration (term 2, version 1) with voters a b c
+        2  > crash a c
+        2  > add d
+        2  > wait
+        4  step 1 (add d) is blocked: configuration (term 2, version 1) is confirmed by only b (2 voters needed); inherited writes, which may be committed, and the new term's entry 1 are confirmed by only b (2 voters needed); the new voters would be a b c d, with answers from only b d (3 voters needed)
+        5  > restart c
+        7  b has committed its whole log, up to entry 1
+        7  step 1 (add d) proceeds: configuration (term 2, version 2) with voters a b c d
+        9  step 1 (add d) is finished
+
+    At the end:
+      step 1 (add d) is finished
+      b is the primary, in configuration (term 2, version 2) with voters a b c d
+
+    """
+
+  expect_run(source, 0, output)
+}
+
+test "stalled nodes answer as quickly as any others" with scenarios {
+  source = """
+    voters a b c
+    spares d
+    crash c
+    stall b d
+    write 5000
+    replace c with d
+    """
+
+  output = """
+        0  > crash c
+        0  > stall b d
+        0  > write 5000
+        0  > replace c with d
+        2  step 1 (add d) proceeds: configuration (term 1, version 2) with voters a b c d
+        4  step 1 (add d) is finished
+        6  step 2 (remove c) proceeds: configuration (term 1, version 3) with voters a b d
+        8  step 2 (remove c) is finished
+
+    At the end:
+      step 1 (add d) is finished
+      step 2 (remove c) is finished
+      a is the primary, in configuration (term 1, version 3) with voters a b d
+
+    """
+
+  expect_run(source, 0, output)
+}
