@@ -42,7 +42,7 @@ pub fn Admin.queue(edit self, change: Change) {
 
 // Adds first, so that there are never fewer voters than there were.
 pub fn Admin.queue_replacement(edit self, leaving: Name, joining: Name) {
-  @queue(:add(joining))
+  @queue(:add_replacement(joining, leaving))
   @steps.push(Step { change: :remove(leaving), needs_previous: true })
 }
 
@@ -146,15 +146,17 @@ fn Admin.describe_as(self, at: Size, state: State) -> Text {
 
 fn Admin.title(self, at: Size) -> Text {
   match @steps[at].change {
-    :add(name) => "step {at + 1} (add {name})"
+    :add(name) | :add_replacement(name, _) => "step {at + 1} (add {name})"
     :remove(name) => "step {at + 1} (remove {name})"
   }
 }
 
-table describe_refusal(refusal: Refusal) -> Str {
-  :already_a_voter => "it is already a voter"
-  :not_a_voter     => "it isn't a voter"
-  :is_the_primary  => "it is the primary, so elect another voter first"
+table describe_refusal(refusal: Refusal) -> Text {
+  :already_a_voter            => "it is already a voter"
+  :not_a_voter                => "it isn't a voter"
+  :is_the_primary             => "it is the primary, so elect another voter first"
+  :replaces_a_non_voter(name) => "it would replace {name}, which isn't a voter"
+  :replaces_the_primary(name) => "it would replace {name}, which is the primary, so elect another voter first"
 }
 
 fn describe_blocker(blocker: Blocker) -> Text {

@@ -98,6 +98,7 @@ fn Audit.check(edit self) {
   @watch.check_primaries(@simulation.cluster.group.nodes)
   for line in unchecked.lines() {
     if line.cut_text(" is blocked: ").1 is some(reasons) { @check_blocked(step_in(line), reasons) }
+    if line.cut_text(" is refused: ").1 is some(reason) { @check_refused(step_in(line), reason) }
     if line.cut_text(" isn't finished: ").1 is some(reason) { @check_reason(reason) }
   }
 
@@ -138,6 +139,7 @@ fn Audit.check_steps(self, announcements: Str) {
     next = names_after(line, "(term {primary.term}, version {version}) with voters ")
     expect names(everyone).count(name => voters.has(name) != next.has(name)) == 1
     expect 2 * @answers[(step_in(line), primary.term)].among(next).size > next.size
+    expect @new_voters(step_in(line), @nodes_before[primary.name]) == next
     voters = next
   }
 
@@ -154,14 +156,38 @@ fn step_in(line: Str) -> Int {
   (names_after(line, "  step ")[0].to_int() else panic("`{line}` has no step number")) - 1
 }
 
-// The voters that a step would leave, or none if this primary would refuse it.
-fn Audit.new_voters(self, step: Int, primary: Node) -> List<Name>? {
+// Why this primary has to refuse a step, if it does.
+fn Audit.refusal(self, step: Int, primary: Node) -> Text? {
   voters = primary.config.voters
   match @simulation.admin.steps[step].change {
-    :add(name) if not voters.has(name) => copy voters + [name]
-    :remove(name) if voters.has(name) and name != primary.name =>
-      voters.filter(voter => voter != name)
-    else => none
+    :add(name) | :add_replacement(name, _) if voters.has(name) => "it is already a voter"
+    :add(_) => none
+    :add_replacement(_, name) =>
+      "it would replace {name}, which {try why_not_removable(name, primary)}"
+    :remove(name) => "it {try why_not_removable(name, primary)}"
+  }
+}
+
+fn why_not_removable(name: Name, primary: Node) -> Text? {
+  if not primary.config.voters.has(name) { return "isn't a voter" }
+  if name == primary.name { "is the primary, so elect another voter first" } else { none }
+}
+
+fn Audit.check_refused(self, step: Int, reason: Str) {
+  steps = @simulation.admin.steps
+  if steps[step].needs_previous and steps[step - 1].state is :refused(_) {
+    expect reason == "its replacement wasn't added"
+  } else {
+    expect @refusal(step, @simulation.cluster.primary() else panic("there is no primary")) == reason
+  }
+}
+
+// The voters that a step would leave, or none if this primary would refuse it.
+fn Audit.new_voters(self, step: Int, primary: Node) -> List<Name>? {
+  if @refusal(step, primary) is not none { return none }
+  match @simulation.admin.steps[step].change {
+    :add(name) | :add_replacement(name, _) => copy primary.config.voters + [name]
+    :remove(name) => primary.config.voters.filter(voter => voter != name)
   }
 }
 
@@ -298,6 +324,8 @@ test "random scripts keep the rules, and what's printed about their steps is tru
     "inherited writes",
     "is blocked: the new voters",
     "; the new voters",
+    "which isn't a voter",
+    "which is the primary",
   ] {
     expect transcripts.count(event) >= 20
   }

@@ -13,7 +13,10 @@ pub fn Stamp.is_older_than(self, other: Stamp) -> Bool {
   if @term != other.term { @term < other.term } else { @version < other.version }
 }
 
-pub type Change = add(Name) | remove(Name)
+pub type Change =
+  | add(Name)
+  | add_replacement(joining: Name, leaving: Name)  // It only adds. The removal is the next step.
+  | remove(Name)
 
 pub type Config { pub readonly stamp: Stamp, pub readonly voters: List<Name> }
   // Nobody is counted twice.
@@ -41,7 +44,7 @@ pub fn Config.is_majority(self, names: [Name]) -> Bool {
 // Whether the voters are already as the change would leave them.
 pub fn Config.reflects(self, change: Change) -> Bool {
   match change {
-    :add(name) => @voters.has(name)
+    :add(name) | :add_replacement(name, _) => @voters.has(name)
     :remove(name) => not @voters.has(name)
   }
 }
@@ -64,13 +67,13 @@ pub spec fn differ_by_at_most_one(a: [Name], b: [Name]) -> Bool {
 pub fn Config.after(self, change: Change) -> Config {
   require not @reflects(change)
   claim result.reflects(change)
-  claim if change is :add(name) { result.voters == @voters + [name] }
+  claim if change is :add(name) | :add_replacement(name, _) { result.voters == @voters + [name] }
   claim if change is :remove(name) { result.voters == @voters.filter(voter => voter != name) }
   claim differ_by_at_most_one(@voters, result.voters)
   claim result.stamp.term == @stamp.term and result.stamp.version == @stamp.version + 1
 
   voters = match change {
-    :add(name) => copy @voters + [name]
+    :add(name) | :add_replacement(name, _) => copy @voters + [name]
     :remove(name) => @voters.filter(voter => voter != name)
   }
 

@@ -185,3 +185,112 @@ test "stalled nodes answer as quickly as any others" with scenarios {
 
   expect_run(source, 0, output)
 }
+
+test "a replacement is refused as a whole" with scenarios {
+  source = """
+    voters a b c
+    spares d e
+    replace a with d
+    replace e with d
+    replace a with b
+    replace c with d
+    """
+
+  output = """
+        0  > replace a with d
+        0  > replace e with d
+        0  > replace a with b
+        0  > replace c with d
+        2  step 1 (add d) is refused: it would replace a, which is the primary, so elect another voter first
+        2  step 2 (remove a) is refused: its replacement wasn't added
+        4  step 3 (add d) is refused: it would replace e, which isn't a voter
+        4  step 4 (remove e) is refused: its replacement wasn't added
+        6  step 5 (add b) is refused: it is already a voter
+        6  step 6 (remove a) is refused: its replacement wasn't added
+        8  step 7 (add d) proceeds: configuration (term 1, version 2) with voters a b c d
+       10  step 7 (add d) is finished
+       12  step 8 (remove c) proceeds: configuration (term 1, version 3) with voters a b d
+       14  step 8 (remove c) is finished
+
+    At the end:
+      step 1 (add d) is refused: it would replace a, which is the primary, so elect another voter first
+      step 2 (remove a) is refused: its replacement wasn't added
+      step 3 (add d) is refused: it would replace e, which isn't a voter
+      step 4 (remove e) is refused: its replacement wasn't added
+      step 5 (add b) is refused: it is already a voter
+      step 6 (remove a) is refused: its replacement wasn't added
+      step 7 (add d) is finished
+      step 8 (remove c) is finished
+      a is the primary, in configuration (term 1, version 3) with voters a b d
+
+    """
+
+  expect_run(source, 1, output)
+}
+
+test "a replacement that a failover undid is refused if the leaving voter won" with scenarios {
+  source = """
+    voters a b c
+    spares d
+    replace b with d
+    wait 2
+    partition a
+    elect b
+    wait
+    heal
+    """
+
+  output = """
+        0  > replace b with d
+        0  > wait 2
+        2  step 1 (add d) proceeds: configuration (term 1, version 2) with voters a b c d
+        2  > partition a
+        2  > elect b
+        2  > wait
+        4  b is elected, in configuration (term 2, version 1) with voters a b c
+        4  step 1 (add d) is undone by b's election, and will be tried again
+        6  b has committed its whole log, up to entry 1
+        6  step 1 (add d) is refused: it would replace b, which is the primary, so elect another voter first
+        6  step 2 (remove b) is refused: its replacement wasn't added
+        7  > heal
+        8  a steps down as the primary of term 1: it has heard of a later term
+
+    At the end:
+      step 1 (add d) is refused: it would replace b, which is the primary, so elect another voter first
+      step 2 (remove b) is refused: its replacement wasn't added
+      b is the primary, in configuration (term 2, version 1) with voters a b c
+
+    """
+
+  expect_run(source, 1, output)
+}
+
+test "a replacement's refusal waits for the configuration, but not for the new voters"
+    with scenarios {
+  source = """
+    voters a b c
+    spares d
+    crash b c d
+    replace a with d
+    wait
+    restart b
+    """
+
+  output = """
+        0  > crash b c d
+        0  > replace a with d
+        0  > wait
+        2  step 1 (add d) is blocked: configuration (term 1, version 1) is confirmed by only a (2 voters needed)
+        2  > restart b
+        4  step 1 (add d) is refused: it would replace a, which is the primary, so elect another voter first
+        4  step 2 (remove a) is refused: its replacement wasn't added
+
+    At the end:
+      step 1 (add d) is refused: it would replace a, which is the primary, so elect another voter first
+      step 2 (remove a) is refused: its replacement wasn't added
+      a is the primary, in configuration (term 1, version 1) with voters a b c
+
+    """
+
+  expect_run(source, 1, output)
+}

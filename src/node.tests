@@ -192,6 +192,16 @@ test "a step that changes nothing, or removes the primary, is refused" {
   expect bench.step("a", :remove("a"), "ab") == :refused(:is_the_primary)
 }
 
+test "a replacement is refused for the first reason that is true, without its new voter's answer" {
+  var bench = Bench("abc", spares: "de")
+  for leaving in names("ae") {
+    expect bench.step("a", :add_replacement("b", leaving), "ab") == :refused(:already_a_voter)
+  }
+
+  expect bench.step("a", :add_replacement("d", "e"), "ab") == :refused(:replaces_a_non_voter("e"))
+  expect bench.step("a", :add_replacement("d", "a"), "ab") == :refused(:replaces_the_primary("a"))
+}
+
 test "removing a slow voter commits what the rest hold" {
   var bench = Bench("ab")
   bench.write("a", 5)

@@ -107,6 +107,41 @@ test "a step that a failover undid can come back with the next one" {
   expect simulation.states() == ["step 1 (remove b) is finished"]
 }
 
+test "if the leaving voter is elected and the addition survives, only the removal is refused" {
+  var simulation = Simulation(names("abc"), names("d"))
+  simulation.admin.queue_replacement("b", "d")
+  simulation.wait(3)
+  simulation.cluster.elect("b")
+  simulation.wait(none)
+  expect simulation.states() == [
+    "step 1 (add d) is finished",
+    "step 2 (remove b) is refused: it is the primary, so elect another voter first",
+  ]
+}
+
+test "a replacement that was undone and then refused can't come back with a later election" {
+  var simulation = Simulation(names("abc"), names("d"))
+  simulation.admin.queue_replacement("b", "d")
+  simulation.wait(2)
+
+  // a and d both hold the configuration that adds d, and need only c's vote.
+  simulation.cluster.partition(names("ad"))
+  simulation.cluster.elect("b")
+  simulation.wait(none)
+  expect simulation.admin.steps[0].state is :refused(_)
+  expect simulation.cluster.group.nodes["d"].config.voters == names("abcd")
+
+  simulation.cluster.heal()
+  simulation.cluster.apply(:crash, "b")
+  for name in names(each("aaac", "dddc")) {
+    simulation.cluster.elect(name)
+    simulation.wait(none)
+    simulation.check_voters("abc")
+  }
+
+  expect simulation.cluster.primary()?.config.voters == names("abc")
+}
+
 // What a `status` at the end of this script says about the first open step.
 fn status_of_step(source: Str) -> Text {
   transcript = run(script.parse("{source}\nstatus")).cluster.transcript.text
@@ -160,7 +195,7 @@ test "a backlog of any size takes little memory, whatever terms it was written i
 
 fn changed(take voters: Set<Name>, change: Change) -> Set<Name> {
   match change {
-    :add(name) => { expect voters.add(name) }
+    :add(name) | :add_replacement(name, _) => { expect voters.add(name) }
     :remove(name) => { expect voters.swap_remove(name) }
   }
 

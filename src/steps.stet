@@ -12,7 +12,13 @@ pub type Blocker =
   // Too few of the voters that the step would leave have answered, so it might stop all commits.
   | new_voters_not_heard(voters: List<Name>, shortfall: Shortfall)
 
-pub type Refusal = already_a_voter | not_a_voter | is_the_primary
+pub type Refusal =
+  | already_a_voter
+  | not_a_voter
+  | is_the_primary
+  | replaces_a_non_voter(Name)
+  | replaces_the_primary(Name)
+
 pub type Outcome = began | refused(Refusal) | blocked(List<Blocker>)
 
 spec fn majority_confirmed(voters: [Name], primary: Primary) -> Bool {
@@ -32,7 +38,7 @@ spec fn is_ready(config: Config, primary: Primary) -> Bool {
 
 spec fn voters_after(config: Config, change: Change) -> [Name] {
   match change {
-    :add(name) => config.voters + [name]
+    :add(name) | :add_replacement(name, _) => config.voters + [name]
     :remove(name) => config.voters.filter(voter => voter != name)
   }
 }
@@ -41,6 +47,8 @@ spec fn voters_after(config: Config, change: Change) -> [Name] {
 spec fn is_allowed(config: Config, primary_name: Name, change: Change) -> Bool {
   match change {
     :add(name) => not config.voters.has(name)
+    :add_replacement(joining, leaving) =>
+      not config.voters.has(joining) and config.voters.has(leaving) and leaving != primary_name
     :remove(name) => config.voters.has(name) and name != primary_name
   }
 }
@@ -101,6 +109,11 @@ pub fn Node.request_step(edit self, change: Change, edit events: List<Event>) ->
       and majority_confirmed(@config.voters, primary)
   }
 
+  // A replacement only begins if this primary could go on to finish it.
+  claim if succeeds and result is :began and change is :add_replacement(_, leaving) {
+    is_allowed(@config, @name, :remove(leaving))
+  }
+
   // A step is neither begun nor refused on answers from before it was asked for.
   claim if succeeds and result is not :blocked(_) {
     old @role is :primary(primary)
@@ -139,12 +152,21 @@ pub fn Node.request_step(edit self, change: Change, edit events: List<Event>) ->
       }
   }
 
-  // A refusal gives a reason that is true.
+  // A refusal gives the first reason that is true.
   claim if succeeds and result is :refused(reason) {
     match reason {
-      :already_a_voter => change is :add(name) and @config.voters.has(name)
+      :already_a_voter =>
+        change is :add(name) | :add_replacement(name, _) and @config.voters.has(name)
       :not_a_voter => change is :remove(name) and not @config.voters.has(name)
       :is_the_primary => change == :remove(@name)
+      :replaces_a_non_voter(name) => change is :add_replacement(joining, leaving)
+        and name == leaving
+        and not @config.voters.has(joining)
+        and not @config.voters.has(leaving)
+      :replaces_the_primary(name) => change is :add_replacement(joining, leaving)
+        and name == leaving
+        and not @config.voters.has(joining)
+        and leaving == @name
     }
   }
 
@@ -206,7 +228,9 @@ pub fn Node.config_blocker(self) -> Blocker? {
 
 fn refusal(config: Config, primary_name: Name, change: Change) -> Refusal? {
   match change {
-    :add(_) if config.reflects(change) => :already_a_voter
+    :add(_) | :add_replacement(_, _) if config.reflects(change) => :already_a_voter
+    :add_replacement(_, leaving) if not config.voters.has(leaving) => :replaces_a_non_voter(leaving)
+    :add_replacement(_, leaving) if leaving == primary_name => :replaces_the_primary(leaving)
     :remove(_) if config.reflects(change) => :not_a_voter
     :remove(name) if name == primary_name => :is_the_primary
     else => none
