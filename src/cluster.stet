@@ -62,6 +62,13 @@ pub fn Cluster.request_step(edit self, change: Change, title: Str) -> Outcome {
       }
   }
 
+  // A majority of the new voters really has that configuration too.
+  claim if result is :began {
+    spec stamp = (old @group).nodes[(old @group).last_elected.name].config.stamp
+    spec voters = @group.nodes[@group.last_elected.name].config.voters
+    2 * voters.count(voter => has_config((old @group).nodes, voter, stamp)) > voters.size
+  }
+
   // The holders that a blocker names really do hold what it says.
   claim if result is :blocked(blockers) {
     every blocker in blockers {

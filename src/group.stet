@@ -226,6 +226,13 @@ pub fn Group.request_step(
       }
   }
 
+  // A majority of the new voters really has that configuration too.
+  claim if succeeds and result is :began {
+    spec voters = @nodes[name].config.voters
+    2 * voters.count(voter => has_config(old @nodes, voter, (old @nodes)[name].config.stamp))
+      > voters.size
+  }
+
   spec past = @past
   spec before = @nodes
   outcome = @nodes[name].request_step(change, edit events)
@@ -234,6 +241,7 @@ pub fn Group.request_step(
   record(edit @past, proof_only(before), @nodes, name)
   proof if outcome is :began {
     spec voters = before[name].config.voters
+    conduct.confirmations_are_true(past, before, before[name])
     conduct.step_was_confirmed(past, before, before[name], @nodes[name])
     prove every term: Term {
       term > before[name].term

@@ -73,6 +73,19 @@ pub type Node {
       primary.confirmed == [@name]
     }
   }
+  // Nor are they carried over to another step. A round is only ever for the step that started it,
+  // and a primary never goes back to an earlier one, whose answers may still be on their way.
+  claim every method {
+    if @role is :primary(primary) {
+      if stays_primary(old self, self) and old @role is :primary(before) {
+        primary.round > before.round and primary.confirmed == [@name]
+          or primary.round == before.round
+            and (primary.requested == before.requested or primary.requested is none)
+      } else {
+        primary.requested is none
+      }
+    }
+  }
   // A new primary assumes nothing of the others' logs, and opens its term after all that it
   // inherits.
   claim every method {

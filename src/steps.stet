@@ -206,10 +206,19 @@ pub fn Node.request_step(edit self, change: Change, edit events: List<Event>) ->
   blockers = [config_blocker, log_blocker, voters_blocker].filter_map(blocker => blocker)
   if not blockers.is_empty() { return :blocked(blockers) }
 
+  // A step changes the number of voters, so the primary alone isn't a majority on both sides of it.
+  proof one_answer_is_too_few(@config, primary, @name)
+  proof one_answer_is_too_few(@config.after(change), primary, @name)
   primary.start_round(@name, requested: none)
   @config = @config.after(change)
   @commit(edit events)  // The new majority may already hold more than the old one did.
   :began
+}
+
+proof fn one_answer_is_too_few(config: Config, primary: Primary, name: Name) {
+  claim if primary.confirmed == [name] and majority_confirmed(config.voters, primary) {
+    config.voters == [name]
+  }
 }
 
 // What keeps this primary's configuration from being safe from a failover, if anything does.
