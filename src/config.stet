@@ -115,7 +115,7 @@ proof fn overlap_in_larger(
   sizes_differ_by_at_most_one(larger, smaller)
   shared_count(larger, smaller, g)
 
-  // This is the sum that has to exceed the whole.
+  // This sum exceeds the whole, so some name is counted in both parts.
   prove larger.count(f) + larger.count(name => smaller.has(name) and g(name)) > larger.size
   counts_overlap(larger, f, name => smaller.has(name) and g(name))
 }
@@ -131,8 +131,6 @@ proof fn sizes_differ_by_at_most_one(a: [Name], b: [Name]) {
   if a.find_where(name => not b.has(name)) is some(at) {
     count_differs_at(a, at, name => b.has(name), _ => true)
   }
-
-  count_same(a, name => b.has(name), name => b.has(name) and true)
 }
 
 proof fn shared_count(larger: [Name], smaller: [Name], f: fn(Name) -> Bool) {

@@ -357,11 +357,7 @@ proof fn counted_majority_has_held(
     if counter.held_by(voter) >= index {
       index <= after.log.size() and middle.has_held(voter, entry)
     }
-  } by {
-    unfold history.has_acknowledged(voter, after.term, counter.held_by(voter))
   }
-
-  unfold middle.is_held_by(config, entry)
 }
 
 proof fn commits_are_allowed(history: History, before: Node, after: Node) {

@@ -52,8 +52,6 @@ pub proof fn stays_settled(history: History, later: History) {
   require history.keeps_pledges_in(later)
   claim every config: Config {
     if history.is_settled(config) { later.is_settled(config) }
-  } by {
-    unfold later.is_settled(config)
   }
 
   claim every config: Config {
@@ -136,6 +134,7 @@ proof fn pledging_respects_logs(
   spec later = history.with_pledge(name, term, pledge)
   claim later.vote_respects(voter, voted_in, entry)
 
+  // The case that matters is a new vote from a node that has held the entry.
   if history.pledge(name, term).vote is none and history.has_held(name, entry) {
     new_vote_respects_log(history, name, from, term, pledge, entry)
   }

@@ -33,8 +33,6 @@ pub proof fn receiving_is_lawful(
     }
   }
 
-  prove if after.role is :follower { stores_lawfully(history, before, after) }
-
   if before.role is :candidate(election) and after.term == before.term {
     prove every voter: Name {
       if has_granted(voter, election, message, after.term) {
