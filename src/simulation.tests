@@ -237,34 +237,60 @@ fn Simulation.act_at_random(edit self, edit rng: random.Rng) {
   @wait(if rng.chance(0.1) { none } else { Ticks(rng.below(4)) })
 }
 
+// Acts at random and then mends every fault, checking the voters all the way.
+fn Simulation.run_at_random(edit self, seed: Int, voters: Str) {
+  var rng = random.new(seed)
+  for _ in 0..80 {
+    @act_at_random(edit rng)
+    @check_voters(voters)
+  }
+
+  @cluster.heal()
+  for name in names(everyone) {
+    @cluster.apply(:restart, name)
+    @cluster.apply(:resume, name)
+  }
+
+  for name in names(everyone.repeat(3)) {
+    if @cluster.primary() is none { @cluster.elect(name) }
+    @wait(none)
+    @check_voters(voters)
+  }
+
+  expect @cluster.primary() is not none
+  expect @admin.steps.all(step => step.state is :finished | :refused(_))
+}
+
 test "whatever fails, the voters are what the steps' states say, and every step ends once it's mended" {
   set_time_limit(120s)
   var undone = 0
   for seed in 0..1500 {
     voters = everyone[..1 + seed % everyone.size]
     var simulation = Simulation(names(voters), names(everyone[voters.size..]))
-    var rng = random.new(seed)
-    for _ in 0..80 {
-      simulation.act_at_random(edit rng)
-      simulation.check_voters(voters)
-    }
-
-    simulation.cluster.heal()
-    for name in names(everyone) {
-      simulation.cluster.apply(:restart, name)
-      simulation.cluster.apply(:resume, name)
-    }
-
-    for name in names(everyone.repeat(3)) {
-      if simulation.cluster.primary() is none { simulation.cluster.elect(name) }
-      simulation.wait(none)
-      simulation.check_voters(voters)
-    }
-
-    expect simulation.cluster.primary() is not none
-    expect simulation.admin.steps.all(step => step.state is :finished | :refused(_))
+    simulation.run_at_random(seed, voters)
     undone += simulation.cluster.transcript.text.count("is undone")
   }
 
   expect undone > 50
+}
+
+// The runs above seldom elect the very voter that is being replaced.
+test "whatever fails, a replacement that was undone and then refused never takes effect" {
+  set_time_limit(120s)
+  var refused = 0, finished = 0
+  for seed in 0..1000 {
+    voters = everyone[..3 + seed % 2]
+    var simulation = Simulation(names(voters), names(everyone[voters.size..]))
+    simulation.admin.queue_replacement("b", "e")
+    simulation.wait(2)
+    simulation.cluster.partition(names("ae"))
+    simulation.cluster.elect("b")
+    simulation.wait(2)
+    expect simulation.cluster.transcript.text.contains("is undone by b's election")
+
+    simulation.run_at_random(seed, voters)
+    if simulation.admin.steps[0].state is :refused(_) { refused += 1 } else { finished += 1 }
+  }
+
+  expect refused > 50 and finished > 50
 }
