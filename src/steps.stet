@@ -127,6 +127,11 @@ pub fn Node.request_step(edit self, change: Change, edit events: List<Event>) ->
 
   claim if succeeds { is_own_work(old self, self) } else { identical(self, old self) }
 
+  // If the same change is asked for again later, it's a new step, and needs new answers.
+  claim if succeeds and result is not :blocked(_) {
+    @role is :primary(after) and after.requested is none
+  }
+
   // A blocked step is remembered, and asking again loses none of the answers.
   claim if succeeds and result is :blocked(_) {
     @role is :primary(after)
