@@ -39,7 +39,7 @@ A script has one command on each line, and `#` starts a comment. A message takes
 | `voters a b c` | Comes first. The first voter is the primary of term 1. |
 | `spares d e` | Comes next, if there are nodes to add later. |
 | `add d`, `remove c` | Queues a step. Steps are taken one at a time, in order. |
-| `replace c with d` | Queues `add d`, and then `remove c`, which is refused if the first is. |
+| `replace c with d` | Queues `add d`, and then `remove c`, which is refused if the first is. The first is also refused if c is the primary or isn't a voter. |
 | `write 100` | Adds that many entries to the primary's log. |
 | `elect b` | Makes b stand for election. No election starts by itself. |
 | `wait 10`, `wait` | Lets that many ticks pass, or as many as it takes until nothing more can happen. |
@@ -54,6 +54,15 @@ A script has one command on each line, and `#` starts a comment. A message takes
 A step *proceeds* when the primary issues the new configuration, and is *finished* when a majority
 of the new voters has confirmed it. In between, a failover can undo it, and it's then tried again.
 A voter has *confirmed* a configuration or a write once its answer has reached the primary.
+
+A step is *blocked* until a majority of the current voters has confirmed the configuration and the
+committed writes, and a majority of the new voters has answered since the step was asked for.
+Meanwhile the voters stay as they are, writes go on, and later steps queue behind it.
+- **An answer that has arrived counts, even if that node then fails.** So a step can still leave too
+  few working voters, as in examples/blocked.txt. Nor does an answer say anything about the log, so
+  a stalled voter can still hold up commits.
+- **Change voters before an election, where there's a choice.** After any election, a step waits for
+  the whole backlog that the new primary inherited, since any of it may be committed.
 
 ## The code
 src/node.stet and src/steps.stet have the rules that each node follows, and know nothing of the
@@ -73,7 +82,8 @@ the command, since its network is proved to deliver only what a node has sent.
   so does every primary of a later term, in the same place. Even while there's no primary, some node
   has it.
 - No step begins until a majority of the current voters really has the configuration, or a newer
-  one, and a majority really has every write that has been committed.
+  one, and a majority really has every write that has been committed. A majority of the new voters
+  really has that configuration too.
 - A node never votes for a candidate whose configuration is older than its own.
 - The holders that a blocker names really hold what it says.
 
@@ -84,11 +94,15 @@ the command, since its network is proved to deliver only what a node has sent.
   configuration, and a majority as holding all that it has committed or inherited. It counts another
   node only on that node's own answer in the current term, and itself for just what's in its log. A
   node only answers for what it holds.
-- Once it has those majorities, a step that changes a voter other than the primary does begin,
-  however long the backlog is.
-- A blocked step has one blocker for each majority that is missing. Each names the right
-  configuration or entry, just the voters that the primary has counted, and the smallest number that
-  is a majority. A refusal's reason is true.
+- No step begins until the primary has counted a majority of the new voters too. It starts a new
+  round for each step, and counts only itself and the answers that name that round.
+- Once a majority has confirmed the configuration, a step is refused just if it would change
+  nothing, remove the primary, or add a replacement for the primary or for a node that isn't a voter.
+  The reason is the first that is true, and the configuration stays as it is.
+- Once it has all three majorities, any other step does begin, however long the backlog is.
+- A blocked step has one blocker for each majority that is missing, with the new voters' last. A step
+  that would be refused never has that one. Each names the right configuration, entry or new voters,
+  just the voters that the primary has counted, and the smallest number that is a majority.
 - A node's requests carry its own term, configuration and log. A candidate counts only the votes
   that were granted in its term, and takes office only with a majority of them.
 - A node never changes its vote within a term, and never goes back to an older configuration.
@@ -100,6 +114,8 @@ the command, since its network is proved to deliver only what a node has sent.
   committed in its own term and earlier ones, but not later ones.
 - A blocker lists the voters that have confirmed something, and others may hold it too. That the
   primary counts every answer that reaches it is only tested.
+- It isn't proved of the whole cluster that an answer that names a step's round was sent after the
+  step was asked for, though each node's part in that is.
 - An entry is just its index and its term, and a restart loses nothing but a node's role.
 - They end at the values that the nodes return. The administrator and all that's printed aren't
   proved, and nor is it proved that a run ends without a panic or fits in memory.
@@ -109,10 +125,13 @@ That no node is handed a message from itself is checked at run time.
 ## What's only tested
 - That what's printed about a step is true of the nodes, in `status` too, that a step gets past a
   backlog in two round trips, and that a primary can be elected and bring every voter up to date once
-  the faults are mended. This is tried in 500 random scripts, with rules 1 to 6 of NOTES.md checked
-  on the way.
+  the faults are mended. This is tried in 500 random scripts, with rules 1 to 6 and 8 of NOTES.md
+  checked on the way.
 - That finished steps stay finished, that refused ones take no effect, and that every step ends once
-  the faults are mended and there's a primary. This is tried in 1,500 random runs.
+  the faults are mended and there's a primary. This is tried in 1,500 random runs, and in 1,000 more
+  that begin with a replacement that the leaving voter's election has undone.
+- That a step doesn't stop the commits by counting on a node that was already down. This is tried
+  with one to five voters, and every set of crashed nodes that spares the primary.
 - That a deposed primary's step also waits for every write that was committed before it was asked
   for. This is tried, along with the cluster's other rules, in 1,000 random runs of five nodes, with
   lost, repeated and reordered messages, partitions and restarts.
