@@ -241,7 +241,7 @@ pub fn Group.request_step(
   record(edit @past, proof_only(before), @nodes, name)
   proof if outcome is :began {
     spec voters = before[name].config.voters
-    conduct.confirmations_are_true(past, before, before[name])
+    conduct.counted_majority_is_true(past, before, before[name], @nodes[name].config.voters)
     conduct.step_was_confirmed(past, before, before[name], @nodes[name])
     prove every term: Term {
       term > before[name].term

@@ -20,6 +20,21 @@ pub proof fn confirmations_are_true(history: History, nodes: Map<Name, Node>, no
   }
 }
 
+// A majority that a primary has counted is a real one, among any voters, old or new.
+pub proof fn counted_majority_is_true(
+  history: History,
+  nodes: Map<Name, Node>,
+  node: Node,
+  voters: [Name],
+) {
+  require all_fit(history, nodes), node_fits(history, node)
+  require node.role is :primary(primary)
+    and 2 * voters.count(voter => primary.confirmed.has(voter)) > voters.size
+  claim 2 * voters.count(voter => has_config(nodes, voter, node.config.stamp)) > voters.size
+
+  confirmations_are_true(history, nodes, node)
+}
+
 // Whether no later primary has been elected without this one's log, up to an entry of its own.
 pub spec fn is_unchallenged(history: History, node: Node, index: Size) -> Bool {
   every term: Term {
