@@ -115,8 +115,10 @@ proof fn overlap_in_larger(
   sizes_differ_by_at_most_one(larger, smaller)
   shared_count(larger, smaller, g)
 
-  // This sum exceeds the whole, so some name is counted in both parts.
+  // This is the sum that has to exceed the whole.
   prove larger.count(f) + larger.count(name => smaller.has(name) and g(name)) > larger.size
+
+  // So some name is counted in both parts.
   counts_overlap(larger, f, name => smaller.has(name) and g(name))
 }
 

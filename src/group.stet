@@ -241,8 +241,13 @@ pub fn Group.request_step(
   record(edit @past, proof_only(before), @nodes, name)
   proof if outcome is :began {
     spec voters = before[name].config.voters
-    conduct.counted_majority_is_true(past, before, before[name], @nodes[name].config.voters)
+
+    // The current voters have the configuration.
     conduct.step_was_confirmed(past, before, before[name], @nodes[name])
+
+    // So do the new ones.
+    conduct.counted_majority_is_true(past, before, before[name], @nodes[name].config.voters)
+
     prove every term: Term {
       term > before[name].term
         or 2 * voters.count(voter => has_entries(@nodes, voter, past.committed_in(term)))

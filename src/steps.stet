@@ -211,9 +211,12 @@ pub fn Node.request_step(edit self, change: Change, edit events: List<Event>) ->
   blockers = [config_blocker, log_blocker, voters_blocker].filter_map(blocker => blocker)
   if not blockers.is_empty() { return :blocked(blockers) }
 
-  // A step changes the number of voters, so the primary alone isn't a majority on both sides of it.
+  // In a round that has only just started, the primary would have to be the only voter now.
   proof one_answer_is_too_few(@config, primary, @name)
+
+  // It would have to be the only one afterward too, and a step changes the voters.
   proof one_answer_is_too_few(@config.after(change), primary, @name)
+
   primary.start_round(@name, requested: none)
   @config = @config.after(change)
   @commit(edit events)  // The new majority may already hold more than the old one did.

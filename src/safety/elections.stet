@@ -90,6 +90,7 @@ proof fn winner_stays_current(history: History, bid: Bid, term: Term, electors: 
           not history.is_settled(first)
         }
       } by {
+        // The electors overlap with those who would have confirmed it.
         winner_is_not_behind(history, bid, term, electors, first)
       }
     }
