@@ -1,19 +1,27 @@
 # Notes
 
 ## Open questions about the spec
-None.
+- Is a handover finished if its successor wins, and is deposed within that same tick? For now it
+  isn't, since steps go by the primary that's in office once a tick's messages have all arrived. So
+  the writes stay held, where they would otherwise go to a node that's about to drop them. To see it,
+  run `hand over to b`, `wait 3`, `write 5` and `elect c`.
 
 ## Rules that must always hold
 1. Each step adds or removes at most one voter.
 2. No step begins until the current configuration and all previously committed writes are held by a
    current majority.
 3. A node never votes for a candidate with an older configuration.
-4. A step never waits behind uncommitted writes of the primary's own term.
+4. A change of voters, once it's its turn, never waits behind uncommitted writes of the primary's own
+   term.
 5. A committed write is never lost, however the voters change.
 6. No term has two primaries.
 7. What I'm told about a step is true: a finished step stays finished, and a refused one never takes
    effect, even after later elections.
 8. No step begins until a majority of the new voters has answered since it was asked for.
+9. A handover loses no write. The primary steps down for it only when its successor and a majority
+   hold its whole log, and each held write is given to a primary exactly once, or is reported as still
+   held.
+10. A refused handover never takes effect: no election that it started is won afterward.
 
 ## Other rules that a user would notice
 - The primary asks every node to confirm its configuration afresh for each step, so a step waits a
@@ -28,13 +36,24 @@ None.
 - A refusal comes when it's the step's turn and a majority has confirmed the current configuration,
   and goes by the primary of that moment. A step that a failover undid is checked afresh.
 - `remove` of the primary is refused.
+- A handover is refused if its successor isn't a voter or is already the primary. Any other is
+  blocked for the current voters' reasons, and then for each of these that is true: the successor
+  hasn't answered, it has more than 100 entries to confirm, or no majority has confirmed all but the
+  last 100. `status` counts any writes since the last tick.
+- A handover's limit runs from each time that it proceeds, and lapses once that primary is out of
+  office. A confirmation at the limit's own tick is in time, and a plain `wait` runs on to the limit.
+- A handover that has ever proceeded is finished as soon as its successor is the primary, however
+  elected, and even after it was undone. Any other winner undoes it, even the old primary.
+- Writes are held from when a handover proceeds until it's finished, refused or undone. The primary of
+  that moment then takes them all, and they're as safe as any other uncommitted writes.
 - A new primary adds one entry in its own term, and begins no step until a majority holds it. That's
   so even if the same node is elected again, or nothing was ever written.
 - A deposed primary that hasn't heard may begin a step, so long as its successor overrules it. The
   command only sends steps to the latest primary, so a script never sees this.
 - A wait is printed once it has lasted two ticks, and again whenever its reason changes.
 - Writes and steps go to the winner of the latest term. If that node is down or has stepped down,
-  writes are rejected and steps wait, even if an earlier primary still thinks that it's in charge.
+  steps wait, and writes are rejected unless they're being held. That's so even if an earlier primary
+  still thinks that it's in charge.
 - An election that fails still raises the term, so it deposes a primary that hears of it. A node that
   has missed some terms may need more than one `elect`.
 - A candidate that is shown a newer configuration adopts it and gives up that election.
