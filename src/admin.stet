@@ -1,7 +1,7 @@
 // The administrator, who takes steps one at a time and sees each one through any failover.
 import ./cluster { Cluster }
 import ./config { Change, Name, Term }
-import ./node { Blocker, Node, Refusal, Shortfall }
+import ./node { Blocker, Node, Refusal, Shortfall, max_handover_lag }
 import ./transcript { describe_stamp }
 
 // Every step waits this long for a round trip, so a shorter wait isn't reported.
@@ -157,6 +157,7 @@ table describe_refusal(refusal: Refusal) -> Text {
   :is_the_primary             => "it is the primary, so elect another voter first"
   :replaces_a_non_voter(name) => "it would replace {name}, which isn't a voter"
   :replaces_the_primary(name) => "it would replace {name}, which is the primary, so elect another voter first"
+  :already_the_primary        => "it is already the primary"
 }
 
 fn describe_blocker(blocker: Blocker) -> Text {
@@ -168,6 +169,10 @@ fn describe_blocker(blocker: Blocker) -> Text {
     :opening_entry_not_held(index, shortfall) => "inherited writes, which may be committed, and the new term's entry {index} are {describe_shortfall(shortfall)}"
     :new_voters_not_heard(voters, shortfall) =>
       "the new voters would be {voters.join(" ")}, with answers from {describe_holders(shortfall)}"
+    :successor_not_heard(name) => "{name} hasn't answered"
+    :successor_behind(name) => "{name} has more than {max_handover_lag} entries to confirm"
+    :backlog_not_held(_, shortfall) =>
+      "all but the last {max_handover_lag} entries are {describe_shortfall(shortfall)}"
   }
 }
 

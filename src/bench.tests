@@ -46,6 +46,14 @@ pub fn Bench.step(edit self, name: Str, change: Change, group: Str) -> Outcome {
   @nodes[name].request_step(change, edit @events)
 }
 
+// The same, for a handover.
+pub fn Bench.request_handover(edit self, name: Str, successor: Name, group: Str) -> Outcome {
+  first_outcome = @nodes[name].request_handover(successor)
+  if first_outcome is not :blocked(_) { return first_outcome }
+  @talk(group, with_log: false)
+  @nodes[name].request_handover(successor)
+}
+
 pub fn Bench.committed(self, name: Str) -> Size? {
   if @nodes[name].role is :primary(primary) { primary.committed } else { none }
 }

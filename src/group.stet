@@ -89,9 +89,11 @@ pub spec fn Group.bears_out(self, blocker: Blocker, primary: Node) -> Bool {
       has_config(@nodes, name, primary.config.stamp)
     }
     :writes_not_held(index, lack)
-      | :opening_entry_not_held(index, lack) => every name in lack.holders {
+      | :opening_entry_not_held(index, lack)
+      | :backlog_not_held(index, lack) => every name in lack.holders {
         index <= primary.log.size() and has_entries(@nodes, name, primary.log.entries[..index])
       }
+    :successor_not_heard(_) | :successor_behind(_) => true  // These name no holders.
   }
 }
 

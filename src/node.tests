@@ -232,3 +232,46 @@ test "a primary that's elected with an empty log still displaces uncommitted wri
   bench.talk("abc")
   expect terms_in(bench.nodes["a"].log) == [2]
 }
+
+test "a handover begins once its successor and a majority are within 100 entries" {
+  var bench = Bench("abcde")
+  bench.write("a", 100)
+  expect bench.request_handover("a", "b", "abc") == :began
+
+  bench.write("a", 1)
+  expect bench.request_handover("a", "b", "acd") == :blocked([
+    :successor_not_heard("b"),
+    :successor_behind("b"),
+    :backlog_not_held(1, only("a", 3)),
+  ])
+
+  bench.talk("ab")
+  expect bench.request_handover("a", "b", "a") == :blocked([:backlog_not_held(1, only("ab", 3))])
+  bench.talk("ac")
+  expect bench.request_handover("a", "d", "abcd") == :blocked([:successor_behind("d")])
+  expect bench.request_handover("a", "b", "abc") == :began
+}
+
+test "each handover needs fresh answers, and a new primary's waits for its first entry" {
+  var bench = Bench("abc")
+  expect bench.request_handover("a", "b", "abc") == :began
+  expect bench.request_handover("a", "b", "a") == :blocked([
+    :config_not_held(Stamp { term: 1, version: 1 }, only("a", 2)),
+    :successor_not_heard("b"),
+  ])
+
+  bench.stand("c")
+  bench.talk("abc", with_log: false)
+  expect bench.request_handover("a", "b", "abc") fails NotPrimary {}
+  expect bench.request_handover("c", "b", "abc")
+    == :blocked([:opening_entry_not_held(1, only("c", 2))])
+}
+
+test "a handover to the primary or a spare waits for the configuration alone, and is refused" {
+  var bench = Bench("abc", spares: "d")
+  bench.write("a", 500)
+  (successor, reason) = each(("a", Refusal.already_the_primary), ("d", Refusal.not_a_voter))
+  expect bench.request_handover("a", successor, "a")
+    == :blocked([:config_not_held(Stamp { term: 1, version: 1 }, only("a", 2))])
+  expect bench.request_handover("a", successor, "ab") == :refused(reason)
+}

@@ -1,12 +1,15 @@
 // What a primary has heard from the other nodes during its term.
 import ./config { Change, Config, Name }
 
+// What a step asks of a primary.
+pub type Request = change(Change) | handover(successor: Name)
+
 pub type Primary {
   pub readonly round: Int = 0,
   // The nodes that have said in this round that they hold the primary's configuration.
   pub readonly confirmed: List<Name>,
   // The step that this round was started for, while it's waiting.
-  pub readonly requested: Change? = none,
+  pub readonly requested: Request? = none,
   // The index of the entry that the primary added when it was elected. It's 0 for a cluster's first
   // primary, which inherits nothing.
   pub readonly opening: Size,
@@ -24,7 +27,7 @@ pub fn Primary.new(name: Name, opening: Size) -> Primary {
 }
 
 // Forgets who has confirmed the configuration, so that they're all asked again.
-pub fn Primary.start_round(edit self, own_name: Name, take requested: Change?) {
+pub fn Primary.start_round(edit self, own_name: Name, take requested: Request?) {
   @round += 1
   @confirmed = [own_name]
   @requested = requested

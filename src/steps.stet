@@ -11,6 +11,10 @@ pub type Blocker =
   | opening_entry_not_held(index: Size, shortfall: Shortfall)
   // Too few of the voters that the step would leave have answered, so it might stop all commits.
   | new_voters_not_heard(voters: List<Name>, shortfall: Shortfall)
+  // Only a handover waits for these three.
+  | successor_not_heard(Name)
+  | successor_behind(Name)
+  | backlog_not_held(up_to: Size, shortfall: Shortfall)
 
 pub type Refusal =
   | already_a_voter
@@ -18,6 +22,7 @@ pub type Refusal =
   | is_the_primary
   | replaces_a_non_voter(Name)
   | replaces_the_primary(Name)
+  | already_the_primary
 
 pub type Outcome = began | refused(Refusal) | blocked(List<Blocker>)
 
@@ -79,9 +84,14 @@ pub spec fn is_accurate(blocker: Blocker, config: Config, primary: Primary) -> B
     :opening_entry_not_held(index, lack) => index == primary.opening
       and primary.committed < primary.opening
       and is_shortfall_of(lack, config.voters, holders_of(config, primary, index))
-    :new_voters_not_heard(voters, lack) => primary.requested is some(change)
+    :new_voters_not_heard(voters, lack) => primary.requested is some(:change(change))
       and voters == voters_after(config, change)
       and is_shortfall_of(lack, voters, confirmers_of(voters, primary))
+    :successor_not_heard(name) =>
+      primary.requested == :handover(name) and not primary.confirmed.has(name)
+    :successor_behind(name) => primary.requested == :handover(name)
+    :backlog_not_held(up_to, lack) =>
+      is_shortfall_of(lack, config.voters, holders_of(config, primary, up_to))
   }
 }
 
@@ -105,7 +115,7 @@ pub fn Node.request_step(edit self, change: Change, edit events: List<Event>) ->
   // No step begins until a majority of the voters that it leaves has answered in its own round.
   claim if succeeds and result is :began {
     old @role is :primary(primary)
-      and primary.requested == change
+      and primary.requested == :change(change)
       and majority_confirmed(@config.voters, primary)
   }
 
@@ -118,10 +128,10 @@ pub fn Node.request_step(edit self, change: Change, edit events: List<Event>) ->
   claim if succeeds and result is not :blocked(_) {
     old @role is :primary(primary)
       and majority_confirmed((old @config).voters, primary)
-      and (primary.requested == change or (old @config).voters.size == 1)
+      and (primary.requested == :change(change) or (old @config).voters.size == 1)
   }
 
-  claim if old @role is :primary(before) and before.requested != change {
+  claim if old @role is :primary(before) and before.requested != :change(change) {
     @role is :primary(after) and after.round > before.round and after.confirmed == [@name]
   }
 
@@ -135,9 +145,9 @@ pub fn Node.request_step(edit self, change: Change, edit events: List<Event>) ->
   // A blocked step is remembered, and asking again loses none of the answers.
   claim if succeeds and result is :blocked(_) {
     @role is :primary(after)
-      and after.requested == change
+      and after.requested == :change(change)
       and old @role is :primary(before)
-      and (before.requested != change or after == before)
+      and (before.requested != :change(change) or after == before)
   }
 
   // Each blocker is accurate, and there's one for each majority that is missing, in this order. A
@@ -172,11 +182,12 @@ pub fn Node.request_step(edit self, change: Change, edit events: List<Event>) ->
         and name == leaving
         and not @config.voters.has(joining)
         and leaving == @name
+      :already_the_primary => false
     }
   }
 
   // Nothing else holds a step up, and so a backlog of uncommitted writes doesn't.
-  claim if old @role is :primary(primary) and primary.requested == change {
+  claim if old @role is :primary(primary) and primary.requested == :change(change) {
     if is_allowed(old @config, @name, change) {
       if is_ready(old @config, primary)
           and majority_confirmed(voters_after(old @config, change), primary) {
@@ -190,7 +201,7 @@ pub fn Node.request_step(edit self, change: Change, edit events: List<Event>) ->
   :primary(primary) = edit @role else fail NotPrimary {}
 
   // A primary may have been deposed without knowing it, so it asks everyone afresh.
-  if primary.requested != change { primary.start_round(@name, requested: change) }
+  if primary.requested != :change(change) { primary.start_round(@name, requested: :change(change)) }
 
   // A refusal waits for the configuration too. Until that has spread, a failover could replace it
   // with one in which the same step has already begun.
