@@ -12,6 +12,9 @@ pub type Cluster {
   pub readonly network: Network,
   pub readonly now: Int = 0,
   pub readonly transcript: Transcript,
+  // A handover holds writes here, outside any node, so that they outlast the primary.
+  pub readonly is_holding: Bool = false,
+  pub readonly held_writes: Size = 0,
 }
   // Only what a node has sent is ever delivered, so the group's rules hold in every run.
   claim every message: Message {
@@ -39,6 +42,11 @@ pub fn Cluster.primary(self) -> read Node? {
 }
 
 pub fn Cluster.write(edit self, count: Size) {
+  if @is_holding {
+    @held_writes += count
+    return @say("the writes are held")
+  }
+
   var events = List<Event>()
   @group.write(@group.last_elected.name, count, edit events) catch _ {
     @say("the writes are rejected: there is no primary")
@@ -98,6 +106,50 @@ pub fn Cluster.request_step(edit self, change: Change, title: Str) -> Outcome {
 
   @report(@group.last_elected.name, events)
   outcome
+}
+
+// If the handover begins, that's announced under its title, and writes are held from then on.
+pub fn Cluster.request_handover(edit self, successor: Name, title: Str) -> Outcome {
+  outcome = @group.request_handover(@group.last_elected.name, successor) catch _ {
+    panic("a handover is only requested when there is a primary")
+  }
+
+  if outcome is :began {
+    @is_holding = true
+    @say("{title} proceeds: new writes are held")
+  }
+
+  outcome
+}
+
+pub type Handover = unconfirmed | successor_is_down | stepped_down
+
+// If the last entries are confirmed, the primary steps down and its successor stands.
+pub fn Cluster.try_to_hand_over(edit self, successor: Name) -> Handover {
+  if not @group.nodes[@group.last_elected.name].can_hand_over(successor) { return :unconfirmed }
+  if @network.is_down(successor) { return :successor_is_down }
+
+  var events = List<Event>()
+  @group.hand_over(@group.last_elected.name, successor, edit events)
+  @report(@group.last_elected.name, events)
+  @elect(successor)
+  :stepped_down
+}
+
+// Ends the holding, and gives any held writes to the primary.
+pub fn Cluster.release_writes(edit self) {
+  count = replace(edit @held_writes, 0)
+  @is_holding = false
+  if count == 0 { return }
+
+  name = copy @group.last_elected.name
+  var events = List<Event>()
+  @group.write(name, count, edit events) catch _ {
+    panic("writes are only released when there is a primary")
+  }
+
+  @say("{name} takes the held writes, up to entry {@group.nodes[name].log.size()}")
+  @report(name, events)
 }
 
 pub fn Cluster.elect(edit self, name: Name) {

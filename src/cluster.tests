@@ -84,3 +84,43 @@ test "a write or an election that can't start says why" {
     "0  c can't stand: it isn't a voter in its own configuration",
   ]
 }
+
+// a has one entry that nobody else has, and has begun to hand over to b.
+fn handing_over() -> Cluster {
+  var cluster = Cluster(names("abc"), [])
+  expect cluster.request_handover("b", "the step") is :blocked(_)
+  cluster.settle()
+  cluster.write(1)
+  expect cluster.request_handover("b", "the step") == :began
+  cluster
+}
+
+test "writes are held through a handover, and the successor takes them once" {
+  var cluster = handing_over()
+  cluster.write(5)
+  expect cluster.try_to_hand_over("b") == :unconfirmed
+  cluster.settle()
+  expect cluster.try_to_hand_over("b") == :stepped_down
+  cluster.write(2)
+  cluster.settle()
+  for _ in 0..2 { cluster.release_writes() }
+  cluster.write(1)
+  expect cluster.primary()?.log.size() == 10
+  expect cluster.transcript.text.lines().map(line => line.trim()) == [
+    "3  the step proceeds: new writes are held",
+    "3  the writes are held",
+    "5  a has committed its whole log, up to entry 1",
+    "6  a steps down as the primary of term 1: it is handing over",
+    "6  the writes are held",
+    "8  b is elected, in configuration (term 2, version 1) with voters a b c",
+    "10  b has committed its whole log, up to entry 2",
+    "11  b takes the held writes, up to entry 9",
+  ]
+}
+
+test "a primary doesn't step down for a successor that has confirmed its log and then crashed" {
+  var cluster = handing_over()
+  cluster.settle()
+  cluster.apply(:crash, "b")
+  expect cluster.try_to_hand_over("b") == :successor_is_down and cluster.primary()?.name == "a"
+}

@@ -262,6 +262,22 @@ pub fn Group.request_step(
   outcome
 }
 
+pub fn Group.request_handover(edit self, name: Name, successor: Name) -> Outcome {
+  spec before = @nodes
+  outcome = @nodes[name].request_handover(successor)
+  proof conduct.own_work_is_lawful(@past, before[name], @nodes[name])
+  record(edit @past, proof_only(before), @nodes, name)
+  outcome
+}
+
+pub fn Group.hand_over(edit self, name: Name, successor: Name, edit events: List<Event>) {
+  proved require @nodes.has(name) and @nodes[name].can_hand_over(successor)
+
+  spec before = @nodes
+  @nodes[name].hand_over(successor, edit events)
+  record(edit @past, proof_only(before), @nodes, name)
+}
+
 pub fn Group.restart(edit self, name: Name) {
   spec before = @nodes
   @nodes[name].restart()

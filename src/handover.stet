@@ -49,3 +49,17 @@ fn handover_blockers_of(
   if shortfall(config, holders) is some(lack) { blockers.push(:backlog_not_held(backlog, lack)) }
   blockers
 }
+
+// Whether this is a primary whose whole log the successor and a majority have confirmed.
+pub fn Node.can_hand_over(self, successor: Name) -> Bool {
+  :primary(primary) = @role else return false
+  holders = @config.voters.filter(voter => primary.held_by(voter) >= @log.size())
+  holders.has(successor) and holders.size >= @config.majority()
+}
+
+// Steps down. It's for the host to make the successor stand.
+pub fn Node.hand_over(edit self, successor: Name, edit events: List<Event>) {
+  proved require @can_hand_over(successor)
+
+  @follow(:handing_over, edit events)
+}

@@ -18,6 +18,7 @@ pub table Cause  | text: Str {
   newer_config   | "it has adopted a newer configuration"
   rival_won      | "another candidate has won"
   standing_again | "it is standing again"
+  handing_over   | "it is handing over"
 }
 
 // What a node reports to whoever is watching it.

@@ -275,3 +275,13 @@ test "a handover to the primary or a spare waits for the configuration alone, an
     == :blocked([:config_not_held(Stamp { term: 1, version: 1 }, only("a", 2))])
   expect bench.request_handover("a", successor, "ab") == :refused(reason)
 }
+
+test "a primary can only step down once its successor and a majority have its whole log" {
+  var bench = Bench("abcde")
+  bench.write("a", 1)
+  bench.talk(each("ab", "acde"))
+  expect not bench.nodes["a"].can_hand_over("b")
+
+  bench.talk("abc")
+  expect bench.nodes["a"].can_hand_over("b") and not bench.nodes["c"].can_hand_over("b")
+}
