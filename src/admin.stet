@@ -1,11 +1,14 @@
 // The administrator, who takes steps one at a time and sees each one through any failover.
 import ./cluster { Cluster }
 import ./config { Change, Name, Term }
+import ./network { Ticks }
 import ./node { Blocker, Node, Refusal, Shortfall, max_handover_lag }
 import ./transcript { describe_stamp }
 
 // Every step waits this long for a round trip, so a shorter wait isn't reported.
 const normal_wait = 2
+
+const no_primary = "there is no primary"
 
 pub type State =
   | queued
@@ -15,12 +18,13 @@ pub type State =
   | refused(reason: Text)
 
 fn State.without_primary(self) -> State {
-  reason = "there is no primary"
-  if self is :spreading(_) { :spreading(reason) } else { :blocked(reason) }
+  if self is :spreading(_) { :spreading(no_primary) } else { :blocked(no_primary) }
 }
 
+pub type Goal = change(Change) | hand_over(successor: Name, limit: Ticks)
+
 pub data Step {
-  change: Change,
+  goal: Goal,
   needs_previous: Bool,  // Whether it's the second half of a replacement.
   state: State = :queued,
   has_begun: Bool = false,  // This stays true if a failover undoes the step.
@@ -32,18 +36,23 @@ pub type Admin {
   report_at: Int = 0,              // When the current step's wait will have become worth reporting.
   last_report: Text = "",
   asked_term: Term? = none,  // The term of the primary that the current step's state came from.
+  limit_at: Int? = none,     // When a handover runs out of time, while its primary is in office.
 }
 
 pub fn Admin.new() -> Admin { Admin {} }
 
 pub fn Admin.queue(edit self, change: Change) {
-  @steps.push(Step { change, needs_previous: false })
+  @steps.push(Step { goal: :change(change), needs_previous: false })
+}
+
+pub fn Admin.queue_handover(edit self, successor: Name, limit: Ticks) {
+  @steps.push(Step { goal: :hand_over(successor, limit), needs_previous: false })
 }
 
 // Adds first, so that there are never fewer voters than there were.
 pub fn Admin.queue_replacement(edit self, leaving: Name, joining: Name) {
   @queue(:add_replacement(joining, leaving))
-  @steps.push(Step { change: :remove(leaving), needs_previous: true })
+  @steps.push(Step { goal: :change(:remove(leaving)), needs_previous: true })
 }
 
 // Takes the steps as far as they can go at this tick.
@@ -53,8 +62,9 @@ pub fn Admin.act(edit self, edit cluster: Cluster) {
     state = @try_current(edit cluster)
     @steps[@current].state = state
     @asked_term = cluster.primary()?.term
+    if state is not :spreading(_) or @asked_term is none { @limit_at = none }
     if state is :blocked(_) | :spreading(_) {
-      if @next_report(cluster.now) is none { @report(edit cluster) }
+      if cluster.now >= @report_at { @report(edit cluster) }
       return
     }
 
@@ -64,8 +74,9 @@ pub fn Admin.act(edit self, edit cluster: Cluster) {
 }
 
 // The tick at which to act again even if no message arrives.
-pub fn Admin.next_report(self, now: Int) -> Int? {
-  if @current < @steps.size and @report_at > now { @report_at } else { none }
+pub fn Admin.next_action(self, now: Int) -> Int? {
+  if @current == @steps.size { return none }
+  if @report_at > now { min(@report_at, @limit_at else @report_at) } else { @limit_at }
 }
 
 fn Admin.start_waiting(edit self, now: Int) {
@@ -79,29 +90,83 @@ fn Admin.try_current(edit self, edit cluster: Cluster) -> State {
     return :refused("its replacement wasn't added")
   }
 
-  primary = cluster.primary() else return step.state.without_primary()
+  if cluster.primary() is none { return step.state.without_primary() }
+  match step.goal {
+    :change(change) => @try_change(change, edit cluster)
+    :hand_over(successor, limit) => @try_handover(successor, limit, edit cluster)
+  }
+}
 
+fn primary_of(cluster: Cluster) -> read Node {
+  cluster.primary() else panic("a step is only tried while there is a primary")
+}
+
+fn Admin.try_change(edit self, change: Change, edit cluster: Cluster) -> State {
   // An undone step can come back, if a later election goes to a node that has it.
-  if step.has_begun and primary.config.reflects(step.change) {
-    return spreading_or_finished(primary)
+  if @steps[@current].has_begun and primary_of(cluster).config.reflects(change) {
+    return spreading_or_finished(primary_of(cluster))
   }
 
-  if step.state is :spreading(_) {
-    cluster.say(
-      "{@title(@current)} is undone by {primary.name}'s election, and will be tried again"
-    )
-    @start_waiting(cluster.now)
-  }
-
-  match cluster.request_step(step.change, @title(@current)) {
-    :blocked(blockers) => :blocked(blockers.map(describe_blocker).join("; "))
+  if @steps[@current].state is :spreading(_) { @undo(edit cluster) }
+  match cluster.request_step(change, @title(@current)) {
+    :blocked(blockers) => :blocked(describe_blockers(blockers))
     :refused(refusal) => :refused(describe_refusal(refusal))
     :began => {
-      @steps[@current].has_begun = true
-      @start_waiting(cluster.now)
-      spreading_or_finished(cluster.primary() else panic("a step doesn't depose the primary"))
+      @begin(cluster.now)
+      spreading_or_finished(primary_of(cluster))
     }
   }
+}
+
+fn Admin.try_handover(edit self, successor: Name, limit: Ticks, edit cluster: Cluster) -> State {
+  if @steps[@current].has_begun and primary_of(cluster).name == successor {
+    cluster.release_writes()
+    return :finished
+  }
+
+  if @steps[@current].state is :spreading(_) {
+    if primary_of(cluster).term == @asked_term {
+      return @continue_handover(successor, edit cluster)
+    }
+
+    cluster.release_writes()
+    @undo(edit cluster)
+  }
+
+  match cluster.request_handover(successor, @title(@current)) {
+    :blocked(blockers) => :blocked(describe_blockers(blockers))
+    :refused(refusal) => :refused(describe_refusal(refusal))
+    :began => {
+      @begin(cluster.now)
+      @limit_at = cluster.now + limit
+      @continue_handover(successor, edit cluster)
+    }
+  }
+}
+
+// A handover is only refused before its successor stands, since an election can't be called off.
+fn Admin.continue_handover(self, successor: Name, edit cluster: Cluster) -> State {
+  limit_at = @limit_at else panic("the limit runs until the primary is out of office")
+  reason = match cluster.try_to_hand_over(successor) {
+    :stepped_down => return :spreading(no_primary)
+    :unconfirmed if cluster.now < limit_at => return :spreading("the last entries aren't confirmed")
+    :unconfirmed => "the last entries weren't confirmed in time"
+    :successor_is_down => "it is down"
+  }
+
+  cluster.release_writes()
+  :refused(reason)
+}
+
+fn Admin.begin(edit self, now: Int) {
+  @steps[@current].has_begun = true
+  @start_waiting(now)
+}
+
+fn Admin.undo(edit self, edit cluster: Cluster) {
+  winner = primary_of(cluster).name
+  cluster.say("{@title(@current)} is undone by {winner}'s election, and will be tried again")
+  @start_waiting(cluster.now)
 }
 
 fn spreading_or_finished(primary: Node) -> State {
@@ -145,9 +210,10 @@ fn Admin.describe_as(self, at: Size, state: State) -> Text {
 }
 
 fn Admin.title(self, at: Size) -> Text {
-  match @steps[at].change {
-    :add(name) | :add_replacement(name, _) => "step {at + 1} (add {name})"
-    :remove(name) => "step {at + 1} (remove {name})"
+  match @steps[at].goal {
+    :change(:add(name) | :add_replacement(name, _)) => "step {at + 1} (add {name})"
+    :change(:remove(name)) => "step {at + 1} (remove {name})"
+    :hand_over(name, _) => "step {at + 1} (hand over to {name})"
   }
 }
 
@@ -159,6 +225,8 @@ table describe_refusal(refusal: Refusal) -> Text {
   :replaces_the_primary(name) => "it would replace {name}, which is the primary, so elect another voter first"
   :already_the_primary        => "it is already the primary"
 }
+
+fn describe_blockers(blockers: [Blocker]) -> Text { blockers.map(describe_blocker).join("; ") }
 
 fn describe_blocker(blocker: Blocker) -> Text {
   match blocker {

@@ -53,7 +53,7 @@ fn Audit.wait(edit self, ticks: u32?) {
     is_over = match ticks {
       some(count) => now == start + count
       none => @simulation.cluster.network.next_arrival() is none
-        and @simulation.admin.next_report(now) is none
+        and @simulation.admin.next_action(now) is none
     }
 
     if is_over { return }
@@ -159,7 +159,8 @@ fn step_in(line: Str) -> Int {
 // Why this primary has to refuse a step, if it does.
 fn Audit.refusal(self, step: Int, primary: Node) -> Text? {
   voters = primary.config.voters
-  match @simulation.admin.steps[step].change {
+  :change(change) = @simulation.admin.steps[step].goal else panic("no script has a handover")
+  match change {
     :add(name) | :add_replacement(name, _) if voters.has(name) => "it is already a voter"
     :add(_) => none
     :add_replacement(_, name) =>
@@ -185,7 +186,8 @@ fn Audit.check_refused(self, step: Int, reason: Str) {
 // The voters that a step would leave, or none if this primary would refuse it.
 fn Audit.new_voters(self, step: Int, primary: Node) -> List<Name>? {
   if @refusal(step, primary) is not none { return none }
-  match @simulation.admin.steps[step].change {
+  :change(change) = @simulation.admin.steps[step].goal else panic("no script has a handover")
+  match change {
     :add(name) | :add_replacement(name, _) => copy primary.config.voters + [name]
     :remove(name) => primary.config.voters.filter(voter => voter != name)
   }

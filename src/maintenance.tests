@@ -2,7 +2,7 @@
 import server/scenarios { CommandResult, run_command }
 import ./main
 
-fn expect_run(source: Str, exit_code: u8, stdout: Str) {
+pub fn expect_run(source: Str, exit_code: u8, stdout: Str) {
   scenarios.run(main.main, autostart: false, () => {
     expect run_command("", input: source) == CommandResult { exit_code, stdout }
   })

@@ -5,6 +5,7 @@ import ./network { Fault, Ticks }
 pub type Command =
   | change(Change)
   | replace(leaving: Name, joining: Name)
+  | hand_over(successor: Name, limit: Ticks)
   | write(count: u32)
   | elect(Name)
   | fault(Fault, List<Name>)
@@ -22,6 +23,7 @@ pub data Mistake { line_number: Int, message: Text }
 type Problem { message: Text }
 
 const voters_first = "a script begins with the voters, as in `voters a b c`"
+const default_handover_limit = 10
 const byte_order_mark = "\u{feff}"
 
 pub fn parse(source: [u8]) -> Script {
@@ -71,6 +73,9 @@ fn parse_command(words: [Str], members: [Name]) -> Command {
       if leaving == joining { fail Problem { message: "`{leaving}` can't replace itself" } }
       :replace(member(leaving, members), member(joining, members))
     }
+    ["hand", "over", "to", name] => :hand_over(member(name, members), default_handover_limit)
+    ["hand", "over", "to", name, "within", ticks] =>
+      :hand_over(member(name, members), number(ticks))
     ["write", count] => :write(number(count))
     ["elect", name] => :elect(member(name, members))
     ["crash", _, ..] => :fault(:crash, group(rest, members))
@@ -96,6 +101,7 @@ fn usage(verb: Str) -> Text {
     "spares" => "spares are listed straight after the voters"
     "add" | "remove" | "elect" => "expected `{verb} NODE`"
     "replace" => "expected `replace NODE with NODE`"
+    "hand" => "expected `hand over to NODE` or `hand over to NODE within TICKS`"
     "write" => "expected `write COUNT`"
     "crash" | "restart" | "stall" | "resume" | "partition" => "expected `{verb} NODE...`"
     "slow" | "delay" => "expected `{verb} NODE... by TICKS`"

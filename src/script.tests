@@ -23,6 +23,8 @@ test "each command" {
   expect command("add c") == :change(:add("c"))
   expect command("remove b") == :change(:remove("b"))
   expect command("replace b with c") == :replace("b", "c")
+  expect command("hand over to b") == :hand_over("b", 10)
+  expect command("hand over to c within 0") == :hand_over("c", 0)
   expect command("write 4294967295") == :write(4_294_967_295)
   expect command("elect b") == :elect("b")
   expect command("crash a c") == :fault(:crash, ["a", "c"])
@@ -48,6 +50,10 @@ test "a mistake is reported with its line" {
   expect mistake("voters a\nadd z") == "2: `z` isn't among the voters or spares"
   expect mistake("voters a\nspares b c\nadd b c") == "3: expected `add NODE`"
   expect mistake("voters a\nreplace a with a") == "2: `a` can't replace itself"
+  expect mistake("voters a\nhand over to z") == "2: `z` isn't among the voters or spares"
+  expect mistake("voters a\nhand over to a within -1").starts_with("2: `-1` isn't a whole number")
+  expect mistake("voters a\nhand over to a within")
+    == "2: expected `hand over to NODE` or `hand over to NODE within TICKS`"
   expect mistake("voters a\nslow by 3") == "2: expected `slow NODE... by TICKS`"
   expect mistake("voters a\nwait -1") == "2: `-1` isn't a whole number from 0 to 4294967295"
   expect mistake("voters a\nwrite 4294967296").starts_with("2: `4294967296` isn't a whole number")

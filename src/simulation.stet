@@ -43,6 +43,7 @@ pub fn Simulation.perform(edit self, command: Command) {
   match command {
     :change(change) => @admin.queue(change)
     :replace(leaving, joining) => @admin.queue_replacement(leaving, joining)
+    :hand_over(successor, limit) => @admin.queue_handover(successor, limit)
     :write(count) => @cluster.write(count)
     :elect(name) => @cluster.elect(name)
     :fault(fault, names) => for name in names { @cluster.apply(fault, name) }
@@ -65,7 +66,7 @@ pub fn Simulation.wait(edit self, ticks: Ticks?) {
     @cluster.send_requests()
 
     // Nothing changes between these moments, so the clock skips to the first of them.
-    next = [@cluster.network.next_arrival(), @admin.next_report(@cluster.now), deadline]
+    next = [@cluster.network.next_arrival(), @admin.next_action(@cluster.now), deadline]
         .filter_map(tick => tick)
         .min()
       else return

@@ -207,7 +207,9 @@ fn Simulation.check_voters(self, first_voters: Str) {
   primary = @cluster.primary() else return
   var expected = Set.of(names(first_voters))
   for step in @admin.steps {
-    if step.state is :finished | :spreading(_) { expected = changed(expected, step.change) }
+    if step.state is :finished | :spreading(_) and step.goal is :change(change) {
+      expected = changed(expected, change)
+    }
   }
 
   expect Set.of(primary.config.voters) == expected

@@ -1,0 +1,182 @@
+// Whole runs of the command, for handing over the primary's role.
+import server/scenarios
+import ./maintenance { expect_run }
+
+test "a handover gives each reason that is true, until none is" with scenarios {
+  source = """
+    voters a b c
+    crash b
+    stall c
+    write 300
+    hand over to b
+    wait
+    resume c
+    wait
+    restart b
+    """
+
+  output = """
+        0  > crash b
+        0  > stall c
+        0  > write 300
+        0  > hand over to b
+        0  > wait
+        2  step 1 (hand over to b) is blocked: b hasn't answered; b has more than 100 entries to confirm; all but the last 100 entries are confirmed by only a (2 voters needed)
+        3  > resume c
+        3  > wait
+        7  step 1 (hand over to b) is blocked: b hasn't answered; b has more than 100 entries to confirm
+        9  a has committed its whole log, up to entry 300
+       10  > restart b
+       12  step 1 (hand over to b) is blocked: b has more than 100 entries to confirm
+       14  step 1 (hand over to b) proceeds: new writes are held
+       16  a steps down as the primary of term 1: it is handing over
+       16  step 1 (hand over to b) has begun but isn't finished: there is no primary
+       18  b is elected, in configuration (term 2, version 1) with voters a b c
+       18  step 1 (hand over to b) is finished
+       20  b has committed its whole log, up to entry 301
+
+    At the end:
+      step 1 (hand over to b) is finished
+      b is the primary, in configuration (term 2, version 1) with voters a b c
+
+    """
+
+  expect_run(source, 0, output)
+}
+
+test "a confirmation at the limit's own tick is in time, and a later one isn't" with scenarios {
+  source = """
+    voters a b c
+    slow b by 9
+    write 40
+    hand over to b within 8
+    wait 5
+    write 7
+    wait
+    write 40
+    hand over to b within 9
+    wait 5
+    write 7
+    """
+
+  output = """
+        0  > slow b by 9
+        0  > write 40
+        0  > hand over to b within 8
+        0  > wait 5
+        2  a has committed its whole log, up to entry 40
+        2  step 1 (hand over to b) proceeds: new writes are held
+        4  step 1 (hand over to b) has begun but isn't finished: the last entries aren't confirmed
+        5  > write 7
+        5  the writes are held
+        5  > wait
+       10  a takes the held writes, up to entry 47
+       10  step 1 (hand over to b) is refused: the last entries weren't confirmed in time
+       12  a has committed its whole log, up to entry 47
+       22  > write 40
+       22  > hand over to b within 9
+       22  > wait 5
+       24  a has committed its whole log, up to entry 87
+       24  step 2 (hand over to b) proceeds: new writes are held
+       26  step 2 (hand over to b) has begun but isn't finished: the last entries aren't confirmed
+       27  > write 7
+       27  the writes are held
+       33  a steps down as the primary of term 1: it is handing over
+       33  step 2 (hand over to b) has begun but isn't finished: there is no primary
+       35  b is elected, in configuration (term 2, version 1) with voters a b c
+       35  b takes the held writes, up to entry 95
+       35  step 2 (hand over to b) is finished
+       37  b has committed its whole log, up to entry 95
+
+    At the end:
+      step 1 (hand over to b) is refused: the last entries weren't confirmed in time
+      step 2 (hand over to b) is finished
+      b is the primary, in configuration (term 2, version 1) with voters a b c
+
+    """
+
+  expect_run(source, 1, output)
+}
+
+test "a handover that the old primary's election undoes is tried afresh" with scenarios {
+  source = """
+    voters a b c
+    hand over to b
+    wait 2
+    partition b
+    write 20
+    wait
+    elect a
+    wait
+    heal
+    """
+
+  output = """
+        0  > hand over to b
+        0  > wait 2
+        2  step 1 (hand over to b) proceeds: new writes are held
+        2  a steps down as the primary of term 1: it is handing over
+        2  > partition b
+        2  > write 20
+        2  the writes are held
+        2  > wait
+        4  step 1 (hand over to b) has begun but isn't finished: there is no primary
+        4  > elect a
+        4  > wait
+        6  a is elected, in configuration (term 2, version 1) with voters a b c
+        6  a takes the held writes, up to entry 21
+        6  step 1 (hand over to b) is undone by a's election, and will be tried again
+        8  a has committed its whole log, up to entry 21
+        8  step 1 (hand over to b) is blocked: b hasn't answered
+        9  > heal
+       10  b gives up the election for term 2: another candidate has won
+       11  step 1 (hand over to b) proceeds: new writes are held
+       11  a steps down as the primary of term 2: it is handing over
+       13  b is elected, in configuration (term 3, version 1) with voters a b c
+       13  step 1 (hand over to b) is finished
+       15  b has committed its whole log, up to entry 22
+
+    At the end:
+      step 1 (hand over to b) is finished
+      b is the primary, in configuration (term 3, version 1) with voters a b c
+
+    """
+
+  expect_run(source, 0, output)
+}
+
+test "a handover is refused if its successor is down when the last entries are confirmed"
+    with scenarios {
+  source = """
+    voters a b c d e
+    slow c d e by 4
+    write 10
+    hand over to b
+    wait 3
+    crash b
+    write 6
+    """
+
+  output = """
+        0  > slow c d e by 4
+        0  > write 10
+        0  > hand over to b
+        0  > wait 3
+        2  step 1 (hand over to b) proceeds: new writes are held
+        3  > crash b
+        3  > write 6
+        3  the writes are held
+        4  step 1 (hand over to b) has begun but isn't finished: the last entries aren't confirmed
+        6  a has committed its whole log, up to entry 10
+        6  a takes the held writes, up to entry 16
+        6  step 1 (hand over to b) is refused: it is down
+       12  a has committed its whole log, up to entry 16
+
+    At the end:
+      step 1 (hand over to b) is refused: it is down
+      a is the primary, in configuration (term 1, version 1) with voters a b c d e
+
+    """
+
+  expect_run(source, 1, output)
+}
