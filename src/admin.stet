@@ -220,9 +220,9 @@ fn Admin.title(self, at: Size) -> Text {
 table describe_refusal(refusal: Refusal) -> Text {
   :already_a_voter            => "it is already a voter"
   :not_a_voter                => "it isn't a voter"
-  :is_the_primary             => "it is the primary, so elect another voter first"
+  :is_the_primary             => "it is the primary, so hand over first"
   :replaces_a_non_voter(name) => "it would replace {name}, which isn't a voter"
-  :replaces_the_primary(name) => "it would replace {name}, which is the primary, so elect another voter first"
+  :replaces_the_primary(name) => "it would replace {name}, which is the primary, so hand over first"
   :already_the_primary        => "it is already the primary"
 }
 

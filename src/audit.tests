@@ -171,7 +171,7 @@ fn Audit.refusal(self, step: Int, primary: Node) -> Text? {
 
 fn why_not_removable(name: Name, primary: Node) -> Text? {
   if not primary.config.voters.has(name) { return "isn't a voter" }
-  if name == primary.name { "is the primary, so elect another voter first" } else { none }
+  if name == primary.name { "is the primary, so hand over first" } else { none }
 }
 
 fn Audit.check_refused(self, step: Int, reason: Str) {

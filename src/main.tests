@@ -26,7 +26,7 @@ test "steps that are refused or left blocked end the tool with 1" with scenarios
     ran = run_command("", input: "voters a b\nspares c\nremove a\nwait\ncrash b\nadd c\nremove b")
     expect ran.exit_code == 1
     expect ran.stdout.cut_text("At the end:\n").1 == """
-        step 1 (remove a) is refused: it is the primary, so elect another voter first
+        step 1 (remove a) is refused: it is the primary, so hand over first
         step 2 (add c) is blocked: configuration (term 1, version 1) is confirmed by only a (2 voters needed)
         step 3 (remove b) is queued behind step 2
         a is the primary, in configuration (term 1, version 1) with voters a b

@@ -201,7 +201,7 @@ test "a replacement is refused as a whole" with scenarios {
         0  > replace e with d
         0  > replace a with b
         0  > replace c with d
-        2  step 1 (add d) is refused: it would replace a, which is the primary, so elect another voter first
+        2  step 1 (add d) is refused: it would replace a, which is the primary, so hand over first
         2  step 2 (remove a) is refused: its replacement wasn't added
         4  step 3 (add d) is refused: it would replace e, which isn't a voter
         4  step 4 (remove e) is refused: its replacement wasn't added
@@ -213,7 +213,7 @@ test "a replacement is refused as a whole" with scenarios {
        14  step 8 (remove c) is finished
 
     At the end:
-      step 1 (add d) is refused: it would replace a, which is the primary, so elect another voter first
+      step 1 (add d) is refused: it would replace a, which is the primary, so hand over first
       step 2 (remove a) is refused: its replacement wasn't added
       step 3 (add d) is refused: it would replace e, which isn't a voter
       step 4 (remove e) is refused: its replacement wasn't added
@@ -250,13 +250,13 @@ test "a replacement that a failover undid is refused if the leaving voter won" w
         4  b is elected, in configuration (term 2, version 1) with voters a b c
         4  step 1 (add d) is undone by b's election, and will be tried again
         6  b has committed its whole log, up to entry 1
-        6  step 1 (add d) is refused: it would replace b, which is the primary, so elect another voter first
+        6  step 1 (add d) is refused: it would replace b, which is the primary, so hand over first
         6  step 2 (remove b) is refused: its replacement wasn't added
         7  > heal
         8  a steps down as the primary of term 1: it has heard of a later term
 
     At the end:
-      step 1 (add d) is refused: it would replace b, which is the primary, so elect another voter first
+      step 1 (add d) is refused: it would replace b, which is the primary, so hand over first
       step 2 (remove b) is refused: its replacement wasn't added
       b is the primary, in configuration (term 2, version 1) with voters a b c
 
@@ -282,11 +282,11 @@ test "a replacement's refusal waits for the configuration, but not for the new v
         0  > wait
         2  step 1 (add d) is blocked: configuration (term 1, version 1) is confirmed by only a (2 voters needed)
         2  > restart b
-        4  step 1 (add d) is refused: it would replace a, which is the primary, so elect another voter first
+        4  step 1 (add d) is refused: it would replace a, which is the primary, so hand over first
         4  step 2 (remove a) is refused: its replacement wasn't added
 
     At the end:
-      step 1 (add d) is refused: it would replace a, which is the primary, so elect another voter first
+      step 1 (add d) is refused: it would replace a, which is the primary, so hand over first
       step 2 (remove a) is refused: its replacement wasn't added
       a is the primary, in configuration (term 1, version 1) with voters a b c
 

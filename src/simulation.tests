@@ -115,7 +115,7 @@ test "if the leaving voter is elected and the addition survives, only the remova
   simulation.wait(none)
   expect simulation.states() == [
     "step 1 (add d) is finished",
-    "step 2 (remove b) is refused: it is the primary, so elect another voter first",
+    "step 2 (remove b) is refused: it is the primary, so hand over first",
   ]
 }
 

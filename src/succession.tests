@@ -180,3 +180,89 @@ test "a handover is refused if its successor is down when the last entries are c
 
   expect_run(source, 1, output)
 }
+
+test "a handover to the primary or a spare is refused, and one with nothing to confirm is at once"
+    with scenarios {
+  source = """
+    voters a b c
+    spares d
+    hand over to a
+    hand over to d
+    remove a
+    hand over to c
+    hand over to a within 0
+    """
+
+  output = """
+        0  > hand over to a
+        0  > hand over to d
+        0  > remove a
+        0  > hand over to c
+        0  > hand over to a within 0
+        2  step 1 (hand over to a) is refused: it is already the primary
+        4  step 2 (hand over to d) is refused: it isn't a voter
+        6  step 3 (remove a) is refused: it is the primary, so hand over first
+        8  step 4 (hand over to c) proceeds: new writes are held
+        8  a steps down as the primary of term 1: it is handing over
+       10  c is elected, in configuration (term 2, version 1) with voters a b c
+       10  step 4 (hand over to c) is finished
+       12  c has committed its whole log, up to entry 1
+       12  step 5 (hand over to a) proceeds: new writes are held
+       12  c steps down as the primary of term 2: it is handing over
+       14  a is elected, in configuration (term 3, version 1) with voters a b c
+       14  step 5 (hand over to a) is finished
+       16  a has committed its whole log, up to entry 2
+
+    At the end:
+      step 1 (hand over to a) is refused: it is already the primary
+      step 2 (hand over to d) is refused: it isn't a voter
+      step 3 (remove a) is refused: it is the primary, so hand over first
+      step 4 (hand over to c) is finished
+      step 5 (hand over to a) is finished
+      a is the primary, in configuration (term 3, version 1) with voters a b c
+
+    """
+
+  expect_run(source, 1, output)
+}
+
+test "a primary keeps the held writes if its handover is refused, and so isn't replaced"
+    with scenarios {
+  source = """
+    voters a b c
+    spares d
+    stall b
+    write 100
+    hand over to b
+    replace a with d
+    wait 3
+    write 5
+    """
+
+  output = """
+        0  > stall b
+        0  > write 100
+        0  > hand over to b
+        0  > replace a with d
+        0  > wait 3
+        2  a has committed its whole log, up to entry 100
+        2  step 1 (hand over to b) proceeds: new writes are held
+        3  > write 5
+        3  the writes are held
+        4  step 1 (hand over to b) has begun but isn't finished: the last entries aren't confirmed
+       12  a takes the held writes, up to entry 105
+       12  step 1 (hand over to b) is refused: the last entries weren't confirmed in time
+       14  a has committed its whole log, up to entry 105
+       14  step 2 (add d) is refused: it would replace a, which is the primary, so hand over first
+       14  step 3 (remove a) is refused: its replacement wasn't added
+
+    At the end:
+      step 1 (hand over to b) is refused: the last entries weren't confirmed in time
+      step 2 (add d) is refused: it would replace a, which is the primary, so hand over first
+      step 3 (remove a) is refused: its replacement wasn't added
+      a is the primary, in configuration (term 1, version 1) with voters a b c
+
+    """
+
+  expect_run(source, 1, output)
+}
