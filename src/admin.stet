@@ -186,13 +186,16 @@ pub fn Admin.show_status(self, edit cluster: Cluster) {
   for at in @current..@steps.size { cluster.say(@describe_as(at, @state_now(at, cluster))) }
 }
 
-// A crash or an election may have come since the last tick, and then the reason for a wait is
-// stale.
+// A crash, an election or a write may have come since the last tick, and then the reason for a wait
+// is stale.
 fn Admin.state_now(self, at: Size, cluster: Cluster) -> State {
   state = @steps[at].state
   if state is :queued { return state }
   primary = cluster.primary() else return state.without_primary()
-  if primary.term == @asked_term { state } else { :queued }
+  if primary.term != @asked_term { return :queued }
+  (:blocked(_), :hand_over(successor, _)) = (state, @steps[at].goal) else return state
+  blockers = primary.handover_blockers(successor) catch _ { panic("only a primary is asked") }
+  :blocked(describe_blockers(blockers))
 }
 
 pub fn Admin.describe(self, at: Size) -> Text { @describe_as(at, @steps[at].state) }

@@ -25,6 +25,12 @@ pub fn Node.request_handover(edit self, successor: Name) -> Outcome {
   :began
 }
 
+// What a handover that has been asked for is waiting for now. A write can add to that.
+pub fn Node.handover_blockers(self, successor: Name) -> List<Blocker> {
+  :primary(primary) = @role else fail NotPrimary {}
+  handover_blockers_of(@config, primary, @name, successor)
+}
+
 fn handover_refusal(config: Config, primary_name: Name, successor: Name) -> Refusal? {
   if not config.voters.has(successor) { return :not_a_voter }
   if successor == primary_name { :already_the_primary } else { none }

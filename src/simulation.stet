@@ -26,7 +26,7 @@ pub fn run(script: Script) -> Simulation {
   simulation
 }
 
-// The transcript, followed by how each step stands and who is in charge.
+// The transcript, followed by how each step stands, who is in charge and any writes still held.
 pub fn Simulation.report(self) -> Text {
   var report = "{@cluster.transcript.text}\nAt the end:\n"
   for at in 0..@admin.steps.size { report.add("  {@admin.describe(at)}\n") }
@@ -35,7 +35,12 @@ pub fn Simulation.report(self) -> Text {
     none => "  there is no primary\n"
   })
 
+  if @describe_held_writes() is some(line) { report.add("  {line}\n") }
   report
+}
+
+fn Simulation.describe_held_writes(self) -> Text? {
+  if @cluster.held_writes > 0 { "held writes: {@cluster.held_writes}" } else { none }
 }
 
 // Only `wait` takes any time.
@@ -53,6 +58,7 @@ pub fn Simulation.perform(edit self, command: Command) {
     :status => {
       @cluster.show_status()
       @admin.show_status(edit @cluster)
+      if @describe_held_writes() is some(line) { @cluster.say(line) }
     }
   }
 }

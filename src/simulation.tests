@@ -159,6 +159,16 @@ test "status gives no reason that an election or a crash has just made untrue" {
     == "1 (add b) has begun but isn't finished: there is no primary"
 }
 
+test "status gives a handover's reasons as a write has just left them" {
+  source = "voters a b c d e\nstall c d e\nwrite 101\nhand over to b\nwait"
+  expect status_of_step(source)
+    == "1 (hand over to b) is blocked: "
+      + "all but the last 100 entries are confirmed by only a b (3 voters needed)"
+  expect status_of_step("{source}\nwrite 101")
+    == "1 (hand over to b) is blocked: b has more than 100 entries to confirm; "
+      + "all but the last 100 entries are confirmed by only a (3 voters needed)"
+}
+
 test "a voter whose answer is on its way isn't said to lack the writes" {
   // d has had all ten entries since tick 26, but a won't hear that until tick 47.
   source = "voters a b c\nspares d\nstall c\nwrite 10\nwait\ndelay d by 20\nreplace c with d"

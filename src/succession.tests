@@ -266,3 +266,107 @@ test "a primary keeps the held writes if its handover is refused, and so isn't r
 
   expect_run(source, 1, output)
 }
+
+test "a primary is replaced under a backlog, and its successor takes the held writes"
+    with scenarios {
+  source = """
+    voters a b c
+    spares d
+    write 5000
+    hand over to b
+    replace a with d
+    wait 99
+    write 1200
+    wait 1
+    write 50
+    status
+    """
+
+  output = """
+        0  > write 5000
+        0  > hand over to b
+        0  > replace a with d
+        0  > wait 99
+        2  step 1 (hand over to b) is blocked: b has more than 100 entries to confirm; all but the last 100 entries are confirmed by only a (2 voters needed)
+       98  step 1 (hand over to b) proceeds: new writes are held
+       99  > write 1200
+       99  the writes are held
+       99  > wait 1
+      100  a has committed its whole log, up to entry 5000
+      100  a steps down as the primary of term 1: it is handing over
+      100  step 1 (hand over to b) has begun but isn't finished: there is no primary
+      100  > write 50
+      100  the writes are held
+      100  > status
+      100  a: follower, term 1, log 5000, configuration (term 1, version 1) with voters a b c
+      100  b: candidate (votes from b, 2 needed), term 2, log 5000, configuration (term 1, version 1) with voters a b c
+      100  c: follower, term 1, log 5000, configuration (term 1, version 1) with voters a b c
+      100  d: not a voter, term 1, log 0, configuration (term 1, version 1) with voters a b c
+      100  step 1 (hand over to b) has begun but isn't finished: there is no primary
+      100  step 2 (add d) is queued behind step 1
+      100  step 3 (remove a) is queued behind step 1
+      100  held writes: 1250
+      102  b is elected, in configuration (term 2, version 1) with voters a b c
+      102  b takes the held writes, up to entry 6251
+      102  step 1 (hand over to b) is finished
+      104  step 2 (add d) proceeds: configuration (term 2, version 2) with voters a b c d
+      106  step 2 (add d) is finished
+      108  step 3 (remove a) proceeds: configuration (term 2, version 3) with voters b c d
+      110  step 3 (remove a) is finished
+      128  b has committed its whole log, up to entry 6251
+
+    At the end:
+      step 1 (hand over to b) is finished
+      step 2 (add d) is finished
+      step 3 (remove a) is finished
+      b is the primary, in configuration (term 2, version 3) with voters b c d
+
+    """
+
+  expect_run(source, 0, output)
+}
+
+test "writes stay held if the primary crashes, and the limit lapses" with scenarios {
+  source = """
+    voters a b c
+    slow b by 3
+    write 10
+    hand over to b
+    wait 3
+    write 30
+    crash a
+    write 4
+    wait
+    status
+    """
+
+  output = """
+        0  > slow b by 3
+        0  > write 10
+        0  > hand over to b
+        0  > wait 3
+        2  a has committed its whole log, up to entry 10
+        2  step 1 (hand over to b) proceeds: new writes are held
+        3  > write 30
+        3  the writes are held
+        3  > crash a
+        3  > write 4
+        3  the writes are held
+        3  > wait
+        4  step 1 (hand over to b) has begun but isn't finished: there is no primary
+        4  > status
+        4  a: down, term 1, log 10, configuration (term 1, version 1) with voters a b c
+        4  b: follower, term 1, log 10, configuration (term 1, version 1) with voters a b c
+        4  c: follower, term 1, log 10, configuration (term 1, version 1) with voters a b c
+        4  step 1 (hand over to b) has begun but isn't finished: there is no primary
+        4  held writes: 34
+
+    At the end:
+      step 1 (hand over to b) has begun but isn't finished: there is no primary
+      there is no primary
+      held writes: 34
+
+    """
+
+  expect_run(source, 1, output)
+}
