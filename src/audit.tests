@@ -1,6 +1,6 @@
-// Plays random scripts a tick at a time, and checks rules 1 to 6 and 8 of NOTES.md, and each line
-// about a step, against what the nodes really hold. The command then has to print the same for the
-// script.
+// Plays random scripts a tick at a time, and checks rules 1 to 6 and 8 to 10 of NOTES.md, and each
+// line about a step, against what the nodes really hold. The command then has to print the same for
+// the script.
 import random
 import ./bench { names, terms_in }
 import ./config { Name, Term }
@@ -21,7 +21,16 @@ type Audit {
   stood_with: Map<(Name, Term), (Term, Int)> = Map(),  // Each candidate's configuration.
   answered: Map<(Name, Term), Size> = Map(),  // How much log each node has been heard to hold.
   answers: Map<(Int, Term), Answers> = Map(),  // For each step, from each primary that was asked.
+  hold: Hold? = none,
+  proceeded: Set<Int> = Set(),  // The handovers that have ever proceeded.
+  candidacies: List<Candidacy> = [],
 }
+
+// A handover that has proceeded under the primary of this term, and the writes since then.
+data Hold { term: Term, limit_at: Int, writes: Int = 0 }
+
+// An election that a handover started.
+data Candidacy { step: Int, name: Name, term: Term }
 
 fn Audit.new(voters: [Name], spares: [Name]) -> Audit {
   var header = "voters {voters.join(" ")}\n"
@@ -35,6 +44,15 @@ fn Audit.play(edit self, line: Str) {
   @simulation.cluster.say("> {line}")
   match script.parse(@header + line).lines[0].command {
     :wait(ticks) => @wait(ticks)
+    :write(count) if edit @hold is some(hold) => {
+      hold.writes += count
+      @simulation.perform(:write(count))
+      expect @unchecked().ends_with("  the writes are held\n")
+      expect @simulation.cluster.group.nodes.all(
+        (name, node) => node.log.size() == @nodes_before[name].log.size()
+      )
+      @check()
+    }
     command => {
       @simulation.perform(command)
       @check()
@@ -46,7 +64,7 @@ fn Audit.play(edit self, line: Str) {
 fn Audit.wait(edit self, ticks: u32?) {
   start = @simulation.cluster.now
   loop {
-    @simulation.wait(0)
+    @act()
     @note_request()
     @check()
     now = @simulation.cluster.now
@@ -56,10 +74,137 @@ fn Audit.wait(edit self, ticks: u32?) {
         and @simulation.admin.next_action(now) is none
     }
 
-    if is_over { return }
+    if is_over {
+      // A plain wait runs on to a handover's limit.
+      expect ticks is not none or @hold is none or @simulation.cluster.primary() is none
+      return
+    }
+
     @overhear(now + 1)
     @simulation.cluster.advance_to(now + 1)
     @check()
+  }
+}
+
+// Lets the administrator act. A handover has to do just what the model of it does.
+fn Audit.act(edit self) {
+  step = @simulation.admin.current
+  some(:hand_over(successor, limit)) =
+    @simulation.admin.steps.get(step)?.goal else return @simulation.wait(0)
+
+  expected = @model_handover(step, successor, limit)
+  @simulation.wait(0)
+  expect expected
+    == @unchecked()
+      .lines()
+      .map(line => "{line.trim().cut(' ').1?.trim() else panic("a line has a tick")}")
+      .filter(
+        line => ["step {step + 1} ", "held writes", "handing over"].any(w => line.contains(w))
+      )
+      .filter(line => not line.contains(" is blocked: ") and not line.contains(" isn't finished: "))
+}
+
+// What a handover prints at this tick, apart from its waits.
+fn Audit.model_handover(edit self, step: Int, successor: Name, limit: u32) -> List<Text> {
+  cluster = @simulation.cluster
+  primary = cluster.primary() else return []
+  title = "step {step + 1} (hand over to {successor})"
+  if @proceeded.has(step) and primary.name == successor {
+    return @end_hold(primary, "{title} is finished")
+  }
+
+  var lines = List<Text>()
+  if @hold is none {
+    if not is_majority(primary, @heard(step, primary)) { return [] }
+    if @refusal(step, primary) is some(reason) { return ["{title} is refused: {reason}"] }
+    secured = max(@watch.committed.size, opening_of(primary))
+    if not is_majority(primary, @confirmers(primary, secured)) { return [] }
+    if not @handover_reasons(step, primary).is_empty() { return [] }
+    @proceeded.add(step)
+    @hold = Hold { term: primary.term, limit_at: cluster.now + limit }
+    lines.push("{title} proceeds: new writes are held")
+  }
+
+  if @hold?.term != primary.term {
+    undone = "{title} is undone by {primary.name}'s election, and will be tried again"
+    return @end_hold(primary, undone)
+  }
+
+  holders = @confirmers(primary, primary.log.size())
+  if not holders.has(successor) or not is_majority(primary, holders) {
+    if @hold?.limit_at != cluster.now { return lines }
+    late = "{title} is refused: the last entries weren't confirmed in time"
+    return lines + @end_hold(primary, late)
+  }
+
+  if cluster.network.is_down(successor) {
+    return lines + @end_hold(primary, "{title} is refused: it is down")
+  }
+
+  expect holders.all(holder => holds(cluster.group.nodes[holder], terms_in(primary.log)))
+  term = cluster.group.nodes[successor].term + 1
+  @candidacies.push(Candidacy { step, name: successor, term })
+  lines + ["{primary.name} steps down as the primary of term {primary.term}: it is handing over"]
+}
+
+fn Audit.end_hold(edit self, primary: Node, last_line: Text) -> List<Text> {
+  some(Hold { writes, .. }) = @hold.take() else return [last_line]
+  if writes == 0 { return [last_line] }
+  ["{primary.name} takes the held writes, up to entry {primary.log.size() + writes}", last_line]
+}
+
+// The reasons that only a handover gives.
+fn Audit.handover_reasons(self, step: Int, primary: Node) -> List<Text> {
+  :hand_over(successor, _) = @simulation.admin.steps[step].goal else return []
+  if @refusal(step, primary) is not none { return [] }
+
+  var reasons = List<Text>()
+  close = @confirmers(primary, primary.log.size() - 100)
+  expect close.all(
+    voter => holds(
+      @simulation.cluster.group.nodes[voter],
+      primary.log.entries_after(0, max(primary.log.size() - 100, 0)),
+    )
+  )
+
+  if not @heard(step, primary).has(successor) { reasons.push("{successor} hasn't answered") }
+  if not close.has(successor) {
+    reasons.push("{successor} has more than 100 entries to confirm")
+  }
+
+  if not is_majority(primary, close) {
+    reasons.push(
+      "all but the last 100 entries are confirmed by only {close.join(" ")} "
+        + "({primary.config.voters.size / 2 + 1} voters needed)"
+    )
+  }
+
+  reasons
+}
+
+// The voters that have answered since this primary was asked for the step, if it has been.
+fn Audit.heard(self, step: Int, primary: Node) -> List<Name> {
+  @answers.get((step, primary.term))?.among(primary.config.voters) else [copy primary.name]
+}
+
+fn is_majority(primary: Node, voters: [Name]) -> Bool {
+  2 * voters.size > primary.config.voters.size
+}
+
+fn opening_of(primary: Node) -> Int {
+  if primary.term == 1 { 0 } else { 1 + terms_in(primary.log).count(term => term < primary.term) }
+}
+
+// No held write goes missing, and a refused handover has no election that could still be won.
+fn Audit.check_handovers(self) {
+  expect @simulation.cluster.held_writes == (@hold?.writes else 0)
+  expect @simulation.cluster.is_holding == (@hold is not none)
+  for candidacy in @candidacies {
+    node = @simulation.cluster.group.nodes[candidacy.name]
+    expect node.term >= candidacy.term
+    if @simulation.admin.steps[candidacy.step].state is :refused(_) {
+      expect node.term > candidacy.term or node.role is :follower
+    }
   }
 }
 
@@ -87,11 +232,14 @@ fn Audit.confirmers(self, primary: Node, index: Int) -> List<Name> {
   )
 }
 
+fn Audit.unchecked(self) -> Text { @simulation.cluster.transcript.text[@checked_up_to..] }
+
 fn Audit.check(edit self) {
   @check_votes()
+  @check_handovers()
 
   // This comes before the watch hears of any writes that a step itself has just committed.
-  unchecked = copy @simulation.cluster.transcript.text[@checked_up_to..]
+  unchecked = @unchecked()
   @checked_up_to += unchecked.size
   @check_steps(unchecked)
 
@@ -99,7 +247,7 @@ fn Audit.check(edit self) {
   for line in unchecked.lines() {
     if line.cut_text(" is blocked: ").1 is some(reasons) { @check_blocked(step_in(line), reasons) }
     if line.cut_text(" is refused: ").1 is some(reason) { @check_refused(step_in(line), reason) }
-    if line.cut_text(" isn't finished: ").1 is some(reason) { @check_reason(reason) }
+    if line.cut_text(" isn't finished: ").1 is some(reason) { @check_unfinished(reason) }
   }
 
   @nodes_before = @simulation.cluster.group.nodes
@@ -118,19 +266,19 @@ fn Audit.check_votes(edit self) {
   }
 }
 
-// Each step that's announced changes one voter, after a majority has come to hold the configuration
+// Each change that's announced is of one voter, after a majority has come to hold the configuration
 // and every write that any primary has committed, and a majority of the new voters has answered. A
 // primary's voters change in no other way.
 fn Audit.check_steps(self, announcements: Str) {
   primary = @simulation.cluster.primary() else {
-    expect not announcements.contains(" proceeds: ")
+    expect not announcements.contains(" proceeds: configuration")
     return
   }
 
   nodes = @simulation.cluster.group.nodes
   var voters = copy @nodes_before[primary.name].config.voters
   var version = @nodes_before[primary.name].config.stamp.version
-  for line in announcements.lines().filter(line => line.contains(" proceeds: ")) {
+  for line in announcements.lines().filter(line => line.contains(" proceeds: configuration")) {
     stamp = (primary.term, version)
     expect 2 * voters.count(voter => stamp_of(nodes[voter]) >= stamp) > voters.size
     expect 2 * voters.count(voter => holds(nodes[voter], @watch.committed)) > voters.size
@@ -159,13 +307,14 @@ fn step_in(line: Str) -> Int {
 // Why this primary has to refuse a step, if it does.
 fn Audit.refusal(self, step: Int, primary: Node) -> Text? {
   voters = primary.config.voters
-  :change(change) = @simulation.admin.steps[step].goal else panic("no script has a handover")
-  match change {
-    :add(name) | :add_replacement(name, _) if voters.has(name) => "it is already a voter"
-    :add(_) => none
-    :add_replacement(_, name) =>
+  match @simulation.admin.steps[step].goal {
+    :change(:add(name) | :add_replacement(name, _)) if voters.has(name) => "it is already a voter"
+    :change(:add(_)) => none
+    :change(:add_replacement(_, name)) =>
       "it would replace {name}, which {try why_not_removable(name, primary)}"
-    :remove(name) => "it {try why_not_removable(name, primary)}"
+    :change(:remove(name)) => "it {try why_not_removable(name, primary)}"
+    :hand_over(name, _) if not voters.has(name) => "it isn't a voter"
+    :hand_over(name, _) => if name == primary.name { "it is already the primary" } else { none }
   }
 }
 
@@ -178,22 +327,23 @@ fn Audit.check_refused(self, step: Int, reason: Str) {
   steps = @simulation.admin.steps
   if steps[step].needs_previous and steps[step - 1].state is :refused(_) {
     expect reason == "its replacement wasn't added"
-  } else {
+  } else if not @proceeded.has(step) {  // The model has checked any that had proceeded.
     expect @refusal(step, @simulation.cluster.primary() else panic("there is no primary")) == reason
   }
 }
 
-// The voters that a step would leave, or none if this primary would refuse it.
+// The voters that a step would leave, or none if it's a handover or this primary would refuse it.
 fn Audit.new_voters(self, step: Int, primary: Node) -> List<Name>? {
   if @refusal(step, primary) is not none { return none }
-  :change(change) = @simulation.admin.steps[step].goal else panic("no script has a handover")
+  :change(change) = @simulation.admin.steps[step].goal else return none
   match change {
     :add(name) | :add_replacement(name, _) => copy primary.config.voters + [name]
     :remove(name) => primary.config.voters.filter(voter => voter != name)
   }
 }
 
-// The new voters come last, just when too few of them have answered, and with all who have.
+// The new voters come last, just when too few of them have answered, and with all who have. So do
+// a handover's own reasons.
 fn Audit.check_blocked(self, step: Int, text: Str) {
   var reasons = text.split_text("; ").list()
   if @simulation.cluster.primary() is some(primary) and @new_voters(step, primary) is some(next) {
@@ -205,7 +355,16 @@ fn Audit.check_blocked(self, step: Int, text: Str) {
     }
   }
 
+  if @simulation.cluster.primary() is some(primary) {
+    for reason in @handover_reasons(step, primary).reversed() { expect reasons.pop() == reason }
+  }
+
   for reason in reasons { @check_reason(reason) }
+}
+
+fn Audit.check_unfinished(self, reason: Str) {
+  if @hold is none or @simulation.cluster.primary() is none { return @check_reason(reason) }
+  expect reason == "the last entries aren't confirmed"
 }
 
 // Any other wait is for the configuration, the committed writes or the first entry of the term.
@@ -233,7 +392,7 @@ fn Audit.check_reason(self, reason: Str) {
     expect holders.all(holder => holds(nodes[holder], @watch.committed))
     expect holders == @confirmers(primary, @watch.committed.size)
   } else {
-    opening = 1 + terms_in(primary.log).count(term => term < primary.term)
+    opening = opening_of(primary)
     expect reason
       == "inherited writes, which may be committed, and the new term's entry "
         + "{opening} are {shortfall}"
@@ -328,6 +487,76 @@ test "random scripts keep the rules, and what's printed about their steps is tru
     "; the new voters",
     "which isn't a voter",
     "which is the primary",
+  ] {
+    expect transcripts.count(event) >= 20
+  }
+}
+
+// Chance alone seldom brings a write or a fault while the writes are held.
+fn Audit.hand_over_at_random(edit self, edit rng: random.Rng) {
+  name = names(everyone)[rng.below(everyone.size)]
+  admin = @simulation.admin
+  if admin.current == admin.steps.size {
+    @play("hand over to {name} within {rng.below(8)}")
+    if rng.chance(0.5) { @play("wait 1") }
+    @play("write {rng.below(130)}")
+  } else if @hold is not none and admin.steps[admin.current].goal is :hand_over(successor, _) {
+    @play("write {rng.below(130)}")
+    if rng.chance(0.3) {
+      @play("{if rng.chance(0.5) { "crash" } else { "partition" }} {successor}")
+    }
+  } else if rng.chance(0.3) {
+    for line in ["heal", "restart {name}", "resume a b c d e"] { @play(line) }
+  }
+
+  if rng.chance(0.25) { @play("status") }
+  @play("wait {rng.below(3)}")
+}
+
+test "random scripts with handovers keep the rules, and each handover does what its model does" {
+  set_time_limit(120s)
+  var transcripts = ""
+  for seed in 0..500 {
+    voter_count = 1 + seed % everyone.size
+    var audit = Audit(names(everyone[..voter_count]), names(everyone[voter_count..]))
+    var rng = random.new(seed)
+    for _ in 0..120 {
+      if rng.chance(0.3) {
+        audit.play_at_random(edit rng)
+      } else {
+        audit.hand_over_at_random(edit rng)
+      }
+    }
+
+    audit.recover()
+    expect audit.hold is none
+      and audit.simulation.admin.current == audit.simulation.admin.steps.size
+    audit.step_past_a_backlog()
+    audit.play("wait")
+
+    expect simulation.run(script.parse(audit.header + audit.lines)).report()
+      == audit.simulation.report()
+    transcripts.add(audit.simulation.cluster.transcript.text)
+    if audit.candidacies.any(
+      stood => audit.simulation.admin.steps[stood.step].state is :refused(_)
+    ) {
+      transcripts.add("refused after standing")
+    }
+  }
+
+  for event in [
+    "hasn't answered",
+    "entries to confirm",
+    "all but the last",
+    "aren't confirmed",
+    "it is handing over",
+    "takes the held writes",
+    "held writes: ",
+    "is undone",
+    "is refused: it is down",
+    "in time",
+    "it is already the primary",
+    "refused after standing",
   ] {
     expect transcripts.count(event) >= 20
   }
