@@ -1,6 +1,6 @@
 // The nodes, the network between them and the clock.
 import ./config { Change, Name, Term }
-import ./group { Group, blocker_is_true, last_elected_is_latest }
+import ./group { Group, blocker_is_true, last_elected_is_latest, whole_log_is_held }
 import ./message { Message }
 import ./network { Fault, Network }
 import ./node { Event, Node, Outcome }
@@ -20,6 +20,10 @@ pub type Cluster {
   claim every message: Message {
     if @network.carries(message) { @group.may_arrive(message) }
   }
+  // A held write stays held until it's released, whatever happens to the nodes.
+  claim @is_holding or @held_writes == 0
+  claim every method except [write, release_writes] { @held_writes == old @held_writes }
+  claim every method except [request_handover, release_writes] { @is_holding == old @is_holding }
 
 pub fn Cluster.new(voters: [Name], spares: [Name]) -> Cluster {
   require not voters.is_empty()
@@ -42,6 +46,11 @@ pub fn Cluster.primary(self) -> read Node? {
 }
 
 pub fn Cluster.write(edit self, count: Size) {
+  // A write is held or passed on, but never both.
+  claim if @is_holding {
+    @held_writes == old @held_writes + count and identical(@group, old @group)
+  }
+
   if @is_holding {
     @held_writes += count
     return @say("the writes are held")
@@ -110,8 +119,37 @@ pub fn Cluster.request_step(edit self, change: Change, title: Str) -> Outcome {
 
 // If the handover begins, that's announced under its title, and writes are held from then on.
 pub fn Cluster.request_handover(edit self, successor: Name, title: Str) -> Outcome {
+  claim @is_holding == (old @is_holding or result is :began)
+
+  // No handover begins until its successor and a majority really have the configuration, and a
+  // majority really has every write that any primary has ever committed.
+  claim if result is :began {
+    spec config = @group.nodes[@group.last_elected.name].config
+    has_config(@group.nodes, successor, config.stamp)
+      and 2 * config.voters.count(voter => has_config(@group.nodes, voter, config.stamp))
+        > config.voters.size
+      and every term: Term {
+        2 * config.voters.count(
+          voter => has_entries(@group.nodes, voter, @group.committed_in(term))
+        ) > config.voters.size
+      }
+  }
+
+  claim if result is :blocked(blockers) {
+    every blocker in blockers {
+      @group.bears_out(blocker, @group.nodes[@group.last_elected.name])
+    }
+  }
+
   outcome = @group.request_handover(@group.last_elected.name, successor) catch _ {
     panic("a handover is only requested when there is a primary")
+  }
+
+  proof if outcome is :blocked(blockers) {
+    spec node = @group.nodes[@group.last_elected.name]
+    prove every blocker in blockers { @group.bears_out(blocker, node) } by {
+      blocker_is_true(@group, node, blocker)
+    }
   }
 
   if outcome is :began {
@@ -126,9 +164,23 @@ pub type Handover = unconfirmed | successor_is_down | stepped_down
 
 // If the last entries are confirmed, the primary steps down and its successor stands.
 pub fn Cluster.try_to_hand_over(edit self, successor: Name) -> Handover {
+  // The primary only steps down for a successor that's up, once that node and a majority really
+  // have its whole log. Otherwise no node does anything, so no election starts.
+  claim if result is :stepped_down {
+    spec nodes = (old @group).nodes
+    spec primary = nodes[(old @group).last_elected.name]
+    not (old @network).is_down(successor)
+      and has_entries(nodes, successor, primary.log.entries)
+      and 2 * primary.config.voters.count(voter => has_entries(nodes, voter, primary.log.entries))
+        > primary.config.voters.size
+  } else {
+    identical(self, old self)
+  }
+
   if not @group.nodes[@group.last_elected.name].can_hand_over(successor) { return :unconfirmed }
   if @network.is_down(successor) { return :successor_is_down }
 
+  proof whole_log_is_held(@group, @group.nodes[@group.last_elected.name], successor)
   var events = List<Event>()
   @group.hand_over(@group.last_elected.name, successor, edit events)
   @report(@group.last_elected.name, events)
@@ -138,6 +190,17 @@ pub fn Cluster.try_to_hand_over(edit self, successor: Name) -> Handover {
 
 // Ends the holding, and gives any held writes to the primary.
 pub fn Cluster.release_writes(edit self) {
+  claim not @is_holding
+
+  // Each of them is added to the primary's log exactly once.
+  claim if old @held_writes > 0 {
+    spec name = (old @group).last_elected.name
+    (old @group).nodes[name].role is :primary(_)
+      and @group.nodes[name].log.size() == (old @group).nodes[name].log.size() + old @held_writes
+  } else {
+    identical(@group, old @group)
+  }
+
   count = replace(edit @held_writes, 0)
   @is_holding = false
   if count == 0 { return }

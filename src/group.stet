@@ -88,6 +88,8 @@ pub spec fn Group.bears_out(self, blocker: Blocker, primary: Node) -> Bool {
     :new_voters_not_heard(_, lack) => every name in lack.holders {
       has_config(@nodes, name, primary.config.stamp)
     }
+    // The history only follows acknowledgments from a primary's opening entry on.
+    :backlog_not_held(index, _) if primary.role is :primary(own) and index < own.opening => true
     :writes_not_held(index, lack)
       | :opening_entry_not_held(index, lack)
       | :backlog_not_held(index, lack) => every name in lack.holders {
@@ -114,11 +116,34 @@ pub proof fn blocker_is_true(group: Group, node: Node, blocker: Blocker) {
   claim group.bears_out(blocker, node)
 
   conduct.confirmations_are_true(group.past, group.nodes, node)
-  if blocker is :writes_not_held(index, lack) | :opening_entry_not_held(index, lack) {
+  if blocker is :writes_not_held(index, lack)
+        | :opening_entry_not_held(index, lack)
+        | :backlog_not_held(index, lack)
+      and node.role is :primary(own)
+      and index >= own.opening {
     prove every name in lack.holders {
       index <= node.log.size() and has_entries(group.nodes, name, node.log.entries[..index])
     } by {
       conduct.acknowledgment_is_true(group.past, group.nodes, node, name, index)
+    }
+  }
+}
+
+// Whoever the latest primary counts as holding its whole log really has it.
+pub proof fn whole_log_is_held(group: Group, node: Node, successor: Name) {
+  require group.has(node), node.name == group.last_elected.name, node.can_hand_over(successor)
+  claim has_entries(group.nodes, successor, node.log.entries)
+  claim 2 * node.config.voters.count(voter => has_entries(group.nodes, voter, node.log.entries))
+    > node.config.voters.size
+
+  last_elected_is_latest(group, node)
+  if node.role is :primary(primary) {
+    prove every voter in node.config.voters {
+      if primary.held_by(voter) >= node.log.size() {
+        has_entries(group.nodes, voter, node.log.entries)
+      }
+    } by {
+      conduct.acknowledgment_is_true(group.past, group.nodes, node, voter, node.log.size())
     }
   }
 }
@@ -263,10 +288,42 @@ pub fn Group.request_step(
 }
 
 pub fn Group.request_handover(edit self, name: Name, successor: Name) -> Outcome {
+  claim if succeeds and result is :blocked(blockers) {
+    @nodes[name].role is :primary(primary)
+      and every blocker in blockers { is_accurate(blocker, @nodes[name].config, primary) }
+  }
+
+  // A handover waits for all that any other step does, and for its successor's answer.
+  claim if succeeds and result is :began {
+    spec node = @nodes[name]
+    spec voters = node.config.voters
+    node.role is :primary(_)
+      and has_config(@nodes, successor, node.config.stamp)
+      and 2 * voters.count(voter => has_config(@nodes, voter, node.config.stamp)) > voters.size
+      and (name != @last_elected.name or every term: Term {
+        2 * voters.count(voter => has_entries(@nodes, voter, @committed_in(term))) > voters.size
+      })
+  }
+
   spec before = @nodes
   outcome = @nodes[name].request_handover(successor)
   proof conduct.own_work_is_lawful(@past, before[name], @nodes[name])
   record(edit @past, proof_only(before), @nodes, name)
+  proof if outcome is :began {
+    spec node = @nodes[name]
+    spec voters = node.config.voters
+    conduct.confirmations_are_true(@past, @nodes, node)
+    conduct.counted_majority_is_true(@past, @nodes, node, voters)
+    if name == @last_elected.name {
+      last_elected_is_latest(self, node)
+      prove every term: Term {
+        2 * voters.count(voter => has_entries(@nodes, voter, @committed_in(term))) > voters.size
+      } by {
+        conduct.latest_commits_are_held(@past, @nodes, node, term)
+      }
+    }
+  }
+
   outcome
 }
 

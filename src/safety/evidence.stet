@@ -136,6 +136,31 @@ pub proof fn step_was_held(
   }
 }
 
+// The voters that the latest primary counts as holding its commits hold those of every term.
+pub proof fn latest_commits_are_held(
+  history: History,
+  nodes: Map<Name, Node>,
+  node: Node,
+  term: Term,
+) {
+  require all_fit(history, nodes), node_fits(history, node)
+  require every later: Term { later <= node.term or history.primary_of(later) is none }
+  require node.role is :primary(primary)
+    and majority_holds(node.config, primary, max(primary.committed, primary.opening))
+  claim 2 * node.config.voters.count(voter => has_entries(nodes, voter, history.committed_in(term)))
+    > node.config.voters.size
+
+  if node.role is :primary(primary) {
+    spec index = max(primary.committed, primary.opening)
+    if term < node.term { commits_are_inherited(history, term, node.term) }
+    prove every voter in node.config.voters {
+      if primary.held_by(voter) >= index { has_entries(nodes, voter, history.committed_in(term)) }
+    } by {
+      acknowledgment_is_true(history, nodes, node, voter, index)
+    }
+  }
+}
+
 proof fn holder_keeps_commits(
   history: History,
   nodes: Map<Name, Node>,
