@@ -8,6 +8,8 @@ const blocked: Str = embed "../examples/blocked.txt"
 const blocked_output: Str = embed "../examples/blocked.out"
 const failover: Str = embed "../examples/failover.txt"
 const failover_output: Str = embed "../examples/failover.out"
+const handover: Str = embed "../examples/handover.txt"
+const handover_output: Str = embed "../examples/handover.out"
 
 fn with_tool(scene: fn()) {
   scenarios.run(main, autostart: false, files: [("backlog.txt", backlog)], scene)
@@ -18,6 +20,7 @@ test "the examples, from a file or from standard input" with scenarios {
     expect run_command("backlog.txt") == CommandResult { stdout: backlog_output }
     expect run_command("", input: blocked) == CommandResult { stdout: blocked_output }
     expect run_command("-", input: failover) == CommandResult { stdout: failover_output }
+    expect run_command("", input: handover) == CommandResult { stdout: handover_output }
   })
 }
 

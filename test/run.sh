@@ -32,3 +32,16 @@ expect_text 'a: primary, term 1, log 4294967295 (0 committed)'
 } > script
 "$PROGRAM" script > out
 expect_text "(term 1, version 99) with voters old1 $(seq -s ' ' -f 'new%g' 2 50)"
+
+# A handover waits out a large backlog, and is confirmed on the last tick of the longest limit.
+"$PROGRAM" > out <<SCRIPT
+voters a b c
+write 1000000
+hand over to b within 4294967295
+wait 19997
+slow b by 4294967293
+wait 1
+write 1000000
+SCRIPT
+expect_text '19998  step 1 (hand over to b) proceeds'
+expect_text '4294987295  b takes the held writes, up to entry 2000001'
