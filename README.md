@@ -40,10 +40,11 @@ A script has one command on each line, and `#` starts a comment. A message takes
 | `spares d e` | Comes next, if there are nodes to add later. |
 | `add d`, `remove c` | Queues a step. Steps are taken one at a time, in order. |
 | `replace c with d` | Queues `add d`, and then `remove c`, which is refused if the first is. The first is also refused if c is the primary or isn't a voter. |
-| `write 100` | Adds that many entries to the primary's log. |
-| `elect b` | Makes b stand for election. No election starts by itself. |
+| `hand over to b`, `hand over to b within 30` | Queues a step that makes b the primary without losing a write. The number is a limit in ticks, 10 if none is given. |
+| `write 100` | Adds that many entries to the primary's log, unless a handover is holding writes. |
+| `elect b` | Makes b stand for election. Only this and a handover start an election. |
 | `wait 10`, `wait` | Lets that many ticks pass, or as many as it takes until nothing more can happen. |
-| `status` | Shows each node, and the steps that are still open. |
+| `status` | Shows each node, the steps that are still open and any held writes. |
 | `crash b c`, `restart b c` | A node keeps its term, vote, configuration and log, but not its role. |
 | `partition b c`, `heal` | Cuts those nodes off from the rest. Partitions add up until `heal` ends them all. |
 | `stall b c` | No log entries reach those nodes, though everything else does. |
@@ -51,7 +52,7 @@ A script has one command on each line, and `#` starts a comment. A message takes
 | `delay b c by 5` | Every message to or from them takes that many more ticks. |
 | `resume b c` | Ends `stall`, `slow` and `delay` for them. |
 
-A step *proceeds* when the primary issues the new configuration, and is *finished* when a majority
+A change of voters *proceeds* when the primary issues the new configuration, and is *finished* when a majority
 of the new voters has confirmed it. In between, a failover can undo it, and it's then tried again.
 A voter has *confirmed* a configuration or a write once its answer has reached the primary.
 
@@ -64,10 +65,31 @@ Meanwhile the voters stay as they are, writes go on, and later steps queue behin
 - **Change voters before an election, where there's a choice.** After any election, a step waits for
   the whole backlog that the new primary inherited, since any of it may be committed.
 
+## Handing over
+To replace the primary, hand over first, as examples/handover.txt does. A handover changes no voters.
+Unlike other steps it waits for the primary's own backlog, and later steps queue behind it.
+1. It's refused if b isn't a voter or is already the primary. Otherwise it's blocked, while writes go
+   on, until it has the current voters' confirmations, b has answered, and b and a majority have
+   confirmed all but the last 100 entries.
+2. It then proceeds, and new writes are *held*: they reach no log, even if there's no primary.
+3. Once b and a majority have confirmed the whole log, the primary steps down and b stands. But the
+   step is refused, and the primary stays, if b is down by then or the limit comes first. The limit is
+   counted from when the step proceeded, and lapses once that primary is out of office.
+4. It's finished as soon as b is the primary. If any other node is elected first, it's undone and
+   tried afresh.
+
+When it's finished, refused or undone, the primary of that moment adds the held writes to its log.
+Like any others, they can be lost in a failover until they're committed.
+
+**If b is cut off as it stands, there's no primary until you act,** since no other election starts by
+itself. The same goes if b crashes or loses, or if the primary crashes first. Writes stay held, and
+`status` and the closing summary give their total. Mend the fault, or `elect` a voter.
+
 ## The code
-src/node.stet and src/steps.stet have the rules that each node follows, and know nothing of the
-simulation. src/group.stet holds all the nodes, and states the rules that they keep together.
-src/network.stet carries their messages, and src/admin.stet drives the steps.
+src/node.stet, src/steps.stet and src/handover.stet have the rules that each node follows, and know
+nothing of the simulation. src/group.stet holds all the nodes, and states the rules that they keep
+together. src/network.stet carries their messages, src/cluster.stet keeps any held writes, and
+src/admin.stet drives the steps.
 
 src/safety/ is the proof of the group's rules, and does nothing at run time. Start at history.stet.
 The two main arguments are in elections.stet and commits.stet, and conduct.stet ties them to the
@@ -85,10 +107,16 @@ the command, since its network is proved to deliver only what a node has sent.
   one, and a majority really has every write that has been committed. A majority of the new voters
   really has that configuration too.
 - A node never votes for a candidate whose configuration is older than its own.
-- The holders that a blocker names really hold what it says.
+- The holders that a blocker names really hold what it says, with one exception below.
+- The primary only steps down for a handover if its successor is up, and that node and a majority
+  really hold its whole log. A try that falls short of that changes nothing, so it starts no election.
+- While writes are held, each is counted and reaches no log. The count changes in no other way until
+  they're released, which adds just that many entries to the primary's log and clears it. When they're
+  released is only tested.
 
-**For one node,** in any state and for any message from another node:
-- A step adds or removes just the voter that it names, and a primary's voters change in no other
+**For one node,** in any state and for any message from another node. A *change* is a step that adds
+or removes a voter.
+- A change adds or removes just the voter that it names, and a primary's voters change in no other
   way. Any majority from before a step shares a voter with any majority from after it.
 - No step begins until the primary has counted a majority of the current voters as holding the
   configuration, and a majority as holding all that it has committed or inherited. It counts another
@@ -96,13 +124,17 @@ the command, since its network is proved to deliver only what a node has sent.
   node only answers for what it holds.
 - No step begins until the primary has counted a majority of the new voters too. It starts a new
   round for each step, and counts only itself and the answers that name that round.
-- Once a majority has confirmed the configuration, a step is refused just if it would change
+- Once a majority has confirmed the configuration, a change is refused just if it would change
   nothing, remove the primary, or add a replacement for the primary or for a node that isn't a voter.
   The reason is the first that is true, and the configuration stays as it is.
-- Once it has all three majorities, any other step does begin, however long the backlog is.
-- A blocked step has one blocker for each majority that is missing, with the new voters' last. A step
+- Once it has all three majorities, any other change does begin, however long the backlog is.
+- A blocked change has one blocker for each majority that is missing, with the new voters' last. One
   that would be refused never has that one. Each names the right configuration, entry or new voters,
   just the voters that the primary has counted, and the smallest number that is a majority.
+- A handover changes no voters and no log. It begins just when the primary has counted those
+  majorities, and its successor has answered in its round, and that node and a majority have confirmed
+  all but 100 entries. One to the primary or a non-voter is refused, for that reason, once a majority
+  has answered. A blocked one has just the blockers that are true, in order.
 - A node's requests carry its own term, configuration and log. A candidate counts only the votes
   that were granted in its term, and takes office only with a majority of them.
 - A node never changes its vote within a term, and never goes back to an older configuration.
@@ -114,6 +146,8 @@ the command, since its network is proved to deliver only what a node has sent.
   committed in its own term and earlier ones, but not later ones.
 - A blocker lists the voters that have confirmed something, and others may hold it too. That the
   primary counts every answer that reaches it is only tested.
+- That the voters named for "all but the last 100 entries" really hold them is only tested where
+  those entries are all inherited from earlier primaries.
 - It isn't proved of the whole cluster that an answer that names a step's round was sent after the
   step was asked for, though each node's part in that is.
 - An entry is just its index and its term, and a restart loses nothing but a node's role.
@@ -123,11 +157,15 @@ the command, since its network is proved to deliver only what a node has sent.
 That no node is handed a message from itself is checked at run time.
 
 ## What's only tested
-- That what's printed about a step is true of the nodes, in `status` too, that a step gets past a
+- That what's printed about a step is true of the nodes, in `status` too, that a change gets past a
   backlog in two round trips, and that a primary can be elected and bring every voter up to date once
   the faults are mended. This is tried in 500 random scripts, with rules 1 to 6 and 8 of NOTES.md
   checked on the way.
-- That finished steps stay finished, that refused ones take no effect, and that every step ends once
+- That a handover proceeds, keeps its limit, makes its successor stand, and is finished, refused or
+  undone at the right tick, that the held writes are released just then or else reported, and that a
+  refused one leaves no election that could still be won. This is tried against a model in 500 more
+  random scripts. In 500 runs with slow and stalled nodes, every write ends up committed.
+- That finished changes stay finished, that refused ones take no effect, and that each one ends once
   the faults are mended and there's a primary. This is tried in 1,500 random runs, and in 1,000 more
   that begin with a replacement that the leaving voter's election has undone.
 - That a step doesn't stop the commits by counting on a node that was already down. This is tried
