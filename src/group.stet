@@ -136,6 +136,7 @@ pub proof fn whole_log_is_held(group: Group, node: Node, successor: Name) {
   claim 2 * node.config.voters.count(voter => has_entries(group.nodes, voter, node.log.entries))
     > node.config.voters.size
 
+  // An acknowledged entry is only dropped for a later primary, and there has been none.
   last_elected_is_latest(group, node)
   if node.role is :primary(primary) {
     prove every voter in node.config.voters {
