@@ -167,6 +167,13 @@ pub fn Node.request_step(edit self, change: Change, edit events: List<Event>) ->
       }
   }
 
+  // It never gives one of a handover's blockers, which are about the uncommitted writes.
+  claim if succeeds and result is :blocked(blockers) {
+    every blocker in blockers {
+      blocker is not :successor_not_heard(_) | :successor_behind(_) | :backlog_not_held(_, _)
+    }
+  }
+
   // A refusal gives the first reason that is true.
   claim if succeeds and result is :refused(reason) {
     match reason {
