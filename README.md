@@ -52,9 +52,10 @@ A script has one command on each line, and `#` starts a comment. A message takes
 | `delay b c by 5` | Every message to or from them takes that many more ticks. |
 | `resume b c` | Ends `stall`, `slow` and `delay` for them. |
 
-A change of voters *proceeds* when the primary issues the new configuration, and is *finished* when a majority
-of the new voters has confirmed it. In between, a failover can undo it, and it's then tried again.
-A voter has *confirmed* a configuration or a write once its answer has reached the primary.
+A change of voters *proceeds* when the primary issues the new configuration, and is *finished* when
+a majority of the new voters has confirmed it. In between, a failover can undo it, and it's then
+tried again. A voter has *confirmed* a configuration or a write once its answer has reached the
+primary.
 
 A step is *blocked* until a majority of the current voters has confirmed the configuration and the
 committed writes, and a majority of the new voters has answered since the step was asked for.
