@@ -1,10 +1,11 @@
 # Notes
 
 ## Open questions about the spec
-- Is a handover finished if its successor wins, and is deposed within that same tick? For now it
-  isn't, since steps go by the primary that's in office once a tick's messages have all arrived. So
-  the writes stay held, where they would otherwise go to a node that's about to drop them. To see it,
-  run `hand over to b`, `wait 3`, `write 5` and `elect c`.
+- Is it too late to cancel a step that has proceeded? For now it always is, even if a failover has
+  undone it, since a later election can bring it back, and `cancel` has no time to ask the nodes. So an
+  undone step can still be blocked for good. To see it, run `hand over to b`, `wait 2`, `crash b`,
+  `elect a`, `wait` and `cancel 1`. Two cases could be allowed, with more rules: an undone step that's
+  known to be unable to come back, and a handover whose successor hasn't stood yet.
 
 ## Rules that must always hold
 1. Each step adds or removes at most one voter.
@@ -15,13 +16,14 @@
    term.
 5. A committed write is never lost, however the voters change.
 6. No term has two primaries.
-7. What I'm told about a step is true: a finished step stays finished, and a refused one never takes
-   effect, even after later elections.
+7. What I'm told about a step is true: a finished step stays finished, and a refused or cancelled one
+   never takes effect, even after later elections.
 8. No step begins until a majority of the new voters has answered since it was asked for.
 9. A handover loses no write. The primary steps down for it only when its successor and a majority
    hold its whole log, and each held write is given to a primary exactly once, or is reported as still
    held.
 10. A refused handover never takes effect: no election that it started is won afterward.
+11. Cancelling a step leaves the other steps in their order, with their numbers.
 
 ## Other rules that a user would notice
 - The primary asks every node to confirm its configuration afresh for each step, so a step waits a
@@ -36,6 +38,10 @@
 - A refusal comes when it's the step's turn and a majority has confirmed the current configuration,
   and goes by the primary of that moment. A step that a failover undid is checked afresh.
 - `remove` of the primary is refused.
+- A step can be cancelled until it first proceeds or is refused. The answers that it had gathered
+  count for no later step, even one that asks for the same thing.
+- If it's too late to cancel the adding step of a `replace`, its removal stays too, but can be
+  cancelled by its own number.
 - A handover is refused if its successor isn't a voter or is already the primary. Any other is
   blocked for the current voters' reasons, and then for each of these that is true: the successor
   hasn't answered, it has more than 100 entries to confirm, or no majority has confirmed all but the
@@ -44,6 +50,8 @@
   office. A confirmation at the limit's own tick is in time, and a plain `wait` runs on to the limit.
 - A handover that has ever proceeded is finished as soon as its successor is the primary, however
   elected, and even after it was undone. Any other winner undoes it, even the old primary.
+  Steps go by the primary that's in office once a tick's messages have all arrived, so a successor
+  that wins and is deposed within one tick doesn't finish it.
 - Writes are held from when a handover proceeds until it's finished, refused or undone. The primary of
   that moment then takes them all, and they're as safe as any other uncommitted writes.
 - A new primary adds one entry in its own term, and begins no step until a majority holds it. That's
