@@ -160,6 +160,12 @@ pub fn Cluster.request_handover(edit self, successor: Name, title: Str) -> Outco
   outcome
 }
 
+// Makes the primary forget any step that it was asked for, so that no other gets its answers.
+pub fn Cluster.withdraw_request(edit self) {
+  // A node that's out of office has forgotten already.
+  @group.withdraw_request(@group.last_elected.name) catch _ {}
+}
+
 pub type Handover = unconfirmed | successor_is_down | stepped_down
 
 // If the last entries are confirmed, the primary steps down and its successor stands.

@@ -328,6 +328,13 @@ pub fn Group.request_handover(edit self, name: Name, successor: Name) -> Outcome
   outcome
 }
 
+pub fn Group.withdraw_request(edit self, name: Name) {
+  spec before = @nodes
+  @nodes[name].withdraw_request()
+  proof conduct.own_work_is_lawful(@past, before[name], @nodes[name])
+  record(edit @past, proof_only(before), @nodes, name)
+}
+
 pub fn Group.hand_over(edit self, name: Name, successor: Name, edit events: List<Event>) {
   proved require @nodes.has(name) and @nodes[name].can_hand_over(successor)
 

@@ -144,6 +144,16 @@ test "a new voter's answer from before the step was asked for doesn't count" {
   expect bench.step("a", :add("b"), "ab") == :began
 }
 
+test "the answers for a step that was withdrawn don't count when it's asked for again" {
+  var bench = Bench("abc", spares: "d")
+  expect bench.step("a", :add("d"), "a") is :blocked(_)
+  bench.talk("abcd")
+  bench.nodes["a"].withdraw_request()
+  expect bench.step("a", :add("d"), "ab")
+    == :blocked([:new_voters_not_heard(names("abcd"), only("ab", 3))])
+  expect bench.nodes["b"].withdraw_request() fails NotPrimary {}
+}
+
 test "a new primary takes no step until it has committed in its own term" {
   var bench = Bench("abc", spares: "d")
   bench.write("a", 5)

@@ -247,6 +247,17 @@ proof fn one_answer_is_too_few(config: Config, primary: Primary, name: Name) {
   }
 }
 
+// Forgets a step that's blocked. If the same is asked for again, it's a new step with a new round.
+pub fn Node.withdraw_request(edit self) {
+  claim succeeds == (old @role is :primary(_))
+  claim if succeeds { is_own_work(old self, self) } else { identical(self, old self) }
+  claim if succeeds { @role is :primary(after) and after.requested is none }
+  claim @config == old @config and @log == old @log
+
+  :primary(primary) = edit @role else fail NotPrimary {}
+  primary.forget_request()
+}
+
 // What keeps this primary's configuration from being safe from a failover, if anything does.
 pub fn Node.config_blocker(self) -> Blocker? {
   claim succeeds == (@role is :primary(_))
