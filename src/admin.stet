@@ -16,6 +16,7 @@ pub type State =
   | spreading(reason: Text)  // It has begun, but a failover could still undo it.
   | finished
   | refused(reason: Text)
+  | cancelled
 
 fn State.without_primary(self) -> State {
   if self is :spreading(_) { :spreading(no_primary) } else { :blocked(no_primary) }
@@ -30,9 +31,12 @@ pub data Step {
   has_begun: Bool = false,  // This stays true if a failover undoes the step.
 }
 
+// A step that has ever begun may still take effect, since an election can bring an undone one back.
+fn Step.can_be_cancelled(self) -> Bool { not @has_begun and @state is :queued | :blocked(_) }
+
 pub type Admin {
   pub readonly steps: List<Step> = [],
-  pub readonly current: Size = 0,  // The steps before this one are finished or refused.
+  pub readonly current: Size = 0,  // The first step that's still open.
   report_at: Int = 0,              // When the current step's wait will have become worth reporting.
   last_report: Text = "",
   asked_term: Term? = none,  // The term of the primary that the current step's state came from.
@@ -55,6 +59,32 @@ pub fn Admin.queue_replacement(edit self, leaving: Name, joining: Name) {
   @steps.push(Step { goal: :change(:remove(leaving)), needs_previous: true })
 }
 
+// Calls a step off, unless it's too late. The adding step of a replacement takes its removal along.
+pub fn Admin.cancel(edit self, at: Size, edit cluster: Cluster) {
+  require at < @steps.size
+
+  if not @steps[at].can_be_cancelled() {
+    return cluster.say("{@title(at)} can't be cancelled: it is too late")
+  }
+
+  if at == @current { cluster.withdraw_request() }
+  @call_off(at, edit cluster)
+  if @steps.get(at + 1) is some(next) and next.needs_previous and next.can_be_cancelled() {
+    @call_off(at + 1, edit cluster)
+  }
+}
+
+fn Admin.call_off(edit self, at: Size, edit cluster: Cluster) {
+  @steps[at].state = :cancelled
+  cluster.say(@describe(at))
+  if at == @current { @pass_turn() }
+}
+
+fn Admin.pass_turn(edit self) {
+  @current += 1
+  while @current < @steps.size and @steps[@current].state is :cancelled { @current += 1 }
+}
+
 // Takes the steps as far as they can go at this tick.
 pub fn Admin.act(edit self, edit cluster: Cluster) {
   while @current < @steps.size {
@@ -69,7 +99,7 @@ pub fn Admin.act(edit self, edit cluster: Cluster) {
     }
 
     @report(edit cluster)
-    @current += 1
+    @pass_turn()
   }
 }
 
@@ -183,7 +213,9 @@ fn Admin.report(edit self, edit cluster: Cluster) {
 
 // Shows the steps that are still open, without taking any of them further.
 pub fn Admin.show_status(self, edit cluster: Cluster) {
-  for at in @current..@steps.size { cluster.say(@describe_as(at, @state_now(at, cluster))) }
+  for at in @current..@steps.size {
+    if @steps[at].state is not :cancelled { cluster.say(@describe_as(at, @state_now(at, cluster))) }
+  }
 }
 
 // A crash, an election or a write may have come since the last tick, and then the reason for a wait
@@ -207,6 +239,7 @@ fn Admin.describe_as(self, at: Size, state: State) -> Text {
     :spreading(reason) => "has begun but isn't finished: {reason}"
     :finished => "is finished"
     :refused(reason) => "is refused: {reason}"
+    :cancelled => "is cancelled"
   }
 
   "{@title(at)} {words}"

@@ -6,6 +6,7 @@ pub type Command =
   | change(Change)
   | replace(leaving: Name, joining: Name)
   | hand_over(successor: Name, limit: Ticks)
+  | cancel(at: Size)  // A position among the steps, so step 1 is at 0.
   | write(count: u32)
   | elect(Name)
   | fault(Fault, List<Name>)
@@ -13,6 +14,14 @@ pub type Command =
   | heal
   | wait(Ticks?)
   | status
+
+fn Command.steps_queued(self) -> Size {
+  match self {
+    :change(_) | :hand_over(_, _) => 1
+    :replace(_, _) => 2
+    else => 0
+  }
+}
 
 pub data Line { text: Text, command: Command }
 
@@ -28,6 +37,7 @@ const byte_order_mark = "\u{feff}"
 
 pub fn parse(source: [u8]) -> Script {
   var members = List<Name>(), voter_count: Size = 0, lines = List<Line>(), line_number = 0
+  var step_count: Size = 0
   for line in (source.strip_prefix(byte_order_mark) else source).split('\n') {
     line_number += 1
     {
@@ -41,7 +51,11 @@ pub fn parse(source: [u8]) -> Script {
         }
         _ if members.is_empty() => fail Problem { message: voters_first }
         ["spares", ..] if lines.is_empty() => declare(edit members, words[1..])
-        else => lines.push(Line { text: words.join(" "), command: parse_command(words, members) })
+        else => {
+          command = parse_command(words, members, step_count)
+          step_count += command.steps_queued()
+          lines.push(Line { text: words.join(" "), command })
+        }
       }
     } catch problem {
       fail Mistake { line_number, message: problem.message }
@@ -64,7 +78,7 @@ fn declare(edit members: List<Name>, words: [Str]) {
   }
 }
 
-fn parse_command(words: [Str], members: [Name]) -> Command {
+fn parse_command(words: [Str], members: [Name], step_count: Size) -> Command {
   rest = words[1..]
   match words {
     ["add", name] => :change(:add(member(name, members)))
@@ -76,6 +90,7 @@ fn parse_command(words: [Str], members: [Name]) -> Command {
     ["hand", "over", "to", name] => :hand_over(member(name, members), default_handover_limit)
     ["hand", "over", "to", name, "within", ticks] =>
       :hand_over(member(name, members), number(ticks))
+    ["cancel", step] => :cancel(step_position(step, step_count))
     ["write", count] => :write(number(count))
     ["elect", name] => :elect(member(name, members))
     ["crash", _, ..] => :fault(:crash, group(rest, members))
@@ -102,6 +117,7 @@ fn usage(verb: Str) -> Text {
     "add" | "remove" | "elect" => "expected `{verb} NODE`"
     "replace" => "expected `replace NODE with NODE`"
     "hand" => "expected `hand over to NODE` or `hand over to NODE within TICKS`"
+    "cancel" => "expected `cancel STEP`"
     "write" => "expected `write COUNT`"
     "crash" | "restart" | "stall" | "resume" | "partition" => "expected `{verb} NODE...`"
     "slow" | "delay" => "expected `{verb} NODE... by TICKS`"
@@ -120,6 +136,11 @@ fn member(word: Str, members: [Name]) -> Name {
 }
 
 fn group(words: [Str], members: [Name]) -> List<Name> { words.map(word => member(word, members)) }
+
+fn step_position(word: Str, step_count: Size) -> Size {
+  if word.to_u64() is some(step) and 1 <= step <= step_count { return Size(step - 1) }
+  fail Problem { message: "`{word}` isn't the number of a step that an earlier line queued" }
+}
 
 fn number(word: Str) -> u32 {
   if word.to_u64() is some(digits) and u32.of(digits) is some(value) { return value }

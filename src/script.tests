@@ -39,6 +39,18 @@ test "each command" {
   expect command("status") == :status
 }
 
+test "cancel takes the number of a step that an earlier line queued" {
+  steps =
+    "voters a b\nspares c\nadd c\nwrite 1\nreplace b with c\nhand over to b\nremove a\ncancel 1"
+  step = each(1..=5)
+  expect parse("{steps}\ncancel {step}").lines.last()?.command == :cancel(Size(step - 1))
+
+  word = each("0", "6", "-1", "+1", "1.0", "c", "4294967297", "18446744073709551617")
+  expect mistake("{steps}\ncancel {word}\nadd c")
+    == "9: `{word}` isn't the number of a step that an earlier line queued"
+  expect mistake("{steps}\n{each("cancel", "cancel 1 2")}") == "9: expected `cancel STEP`"
+}
+
 test "a mistake is reported with its line" {
   expect mistake("") == "1: {voters_first}"
   expect mistake("\nspares a") == "2: {voters_first}"

@@ -49,6 +49,7 @@ pub fn Simulation.perform(edit self, command: Command) {
     :change(change) => @admin.queue(change)
     :replace(leaving, joining) => @admin.queue_replacement(leaving, joining)
     :hand_over(successor, limit) => @admin.queue_handover(successor, limit)
+    :cancel(at) => @admin.cancel(at, edit @cluster)
     :write(count) => @cluster.write(count)
     :elect(name) => @cluster.elect(name)
     :fault(fault, names) => for name in names { @cluster.apply(fault, name) }

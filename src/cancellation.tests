@@ -1,0 +1,305 @@
+// Whole runs of the command, for cancelling a step.
+import server/scenarios { CommandResult, run_command }
+import ./main
+import ./maintenance { expect_run }
+
+test "a blocked replacement is cancelled, and the next takes its turn" with scenarios {
+  source = """
+    voters a b c
+    spares d e
+    crash c d
+    replace c with d
+    replace c with e
+    wait 50
+    cancel 1
+    status
+    """
+
+  output = """
+        0  > crash c d
+        0  > replace c with d
+        0  > replace c with e
+        0  > wait 50
+        2  step 1 (add d) is blocked: the new voters would be a b c d, with answers from only a b (3 voters needed)
+       50  > cancel 1
+       50  step 1 (add d) is cancelled
+       50  step 2 (remove c) is cancelled
+       50  > status
+       50  a: primary, term 1, log 0 (0 committed), configuration (term 1, version 1) with voters a b c
+       50  b: follower, term 1, log 0, configuration (term 1, version 1) with voters a b c
+       50  c: down, term 1, log 0, configuration (term 1, version 1) with voters a b c
+       50  d: down, term 1, log 0, configuration (term 1, version 1) with voters a b c
+       50  e: not a voter, term 1, log 0, configuration (term 1, version 1) with voters a b c
+       50  step 3 (add e) is next
+       50  step 4 (remove c) is queued behind step 3
+       52  step 3 (add e) proceeds: configuration (term 1, version 2) with voters a b c e
+       54  step 3 (add e) is finished
+       56  step 4 (remove c) proceeds: configuration (term 1, version 3) with voters a b e
+       58  step 4 (remove c) is finished
+
+    At the end:
+      step 1 (add d) is cancelled
+      step 2 (remove c) is cancelled
+      step 3 (add e) is finished
+      step 4 (remove c) is finished
+      a is the primary, in configuration (term 1, version 3) with voters a b e
+
+    """
+
+  expect_run(source, 0, output)
+}
+
+test "a handover to a node that has died is cancelled" with scenarios {
+  source = """
+    voters a b c
+    spares d
+    crash b
+    write 300
+    hand over to b
+    replace b with d
+    wait 20
+    cancel 1
+    write 50
+    """
+
+  output = """
+        0  > crash b
+        0  > write 300
+        0  > hand over to b
+        0  > replace b with d
+        0  > wait 20
+        2  step 1 (hand over to b) is blocked: b hasn't answered; b has more than 100 entries to confirm; all but the last 100 entries are confirmed by only a (2 voters needed)
+        4  step 1 (hand over to b) is blocked: b hasn't answered; b has more than 100 entries to confirm
+        6  a has committed its whole log, up to entry 300
+       20  > cancel 1
+       20  step 1 (hand over to b) is cancelled
+       20  > write 50
+       22  a has committed its whole log, up to entry 350
+       22  step 2 (add d) proceeds: configuration (term 1, version 2) with voters a b c d
+       24  step 2 (add d) is finished
+       26  step 3 (remove b) is blocked: committed writes up to entry 350 are confirmed by only a c (3 voters needed)
+       30  step 3 (remove b) proceeds: configuration (term 1, version 3) with voters a c d
+       32  step 3 (remove b) is finished
+
+    At the end:
+      step 1 (hand over to b) is cancelled
+      step 2 (add d) is finished
+      step 3 (remove b) is finished
+      a is the primary, in configuration (term 1, version 3) with voters a c d
+
+    """
+
+  expect_run(source, 0, output)
+}
+
+test "status leaves out the cancelled steps, and the others keep their numbers" with scenarios {
+  source = """
+    voters a b c
+    spares d e f
+    add d
+    add e
+    add f
+    remove b
+    cancel 2
+    status
+    cancel 1
+    status
+    """
+
+  output = """
+        0  > add d
+        0  > add e
+        0  > add f
+        0  > remove b
+        0  > cancel 2
+        0  step 2 (add e) is cancelled
+        0  > status
+        0  a: primary, term 1, log 0 (0 committed), configuration (term 1, version 1) with voters a b c
+        0  b: follower, term 1, log 0, configuration (term 1, version 1) with voters a b c
+        0  c: follower, term 1, log 0, configuration (term 1, version 1) with voters a b c
+        0  d: not a voter, term 1, log 0, configuration (term 1, version 1) with voters a b c
+        0  e: not a voter, term 1, log 0, configuration (term 1, version 1) with voters a b c
+        0  f: not a voter, term 1, log 0, configuration (term 1, version 1) with voters a b c
+        0  step 1 (add d) is next
+        0  step 3 (add f) is queued behind step 1
+        0  step 4 (remove b) is queued behind step 1
+        0  > cancel 1
+        0  step 1 (add d) is cancelled
+        0  > status
+        0  a: primary, term 1, log 0 (0 committed), configuration (term 1, version 1) with voters a b c
+        0  b: follower, term 1, log 0, configuration (term 1, version 1) with voters a b c
+        0  c: follower, term 1, log 0, configuration (term 1, version 1) with voters a b c
+        0  d: not a voter, term 1, log 0, configuration (term 1, version 1) with voters a b c
+        0  e: not a voter, term 1, log 0, configuration (term 1, version 1) with voters a b c
+        0  f: not a voter, term 1, log 0, configuration (term 1, version 1) with voters a b c
+        0  step 3 (add f) is next
+        0  step 4 (remove b) is queued behind step 3
+        2  step 3 (add f) proceeds: configuration (term 1, version 2) with voters a b c f
+        4  step 3 (add f) is finished
+        6  step 4 (remove b) proceeds: configuration (term 1, version 3) with voters a c f
+        8  step 4 (remove b) is finished
+
+    At the end:
+      step 1 (add d) is cancelled
+      step 2 (add e) is cancelled
+      step 3 (add f) is finished
+      step 4 (remove b) is finished
+      a is the primary, in configuration (term 1, version 3) with voters a c f
+
+    """
+
+  expect_run(source, 0, output)
+}
+
+test "cancelling a replacement's removal leaves its addition" with scenarios {
+  source = """
+    voters a b c
+    spares d
+    replace c with d
+    wait 1
+    cancel 2
+    """
+
+  output = """
+        0  > replace c with d
+        0  > wait 1
+        1  > cancel 2
+        1  step 2 (remove c) is cancelled
+        2  step 1 (add d) proceeds: configuration (term 1, version 2) with voters a b c d
+        4  step 1 (add d) is finished
+
+    At the end:
+      step 1 (add d) is finished
+      step 2 (remove c) is cancelled
+      a is the primary, in configuration (term 1, version 2) with voters a b c d
+
+    """
+
+  expect_run(source, 0, output)
+}
+
+test "it's too late to cancel a step that's finished, refused or cancelled" with scenarios {
+  source = """
+    voters a b c
+    spares d e
+    add d
+    remove a
+    add e
+    cancel 3
+    wait 10
+    cancel 1
+    cancel 2
+    cancel 3
+    """
+
+  output = """
+        0  > add d
+        0  > remove a
+        0  > add e
+        0  > cancel 3
+        0  step 3 (add e) is cancelled
+        0  > wait 10
+        2  step 1 (add d) proceeds: configuration (term 1, version 2) with voters a b c d
+        4  step 1 (add d) is finished
+        6  step 2 (remove a) is refused: it is the primary, so hand over first
+       10  > cancel 1
+       10  step 1 (add d) can't be cancelled: it is too late
+       10  > cancel 2
+       10  step 2 (remove a) can't be cancelled: it is too late
+       10  > cancel 3
+       10  step 3 (add e) can't be cancelled: it is too late
+
+    At the end:
+      step 1 (add d) is finished
+      step 2 (remove a) is refused: it is the primary, so hand over first
+      step 3 (add e) is cancelled
+      a is the primary, in configuration (term 1, version 2) with voters a b c d
+
+    """
+
+  expect_run(source, 1, output)
+}
+
+test "cancelling needs no primary" with scenarios {
+  source = """
+    voters a b c
+    spares d
+    crash a
+    add d
+    remove a
+    wait 5
+    cancel 1
+    wait 5
+    elect b
+    """
+
+  output = """
+        0  > crash a
+        0  > add d
+        0  > remove a
+        0  > wait 5
+        2  step 1 (add d) is blocked: there is no primary
+        5  > cancel 1
+        5  step 1 (add d) is cancelled
+        5  > wait 5
+        7  step 2 (remove a) is blocked: there is no primary
+       10  > elect b
+       12  b is elected, in configuration (term 2, version 1) with voters a b c
+       12  step 2 (remove a) is blocked: configuration (term 2, version 1) is confirmed by only b (2 voters needed); inherited writes, which may be committed, and the new term's entry 1 are confirmed by only b (2 voters needed); the new voters would be b c, with answers from only b (2 voters needed)
+       14  b has committed its whole log, up to entry 1
+       14  step 2 (remove a) proceeds: configuration (term 2, version 2) with voters b c
+       16  step 2 (remove a) is finished
+
+    At the end:
+      step 1 (add d) is cancelled
+      step 2 (remove a) is finished
+      b is the primary, in configuration (term 2, version 2) with voters b c
+
+    """
+
+  expect_run(source, 0, output)
+}
+
+test "a removal is only cancelled once, and its addition keeps its checks" with scenarios {
+  source = """
+    voters a b c
+    spares d e
+    replace c with d
+    replace a with e
+    cancel 2
+    cancel 1
+    cancel 4
+    """
+
+  output = """
+        0  > replace c with d
+        0  > replace a with e
+        0  > cancel 2
+        0  step 2 (remove c) is cancelled
+        0  > cancel 1
+        0  step 1 (add d) is cancelled
+        0  > cancel 4
+        0  step 4 (remove a) is cancelled
+        2  step 3 (add e) is refused: it would replace a, which is the primary, so hand over first
+
+    At the end:
+      step 1 (add d) is cancelled
+      step 2 (remove c) is cancelled
+      step 3 (add e) is refused: it would replace a, which is the primary, so hand over first
+      step 4 (remove a) is cancelled
+      a is the primary, in configuration (term 1, version 1) with voters a b c
+
+    """
+
+  expect_run(source, 1, output)
+}
+
+test "cancelling a step that a later line queues is a mistake, and nothing is run" with scenarios {
+  scenarios.run(main.main, autostart: false, () => {
+    expect run_command("", input: "voters a b c\nspares d e\nadd d\ncancel 2\nadd e\n")
+      == CommandResult {
+        exit_code: 2,
+        stderr: "membership: line 4: `2` isn't the number of a step that an earlier line queued\n",
+      }
+  })
+}
