@@ -1,4 +1,4 @@
-// Plays random scripts a tick at a time, and checks rules 1 to 6 and 8 to 10 of NOTES.md, and each
+// Plays random scripts a tick at a time, and checks rules 1 to 6 and 8 to 11 of NOTES.md, and each
 // line about a step, against what the nodes really hold. The command then has to print the same for
 // the script.
 import random
@@ -558,6 +558,103 @@ test "random scripts with handovers keep the rules, and each handover does what 
     "it is already the primary",
     "refused after standing",
   ] {
+    expect transcripts.count(event) >= 20
+  }
+}
+
+// Goes by what has been printed so far to say whether it's too late.
+fn Audit.cancel(edit self, step: Int) {
+  var expected = List<Text>(), steps = copy @simulation.admin.steps
+  if @has_printed(step, ["proceeds", "is refused", "is cancelled"]) {
+    expected.push("{@title(step)} can't be cancelled: it is too late")
+  } else {
+    last = if steps[step].goal is :change(:add_replacement(_, _)) { step + 1 } else { step }
+    for at in step..=last {
+      if @has_printed(at, ["is cancelled"]) { continue }
+      expected.push("{@title(at)} is cancelled")
+      steps[at].state = :cancelled
+    }
+  }
+
+  @lines.add("cancel {step + 1}\n")
+  @simulation.cluster.say("> cancel {step + 1}")
+  @check()
+  @simulation.perform(:cancel(Size(step)))
+  expect @unchecked().lines().map(line => "{line.trim()}")
+    == expected.map(line => "{@simulation.cluster.now}  {line}")
+  expect @simulation.admin.steps == steps
+  @check()
+}
+
+fn Audit.title(self, step: Int) -> Text { "{@simulation.admin.describe(Size(step)).cut(')').0})" }
+
+fn Audit.has_printed(self, step: Int, events: [Str]) -> Bool {
+  events.any(event => @simulation.cluster.transcript.text.contains("{@title(step)} {event}"))
+}
+
+// Chance alone seldom asks again for the very step that's being cancelled.
+fn Audit.cancel_at_random(edit self, edit rng: random.Rng) {
+  admin = @simulation.admin
+  step = max(admin.current - 1, 0) + rng.below(3)
+  goal = copy admin.steps.get(step)?.goal else return
+  @cancel(step)
+  if rng.chance(0.5) {
+    @play(match goal {
+      :change(:add(name)) => "add {name}"
+      :change(:remove(name)) => "remove {name}"
+      :change(:add_replacement(joining, leaving)) => "replace {leaving} with {joining}"
+      :hand_over(name, limit) => "hand over to {name} within {limit}"
+    })
+  }
+
+  if rng.chance(0.25) { @play("status") }
+}
+
+// The steps take their turns in order, and no more is heard of one that has been cancelled.
+fn check_turns(transcript: Str) {
+  var cancelled = Set<Int>(), turn = 0
+  for line in transcript.lines().filter(line => line.contains("  step ")) {
+    if line.ends_with("it is too late") { continue }
+    step = step_in(line)
+    expect not cancelled.has(step) and step >= turn
+    if line.ends_with(" is cancelled") {
+      _ = cancelled.add(step)
+    } else if not line.contains(" is queued behind ") {
+      turn = step
+    }
+  }
+}
+
+test "random scripts that cancel steps keep the rules, and each cancel does what its model does" {
+  set_time_limit(120s)
+  var transcripts = ""
+  for seed in 0..500 {
+    voter_count = 1 + seed % everyone.size
+    var audit = Audit(names(everyone[..voter_count]), names(everyone[voter_count..]))
+    var rng = random.new(seed)
+    for _ in 0..120 {
+      match rng.below(4) {
+        0 => audit.cancel_at_random(edit rng)
+        1 => audit.hand_over_at_random(edit rng)
+        else => audit.play_at_random(edit rng)
+      }
+    }
+
+    audit.recover()
+    expect audit.hold is none
+      and audit.simulation.admin.steps.all(
+        step => step.state is :finished | :refused(_) | :cancelled
+      )
+    audit.step_past_a_backlog()
+    audit.play("wait")
+
+    expect simulation.run(script.parse(audit.header + audit.lines)).report()
+      == audit.simulation.report()
+    check_turns(audit.simulation.cluster.transcript.text)
+    transcripts.add(audit.simulation.cluster.transcript.text)
+  }
+
+  for event in ["is cancelled", "too late", "is undone", "takes the held writes"] {
     expect transcripts.count(event) >= 20
   }
 }

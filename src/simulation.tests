@@ -250,9 +250,13 @@ fn Simulation.act_at_random(edit self, edit rng: random.Rng) {
 }
 
 // Acts at random and then mends every fault, checking the voters all the way.
-fn Simulation.run_at_random(edit self, seed: Int, voters: Str) {
+fn Simulation.run_at_random(edit self, seed: Int, voters: Str, cancels: Bool = false) {
   var rng = random.new(seed)
   for _ in 0..80 {
+    if cancels and rng.chance(0.15) and @admin.current < @admin.steps.size {
+      @perform(:cancel(@admin.current))
+    }
+
     @act_at_random(edit rng)
     @check_voters(voters)
   }
@@ -270,7 +274,9 @@ fn Simulation.run_at_random(edit self, seed: Int, voters: Str) {
   }
 
   expect @cluster.primary() is not none
-  expect @admin.steps.all(step => step.state is :finished | :refused(_))
+  expect @admin.steps.all(
+    step => step.state is :finished | :refused(_) or cancels and step.state is :cancelled
+  )
 }
 
 test "whatever fails, the voters are what the steps' states say, and every step ends once it's mended" {
@@ -305,6 +311,19 @@ test "whatever fails, a replacement that was undone and then refused never takes
   }
 
   expect refused > 50 and finished > 50
+}
+
+test "whatever fails, a cancelled change never takes effect" {
+  set_time_limit(120s)
+  var transcripts = ""
+  for seed in 0..1000 {
+    voters = everyone[..1 + seed % everyone.size]
+    var simulation = Simulation(names(voters), names(everyone[voters.size..]))
+    simulation.run_at_random(seed, voters, cancels: true)
+    transcripts.add(simulation.cluster.transcript.text)
+  }
+
+  for event in ["is cancelled", "too late", "is undone"] { expect transcripts.count(event) > 50 }
 }
 
 fn transcript_of(source: Str) -> Text {
@@ -378,4 +397,56 @@ test "however slow the network, handovers and changes of voters reject and lose 
   }
 
   expect handovers > 1000
+}
+
+test "a step doesn't count the answers for a cancelled one that asked for the same" {
+  // d answers for step 1, and is down by the time that step 2 is asked for.
+  change =
+    "voters a b c\nspares d\ncrash b c\nadd d\nadd d\nwait\ncrash d\nrestart b\ncancel 1\nwait"
+  expect status_of_step(change)
+    == "2 (add d) is blocked: "
+      + "the new voters would be a b c d, with answers from only a b (3 voters needed)"
+
+  handover = "voters a b c\nhand over to b\nwait 1\ncrash b\ncancel 1\nhand over to b\nwait"
+  expect status_of_step(handover) == "2 (hand over to b) is blocked: b hasn't answered"
+}
+
+test "cancelling a later step leaves the current one its answers" {
+  source =
+    "voters a b c\nspares d\ncrash b c\nadd d\nadd d\nwait\ncrash d\ncancel 2\nrestart b\nwait"
+  expect status_of_step(source).starts_with("1 (add d) has begun but isn't finished: ")
+}
+
+test "it's too late to cancel an addition that has proceeded, but not its removal" {
+  source = "voters a b c\nspares d\nreplace c with d\nwait 2\ncancel 1"
+  kept = run(script.parse(source))
+  expect kept.report().contains("2  step 1 (add d) can't be cancelled: it is too late\n")
+  expect kept.states() == ["step 1 (add d) is finished", "step 2 (remove c) is finished"]
+  expect run(script.parse("{source}\ncancel 2")).states()
+    == ["step 1 (add d) is finished", "step 2 (remove c) is cancelled"]
+}
+
+test "it's too late to cancel a step that a failover undid, since it can come back" {
+  undone = "remove b\nwait 2\npartition a\nelect b\nwait 2\npartition b\nwait"
+  transcript = transcript_of("{undone}\ncancel 1\ncrash b\nheal\nelect a\nwait\nelect a")
+  (before, some(after)) = transcript.cut_text("> cancel 1\n") else panic("there is no cancel")
+  expect before.contains("step 1 (remove b) is undone by b's election")
+  expect after.contains("step 1 (remove b) can't be cancelled: it is too late\n")
+  expect after.contains("step 1 (remove b) is finished\n") and not after.contains("proceeds")
+}
+
+test "it's too late to cancel a handover that has proceeded, and its writes aren't lost" {
+  source = each(
+    "slow b by 3\nwrite 1\nhand over to b\nwait 3\nwrite 5\ncancel 1",
+    "write 1\nhand over to b\nwait 3\nwrite 5\ncancel 1",
+  )
+
+  transcript = transcript_of(source)
+  expect transcript.contains("3  step 1 (hand over to b) can't be cancelled: it is too late\n")
+  expect transcript.contains("b takes the held writes, up to entry 7\n")
+}
+
+test "it's too late to cancel a handover that an election undid" {
+  expect transcript_of("hand over to b\nwait 2\ncrash b\nelect a\nwait\ncancel 1")
+    .ends_with("step 1 (hand over to b) can't be cancelled: it is too late\n")
 }
