@@ -31,6 +31,8 @@ pub data Step {
   has_begun: Bool = false,  // This stays true if a failover undoes the step.
 }
 
+spec fn Step.is_open(self) -> Bool { @state is not :finished | :refused(_) | :cancelled }
+
 // A step that has ever begun may still take effect, since an election can bring an undone one back.
 fn Step.can_be_cancelled(self) -> Bool { not @has_begun and @state is :queued | :blocked(_) }
 
@@ -42,6 +44,28 @@ pub type Admin {
   asked_term: Term? = none,  // The term of the primary that the current step's state came from.
   limit_at: Int? = none,     // When a handover runs out of time, while its primary is in office.
 }
+  // It's the turn of the first step that's open, and no later one has been tried.
+  claim @current <= @steps.size
+  claim every at, step in @steps {
+    if at < @current {
+      not step.is_open()
+    } else if at == @current {
+      step.is_open()
+    } else {
+      not step.has_begun and step.state is :queued | :cancelled
+    }
+  }
+  claim every step in @steps { step.state is not :spreading(_) or step.has_begun }
+  // A cancelled step has never begun.
+  claim every step in @steps { step.state is not :cancelled or not step.has_begun }
+  // The steps keep their order and their numbers, and one that has ended stays as it is.
+  claim every method {
+    @steps.size >= (old @steps).size and every at, was in old @steps {
+      @steps[at].goal == was.goal
+        and (@steps[at].has_begun or not was.has_begun)
+        and (was.is_open() or @steps[at] == was)
+    }
+  }
 
 pub fn Admin.new() -> Admin { Admin {} }
 
@@ -63,6 +87,18 @@ pub fn Admin.queue_replacement(edit self, leaving: Name, joining: Name) {
 pub fn Admin.cancel(edit self, at: Size, edit cluster: Cluster) {
   require at < @steps.size
 
+  // It cancels an open step that has never begun, along with any removal that needs it, and changes
+  // no other.
+  claim @steps.size == (old @steps).size
+  claim every other, was in old @steps {
+    spec is_in_time = (old @steps)[at].is_open() and not (old @steps)[at].has_begun
+    if is_in_time and (other == at or other == at + 1 and was.needs_previous) {
+      @steps[other] == Step { ..was, state: :cancelled }
+    } else {
+      @steps[other] == was
+    }
+  }
+
   if not @steps[at].can_be_cancelled() {
     return cluster.say("{@title(at)} can't be cancelled: it is too late")
   }
@@ -75,31 +111,41 @@ pub fn Admin.cancel(edit self, at: Size, edit cluster: Cluster) {
 }
 
 fn Admin.call_off(edit self, at: Size, edit cluster: Cluster) {
+  proved require at < @steps.size and @steps[at].can_be_cancelled()
+
   @steps[at].state = :cancelled
+  if at == @current { @current = next_turn(@steps, at) }
   cluster.say(@describe(at))
-  if at == @current { @pass_turn() }
 }
 
-fn Admin.pass_turn(edit self) {
-  @current += 1
-  while @current < @steps.size and @steps[@current].state is :cancelled { @current += 1 }
+// The step whose turn comes once this one has ended.
+fn next_turn(steps: [Step], ended: Size) -> Size {
+  proved require ended < steps.size
+  claim ended < result <= steps.size
+  claim every at in ended + 1..result { steps[at].state is :cancelled }
+  claim result == steps.size or steps[result].state is not :cancelled
+
+  var at = ended + 1
+  while at < steps.size and steps[at].state is :cancelled { at += 1 }
+  at
 }
 
 // Takes the steps as far as they can go at this tick.
 pub fn Admin.act(edit self, edit cluster: Cluster) {
   while @current < @steps.size {
     if @steps[@current].state is :queued { @start_waiting(cluster.now) }
+    at = @current
     state = @try_current(edit cluster)
-    @steps[@current].state = state
+    @steps[at].state = state
     @asked_term = cluster.primary()?.term
     if state is not :spreading(_) or @asked_term is none { @limit_at = none }
     if state is :blocked(_) | :spreading(_) {
-      if cluster.now >= @report_at { @report(edit cluster) }
+      if cluster.now >= @report_at { @report(at, edit cluster) }
       return
     }
 
-    @report(edit cluster)
-    @pass_turn()
+    @current = next_turn(@steps, at)
+    @report(at, edit cluster)
   }
 }
 
@@ -115,6 +161,11 @@ fn Admin.start_waiting(edit self, now: Int) {
 }
 
 fn Admin.try_current(edit self, edit cluster: Cluster) -> State {
+  // It only tries the step whose turn it is, and never cancels one.
+  claim @current == old @current and @steps.size == (old @steps).size
+  claim every at, was in old @steps { at == @current or @steps[at] == was }
+  claim result is not :cancelled and (result is not :spreading(_) or @steps[@current].has_begun)
+
   step = copy @steps[@current]
   if step.needs_previous and @steps[@current - 1].state is :refused(_) {
     return :refused("its replacement wasn't added")
@@ -204,8 +255,8 @@ fn spreading_or_finished(primary: Node) -> State {
   if blocker is some(found) { :spreading(describe_blocker(found)) } else { :finished }
 }
 
-fn Admin.report(edit self, edit cluster: Cluster) {
-  line = @describe(@current)
+fn Admin.report(edit self, at: Size, edit cluster: Cluster) {
+  line = @describe(at)
   if line == @last_report { return }
   cluster.say(line)
   @last_report = line
