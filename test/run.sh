@@ -45,3 +45,15 @@ write 1000000
 SCRIPT
 expect_text '19998  step 1 (hand over to b) proceeds'
 expect_text '4294987295  b takes the held writes, up to entry 2000001'
+
+# Of 200,000 steps that hold up one more, half are cancelled from the back and half from the front.
+{
+  printf 'voters a b c\nspares d e\ncrash c d\n'
+  yes 'replace c with d' | head -n 100000
+  printf 'add e\nwait\n'
+  seq -f 'cancel %.0f' 199999 -2 100001
+  seq -f 'cancel %.0f' 1 2 99999
+} > script
+"$PROGRAM" script > out
+expect_text '    3  step 200000 (remove c) is cancelled'
+expect_text '    7  step 200001 (add e) is finished'
