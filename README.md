@@ -26,9 +26,9 @@ At the end:
   a is the primary, in configuration (term 1, version 3) with voters a b d
 ```
 
-Each script in examples/ has its output beside it. The exit code is 0 if every step finished, 1 if
-one was refused or is still waiting, 2 if the script is wrong or can't be read, and 3 if the output
-can't be written.
+Each script in examples/ has its output beside it. The exit code is 0 if every step is finished or
+cancelled, 1 if one was refused or is still waiting, 2 if the script is wrong or can't be read, and 3
+if the output can't be written.
 
 ## Scripts
 A script has one command on each line, and `#` starts a comment. A message takes one tick. Only
@@ -41,6 +41,7 @@ A script has one command on each line, and `#` starts a comment. A message takes
 | `add d`, `remove c` | Queues a step. Steps are taken one at a time, in order. |
 | `replace c with d` | Queues `add d`, and then `remove c`, which is refused if the first is. The first is also refused if c is the primary or isn't a voter. |
 | `hand over to b`, `hand over to b within 30` | Queues a step that makes b the primary without losing a write. The number is a limit in ticks, 10 if none is given. |
+| `cancel 2` | Calls off step 2, which an earlier line must have queued, unless it's too late. |
 | `write 100` | Adds that many entries to the primary's log, unless a handover is holding writes. |
 | `elect b` | Makes b stand for election. Only this and a handover start an election. |
 | `wait 10`, `wait` | Lets that many ticks pass, or as many as it takes until nothing more can happen. |
@@ -85,6 +86,16 @@ Like any others, they can be lost in a failover until they're committed.
 **If b is cut off as it stands, there's no primary until you act,** since no other election starts by
 itself. The same goes if b crashes or loses, or if the primary crashes first. Writes stay held, and
 `status` and the closing summary give their total. Mend the fault, or `elect` a voter.
+
+## Cancelling
+`cancel` takes no time and needs no primary. The step keeps its number, and `status` no longer lists
+it. If it was its turn, the next open step takes its turn at the next `wait`, and needs answers of its
+own. Cancelling the adding step of a `replace` also cancels its removal. Cancelling the removal leaves
+the addition as it was, with the same checks.
+
+**It's too late once a step has proceeded,** or is refused or already cancelled, and then nothing
+changes. That's so even if a failover has undone the step and it's blocked again, since a later
+election may bring it back. Such a step still holds up the later ones until its fault is mended.
 
 ## The code
 src/node.stet, src/steps.stet and src/handover.stet have the rules that each node follows, and know
@@ -140,6 +151,13 @@ or removes a voter.
   that were granted in its term, and takes office only with a majority of them.
 - A node never changes its vote within a term, and never goes back to an older configuration.
 
+**For the list of steps,** in any order of queuing, cancelling and waiting.
+- Steps keep their order and their numbers, and it's always the turn of the first that's open. One
+  that's marked finished, refused or cancelled stays so.
+- `cancel` cancels a step just if it's open and isn't marked as having ever proceeded, along with the
+  removal that depends on it, and changes no other step. That the mark is set whenever a step proceeds
+  is only tested, and so is that `cancel` makes the primary forget the step's answers.
+
 **Where the proofs stop:**
 - They say that nothing goes wrong, and not that an election is ever won or a write ever committed.
 - The rules about steps and blockers are for the latest primary, which is the only one that the
@@ -152,8 +170,9 @@ or removes a voter.
 - It isn't proved of the whole cluster that an answer that names a step's round was sent after the
   step was asked for, though each node's part in that is.
 - An entry is just its index and its term, and a restart loses nothing but a node's role.
-- They end at the values that the nodes return. The administrator and all that's printed aren't
-  proved, and nor is it proved that a run ends without a panic or fits in memory.
+- They end at the values that the nodes return, and the list of steps. The rest of the administrator
+  and all that's printed aren't proved, and nor is it proved that a run ends without a panic or fits
+  in memory.
 
 That no node is handed a message from itself is checked at run time.
 
@@ -169,6 +188,9 @@ That no node is handed a message from itself is checked at run time.
 - That finished changes stay finished, that refused ones take no effect, and that each one ends once
   the faults are mended and there's a primary. This is tried in 1,500 random runs, and in 1,000 more
   that begin with a replacement that the leaving voter's election has undone.
+- That a cancelled step never takes effect, that its answers count for no other step, and that
+  `cancel` prints what's true. This is tried against a model in 500 random scripts, and the voters are
+  checked in 1,000 more random runs.
 - That a step doesn't stop the commits by counting on a node that was already down. This is tried
   with one to five voters, and every set of crashed nodes that spares the primary.
 - That a deposed primary's step also waits for every write that was committed before it was asked
