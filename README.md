@@ -119,7 +119,8 @@ the command, since its network is proved to deliver only what a node has sent.
   one, and a majority really has every write that has been committed. A majority of the new voters
   really has that configuration too.
 - A node never votes for a candidate whose configuration is older than its own.
-- The holders that a blocker names really hold what it says, with one exception below.
+- When a blocked step says that some voters have confirmed something, they really hold it, with one
+  exception below.
 - The primary only steps down for a handover if its successor is up, and that node and a majority
   really hold its whole log. A try that falls short of that changes nothing, so it starts no election.
 - While writes are held, each is counted and reaches no log. The count changes in no other way until
@@ -134,41 +135,47 @@ or removes a voter.
   configuration, and a majority as holding all that it has committed or inherited. It counts another
   node only on that node's own answer in the current term, and itself for just what's in its log. A
   node only answers for what it holds.
-- No step begins until the primary has counted a majority of the new voters too. It starts a new
-  round for each step, and counts only itself and the answers that name that round.
+- No step begins until the primary has counted a majority of the new voters too. It asks afresh for
+  each step, and counts only itself and the answers to that request. For a step that follows a
+  cancelled one, see below.
 - Once a majority has confirmed the configuration, a change is refused just if it would change
   nothing, remove the primary, or add a replacement for the primary or for a node that isn't a voter.
   The reason is the first that is true, and the configuration stays as it is.
-- Once it has all three majorities, any other change does begin, however long the backlog is.
-- A blocked change has one blocker for each majority that is missing, with the new voters' last. One
-  that would be refused never has that one. Each names the right configuration, entry or new voters,
+- Once it has all three majorities, any other change does begin, however many writes of the primary's
+  own term are uncommitted.
+- A blocked change gives one reason for each majority that is missing, with the new voters' last. One
+  that would be refused never gives that one. Each names the right configuration, entry or new voters,
   just the voters that the primary has counted, and the smallest number that is a majority.
-- A handover changes no voters and no log. It begins just when the primary has counted those
-  majorities, and its successor has answered in its round, and that node and a majority have confirmed
+- Asking for a handover changes no voters and no log. It begins just when the primary has counted
+  those majorities, its successor has answered afresh, and that node and a majority have confirmed
   all but 100 entries. One to the primary or a non-voter is refused, for that reason, once a majority
-  has answered. A blocked one has just the blockers that are true, in order.
+  has answered. A blocked one gives just the reasons that are true, in order.
 - A node's requests carry its own term, configuration and log. A candidate counts only the votes
   that were granted in its term, and takes office only with a majority of them.
 - A node never changes its vote within a term, and never goes back to an older configuration.
 
 **For the list of steps,** in any order of queuing, cancelling and waiting.
-- Steps keep their order and their numbers, and it's always the turn of the first that's open. One
-  that's marked finished, refused or cancelled stays so.
-- `cancel` cancels a step just if it's open and isn't marked as having ever proceeded, along with the
-  removal that depends on it, and changes no other step. That the mark is set whenever a step proceeds
-  is only tested, and so is that `cancel` makes the primary forget the step's answers.
+- Steps keep their order and their numbers, and it's always the turn of the first that's open. Once
+  the list has a step as finished, refused or cancelled, that never changes.
+- `cancel` calls a step off just if the list has it as open and as never having proceeded. It also
+  calls off any removal that's tied to that step, and changes no other.
 
 **Where the proofs stop:**
 - They say that nothing goes wrong, and not that an election is ever won or a write ever committed.
-- The rules about steps and blockers are for the latest primary, which is the only one that the
+- The rules about steps and their reasons are for the latest primary, which is the only one that the
   command asks. For a deposed primary that hasn't heard, it's proved that a step waits for the writes
   committed in its own term and earlier ones, but not later ones.
-- A blocker lists the voters that have confirmed something, and others may hold it too. That the
+- A blocked step lists the voters that have confirmed something, and others may hold it too. That the
   primary counts every answer that reaches it is only tested.
 - That the voters named for "all but the last 100 entries" really hold them is only tested where
   those entries are all inherited from earlier primaries.
-- It isn't proved of the whole cluster that an answer that names a step's round was sent after the
-  step was asked for, though each node's part in that is.
+- That a step only counts answers sent after it was asked for isn't proved of the whole cluster,
+  though each node's part in that is. That a cancelled step's answers aren't reused, when the next
+  step asks for the same thing, is only tested.
+- That the list of steps is true of the nodes is only tested: that it records each step that proceeds,
+  that a finished change stays in effect, and that a refused or cancelled step never takes effect.
+- That the list follows the script is only tested too: that `cancel 2` picks step 2, and that
+  `replace` ties its removal to its addition, so that it's cancelled or refused along with it.
 - An entry is just its index and its term, and a restart loses nothing but a node's role.
 - They end at the values that the nodes return, and the list of steps. The rest of the administrator
   and all that's printed aren't proved, and nor is it proved that a run ends without a panic or fits
