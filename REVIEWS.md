@@ -46,3 +46,51 @@ Each does what README.md or NOTES.md says. The worst is first.
 
 Two more behave as the owner has already decided. `stall b c; write 5000; elect a; replace c with d`
 waits behind the inherited backlog, and `hand over to b; wait 2; partition b` leaves no primary.
+
+## 2027-01-08, at 857bb02 (a second look at the same code)
+**No bug was found in the program.** Scripts are written as above.
+
+### What was tried
+- 40,000 random scripts without `cancel` print just what they did at c31386a, before it was added.
+- 40,000 more, with up to nine voters, keep their events when the nodes are renamed, `status` follows
+  every line, more waits are added at the end, or a step is queued and cancelled at once.
+- Adding an unused spare changed 3 of another 40,000. In each, an old primary or candidate heard of a
+  later term sooner, which is allowed.
+- Recovery: every fault was mended and nodes were elected until one won. Each time, all steps ended,
+  the voters were just what the finished steps made them, and each voter's log was as long as the
+  primary's, which was all committed. Where no `elect` was needed, every accepted write was counted
+  once. This covered the second 40,000, and 85,683 scripts with every sequence of four out of 13
+  commands just after an addition, a removal or a handover.
+- Options, odd file names, `-`, closed input and output, input that comes in pieces, UTF-16, control
+  characters, one script twice over, and numbers such as `+5`, `5,000` and `0x10`.
+- 86,400 ticks of steady writes behind slow or delayed nodes, 40,000 elections, 50,000 partitions and
+  1,100,000 of the largest `write` each took 4 s or less.
+
+### Named gaps that could hurt, for the owner to decide
+The first three follow from README.md or NOTES.md. The numbers go on from the list above.
+
+6. **Replacing a dead voter stops all commits until the spare has copied the whole log.** In
+   `crash c; write 1000000; wait; replace c with d; wait 10; write 5`, the 5 take 19,992 ticks to
+   commit, and 2 without the `replace`. Unlike gap 5, this needs no stalled node. If d is stalled
+   too, there's no way back: in
+   `crash c; write 5000; wait; stall d; replace c with d; wait; write 5; cancel 2; remove d`,
+   neither c nor d can be removed until one is mended. `remove c` and then `add d` would keep a and b
+   a majority. Should README.md advise that for a dead voter, or should a spare catch up first?
+7. **A node that was removed while it was down can depose the primary.** In
+   `crash c; replace c with d; wait; restart c; elect c; wait; write 5`, c is refused, but a steps
+   down. The writes are rejected, and the run ends with no primary and exit code 0. Should a node
+   ignore the term of a candidate with an older configuration?
+8. **After an election, stalled logs block a step even if nothing was ever written.** In
+   `stall b c; elect a; replace c with d`, step 1 waits for a's one new entry, and its reason speaks of
+   "inherited writes", though there are none. README.md only warns of an inherited backlog. Should it
+   warn of this too?
+9. **The order of the `voters` line can decide an election,** which neither page says. After
+   `elect b; wait; write 5`, a and c are in the same state. But `elect a` wins and drops the 5, while
+   `elect c` loses and leaves no primary. Either is a lawful order for messages that arrive in one
+   tick. Should NOTES.md give the rule?
+
+### Noticed, but not counted as bugs
+- Hundreds of nodes are slow, but no real cluster has so many. 10,000,000 writes took 1 s with 9
+  voters, 12 s with 50 and 197 s with 200. 1,000,000 writes and a `replace` took 37 s with 2,000 spares.
+- `#` starts a comment even inside a word, so `voters db#1 db#2 db#3` is one voter, db, with no warning.
+- The script under NOTES.md's open question still has the mistake that's described above.
