@@ -180,6 +180,7 @@ test "stalled nodes answer as quickly as any others" with scenarios {
       step 1 (add d) is finished
       step 2 (remove c) is finished
       a is the primary, in configuration (term 1, version 3) with voters a b d
+      a hasn't committed its whole log: log 5000 (0 committed)
 
     """
 

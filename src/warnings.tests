@@ -1,0 +1,58 @@
+// Whole runs of the command, for the warnings that writes aren't being committed.
+import server/scenarios
+import ./maintenance { expect_run }
+
+test "the summary says that writes are stuck, and the exit code goes by the steps" with scenarios {
+  source = """
+    voters a b c
+    stall c
+    remove b
+    wait
+    write 5
+    """
+
+  output = """
+        0  > stall c
+        0  > remove b
+        0  > wait
+        2  step 1 (remove b) proceeds: configuration (term 1, version 2) with voters a c
+        4  step 1 (remove b) is finished
+        5  > write 5
+
+    At the end:
+      step 1 (remove b) is finished
+      a is the primary, in configuration (term 1, version 2) with voters a c
+      a hasn't committed its whole log: log 5 (0 committed)
+
+    """
+
+  expect_run(source, 0, output)
+}
+
+test "the summary says that a new primary has committed nothing in its term" with scenarios {
+  source = """
+    #A new primary with stalled voters
+    voters a b c
+    write 40
+    wait
+    stall b c\t#only the log
+    elect a # as in ticket#7
+    """
+
+  output = """
+        0  > write 40
+        0  > wait
+        2  a has committed its whole log, up to entry 40
+        3  > stall b c
+        3  > elect a
+        3  a steps down as the primary of term 1: it is standing again
+        5  a is elected, in configuration (term 2, version 1) with voters a b c
+
+    At the end:
+      a is the primary, in configuration (term 2, version 1) with voters a b c
+      a hasn't committed its whole log: log 41 (none committed in this term)
+
+    """
+
+  expect_run(source, 0, output)
+}
