@@ -58,6 +58,42 @@ fn Audit.play(edit self, line: Str) {
       @check()
     }
   }
+
+  if line == "status" { @check_summary() }
+}
+
+// If the run ended at this `status`, its summary would give the primary's log just when some of
+// that isn't committed, and in the same words.
+fn Audit.check_summary(self) {
+  report = @simulation.report()
+  primary = @simulation.cluster.primary() else {
+    expect not report.contains("hasn't committed")
+    return
+  }
+
+  count = if @has_committed_in_term(primary) {
+    "{@watch.committed.size} committed"
+  } else {
+    "none committed in this term"
+  }
+
+  log = "log {primary.log.size()} ({count})"
+  expect report.contains(
+    "{@simulation.cluster.now}  {primary.name}: primary, term {primary.term}, {log}, "
+  )
+
+  var expected = List<Text>()
+  if terms_in(primary.log) != @watch.committed {
+    expected.push("  {primary.name} hasn't committed its whole log: {log}")
+  }
+
+  if @hold is some(hold) and hold.writes > 0 { expected.push("  held writes: {hold.writes}") }
+  ending = report.cut_text("  {primary.name} is the primary, in ").1 else panic("it isn't named")
+  expect ending.lines()[1..].map(line => "{line}") == expected
+}
+
+fn Audit.has_committed_in_term(self, primary: Node) -> Bool {
+  primary.term == 1 or @watch.committed.last() == primary.term
 }
 
 // Checks the nodes both before and after the administrator acts at each tick.
@@ -387,7 +423,7 @@ fn Audit.check_reason(self, reason: Str) {
     (term, version) = stamp_of(primary)
     expect reason == "configuration (term {term}, version {version}) is {shortfall}"
     expect holders.all(holder => stamp_of(nodes[holder]) >= (term, version))
-  } else if primary.term == 1 or @watch.committed.last() == primary.term {
+  } else if @has_committed_in_term(primary) {
     expect reason == "committed writes up to entry {@watch.committed.size} are {shortfall}"
     expect holders.all(holder => holds(nodes[holder], @watch.committed))
     expect holders == @confirmers(primary, @watch.committed.size)
