@@ -30,6 +30,9 @@ Each script in examples/ has its output beside it. The exit code is 0 if every s
 cancelled, 1 if one was refused or is still waiting, 2 if the script is wrong or can't be read, and 3
 if the output can't be written.
 
+If the run ends with a primary that hasn't committed its whole log, the summary says so in a line such
+as `a hasn't committed its whole log: log 5 (0 committed)`. The exit code still goes by the steps alone.
+
 ## Scripts
 A script has one command on each line, and `#` starts a comment. A message takes one tick. Only
 `wait` lets time pass, and every script ends with one, whether or not it's written.
@@ -187,7 +190,7 @@ That no node is handed a message from itself is checked at run time.
 - That what's printed about a step is true of the nodes, in `status` too, that a change gets past a
   backlog in two round trips, and that a primary can be elected and bring every voter up to date once
   the faults are mended. This is tried in 500 random scripts, with rules 1 to 6 and 8 of NOTES.md
-  checked on the way.
+  checked on the way. So is that the summary warns of an uncommitted log just when there is one.
 - That a handover proceeds, keeps its limit, makes its successor stand, and is finished, refused or
   undone at the right tick, that the held writes are released just then or else reported, and that a
   refused one leaves no election that could still be won. This is tried against a model in 500 more

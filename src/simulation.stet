@@ -4,7 +4,7 @@ import ./cluster { Cluster }
 import ./config { Name }
 import ./network { Ticks }
 import ./script { Command, Script }
-import ./transcript { describe_config }
+import ./transcript { describe_config, describe_log }
 
 pub data Simulation { cluster: Cluster, admin: Admin }
 
@@ -26,7 +26,8 @@ pub fn run(script: Script) -> Simulation {
   simulation
 }
 
-// The transcript, followed by how each step stands, who is in charge and any writes still held.
+// The transcript, followed by how each step stands, who is in charge and any writes that are still
+// uncommitted or held.
 pub fn Simulation.report(self) -> Text {
   var report = "{@cluster.transcript.text}\nAt the end:\n"
   for at in 0..@admin.steps.size { report.add("  {@admin.describe(at)}\n") }
@@ -35,8 +36,15 @@ pub fn Simulation.report(self) -> Text {
     none => "  there is no primary\n"
   })
 
+  if @describe_uncommitted_writes() is some(line) { report.add("  {line}\n") }
   if @describe_held_writes() is some(line) { report.add("  {line}\n") }
   report
+}
+
+fn Simulation.describe_uncommitted_writes(self) -> Text? {
+  node = try @cluster.primary()
+  if node.role is :primary(primary) and primary.committed == node.log.size() { return none }
+  "{node.name} hasn't committed its whole log: {describe_log(node)}"
 }
 
 fn Simulation.describe_held_writes(self) -> Text? {

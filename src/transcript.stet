@@ -37,15 +37,17 @@ pub fn describe_node(node: Node, is_down: Bool) -> Text {
     :primary(_) => "primary"
   }
 
-  var log = "log {node.log.size()}"
-  if node.role is :primary(primary) {
-    is_known = primary.committed >= primary.opening
-    log += if is_known {
-      " ({primary.committed} committed)"
-    } else {
-      " (none committed in this term)"
-    }
-  }
-
+  log = describe_log(node)
   "{node.name}: {role}, term {node.term}, {log}, configuration {describe_config(node.config)}"
+}
+
+pub fn describe_log(node: Node) -> Text {
+  log = "log {node.log.size()}"
+  :primary(primary) = node.role else return log
+  is_known = primary.committed >= primary.opening
+  if is_known {
+    "{log} ({primary.committed} committed)"
+  } else {
+    "{log} (none committed in this term)"
+  }
 }
