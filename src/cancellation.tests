@@ -76,6 +76,7 @@ test "a handover to a node that has died is cancelled" with scenarios {
        20  > write 50
        22  a has committed its whole log, up to entry 350
        22  step 2 (add d) proceeds: configuration (term 1, version 2) with voters a b c d
+       22  new commits must wait: committed writes up to entry 350 are confirmed by only a c (3 voters needed)
        24  step 2 (add d) is finished
        26  step 3 (remove b) is blocked: committed writes up to entry 350 are confirmed by only a c (3 voters needed)
        30  step 3 (remove b) proceeds: configuration (term 1, version 3) with voters a c d

@@ -38,6 +38,7 @@ test "a replacement waits for a new voter that is down, while writes go on" with
         6  step 2 (remove c) is queued behind step 1
         6  > restart d
         8  step 1 (add d) proceeds: configuration (term 1, version 2) with voters a b c d
+        8  new commits must wait: committed writes up to entry 10 are confirmed by only a b (3 voters needed)
        10  step 1 (add d) is finished
        12  step 2 (remove c) proceeds: configuration (term 1, version 3) with voters a b d
        14  step 2 (remove c) is finished
@@ -102,6 +103,7 @@ test "a lone voter waits for the second to answer, each time that it's added" wi
         2  > restart b
         2  > wait
         4  step 1 (add b) proceeds: configuration (term 1, version 2) with voters a b
+        4  new commits must wait: committed writes up to entry 3 are confirmed by only a (2 voters needed)
         6  step 1 (add b) is finished
         7  > remove b
         7  > add b
@@ -145,6 +147,7 @@ test "the new voters are the last of three reasons" with scenarios {
         5  > restart c
         7  b has committed its whole log, up to entry 1
         7  step 1 (add d) proceeds: configuration (term 2, version 2) with voters a b c d
+        7  new commits must wait: committed writes up to entry 1 are confirmed by only b c (3 voters needed)
         9  step 1 (add d) is finished
 
     At the end:

@@ -56,3 +56,74 @@ test "the summary says that a new primary has committed nothing in its term" wit
 
   expect_run(source, 0, output)
 }
+
+test "replacing a dead voter warns that new commits must wait, and goes ahead" with scenarios {
+  source = """
+    voters a b c
+    spares d
+    crash c
+    write 5000
+    wait
+    replace c with d
+    wait 10
+    write 5
+    """
+
+  output = """
+        0  > crash c
+        0  > write 5000
+        0  > wait
+      100  a has committed its whole log, up to entry 5000
+      101  > replace c with d
+      101  > wait 10
+      103  step 1 (add d) proceeds: configuration (term 1, version 2) with voters a b c d
+      103  new commits must wait: committed writes up to entry 5000 are confirmed by only a b (3 voters needed)
+      105  step 1 (add d) is finished
+      107  step 2 (remove c) is blocked: committed writes up to entry 5000 are confirmed by only a b (3 voters needed)
+      111  > write 5
+      203  step 2 (remove c) proceeds: configuration (term 1, version 3) with voters a b d
+      203  a has committed its whole log, up to entry 5005
+      205  step 2 (remove c) is finished
+
+    At the end:
+      step 1 (add d) is finished
+      step 2 (remove c) is finished
+      a is the primary, in configuration (term 1, version 3) with voters a b d
+
+    """
+
+  expect_run(source, 0, output)
+}
+
+test "a removal warns too, if too few of the voters that stay have the writes" with scenarios {
+  source = """
+    voters a b c
+    stall c
+    write 5
+    wait
+    remove b
+    wait
+    write 5
+    """
+
+  output = """
+        0  > stall c
+        0  > write 5
+        0  > wait
+        2  a has committed its whole log, up to entry 5
+        3  > remove b
+        3  > wait
+        5  step 1 (remove b) proceeds: configuration (term 1, version 2) with voters a c
+        5  new commits must wait: committed writes up to entry 5 are confirmed by only a (2 voters needed)
+        7  step 1 (remove b) is finished
+        8  > write 5
+
+    At the end:
+      step 1 (remove b) is finished
+      a is the primary, in configuration (term 1, version 2) with voters a c
+      a hasn't committed its whole log: log 10 (5 committed)
+
+    """
+
+  expect_run(source, 0, output)
+}

@@ -24,6 +24,15 @@ printf 'voters a b c\nspares d\nstall b c d\nwrite 4294967295\nreplace c with d\
 expect_text '    8  step 2 (remove c) is finished'
 expect_text 'a: primary, term 1, log 4294967295 (0 committed)'
 
+# Replacing a dead voter warns that commits wait for the spare. Removing it first keeps them going.
+dead_voter='voters a b c\nspares d\ncrash c\nwrite 1000000\nwait\n%b\nwait 10\nwrite 5\n'
+printf "$dead_voter" 'replace c with d' | "$PROGRAM" > out
+expect_text '20003  new commits must wait: committed writes up to entry 1000000 are confirmed by only a b (3 voters needed)'
+expect_text '40003  a has committed its whole log, up to entry 1000005'
+printf "$dead_voter" 'remove c\nadd d' | "$PROGRAM" > out
+expect_text '20013  a has committed its whole log, up to entry 1000005'
+if grep -F 'must wait' out; then exit 1; fi
+
 # Each of 50 voters but the primary is replaced while writes go on.
 {
   echo voters $(seq -f 'old%g' 50)
