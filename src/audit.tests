@@ -278,6 +278,7 @@ fn Audit.check(edit self) {
   unchecked = @unchecked()
   @checked_up_to += unchecked.size
   @check_steps(unchecked)
+  @check_warnings(unchecked.lines())
 
   @watch.check_primaries(@simulation.cluster.group.nodes)
   for line in unchecked.lines() {
@@ -328,6 +329,25 @@ fn Audit.check_steps(self, announcements: Str) {
   }
 
   expect primary.config.voters == voters
+}
+
+// A change is followed at once by a warning just when too few of the new voters have been heard to
+// hold the committed writes. There's no such warning anywhere else.
+fn Audit.check_warnings(self, lines: [Str]) {
+  var expected = List<(Int, Text)>()
+  for at, line in lines {
+    if not line.contains(" proceeds: configuration") { continue }
+    primary = @simulation.cluster.primary() else panic("there is no primary")
+    holders = @confirmers(primary, @watch.committed.size)
+    if is_majority(primary, holders) { continue }
+    warning = "{@simulation.cluster.now}  new commits must wait: "
+      + "committed writes up to entry {@watch.committed.size} are confirmed by only "
+      + "{holders.join(" ")} ({primary.config.voters.size / 2 + 1} voters needed)"
+    expected.push((at + 1, warning))
+  }
+
+  expect lines.count(line => line.contains("must wait")) == expected.size
+  for (at, warning) in expected { expect lines[at].trim() == warning }
 }
 
 fn names_after(text: Str, marker: Str) -> List<Name> {
@@ -523,6 +543,7 @@ test "random scripts keep the rules, and what's printed about their steps is tru
     "; the new voters",
     "which isn't a voter",
     "which is the primary",
+    "new commits must wait",
   ] {
     expect transcripts.count(event) >= 20
   }

@@ -62,6 +62,25 @@ test "no step stops the commits by counting on a node that was already down" {
   expect simulation.commits_a_write() == was_working
 }
 
+// This only times a write, and knows nothing of who has confirmed what.
+test "with nodes that were down all along, a step delays the next commit just when it warns" {
+  voter_count = each(1..=5)
+  down = names("bcde").filter(_ => each(false, true))
+  name = each(names(everyone))
+  var simulation = Simulation(names(everyone[..voter_count]), names(everyone[voter_count..]))
+  simulation.perform(:fault(:crash, down))
+  simulation.cluster.write(1000)
+  if not simulation.commits_a_write() { return }
+
+  simulation.admin.queue(each(Change.add(name), Change.remove(name)))
+  simulation.wait(4)
+  simulation.cluster.write(1)
+  simulation.wait(2)
+  transcript = simulation.cluster.transcript.text
+  expect transcript.contains("new commits must wait")
+    == not transcript.contains("has committed its whole log, up to entry 1002")
+}
+
 fn Simulation.commits_a_write(edit self) -> Bool {
   @cluster.write(1)
   @wait(none)
