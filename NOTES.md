@@ -6,6 +6,9 @@
   undone step can still be blocked for good. To see it, run `hand over to b`, `wait 2`, `crash b`,
   `elect a`, `wait` and `cancel 1`. Two cases could be allowed, with more rules: an undone step that's
   known to be unable to come back, and a handover whose successor hasn't stood yet.
+- Should a step also warn when it counts on a dead voter's old confirmation? For now it doesn't, as
+  rule 12 asks. So with voters a b c, `write 1000000`, `wait`, `crash c` and `add d` give no warning,
+  though new commits wait just as long for d as when c crashes before the write.
 
 ## Rules that must always hold
 1. Each step adds or removes at most one voter.
@@ -24,6 +27,9 @@
    held.
 10. A refused handover never takes effect: no election that it started is won afterward.
 11. Cancelling a step leaves the other steps in their order, with their numbers.
+12. I'm warned that new commits must wait just when a change of voters proceeds and the new voters
+    lack a majority that has confirmed the committed writes.
+13. A warning changes no step, tick or exit code.
 
 ## Other rules that a user would notice
 - The primary asks every node to confirm its configuration afresh for each step, so a step waits a

@@ -70,6 +70,22 @@ Meanwhile the voters stay as they are, writes go on, and later steps queue behin
 - **Change voters before an election, where there's a choice.** After any election, a step waits for
   the whole backlog that the new primary inherited, since any of it may be committed.
 
+## Replacing a dead voter
+A step goes ahead even if no majority of the new voters has confirmed the committed writes. Nothing
+more can be committed until one has, so this line comes straight after the step's "proceeds" line:
+
+    new commits must wait: committed writes up to entry 1000000 are confirmed by only a b (3 voters needed)
+
+It lists the new voters that have confirmed those writes, and the size of their majority. The wait
+lasts until enough of the others have copied the log.
+
+**For a dead voter, use `remove c` and then `add d`.** `replace c with d` adds first, so a b c become
+a b c d, and with c dead every commit needs d. If d has 1,000,000 entries to copy, that stops commits
+for about 20,000 ticks. With c removed first, a and b are a majority throughout.
+
+A voter that confirmed the writes and then died still counts. So an addition that leaves it in place
+can hold up commits with no warning.
+
 ## Handing over
 To replace the primary, hand over first, as examples/handover.txt does. A handover changes no voters.
 Unlike other steps it waits for the primary's own backlog, and later steps queue behind it.
@@ -149,6 +165,9 @@ or removes a voter.
 - A blocked change gives one reason for each majority that is missing, with the new voters' last. One
   that would be refused never gives that one. Each names the right configuration, entry or new voters,
   just the voters that the primary has counted, and the smallest number that is a majority.
+- A primary finds that new commits must wait just when it hasn't counted a majority of its voters as
+  holding the committed writes. It names the right entry, voters and majority. That this is printed
+  when a change proceeds is only tested.
 - Asking for a handover changes no voters and no log. It begins just when the primary has counted
   those majorities, its successor has answered afresh, and that node and a majority have confirmed
   all but 100 entries. One to the primary or a non-voter is refused, for that reason, once a majority
@@ -202,7 +221,8 @@ That no node is handed a message from itself is checked at run time.
   `cancel` prints what's true. This is tried against a model in 500 random scripts, and the voters are
   checked in 1,000 more random runs.
 - That a step doesn't stop the commits by counting on a node that was already down. This is tried
-  with one to five voters, and every set of crashed nodes that spares the primary.
+  with one to five voters, and every set of crashed nodes that spares the primary. So is that, where
+  those nodes missed the committed writes, a step delays the next commit just when it warns.
 - That a deposed primary's step also waits for every write that was committed before it was asked
   for. This is tried, along with the cluster's other rules, in 1,000 random runs of five nodes, with
   lost, repeated and reordered messages, partitions and restarts.

@@ -10,6 +10,7 @@
    11  step 2 (remove b) proceeds: configuration (term 1, version 3) with voters a c d
    13  step 2 (remove b) is finished
    15  step 3 (add e) proceeds: configuration (term 1, version 4) with voters a c d e
+   15  new commits must wait: committed writes up to entry 400 are confirmed by only a d (3 voters needed)
    17  step 3 (add e) is finished
    19  step 4 (remove c) is blocked: committed writes up to entry 400 are confirmed by only a d (3 voters needed)
    23  step 4 (remove c) proceeds: configuration (term 1, version 5) with voters a d e

@@ -5,6 +5,7 @@
     3  > add d
     3  > wait 2
     5  step 1 (add d) proceeds: configuration (term 1, version 2) with voters a b c d
+    5  new commits must wait: committed writes up to entry 10 are confirmed by only a b (3 voters needed)
     5  > crash d
     5  > wait
     7  step 1 (add d) has begun but isn't finished: configuration (term 1, version 2) is confirmed by only a b (3 voters needed)

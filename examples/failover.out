@@ -11,6 +11,7 @@
     7  step 1 (add d) is undone by b's election, and will be tried again
     9  b has committed its whole log, up to entry 11
     9  step 1 (add d) proceeds: configuration (term 2, version 2) with voters a b c d
+    9  new commits must wait: committed writes up to entry 11 are confirmed by only b c (3 voters needed)
    11  step 1 (add d) is finished
    14  > crash b
    14  > heal

@@ -194,8 +194,16 @@ fn Admin.try_change(edit self, change: Change, edit cluster: Cluster) -> State {
     :refused(refusal) => :refused(describe_refusal(refusal))
     :began => {
       @begin(cluster.now)
+      warn_if_commits_must_wait(edit cluster)
       spreading_or_finished(primary_of(cluster))
     }
+  }
+}
+
+fn warn_if_commits_must_wait(edit cluster: Cluster) {
+  blocker = primary_of(cluster).commit_blocker() catch _ { panic("only a primary is asked") }
+  if blocker is some(found) {
+    cluster.say("new commits must wait: {describe_blocker(found)}")
   }
 }
 

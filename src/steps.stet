@@ -272,6 +272,23 @@ pub fn Node.config_blocker(self) -> Blocker? {
   config_blocker_of(@config, primary)
 }
 
+// What new commits have to wait for, if a step has left too few voters with the committed writes.
+pub fn Node.commit_blocker(self) -> Blocker? {
+  claim succeeds == (@role is :primary(_))
+  claim if succeeds and @role is :primary(primary) {
+    (result is none) == majority_holds(@config, primary, primary.committed)
+      and if result is some(blocker) {
+        blocker is :writes_not_held(up_to, lack)
+          and up_to == primary.committed
+          and is_shortfall_of(lack, @config.voters, holders_of(@config, primary, up_to))
+      }
+  }
+
+  :primary(primary) = @role else fail NotPrimary {}
+  holders = @config.voters.filter(voter => primary.held_by(voter) >= primary.committed)
+  :writes_not_held(primary.committed, try shortfall(@config, holders))
+}
+
 fn refusal(config: Config, primary_name: Name, change: Change) -> Refusal? {
   match change {
     :add(_) | :add_replacement(_, _) if config.reflects(change) => :already_a_voter
