@@ -304,3 +304,170 @@ test "cancelling a step that a later line queues is a mistake, and nothing is ru
       }
   })
 }
+
+test "an undone handover to a node that has died is cancelled, and that node is replaced"
+    with scenarios {
+  source = """
+    voters a b c
+    spares d
+    hand over to b
+    wait 2
+    crash b
+    write 20
+    wait
+    cancel 1
+    elect a
+    wait
+    cancel 1
+    replace b with d
+    """
+
+  output = """
+        0  > hand over to b
+        0  > wait 2
+        2  step 1 (hand over to b) proceeds: new writes are held
+        2  a steps down as the primary of term 1: it is handing over
+        2  > crash b
+        2  > write 20
+        2  the writes are held
+        2  > wait
+        4  step 1 (hand over to b) has begun but isn't finished: there is no primary
+        4  > cancel 1
+        4  step 1 (hand over to b) can't be cancelled: it is too late
+        4  > elect a
+        4  > wait
+        6  a is elected, in configuration (term 3, version 1) with voters a b c
+        6  a takes the held writes, up to entry 21
+        6  step 1 (hand over to b) is undone by a's election, and will be tried again
+        8  a has committed its whole log, up to entry 21
+        8  step 1 (hand over to b) is blocked: b hasn't answered
+        9  > cancel 1
+        9  step 1 (hand over to b) is cancelled
+        9  > replace b with d
+       11  step 2 (add d) proceeds: configuration (term 3, version 2) with voters a b c d
+       11  new commits must wait: committed writes up to entry 21 are confirmed by only a c (3 voters needed)
+       13  step 2 (add d) is finished
+       15  step 3 (remove b) proceeds: configuration (term 3, version 3) with voters a c d
+       17  step 3 (remove b) is finished
+
+    At the end:
+      step 1 (hand over to b) is cancelled
+      step 2 (add d) is finished
+      step 3 (remove b) is finished
+      a is the primary, in configuration (term 3, version 3) with voters a c d
+
+    """
+
+  expect_run(source, 0, output)
+}
+
+test "an undone handover is cancelled while its successor stands for a term that has been won"
+    with scenarios {
+  source = """
+    voters a b c
+    hand over to b
+    wait 2
+    partition b
+    wait
+    elect a
+    wait
+    cancel 1
+    heal
+    wait
+    status
+    """
+
+  output = """
+        0  > hand over to b
+        0  > wait 2
+        2  step 1 (hand over to b) proceeds: new writes are held
+        2  a steps down as the primary of term 1: it is handing over
+        2  > partition b
+        2  > wait
+        4  step 1 (hand over to b) has begun but isn't finished: there is no primary
+        4  > elect a
+        4  > wait
+        6  a is elected, in configuration (term 2, version 1) with voters a b c
+        6  step 1 (hand over to b) is undone by a's election, and will be tried again
+        8  a has committed its whole log, up to entry 1
+        8  step 1 (hand over to b) is blocked: b hasn't answered
+        9  > cancel 1
+        9  step 1 (hand over to b) is cancelled
+        9  > heal
+        9  > wait
+       10  b gives up the election for term 2: another candidate has won
+       12  > status
+       12  a: primary, term 2, log 1 (1 committed), configuration (term 2, version 1) with voters a b c
+       12  b: follower, term 2, log 1, configuration (term 2, version 1) with voters a b c
+       12  c: follower, term 2, log 1, configuration (term 2, version 1) with voters a b c
+
+    At the end:
+      step 1 (hand over to b) is cancelled
+      a is the primary, in configuration (term 2, version 1) with voters a b c
+
+    """
+
+  expect_run(source, 0, output)
+}
+
+test "it's too late to cancel an undone handover while its successor stands for a later term"
+    with scenarios {
+  source = """
+    voters a b c d e
+    slow c d e by 4
+    write 10
+    hand over to b
+    wait 3
+    partition b
+    elect b
+    wait
+    elect a
+    wait
+    status
+    cancel 1
+    crash b
+    cancel 1
+    """
+
+  output = """
+        0  > slow c d e by 4
+        0  > write 10
+        0  > hand over to b
+        0  > wait 3
+        2  step 1 (hand over to b) proceeds: new writes are held
+        3  > partition b
+        3  > elect b
+        3  > wait
+        4  step 1 (hand over to b) has begun but isn't finished: the last entries aren't confirmed
+        6  a has committed its whole log, up to entry 10
+        6  a steps down as the primary of term 1: it is handing over
+        6  b gives up the election for term 2: it is standing again
+        6  step 1 (hand over to b) has begun but isn't finished: there is no primary
+       11  > elect a
+       11  > wait
+       13  a is elected, in configuration (term 2, version 1) with voters a b c d e
+       13  step 1 (hand over to b) is undone by a's election, and will be tried again
+       15  step 1 (hand over to b) is blocked: inherited writes, which may be committed, and the new term's entry 11 are confirmed by only a (3 voters needed); b hasn't answered
+       19  a has committed its whole log, up to entry 11
+       19  step 1 (hand over to b) is blocked: b hasn't answered
+       24  > status
+       24  a: primary, term 2, log 11 (11 committed), configuration (term 2, version 1) with voters a b c d e
+       24  b: candidate (votes from b, 3 needed), term 3, log 10, configuration (term 1, version 1) with voters a b c d e
+       24  c: follower, term 2, log 11, configuration (term 2, version 1) with voters a b c d e
+       24  d: follower, term 2, log 11, configuration (term 2, version 1) with voters a b c d e
+       24  e: follower, term 2, log 11, configuration (term 2, version 1) with voters a b c d e
+       24  step 1 (hand over to b) is blocked: b hasn't answered
+       24  > cancel 1
+       24  step 1 (hand over to b) can't be cancelled: it is too late
+       24  > crash b
+       24  > cancel 1
+       24  step 1 (hand over to b) is cancelled
+
+    At the end:
+      step 1 (hand over to b) is cancelled
+      a is the primary, in configuration (term 2, version 1) with voters a b c d e
+
+    """
+
+  expect_run(source, 0, output)
+}

@@ -465,7 +465,23 @@ test "it's too late to cancel a handover that has proceeded, and its writes aren
   expect transcript.contains("b takes the held writes, up to entry 7\n")
 }
 
-test "it's too late to cancel a handover that an election undid" {
-  expect transcript_of("hand over to b\nwait 2\ncrash b\nelect a\nwait\ncancel 1")
-    .ends_with("step 1 (hand over to b) can't be cancelled: it is too late\n")
+test "it's too late to cancel a handover that no election has undone, even if its successor is down" {
+  // c has voted for b, so a loses.
+  transcript = transcript_of("hand over to b\nwait 2\ncrash b\nelect a\nwait\ncancel 1")
+  expect not transcript.contains("is undone")
+  expect transcript.ends_with("step 1 (hand over to b) can't be cancelled: it is too late\n")
+}
+
+// b is cut off as it stands for term 2, and a wins that term.
+const undone_handover = "hand over to b\nwait 2\npartition b\nwait\nelect a\nwait"
+
+test "an undone handover is cancelled, even with no primary or while its successor stands by hand" {
+  transcript = transcript_of("{undone_handover}\n{each("crash a", "elect b")}\ncancel 1")
+  expect transcript.contains("9  step 1 (hand over to b) is cancelled\n")
+}
+
+test "it's too late to cancel an undone handover that has proceeded again" {
+  transcript = transcript_of("{undone_handover}\nheal\nwait 2\ncrash b\ncancel 1")
+  expect transcript.count("proceeds") == 2
+  expect transcript.contains("11  step 1 (hand over to b) can't be cancelled: it is too late\n")
 }
