@@ -231,7 +231,8 @@ fn opening_of(primary: Node) -> Int {
   if primary.term == 1 { 0 } else { 1 + terms_in(primary.log).count(term => term < primary.term) }
 }
 
-// No held write goes missing, and a refused handover has no election that could still be won.
+// No held write goes missing, a refused handover has no election that could still be won, and no
+// primary owes its office to a cancelled one.
 fn Audit.check_handovers(self) {
   expect @simulation.cluster.held_writes == (@hold?.writes else 0)
   expect @simulation.cluster.is_holding == (@hold is not none)
@@ -240,6 +241,11 @@ fn Audit.check_handovers(self) {
     expect node.term >= candidacy.term
     if @simulation.admin.steps[candidacy.step].state is :refused(_) {
       expect node.term > candidacy.term or node.role is :follower
+    }
+
+    if @simulation.admin.steps[candidacy.step].state is :cancelled
+        and @simulation.cluster.primary() is some(primary) {
+      expect (primary.name, primary.term) != (candidacy.name, candidacy.term)
     }
   }
 }
@@ -619,10 +625,33 @@ test "random scripts with handovers keep the rules, and each handover does what 
   }
 }
 
-// Goes by what has been printed so far to say whether it's too late.
+// Goes by what has been printed so far, and by who has been seen to stand and to win.
+fn Audit.is_too_late(self, step: Int) -> Bool {
+  if @has_printed(step, ["is finished", "is refused", "is cancelled"]) { return true }
+  if @simulation.admin.steps[step].goal is :change(_) { return @has_printed(step, ["proceeds"]) }
+  @times_printed(step, "proceeds") > @times_printed(step, "is undone") or @is_standing_for(step)
+}
+
+// Whether this handover's successor is standing in its election, for a later term than any won.
+fn Audit.is_standing_for(self, step: Int) -> Bool {
+  @candidacies.any(stood => {
+    node = @simulation.cluster.group.nodes[stood.name]
+    stood.step == step
+      and node.role is :candidate(_)
+      and node.term == stood.term
+      and not @simulation.cluster.transcript.text.lines().any(line => term_won(line) >= stood.term)
+  })
+}
+
+// The term that this line says has been won, or 0 if it's about something else.
+fn term_won(line: Str) -> Int {
+  rest = line.cut_text(" is elected, in configuration (term ").1 else return 0
+  rest.cut(',').0.to_int() else panic("`{line}` has no term")
+}
+
 fn Audit.cancel(edit self, step: Int) {
   var expected = List<Text>(), steps = copy @simulation.admin.steps
-  if @has_printed(step, ["proceeds", "is refused", "is cancelled"]) {
+  if @is_too_late(step) {
     expected.push("{@title(step)} can't be cancelled: it is too late")
   } else {
     last = if steps[step].goal is :change(:add_replacement(_, _)) { step + 1 } else { step }
@@ -646,7 +675,11 @@ fn Audit.cancel(edit self, step: Int) {
 fn Audit.title(self, step: Int) -> Text { "{@simulation.admin.describe(Size(step)).cut(')').0})" }
 
 fn Audit.has_printed(self, step: Int, events: [Str]) -> Bool {
-  events.any(event => @simulation.cluster.transcript.text.contains("{@title(step)} {event}"))
+  events.any(event => @times_printed(step, event) > 0)
+}
+
+fn Audit.times_printed(self, step: Int, event: Str) -> Int {
+  @simulation.cluster.transcript.text.count("{@title(step)} {event}")
 }
 
 // Chance alone seldom asks again for the very step that's being cancelled.
@@ -714,4 +747,44 @@ test "random scripts that cancel steps keep the rules, and each cancel does what
   for event in ["is cancelled", "too late", "is undone", "takes the held writes"] {
     expect transcripts.count(event) >= 20
   }
+}
+
+// b stands for a handover, perhaps for a later term than the others know of, and a beats it to an
+// election. a is then often cut off before it can tell anyone.
+fn Audit.undo_a_handover(edit self, edit rng: random.Rng) {
+  for line in ["slow c d e by 4", "write 10", "hand over to b", "wait 3", "partition b"] {
+    @play(line)
+  }
+
+  for _ in 0..rng.below(3) { @play("elect b") }
+  for line in ["wait", "write {rng.below(9)}", "elect a", "wait 2"] { @play(line) }
+  expect @has_printed(0, ["is undone"])
+  if rng.chance(0.5) {
+    for line in ["heal", "partition a"] { @play(line) }
+  }
+}
+
+// Chance alone seldom cancels an undone handover, or lets its election be won afterward.
+test "whatever fails, an undone handover can be cancelled just when its election can't take over" {
+  set_time_limit(120s)
+  var cancelled = 0, too_late = 0, won_late = 0
+  for seed in 0..500 {
+    var audit = Audit(names(everyone), []), rng = random.new(seed)
+    audit.undo_a_handover(edit rng)
+    was_standing = audit.is_standing_for(0)
+    for _ in 0..20 {
+      if rng.chance(0.5) { audit.cancel(0) }
+      audit.play_at_random(edit rng)
+    }
+
+    audit.recover()
+    check_turns(audit.simulation.cluster.transcript.text)
+    if audit.has_printed(0, ["is cancelled"]) { cancelled += 1 }
+    if was_standing { too_late += 1 }
+    if was_standing and audit.watch.primaries.get(audit.candidacies[0].term) == "b" {
+      won_late += 1
+    }
+  }
+
+  expect cancelled >= 20 and too_late >= 20 and won_late >= 20
 }
