@@ -1,11 +1,6 @@
 # Notes
 
 ## Open questions about the spec
-- Is it too late to cancel a step that has proceeded? For now it always is, even if a failover has
-  undone it, since a later election can bring it back, and `cancel` has no time to ask the nodes. So an
-  undone step can still be blocked for good. To see it, run `hand over to b`, `wait 2`, `crash b`,
-  `elect a`, `wait` and `cancel 1`. Two cases could be allowed, with more rules: an undone step that's
-  known to be unable to come back, and a handover whose successor hasn't stood yet.
 - Should a step also warn when it counts on a dead voter's old confirmation? For now it doesn't, as
   rule 12 asks. So with voters a b c, `write 1000000`, `wait`, `crash c` and `add d` give no warning,
   though new commits wait just as long for d as when c crashes before the write.
@@ -30,6 +25,8 @@
 12. I'm warned that new commits must wait just when a change of voters proceeds and the new voters
     lack a majority that has confirmed the committed writes.
 13. A warning changes no step, tick or exit code.
+14. A cancelled handover never takes effect: no election that it started gives my writes and steps a
+    new primary afterward.
 
 ## Other rules that a user would notice
 - The primary asks every node to confirm its configuration afresh for each step, so a step waits a
@@ -44,8 +41,10 @@
 - A refusal comes when it's the step's turn and a majority has confirmed the current configuration,
   and goes by the primary of that moment. A step that a failover undid is checked afresh.
 - `remove` of the primary is refused.
-- A step can be cancelled until it first proceeds or is refused. The answers that it had gathered
-  count for no later step, even one that asks for the same thing.
+- The answers that a cancelled step had gathered count for no later step, even one that asks for the
+  same thing.
+- Cancelling an undone handover doesn't stop its successor from standing. It may still win a term
+  that's already past, which gives it no writes or steps, and `elect` can still make it the primary.
 - If it's too late to cancel the adding step of a `replace`, its removal stays too, but can be
   cancelled by its own number.
 - A handover is refused if its successor isn't a voter or is already the primary. Any other is
@@ -55,9 +54,9 @@
 - A handover's limit runs from each time that it proceeds, and lapses once that primary is out of
   office. A confirmation at the limit's own tick is in time, and a plain `wait` runs on to the limit.
 - A handover that has ever proceeded is finished as soon as its successor is the primary, however
-  elected, and even after it was undone. Any other winner undoes it, even the old primary.
-  Steps go by the primary that's in office once a tick's messages have all arrived, so a successor
-  that wins and is deposed within one tick doesn't finish it.
+  elected, and even after it was undone, unless it has been cancelled. Any other winner undoes it,
+  even the old primary. Steps go by the primary that's in office once a tick's messages have all
+  arrived, so a successor that wins and is deposed within one tick doesn't finish it.
 - Writes are held from when a handover proceeds until it's finished, refused or undone. The primary of
   that moment then takes them all, and they're as safe as any other uncommitted writes.
 - A new primary adds one entry in its own term, and begins no step until a majority holds it. That's

@@ -112,9 +112,14 @@ it. If it was its turn, the next open step takes its turn at the next `wait`, an
 own. Cancelling the adding step of a `replace` also cancels its removal. Cancelling the removal leaves
 the addition as it was, with the same checks.
 
-**It's too late once a step has proceeded,** or is refused or already cancelled, and then nothing
-changes. That's so even if a failover has undone the step and it's blocked again, since a later
-election may bring it back. Such a step still holds up the later ones until its fault is mended.
+It's too late for a step that's finished, refused or already cancelled, and then nothing changes.
+- **It's too late for a change of voters that has ever proceeded.** That's so even if a failover has
+  undone it and it's blocked again, since a later election may bring it back. Such a step still holds
+  up the later ones until its fault is mended.
+- **It's too late for a handover that's under way, but an undone one can be cancelled** until it
+  proceeds again. So if its successor has died, `elect` another voter, wait, and then cancel it. The
+  exception is while the successor is still standing, in the election that the handover started, for
+  a later term than any that has been won.
 
 ## The code
 src/node.stet, src/steps.stet and src/handover.stet have the rules that each node follows, and know
@@ -179,8 +184,9 @@ or removes a voter.
 **For the list of steps,** in any order of queuing, cancelling and waiting.
 - Steps keep their order and their numbers, and it's always the turn of the first that's open. Once
   the list has a step as finished, refused or cancelled, that never changes.
-- `cancel` calls a step off just if the list has it as open and as never having proceeded. It also
-  calls off any removal that's tied to that step, and changes no other.
+- `cancel` calls a step off just if the list has it as open and as never having proceeded, or as an
+  undone handover that has no election on record that could still take over. It also calls off any
+  removal that's tied to that step, and changes no other.
 
 **Where the proofs stop:**
 - They say that nothing goes wrong, and not that an election is ever won or a write ever committed.
@@ -219,7 +225,8 @@ That no node is handed a message from itself is checked at run time.
   that begin with a replacement that the leaving voter's election has undone.
 - That a cancelled step never takes effect, that its answers count for no other step, and that
   `cancel` prints what's true. This is tried against a model in 500 random scripts, and the voters are
-  checked in 1,000 more random runs.
+  checked in 1,000 more random runs. Another 500 scripts begin with an undone handover, whose
+  election can often still be won.
 - That a step doesn't stop the commits by counting on a node that was already down. This is tried
   with one to five voters, and every set of crashed nodes that spares the primary. So is that, where
   those nodes missed the committed writes, a step delays the next commit just when it warns.

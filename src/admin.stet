@@ -1,6 +1,7 @@
 // The administrator, who takes steps one at a time and sees each one through any failover.
 import ./cluster { Cluster }
 import ./config { Change, Name, Term }
+import ./group { Group }
 import ./network { Ticks }
 import ./node { Blocker, Node, Refusal, Shortfall, max_handover_lag }
 import ./transcript { describe_stamp }
@@ -29,12 +30,19 @@ pub data Step {
   needs_previous: Bool,  // Whether it's the second half of a replacement.
   state: State = :queued,
   has_begun: Bool = false,  // This stays true if a failover undoes the step.
+  stood_for: Term? = none,  // The term of the latest election that a handover has started.
 }
 
 spec fn Step.is_open(self) -> Bool { @state is not :finished | :refused(_) | :cancelled }
 
-// A step that has ever begun may still take effect, since an election can bring an undone one back.
-fn Step.can_be_cancelled(self) -> Bool { not @has_begun and @state is :queued | :blocked(_) }
+// An undone step may still take effect. Any later election can bring a change of voters back, but a
+// handover only comes back through the election that it started.
+fn Step.can_be_cancelled(self, group: Group) -> Bool {
+  if @state is not :queued | :blocked(_) { return false }
+  :hand_over(successor, _) = @goal else return not @has_begun
+  term = @stood_for else return true
+  group.election_is_over(successor, term)
+}
 
 pub type Admin {
   pub readonly steps: List<Step> = [],
@@ -56,8 +64,11 @@ pub type Admin {
     }
   }
   claim every step in @steps { step.state is not :spreading(_) or step.has_begun }
-  // A cancelled step has never begun.
-  claim every step in @steps { step.state is not :cancelled or not step.has_begun }
+  claim every step in @steps { step.stood_for is none or step.has_begun }
+  // A cancelled change of voters has never begun.
+  claim every step in @steps {
+    if step.state is :cancelled and step.goal is :change(_) { not step.has_begun }
+  }
   // The steps keep their order and their numbers, and one that has ended stays as it is.
   claim every method {
     @steps.size >= (old @steps).size and every at, was in old @steps {
@@ -87,11 +98,19 @@ pub fn Admin.queue_replacement(edit self, leaving: Name, joining: Name) {
 pub fn Admin.cancel(edit self, at: Size, edit cluster: Cluster) {
   require at < @steps.size
 
-  // It cancels an open step that has never begun, along with any removal that needs it, and changes
-  // no other.
+  // It cancels an open step that has never begun, or an undone handover with no election that could
+  // still take over. Any removal that needs the step goes with it, and it changes no other.
   claim @steps.size == (old @steps).size
   claim every other, was in old @steps {
-    spec is_in_time = (old @steps)[at].is_open() and not (old @steps)[at].has_begun
+    spec step = (old @steps)[at]
+    spec is_in_time = step.is_open()
+      and (not step.has_begun
+        or step.state is not :spreading(_)
+          and step.goal is :hand_over(successor, _)
+          and if step.stood_for is some(term) {
+            (old cluster).group.election_is_over(successor, term)
+          })
+
     if is_in_time and (other == at or other == at + 1 and was.needs_previous) {
       @steps[other] == Step { ..was, state: :cancelled }
     } else {
@@ -99,19 +118,22 @@ pub fn Admin.cancel(edit self, at: Size, edit cluster: Cluster) {
     }
   }
 
-  if not @steps[at].can_be_cancelled() {
+  if not @steps[at].can_be_cancelled(cluster.group) {
     return cluster.say("{@title(at)} can't be cancelled: it is too late")
   }
 
   if at == @current { cluster.withdraw_request() }
   @call_off(at, edit cluster)
-  if @steps.get(at + 1) is some(next) and next.needs_previous and next.can_be_cancelled() {
+  if @steps.get(at + 1) is some(next)
+      and next.needs_previous
+      and next.can_be_cancelled(cluster.group) {
     @call_off(at + 1, edit cluster)
   }
 }
 
 fn Admin.call_off(edit self, at: Size, edit cluster: Cluster) {
-  proved require at < @steps.size and @steps[at].can_be_cancelled()
+  proved require at < @steps.size and @steps[at].state is :queued | :blocked(_)
+  proved require @steps[at].goal is :hand_over(_, _) or not @steps[at].has_begun
 
   @steps[at].state = :cancelled
   if at == @current { @current = next_turn(@steps, at) }
@@ -234,10 +256,15 @@ fn Admin.try_handover(edit self, successor: Name, limit: Ticks, edit cluster: Cl
 }
 
 // A handover is only refused before its successor stands, since an election can't be called off.
-fn Admin.continue_handover(self, successor: Name, edit cluster: Cluster) -> State {
+fn Admin.continue_handover(edit self, successor: Name, edit cluster: Cluster) -> State {
+  proved require @current < @steps.size and @steps[@current].has_begun
+
   limit_at = @limit_at else panic("the limit runs until the primary is out of office")
   reason = match cluster.try_to_hand_over(successor) {
-    :stepped_down => return :spreading(no_primary)
+    :stepped_down => {
+      @steps[@current].stood_for = cluster.group.nodes[successor].term
+      return :spreading(no_primary)
+    }
     :unconfirmed if cluster.now < limit_at => return :spreading("the last entries aren't confirmed")
     :unconfirmed => "the last entries weren't confirmed in time"
     :successor_is_down => "it is down"

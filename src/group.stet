@@ -161,6 +161,14 @@ pub fn Group.new(voters: [Name], members: [Name]) -> Group {
   }
 }
 
+// Whether it's too late for this node to become the latest winner by an election for this term.
+pub fn Group.election_is_over(self, name: Name, term: Term) -> Bool {
+  node = @nodes[name]
+  term <= @last_elected.term
+    or node.term > term
+    or node.term == term and node.role is not :candidate(_)
+}
+
 // The requests of every node, in the order that the nodes were listed.
 pub fn Group.outgoing(self) -> List<Message> {
   claim every request in result { @may_arrive(request) }
