@@ -147,6 +147,8 @@ the command, since its network is proved to deliver only what a node has sent.
   exception below.
 - The primary only steps down for a handover if its successor is up, and that node and a majority
   really hold its whole log. A try that falls short of that changes nothing, so it starts no election.
+- Once an election no longer stands in the way of a `cancel`, it never gives writes and steps a new
+  primary. That a handover keeps the right election on record is only tested.
 - While writes are held, each is counted and reaches no log. The count changes in no other way until
   they're released, which adds just that many entries to the primary's log and clears it. When they're
   released is only tested.

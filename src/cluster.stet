@@ -1,6 +1,8 @@
 // The nodes, the network between them and the clock.
 import ./config { Change, Name, Term }
-import ./group { Group, blocker_is_true, last_elected_is_latest, whole_log_is_held }
+import ./group {
+  Group, blocker_is_true, ended_elections_stay_over, last_elected_is_latest, whole_log_is_held,
+}
 import ./message { Message }
 import ./network { Fault, Network }
 import ./node { Event, Node, Outcome }
@@ -20,6 +22,9 @@ pub type Cluster {
   claim every message: Message {
     if @network.carries(message) { @group.may_arrive(message) }
   }
+  // Writes and steps go to the latest winner, so an election that's over never gives them a
+  // primary.
+  claim every method { ended_elections_stay_over((old self).group, @group) }
   // A held write stays held until it's released, whatever happens to the nodes.
   claim @is_holding or @held_writes == 0
   claim every method except [write, release_writes] { @held_writes == old @held_writes }

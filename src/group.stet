@@ -28,6 +28,7 @@ pub type Group {
         and (old self).committed_in(term).is_prefix_of(@committed_in(term))
     }
   }
+  claim every method { ended_elections_stay_over(old self, self) }
   // A message that has been sent may arrive at any later time.
   claim every method {
     every message: Message {
@@ -45,6 +46,20 @@ pub spec fn Group.committed_in(self, term: Term) -> [Term] { @past.committed_in(
 
 // This is true of every message that a node has sent.
 pub spec fn Group.may_arrive(self, message: Message) -> Bool { message_fits(@past, message) }
+
+// An election that's over stays over, and never makes its candidate the latest winner.
+pub spec fn ended_elections_stay_over(before: Group, after: Group) -> Bool {
+  every name: Name {
+    every term: Term {
+      if before.nodes.has(name) and before.election_is_over(name, term) {
+        after.nodes.has(name)
+          and after.election_is_over(name, term)
+          and (after.last_elected == before.last_elected
+            or after.last_elected != Winner { name, term })
+      }
+    }
+  }
+}
 
 // No term has two primaries, even at different times, since `primary_of` never changes.
 pub proof fn term_has_one_primary(group: Group, node: Node) {
