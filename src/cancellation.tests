@@ -471,3 +471,37 @@ test "it's too late to cancel an undone handover while its successor stands for 
 
   expect_run(source, 0, output)
 }
+
+test "when it's too late for a replacement's addition, its removal is pointed out" with scenarios {
+  source = """
+    voters a b c
+    spares d
+    replace c with d
+    wait 2
+    cancel 1
+    cancel 2
+    cancel 1
+    """
+
+  output = """
+        0  > replace c with d
+        0  > wait 2
+        2  step 1 (add d) proceeds: configuration (term 1, version 2) with voters a b c d
+        2  > cancel 1
+        2  step 1 (add d) can't be cancelled: it is too late
+        2  step 2 (remove c) can still be cancelled
+        2  > cancel 2
+        2  step 2 (remove c) is cancelled
+        2  > cancel 1
+        2  step 1 (add d) can't be cancelled: it is too late
+        4  step 1 (add d) is finished
+
+    At the end:
+      step 1 (add d) is finished
+      step 2 (remove c) is cancelled
+      a is the primary, in configuration (term 1, version 2) with voters a b c d
+
+    """
+
+  expect_run(source, 0, output)
+}
