@@ -651,10 +651,14 @@ fn term_won(line: Str) -> Int {
 
 fn Audit.cancel(edit self, step: Int) {
   var expected = List<Text>(), steps = copy @simulation.admin.steps
+  is_replacement = steps[step].goal is :change(:add_replacement(_, _))
   if @is_too_late(step) {
     expected.push("{@title(step)} can't be cancelled: it is too late")
+    if is_replacement and not @is_too_late(step + 1) {
+      expected.push("{@title(step + 1)} can still be cancelled")
+    }
   } else {
-    last = if steps[step].goal is :change(:add_replacement(_, _)) { step + 1 } else { step }
+    last = if is_replacement { step + 1 } else { step }
     for at in step..=last {
       if @has_printed(at, ["is cancelled"]) { continue }
       expected.push("{@title(at)} is cancelled")
@@ -709,7 +713,7 @@ fn check_turns(transcript: Str) {
     expect not cancelled.has(step) and step >= turn
     if line.ends_with(" is cancelled") {
       _ = cancelled.add(step)
-    } else if not line.contains(" is queued behind ") {
+    } else if not line.contains(" is queued behind ") and not line.contains(" can still be ") {
       turn = step
     }
   }
@@ -744,7 +748,7 @@ test "random scripts that cancel steps keep the rules, and each cancel does what
     transcripts.add(audit.simulation.cluster.transcript.text)
   }
 
-  for event in ["is cancelled", "too late", "is undone", "takes the held writes"] {
+  for event in ["is cancelled", "too late", "can still be", "is undone", "takes the held writes"] {
     expect transcripts.count(event) >= 20
   }
 }

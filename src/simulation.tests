@@ -445,6 +445,21 @@ test "it's too late to cancel an addition that has proceeded, but not its remova
     == ["step 1 (add d) is finished", "step 2 (remove c) is cancelled"]
 }
 
+// This knows none of the rules for cancelling, and just tries the second cancel.
+test "a late cancel points to a replacement's removal just when cancelling that keeps the voter" {
+  fault = each("heal", "stall b d", "crash d", "partition a\nelect b", "elect c")
+  source = "voters a b c\nspares d\nwrite 5\nreplace c with d\nwait {each(0..8)}\n{fault}"
+    + "\nwait {each(0..8)}\ncancel 1"
+  ended = run(script.parse(source))
+  tried = run(script.parse("{source}\ncancel 2"))
+  is_too_late = ended.report().contains("step 1 (add d) can't be cancelled")
+  expect ended.report().contains("step 2 (remove c) can still be cancelled\n")
+    == (is_too_late and tried.admin.steps[1].state is :cancelled)
+  if is_too_late {
+    expect ended.states() == run(script.parse(source.trim_suffix("cancel 1"))).states()
+  }
+}
+
 test "it's too late to cancel a step that a failover undid, since it can come back" {
   undone = "remove b\nwait 2\npartition a\nelect b\nwait 2\npartition b\nwait"
   transcript = transcript_of("{undone}\ncancel 1\ncrash b\nheal\nelect a\nwait\nelect a")
