@@ -45,8 +45,6 @@
   same thing.
 - Cancelling an undone handover doesn't stop its successor from standing. It may still win a term
   that's already past, which gives it no writes or steps, and `elect` can still make it the primary.
-- If it's too late to cancel the adding step of a `replace`, its removal stays too, but can be
-  cancelled by its own number.
 - A handover is refused if its successor isn't a voter or is already the primary. Any other is
   blocked for the current voters' reasons, and then for each of these that is true: the successor
   hasn't answered, it has more than 100 entries to confirm, or no majority has confirmed all but the

@@ -110,7 +110,9 @@ itself. The same goes if b crashes or loses, or if the primary crashes first. Wr
 `cancel` takes no time and needs no primary. The step keeps its number, and `status` no longer lists
 it. If it was its turn, the next open step takes its turn at the next `wait`, and needs answers of its
 own. Cancelling the adding step of a `replace` also cancels its removal. Cancelling the removal leaves
-the addition as it was, with the same checks.
+the addition as it was, with the same checks. If it's too late for the addition but not for the removal,
+a second line says so, as in `step 2 (remove c) can still be cancelled`. The removal goes ahead unless
+you then cancel it.
 
 It's too late for a step that's finished, refused or already cancelled, and then nothing changes.
 - **It's too late for a change of voters that has ever proceeded.** That's so even if a failover has
@@ -188,7 +190,8 @@ or removes a voter.
   the list has a step as finished, refused or cancelled, that never changes.
 - `cancel` calls a step off just if the list has it as open and as never having proceeded, or as an
   undone handover that has no election on record that could still take over. It also calls off any
-  removal that's tied to that step, and changes no other.
+  removal that's tied to that step, and changes no other. One that's too late changes no step, node,
+  message or tick.
 
 **Where the proofs stop:**
 - They say that nothing goes wrong, and not that an election is ever won or a write ever committed.

@@ -118,17 +118,26 @@ pub fn Admin.cancel(edit self, at: Size, edit cluster: Cluster) {
     }
   }
 
+  // If the step stays, so does all else but the transcript.
+  claim if @steps[at] == (old @steps)[at] {
+    identical(self, old self)
+      and identical(cluster.group, (old cluster).group)
+      and identical(cluster.network, (old cluster).network)
+      and cluster.now == (old cluster).now
+  }
+
+  can_cancel_removal = @steps.get(at + 1) is some(next)
+    and next.needs_previous
+    and next.can_be_cancelled(cluster.group)
   if not @steps[at].can_be_cancelled(cluster.group) {
-    return cluster.say("{@title(at)} can't be cancelled: it is too late")
+    cluster.say("{@title(at)} can't be cancelled: it is too late")
+    if can_cancel_removal { cluster.say("{@title(at + 1)} can still be cancelled") }
+    return
   }
 
   if at == @current { cluster.withdraw_request() }
   @call_off(at, edit cluster)
-  if @steps.get(at + 1) is some(next)
-      and next.needs_previous
-      and next.can_be_cancelled(cluster.group) {
-    @call_off(at + 1, edit cluster)
-  }
+  if can_cancel_removal { @call_off(at + 1, edit cluster) }
 }
 
 fn Admin.call_off(edit self, at: Size, edit cluster: Cluster) {

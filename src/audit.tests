@@ -740,6 +740,11 @@ test "random scripts that cancel steps keep the rules, and each cancel does what
         step => step.state is :finished | :refused(_) | :cancelled
       )
     audit.step_past_a_backlog()
+
+    // Chance alone seldom cancels a replacement halfway.
+    [leaving, joining] = rng.sample(names(everyone), 2) else panic("there are five names")
+    for line in ["replace {leaving} with {joining}", "wait {rng.below(8)}"] { audit.play(line) }
+    audit.cancel(audit.simulation.admin.steps.size - 2)
     audit.play("wait")
 
     expect simulation.run(script.parse(audit.header + audit.lines)).report()
