@@ -79,6 +79,15 @@ test "a script that's missing or wrong ends the tool with 2, and nothing is run"
   })
 }
 
+test "voters with a # in their names are a mistake, and aren't read as one voter" with scenarios {
+  with_tool(() => {
+    expect run_command("", input: "voters db#1 db#2 db#3\nwrite 5\n") == CommandResult {
+      exit_code: 2,
+      stderr: "membership: line 1: `#` only starts a comment at the start of a line or after white space\n",
+    }
+  })
+}
+
 test "a damaged script doesn't hang or crash the program" (position: u16, new_byte: u8?) {
   var source = copy failover.bytes
   index = Int(position) % source.size
