@@ -14,6 +14,28 @@ test "comments, blank lines and extra spaces are ignored" {
     }
 }
 
+test "a # anywhere in a script starts a comment between words, or else is a mistake on its line" {
+  lines = ["voters db1 db2", "spares\tdb3 ", " write 50\r", "", "slow db1 by 7\u{c}", "wait 12"]
+  at = each(0..lines.size)
+  column = each(0..=lines[at].size)
+  (above, below) = (lines[..at].map(line => "{line}\n").join(""), lines[at + 1..].join("\n"))
+  (kept, rest) = (lines[at][..column], lines[at][column..])
+  source = concat([above, kept, "#", each("", " ", "#", "x #"), rest, "\n", below])
+  if kept.is_empty() or kept.trim_end() != kept {
+    without_comment = "{above}{kept}\n{below}"
+    expect mistake(source) == mistake(without_comment)
+    if mistake(source) == "accepted" { expect parse(source) == parse(without_comment) }
+  } else {
+    expect mistake(source)
+      == "{at + 1}: `#` only starts a comment at the start of a line or after white space"
+  }
+}
+
+test "a comment may hold any bytes" (comment: List<u8>) {
+  source = concat(["voters a #", comment.filter(byte => byte != '\n'), "\nwait"])
+  expect parse(source) == parse("voters a\nwait")
+}
+
 test "a byte-order mark at the start is ignored" {
   source = each("voters a b\r\nwait\r\n", "# Setup\r\nvoters a b\r\n")
   expect parse("\u{feff}{source}") == parse(source)
