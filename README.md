@@ -34,8 +34,9 @@ If the run ends with a primary that hasn't committed its whole log, the summary 
 as `a hasn't committed its whole log: log 5 (0 committed)`. The exit code still goes by the steps alone.
 
 ## Scripts
-A script has one command on each line, and `#` starts a comment. A message takes one tick. Only
-`wait` lets time pass, and every script ends with one, whether or not it's written.
+A script has one command on each line. `#` starts a comment at the start of a line or after white
+space, and anywhere else outside a comment it's a mistake. A message takes one tick. Only `wait` lets
+time pass, and every script ends with one, whether or not it's written.
 
 | Command | What it does |
 |-|-|

@@ -41,7 +41,7 @@ pub fn parse(source: [u8]) -> Script {
   for line in (source.strip_prefix(byte_order_mark) else source).split('\n') {
     line_number += 1
     {
-      text = line.cut('#').0.utf8() else fail Problem { message: "the line isn't UTF-8" }
+      text = without_comment(line).utf8() else fail Problem { message: "the line isn't UTF-8" }
       words = text.words().list()
       match words {
         [] => {}
@@ -64,6 +64,17 @@ pub fn parse(source: [u8]) -> Script {
 
   if voter_count == 0 { fail Mistake { line_number: 1, message: voters_first } }
   Script { voters: members[..voter_count], spares: members[voter_count..], lines }
+}
+
+fn without_comment(line: [u8]) -> [u8] {
+  (before, comment) = line.cut('#')
+  if comment is not none and before.last() is some(byte) and not byte.is_space() {
+    fail Problem {
+      message: "`#` only starts a comment at the start of a line or after white space",
+    }
+  }
+
+  before
 }
 
 fn declare(edit members: List<Name>, words: [Str]) {
