@@ -24,7 +24,8 @@
 11. Cancelling a step leaves the other steps in their order, with their numbers.
 12. I'm warned that new commits must wait just when a change of voters proceeds and the new voters
     lack a majority that has confirmed the committed writes.
-13. A warning changes no step, tick or exit code.
+13. That warning, the summary's line about an uncommitted log and the line that a removal can still be
+    cancelled change no step, tick or exit code.
 14. A cancelled handover never takes effect: no election that it started gives my writes and steps a
     new primary afterward.
 

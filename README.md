@@ -150,8 +150,9 @@ the command, since its network is proved to deliver only what a node has sent.
   exception below.
 - The primary only steps down for a handover if its successor is up, and that node and a majority
   really hold its whole log. A try that falls short of that changes nothing, so it starts no election.
-- Once an election no longer stands in the way of a `cancel`, it never gives writes and steps a new
-  primary. That a handover keeps the right election on record is only tested.
+- The election that a cancelled handover has on record never gives writes and steps a new primary
+  afterward. That it records the right election is only tested, and so is that `cancel` is allowed as
+  early as described above.
 - While writes are held, each is counted and reaches no log. The count changes in no other way until
   they're released, which adds just that many entries to the primary's log and clears it. When they're
   released is only tested.
@@ -221,7 +222,9 @@ That no node is handed a message from itself is checked at run time.
 - That what's printed about a step is true of the nodes, in `status` too, that a change gets past a
   backlog in two round trips, and that a primary can be elected and bring every voter up to date once
   the faults are mended. This is tried in 500 random scripts, with rules 1 to 6 and 8 of NOTES.md
-  checked on the way. So is that the summary warns of an uncommitted log just when there is one.
+  checked on the way.
+- That a step warns that new commits must wait, and the summary warns of an uncommitted log, just when
+  that's true. This is tried in the same scripts.
 - That a handover proceeds, keeps its limit, makes its successor stand, and is finished, refused or
   undone at the right tick, that the held writes are released just then or else reported, and that a
   refused one leaves no election that could still be won. This is tried against a model in 500 more
