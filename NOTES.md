@@ -1,41 +1,31 @@
 # Notes
 
-## Open questions about the spec
-- Should a step also warn when it counts on a dead voter's old confirmation? For now it doesn't, as
-  rule 12 asks. So with voters a b c, `write 1000000`, `wait`, `crash c` and `add d` give no warning,
-  though new commits wait just as long for d as when c crashes before the write.
-
 ## Rules that must always hold
 1. Each step adds or removes at most one voter.
 2. No step begins until the current configuration and all previously committed writes are held by a
-   current majority.
+   current majority, and a majority of the new voters has answered since the step was asked for.
 3. A node never votes for a candidate with an older configuration.
 4. A change of voters, once it's its turn, never waits behind uncommitted writes of the primary's own
    term.
 5. A committed write is never lost, however the voters change.
 6. No term has two primaries.
 7. What I'm told about a step is true: a finished step stays finished, and a refused or cancelled one
-   never takes effect, even after later elections.
-8. No step begins until a majority of the new voters has answered since it was asked for.
-9. A handover loses no write. The primary steps down for it only when its successor and a majority
+   never takes effect, even after later elections. No election that a refused handover started is won
+   afterward, and none that a cancelled one started gives my writes and steps a new primary afterward.
+8. A handover loses no write. The primary steps down for it only when its successor and a majority
    hold its whole log, and each held write is given to a primary exactly once, or is reported as still
    held.
-10. A refused handover never takes effect: no election that it started is won afterward.
-11. Cancelling a step leaves the other steps in their order, with their numbers.
-12. I'm warned that new commits must wait just when a change of voters proceeds and the new voters
+9. Cancelling a step leaves the other steps in their order, with their numbers.
+10. I'm warned that new commits must wait just when a change of voters proceeds and the new voters
     lack a majority that has confirmed the committed writes.
-13. That warning, the summary's line about an uncommitted log and the line that a removal can still be
-    cancelled change no step, tick or exit code.
-14. A cancelled handover never takes effect: no election that it started gives my writes and steps a
-    new primary afterward.
 
 ## Other rules that a user would notice
 - The primary asks every node to confirm its configuration afresh for each step, so a step waits a
   round trip before it proceeds or is refused. Only a lone voter refuses at once.
-- Those confirmations are the answers of rule 8. The new voters are those that the step would leave
-  in place, with any that it adds, and the primary counts itself. The log plays no part.
-- A step that lacks those answers is blocked until they come, and says so after any other reasons. A
-  step that would be refused never waits for them, and never gives that reason.
+- Those confirmations are the answers of rule 2. The new voters are those that the step would leave
+  in place, with any that it adds, and the primary counts itself.
+- A step that lacks those answers says so after any other reasons. A step that would be refused never
+  waits for them, and never gives that reason.
 - The adding step of `replace X with Y` is refused for the first of these that is true: Y is already
   a voter, X isn't a voter, or X is the primary. If X becomes the primary and the addition survives,
   only the removal is refused.
@@ -46,18 +36,15 @@
   same thing.
 - Cancelling an undone handover doesn't stop its successor from standing. It may still win a term
   that's already past, which gives it no writes or steps, and `elect` can still make it the primary.
-- A handover is refused if its successor isn't a voter or is already the primary. Any other is
-  blocked for the current voters' reasons, and then for each of these that is true: the successor
-  hasn't answered, it has more than 100 entries to confirm, or no majority has confirmed all but the
-  last 100. `status` counts any writes since the last tick.
-- A handover's limit runs from each time that it proceeds, and lapses once that primary is out of
-  office. A confirmation at the limit's own tick is in time, and a plain `wait` runs on to the limit.
+- A blocked handover gives the current voters' reasons, and then each of these that is true, unless
+  it would be refused: the successor hasn't answered, it has more than 100 entries to confirm, or no
+  majority has confirmed all but the last 100. `status` counts any writes since the last tick.
+- A handover's limit starts afresh each time that it proceeds. A confirmation at the limit's own tick
+  is in time, and a plain `wait` runs on to the limit.
 - A handover that has ever proceeded is finished as soon as its successor is the primary, however
   elected, and even after it was undone, unless it has been cancelled. Any other winner undoes it,
   even the old primary. Steps go by the primary that's in office once a tick's messages have all
   arrived, so a successor that wins and is deposed within one tick doesn't finish it.
-- Writes are held from when a handover proceeds until it's finished, refused or undone. The primary of
-  that moment then takes them all, and they're as safe as any other uncommitted writes.
 - A new primary adds one entry in its own term, and begins no step until a majority holds it. That's
   so even if the same node is elected again, or nothing was ever written.
 - A deposed primary that hasn't heard may begin a step, so long as its successor overrules it. The

@@ -221,7 +221,7 @@ That no node is handed a message from itself is checked at run time.
 ## What's only tested
 - That what's printed about a step is true of the nodes, in `status` too, that a change gets past a
   backlog in two round trips, and that a primary can be elected and bring every voter up to date once
-  the faults are mended. This is tried in 500 random scripts, with rules 1 to 6 and 8 of NOTES.md
+  the faults are mended. This is tried in 500 random scripts, with rules 1 to 6 of NOTES.md
   checked on the way.
 - That a step warns that new commits must wait, and the summary warns of an uncommitted log, just when
   that's true. This is tried in the same scripts.

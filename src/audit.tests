@@ -1,6 +1,5 @@
-// Plays random scripts a tick at a time, and checks rules 1 to 6 and 8 to 11 of NOTES.md, and each
-// line about a step, against what the nodes really hold. The command then has to print the same for
-// the script.
+// Plays random scripts a tick at a time, and checks the rules of NOTES.md, and each line about a
+// step, against what the nodes really hold. The command then has to print the same for the script.
 import random
 import ./bench { names, terms_in }
 import ./config { Name, Term }
