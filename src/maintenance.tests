@@ -298,3 +298,40 @@ test "a replacement's refusal waits for the configuration, but not for the new v
 
   expect_run(source, 1, output)
 }
+
+test "a change gives its reasons afresh as delayed answers arrive" with scenarios {
+  source = """
+    voters a b c
+    spares d
+    delay a b by 3
+    delay c by 10
+    add d
+    wait 20
+    resume a b c
+    remove c
+    """
+
+  output = """
+        0  > delay a b by 3
+        0  > delay c by 10
+        0  > add d
+        0  > wait 20
+        2  step 1 (add d) is blocked: configuration (term 1, version 1) is confirmed by only a (2 voters needed); the new voters would be a b c d, with answers from only a (3 voters needed)
+        8  step 1 (add d) is blocked: configuration (term 1, version 1) is confirmed by only a (2 voters needed); the new voters would be a b c d, with answers from only a d (3 voters needed)
+       14  step 1 (add d) proceeds: configuration (term 1, version 2) with voters a b c d
+       16  step 1 (add d) has begun but isn't finished: configuration (term 1, version 2) is confirmed by only a (3 voters needed)
+       20  > resume a b c
+       20  > remove c
+       22  step 1 (add d) is finished
+       24  step 2 (remove c) proceeds: configuration (term 1, version 3) with voters a b d
+       26  step 2 (remove c) is finished
+
+    At the end:
+      step 1 (add d) is finished
+      step 2 (remove c) is finished
+      a is the primary, in configuration (term 1, version 3) with voters a b d
+
+    """
+
+  expect_run(source, 0, output)
+}

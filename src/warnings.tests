@@ -127,3 +127,75 @@ test "a removal warns too, if too few of the voters that stay have the writes" w
 
   expect_run(source, 0, output)
 }
+
+test "a voter that confirmed the writes and then died still counts, so there is no warning"
+    with scenarios {
+  source = """
+    voters a b c
+    spares d
+    write 5000
+    wait
+    crash c
+    add d
+    wait 10
+    write 5
+    """
+
+  output = """
+        0  > write 5000
+        0  > wait
+      100  a has committed its whole log, up to entry 5000
+      101  > crash c
+      101  > add d
+      101  > wait 10
+      103  step 1 (add d) proceeds: configuration (term 1, version 2) with voters a b c d
+      105  step 1 (add d) is finished
+      111  > write 5
+      205  a has committed its whole log, up to entry 5005
+
+    At the end:
+      step 1 (add d) is finished
+      a is the primary, in configuration (term 1, version 2) with voters a b c d
+
+    """
+
+  expect_run(source, 0, output)
+}
+
+test "removing a dead voter before adding the spare keeps the commits going" with scenarios {
+  source = """
+    voters a b c
+    spares d
+    crash c
+    write 5000
+    wait
+    remove c
+    add d
+    wait 10
+    write 5
+    """
+
+  output = """
+        0  > crash c
+        0  > write 5000
+        0  > wait
+      100  a has committed its whole log, up to entry 5000
+      101  > remove c
+      101  > add d
+      101  > wait 10
+      103  step 1 (remove c) proceeds: configuration (term 1, version 2) with voters a b
+      105  step 1 (remove c) is finished
+      107  step 2 (add d) proceeds: configuration (term 1, version 3) with voters a b d
+      109  step 2 (add d) is finished
+      111  > write 5
+      113  a has committed its whole log, up to entry 5005
+
+    At the end:
+      step 1 (remove c) is finished
+      step 2 (add d) is finished
+      a is the primary, in configuration (term 1, version 3) with voters a b d
+
+    """
+
+  expect_run(source, 0, output)
+}
