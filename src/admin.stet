@@ -3,24 +3,31 @@ import ./cluster { Cluster }
 import ./config { Change, Name, Term }
 import ./group { Group }
 import ./network { Ticks }
-import ./node { Blocker, Node, Refusal, Shortfall, max_handover_lag }
-import ./transcript { describe_stamp }
+import ./node { Blocker, Node, Refusal }
+import ./transcript {
+  describe_commit_wait, describe_late_cancel, describe_step, describe_step_as,
+  describe_still_in_time, describe_undoing, step_title,
+}
 
 // Every step waits this long for a round trip, so a shorter wait isn't reported.
 const normal_wait = 2
 
-const no_primary = "there is no primary"
+// What an open step is waiting for.
+pub type Wait = no_primary | blockers(List<Blocker>) | last_entries
+
+// Why a step is refused.
+pub type Ground = by_primary(Refusal) | replacement_not_added | successor_is_down | out_of_time
 
 pub type State =
   | queued
-  | blocked(reason: Text)
-  | spreading(reason: Text)  // It has begun, but a failover could still undo it.
+  | blocked(Wait)
+  | spreading(Wait)  // It has begun, but a failover could still undo it.
   | finished
-  | refused(reason: Text)
+  | refused(Ground)
   | cancelled
 
 fn State.without_primary(self) -> State {
-  if self is :spreading(_) { :spreading(no_primary) } else { :blocked(no_primary) }
+  if self is :spreading(_) { :spreading(:no_primary) } else { :blocked(:no_primary) }
 }
 
 pub type Goal = change(Change) | hand_over(successor: Name, limit: Ticks)
@@ -130,8 +137,8 @@ pub fn Admin.cancel(edit self, at: Size, edit cluster: Cluster) {
     and next.needs_previous
     and next.can_be_cancelled(cluster.group)
   if not @steps[at].can_be_cancelled(cluster.group) {
-    cluster.say("{@title(at)} can't be cancelled: it is too late")
-    if can_cancel_removal { cluster.say("{@title(at + 1)} can still be cancelled") }
+    cluster.say(describe_late_cancel(self, at))
+    if can_cancel_removal { cluster.say(describe_still_in_time(self, at + 1)) }
     return
   }
 
@@ -146,7 +153,7 @@ fn Admin.call_off(edit self, at: Size, edit cluster: Cluster) {
 
   @steps[at].state = :cancelled
   if at == @current { @current = next_turn(@steps, at) }
-  cluster.say(@describe(at))
+  cluster.say(describe_step(self, at))
 }
 
 // The step whose turn comes once this one has ended.
@@ -199,7 +206,7 @@ fn Admin.try_current(edit self, edit cluster: Cluster) -> State {
 
   step = copy @steps[@current]
   if step.needs_previous and @steps[@current - 1].state is :refused(_) {
-    return :refused("its replacement wasn't added")
+    return :refused(:replacement_not_added)
   }
 
   if cluster.primary() is none { return step.state.without_primary() }
@@ -220,9 +227,9 @@ fn Admin.try_change(edit self, change: Change, edit cluster: Cluster) -> State {
   }
 
   if @steps[@current].state is :spreading(_) { @undo(edit cluster) }
-  match cluster.request_step(change, @title(@current)) {
-    :blocked(blockers) => :blocked(describe_blockers(blockers))
-    :refused(refusal) => :refused(describe_refusal(refusal))
+  match cluster.request_step(change, step_title(self, @current)) {
+    :blocked(blockers) => :blocked(:blockers(blockers))
+    :refused(refusal) => :refused(:by_primary(refusal))
     :began => {
       @begin(cluster.now)
       warn_if_commits_must_wait(edit cluster)
@@ -233,9 +240,7 @@ fn Admin.try_change(edit self, change: Change, edit cluster: Cluster) -> State {
 
 fn warn_if_commits_must_wait(edit cluster: Cluster) {
   blocker = primary_of(cluster).commit_blocker() catch _ { panic("only a primary is asked") }
-  if blocker is some(found) {
-    cluster.say("new commits must wait: {describe_blocker(found)}")
-  }
+  if blocker is some(found) { cluster.say(describe_commit_wait(found)) }
 }
 
 fn Admin.try_handover(edit self, successor: Name, limit: Ticks, edit cluster: Cluster) -> State {
@@ -253,9 +258,9 @@ fn Admin.try_handover(edit self, successor: Name, limit: Ticks, edit cluster: Cl
     @undo(edit cluster)
   }
 
-  match cluster.request_handover(successor, @title(@current)) {
-    :blocked(blockers) => :blocked(describe_blockers(blockers))
-    :refused(refusal) => :refused(describe_refusal(refusal))
+  match cluster.request_handover(successor, step_title(self, @current)) {
+    :blocked(blockers) => :blocked(:blockers(blockers))
+    :refused(refusal) => :refused(:by_primary(refusal))
     :began => {
       @begin(cluster.now)
       @limit_at = cluster.now + limit
@@ -269,18 +274,18 @@ fn Admin.continue_handover(edit self, successor: Name, edit cluster: Cluster) ->
   proved require @current < @steps.size and @steps[@current].has_begun
 
   limit_at = @limit_at else panic("the limit runs until the primary is out of office")
-  reason = match cluster.try_to_hand_over(successor) {
+  ground: Ground = match cluster.try_to_hand_over(successor) {
     :stepped_down => {
       @steps[@current].stood_for = cluster.group.nodes[successor].term
-      return :spreading(no_primary)
+      return :spreading(:no_primary)
     }
-    :unconfirmed if cluster.now < limit_at => return :spreading("the last entries aren't confirmed")
-    :unconfirmed => "the last entries weren't confirmed in time"
-    :successor_is_down => "it is down"
+    :unconfirmed if cluster.now < limit_at => return :spreading(:last_entries)
+    :unconfirmed => :out_of_time
+    :successor_is_down => :successor_is_down
   }
 
   cluster.release_writes()
-  :refused(reason)
+  :refused(ground)
 }
 
 fn Admin.begin(edit self, now: Int) {
@@ -289,18 +294,17 @@ fn Admin.begin(edit self, now: Int) {
 }
 
 fn Admin.undo(edit self, edit cluster: Cluster) {
-  winner = primary_of(cluster).name
-  cluster.say("{@title(@current)} is undone by {winner}'s election, and will be tried again")
+  cluster.say(describe_undoing(self, @current, primary_of(cluster).name))
   @start_waiting(cluster.now)
 }
 
 fn spreading_or_finished(primary: Node) -> State {
   blocker = primary.config_blocker() catch _ { panic("only a primary is asked") }
-  if blocker is some(found) { :spreading(describe_blocker(found)) } else { :finished }
+  if blocker is some(found) { :spreading(:blockers([found])) } else { :finished }
 }
 
 fn Admin.report(edit self, at: Size, edit cluster: Cluster) {
-  line = @describe(at)
+  line = describe_step(self, at)
   if line == @last_report { return }
   cluster.say(line)
   @last_report = line
@@ -309,7 +313,9 @@ fn Admin.report(edit self, at: Size, edit cluster: Cluster) {
 // Shows the steps that are still open, without taking any of them further.
 pub fn Admin.show_status(self, edit cluster: Cluster) {
   for at in @current..@steps.size {
-    if @steps[at].state is not :cancelled { cluster.say(@describe_as(at, @state_now(at, cluster))) }
+    if @steps[at].state is not :cancelled {
+      cluster.say(describe_step_as(self, at, @state_now(at, cluster)))
+    }
   }
 }
 
@@ -322,62 +328,5 @@ fn Admin.state_now(self, at: Size, cluster: Cluster) -> State {
   if primary.term != @asked_term { return :queued }
   (:blocked(_), :hand_over(successor, _)) = (state, @steps[at].goal) else return state
   blockers = primary.handover_blockers(successor) catch _ { panic("only a primary is asked") }
-  :blocked(describe_blockers(blockers))
-}
-
-pub fn Admin.describe(self, at: Size) -> Text { @describe_as(at, @steps[at].state) }
-
-fn Admin.describe_as(self, at: Size, state: State) -> Text {
-  words = match state {
-    :queued => if at == @current { "is next" } else { "is queued behind step {@current + 1}" }
-    :blocked(reason) => "is blocked: {reason}"
-    :spreading(reason) => "has begun but isn't finished: {reason}"
-    :finished => "is finished"
-    :refused(reason) => "is refused: {reason}"
-    :cancelled => "is cancelled"
-  }
-
-  "{@title(at)} {words}"
-}
-
-fn Admin.title(self, at: Size) -> Text {
-  match @steps[at].goal {
-    :change(:add(name) | :add_replacement(name, _)) => "step {at + 1} (add {name})"
-    :change(:remove(name)) => "step {at + 1} (remove {name})"
-    :hand_over(name, _) => "step {at + 1} (hand over to {name})"
-  }
-}
-
-table describe_refusal(refusal: Refusal) -> Text {
-  :already_a_voter            => "it is already a voter"
-  :not_a_voter                => "it isn't a voter"
-  :is_the_primary             => "it is the primary, so hand over first"
-  :replaces_a_non_voter(name) => "it would replace {name}, which isn't a voter"
-  :replaces_the_primary(name) => "it would replace {name}, which is the primary, so hand over first"
-  :already_the_primary        => "it is already the primary"
-}
-
-fn describe_blockers(blockers: [Blocker]) -> Text { blockers.map(describe_blocker).join("; ") }
-
-fn describe_blocker(blocker: Blocker) -> Text {
-  match blocker {
-    :config_not_held(stamp, shortfall) =>
-      "configuration {describe_stamp(stamp)} is {describe_shortfall(shortfall)}"
-    :writes_not_held(up_to, shortfall) =>
-      "committed writes up to entry {up_to} are {describe_shortfall(shortfall)}"
-    :opening_entry_not_held(index, shortfall) => "inherited writes, which may be committed, and the new term's entry {index} are {describe_shortfall(shortfall)}"
-    :new_voters_not_heard(voters, shortfall) =>
-      "the new voters would be {voters.join(" ")}, with answers from {describe_holders(shortfall)}"
-    :successor_not_heard(name) => "{name} hasn't answered"
-    :successor_behind(name) => "{name} has more than {max_handover_lag} entries to confirm"
-    :backlog_not_held(_, shortfall) =>
-      "all but the last {max_handover_lag} entries are {describe_shortfall(shortfall)}"
-  }
-}
-
-// Other voters may hold it too, if their answers haven't reached the primary.
-fn describe_shortfall(shortfall: Shortfall) -> Text { "confirmed by {describe_holders(shortfall)}" }
-
-fn describe_holders(shortfall: Shortfall) -> Text {
-  "only {shortfall.holders.join(" ")} ({shortfall.needed} voters needed)"
+  :blocked(:blockers(blockers))
 }

@@ -6,6 +6,7 @@ import ./config { Name, Term }
 import ./node { Node }
 import ./script
 import ./simulation { Simulation }
+import ./transcript { step_title }
 import ./watch { Answers, Watch, holds, stamp_of }
 
 const everyone = "abcde"
@@ -675,7 +676,7 @@ fn Audit.cancel(edit self, step: Int) {
   @check()
 }
 
-fn Audit.title(self, step: Int) -> Text { "{@simulation.admin.describe(Size(step)).cut(')').0})" }
+fn Audit.title(self, step: Int) -> Text { step_title(@simulation.admin, Size(step)) }
 
 fn Audit.has_printed(self, step: Int, events: [Str]) -> Bool {
   events.any(event => @times_printed(step, event) > 0)

@@ -4,7 +4,7 @@ import ./cluster { Cluster }
 import ./config { Name }
 import ./network { Ticks }
 import ./script { Command, Script }
-import ./transcript { describe_config, describe_log }
+import ./transcript { describe_config, describe_log, describe_step }
 
 pub data Simulation { cluster: Cluster, admin: Admin }
 
@@ -30,7 +30,7 @@ pub fn run(script: Script) -> Simulation {
 // uncommitted or held.
 pub fn Simulation.report(self) -> Text {
   var report = "{@cluster.transcript.text}\nAt the end:\n"
-  for at in 0..@admin.steps.size { report.add("  {@admin.describe(at)}\n") }
+  for at in 0..@admin.steps.size { report.add("  {describe_step(@admin, at)}\n") }
   report.add(match @cluster.primary() {
     some(node) => "  {node.name} is the primary, in configuration {describe_config(node.config)}\n"
     none => "  there is no primary\n"

@@ -7,7 +7,7 @@ import ./network { Fault }
 const everyone = "abcde"
 
 fn Simulation.states(self) -> List<Text> {
-  List.filled_by(@admin.steps.size, at => @admin.describe(at))
+  List.filled_by(@admin.steps.size, at => describe_step(@admin, at))
 }
 
 test "a slow voter is replaced long before the backlog clears" {

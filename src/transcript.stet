@@ -1,6 +1,7 @@
-// What a run prints, and the words that it uses for the nodes' reports.
+// What a run prints, and the words that it uses for the nodes, the steps and their reasons.
+import ./admin { Admin, Ground, State, Wait }
 import ./config { Config, Name, Stamp }
-import ./node { Event, Node }
+import ./node { Blocker, Event, Node, Refusal, Shortfall, max_handover_lag }
 
 pub type Transcript { pub readonly text: Text = "" }
 
@@ -10,7 +11,9 @@ pub fn Transcript.add(edit self, tick: Int, line: Str) {
   @text.add("{"{tick}".pad_start(5)}  {line}\n")
 }
 
-pub fn describe_stamp(stamp: Stamp) -> Text { "(term {stamp.term}, version {stamp.version})" }
+// Nodes
+
+fn describe_stamp(stamp: Stamp) -> Text { "(term {stamp.term}, version {stamp.version})" }
 
 pub fn describe_config(config: Config) -> Text {
   "{describe_stamp(config.stamp)} with voters {config.voters.join(" ")}"
@@ -50,4 +53,97 @@ pub fn describe_log(node: Node) -> Text {
   } else {
     "{log} (none committed in this term)"
   }
+}
+
+// Steps
+
+pub fn step_title(admin: Admin, at: Size) -> Text {
+  match admin.steps[at].goal {
+    :change(:add(name) | :add_replacement(name, _)) => "step {at + 1} (add {name})"
+    :change(:remove(name)) => "step {at + 1} (remove {name})"
+    :hand_over(name, _) => "step {at + 1} (hand over to {name})"
+  }
+}
+
+pub fn describe_step(admin: Admin, at: Size) -> Text {
+  describe_step_as(admin, at, admin.steps[at].state)
+}
+
+pub fn describe_step_as(admin: Admin, at: Size, state: State) -> Text {
+  words = match state {
+    :queued if at == admin.current => "is next"
+    :queued => "is queued behind step {admin.current + 1}"
+    :blocked(wait) => "is blocked: {describe_wait(wait)}"
+    :spreading(wait) => "has begun but isn't finished: {describe_wait(wait)}"
+    :finished => "is finished"
+    :refused(ground) => "is refused: {describe_ground(ground)}"
+    :cancelled => "is cancelled"
+  }
+
+  "{step_title(admin, at)} {words}"
+}
+
+pub fn describe_undoing(admin: Admin, at: Size, winner: Name) -> Text {
+  "{step_title(admin, at)} is undone by {winner}'s election, and will be tried again"
+}
+
+pub fn describe_late_cancel(admin: Admin, at: Size) -> Text {
+  "{step_title(admin, at)} can't be cancelled: it is too late"
+}
+
+pub fn describe_still_in_time(admin: Admin, at: Size) -> Text {
+  "{step_title(admin, at)} can still be cancelled"
+}
+
+pub fn describe_commit_wait(blocker: Blocker) -> Text {
+  "new commits must wait: {describe_blocker(blocker)}"
+}
+
+// Reasons
+
+table describe_ground(ground: Ground) -> Text {
+  :by_primary(refusal)   => describe_refusal(refusal)
+  :replacement_not_added => "its replacement wasn't added"
+  :successor_is_down     => "it is down"
+  :out_of_time           => "the last entries weren't confirmed in time"
+}
+
+table describe_refusal(refusal: Refusal) -> Text {
+  :already_a_voter            => "it is already a voter"
+  :not_a_voter                => "it isn't a voter"
+  :is_the_primary             => "it is the primary, so hand over first"
+  :replaces_a_non_voter(name) => "it would replace {name}, which isn't a voter"
+  :replaces_the_primary(name) => "it would replace {name}, which is the primary, so hand over first"
+  :already_the_primary        => "it is already the primary"
+}
+
+fn describe_wait(wait: Wait) -> Text {
+  match wait {
+    :no_primary => "there is no primary"
+    :blockers(blockers) => blockers.map(describe_blocker).join("; ")
+    :last_entries => "the last entries aren't confirmed"
+  }
+}
+
+fn describe_blocker(blocker: Blocker) -> Text {
+  match blocker {
+    :config_not_held(stamp, shortfall) =>
+      "configuration {describe_stamp(stamp)} is {describe_shortfall(shortfall)}"
+    :writes_not_held(up_to, shortfall) =>
+      "committed writes up to entry {up_to} are {describe_shortfall(shortfall)}"
+    :opening_entry_not_held(index, shortfall) => "inherited writes, which may be committed, and the new term's entry {index} are {describe_shortfall(shortfall)}"
+    :new_voters_not_heard(voters, shortfall) =>
+      "the new voters would be {voters.join(" ")}, with answers from {describe_holders(shortfall)}"
+    :successor_not_heard(name) => "{name} hasn't answered"
+    :successor_behind(name) => "{name} has more than {max_handover_lag} entries to confirm"
+    :backlog_not_held(_, shortfall) =>
+      "all but the last {max_handover_lag} entries are {describe_shortfall(shortfall)}"
+  }
+}
+
+// Other voters may hold it too, if their answers haven't reached the primary.
+fn describe_shortfall(shortfall: Shortfall) -> Text { "confirmed by {describe_holders(shortfall)}" }
+
+fn describe_holders(shortfall: Shortfall) -> Text {
+  "only {shortfall.holders.join(" ")} ({shortfall.needed} voters needed)"
 }
