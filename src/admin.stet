@@ -1,9 +1,9 @@
 // The administrator, who takes steps one at a time and sees each one through any failover.
 import ./cluster { Cluster }
 import ./config { Change, Name, Term }
-import ./group { Group }
 import ./network { Ticks }
-import ./node { Blocker, Node, Refusal }
+import ./node { Node }
+import ./plan { Ground, Plan, State, Step }
 import ./transcript {
   describe_commit_wait, describe_late_cancel, describe_step, describe_step_as,
   describe_still_in_time, describe_undoing, step_title,
@@ -12,104 +12,36 @@ import ./transcript {
 // Every step waits this long for a round trip, so a shorter wait isn't reported.
 const normal_wait = 2
 
-// What an open step is waiting for.
-pub type Wait = no_primary | blockers(List<Blocker>) | last_entries
-
-// Why a step is refused.
-pub type Ground = by_primary(Refusal) | replacement_not_added | successor_is_down | out_of_time
-
-pub type State =
-  | queued
-  | blocked(Wait)
-  | spreading(Wait)  // It has begun, but a failover could still undo it.
-  | finished
-  | refused(Ground)
-  | cancelled
-
-fn State.without_primary(self) -> State {
-  if self is :spreading(_) { :spreading(:no_primary) } else { :blocked(:no_primary) }
-}
-
-pub type Goal = change(Change) | hand_over(successor: Name, limit: Ticks)
-
-pub data Step {
-  goal: Goal,
-  needs_previous: Bool,  // Whether it's the second half of a replacement.
-  state: State = :queued,
-  has_begun: Bool = false,  // This stays true if a failover undoes the step.
-  stood_for: Term? = none,  // The term of the latest election that a handover has started.
-}
-
-spec fn Step.is_open(self) -> Bool { @state is not :finished | :refused(_) | :cancelled }
-
-// An undone step may still take effect. Any later election can bring a change of voters back, but a
-// handover only comes back through the election that it started.
-fn Step.can_be_cancelled(self, group: Group) -> Bool {
-  if @state is not :queued | :blocked(_) { return false }
-  :hand_over(successor, _) = @goal else return not @has_begun
-  term = @stood_for else return true
-  group.election_is_over(successor, term)
-}
-
 pub type Admin {
-  pub readonly steps: List<Step> = [],
-  pub readonly current: Size = 0,  // The first step that's still open.
-  report_at: Int = 0,              // When the current step's wait will have become worth reporting.
+  pub readonly plan: Plan = Plan(),
+  report_at: Int = 0,  // When the current step's wait will have become worth reporting.
   last_report: Text = "",
   asked_term: Term? = none,  // The term of the primary that the current step's state came from.
   limit_at: Int? = none,     // When a handover runs out of time, while its primary is in office.
 }
-  // It's the turn of the first step that's open, and no later one has been tried.
-  claim @current <= @steps.size
-  claim every at, step in @steps {
-    if at < @current {
-      not step.is_open()
-    } else if at == @current {
-      step.is_open()
-    } else {
-      not step.has_begun and step.state is :queued | :cancelled
-    }
-  }
-  claim every step in @steps { step.state is not :spreading(_) or step.has_begun }
-  claim every step in @steps { step.stood_for is none or step.has_begun }
-  // A cancelled change of voters has never begun.
-  claim every step in @steps {
-    if step.state is :cancelled and step.goal is :change(_) { not step.has_begun }
-  }
-  // The steps keep their order and their numbers, and one that has ended stays as it is.
-  claim every method {
-    @steps.size >= (old @steps).size and every at, was in old @steps {
-      @steps[at].goal == was.goal
-        and (@steps[at].has_begun or not was.has_begun)
-        and (was.is_open() or @steps[at] == was)
-    }
-  }
+  claim every method { @plan.follows(old @plan) }
 
 pub fn Admin.new() -> Admin { Admin {} }
 
-pub fn Admin.queue(edit self, change: Change) {
-  @steps.push(Step { goal: :change(change), needs_previous: false })
-}
+pub fn Admin.queue(edit self, change: Change) { @plan.queue(:change(change)) }
 
 pub fn Admin.queue_handover(edit self, successor: Name, limit: Ticks) {
-  @steps.push(Step { goal: :hand_over(successor, limit), needs_previous: false })
+  @plan.queue(:hand_over(successor, limit))
 }
 
-// Adds first, so that there are never fewer voters than there were.
 pub fn Admin.queue_replacement(edit self, leaving: Name, joining: Name) {
-  @queue(:add_replacement(joining, leaving))
-  @steps.push(Step { goal: :change(:remove(leaving)), needs_previous: true })
+  @plan.queue_replacement(leaving, joining)
 }
 
 // Calls a step off, unless it's too late. The adding step of a replacement takes its removal along.
 pub fn Admin.cancel(edit self, at: Size, edit cluster: Cluster) {
-  require at < @steps.size
+  require at < @plan.steps.size
 
   // It cancels an open step that has never begun, or an undone handover with no election that could
   // still take over. Any removal that needs the step goes with it, and it changes no other.
-  claim @steps.size == (old @steps).size
-  claim every other, was in old @steps {
-    spec step = (old @steps)[at]
+  claim @plan.steps.size == (old @plan.steps).size
+  claim every other, was in old @plan.steps {
+    spec step = (old @plan.steps)[at]
     spec is_in_time = step.is_open()
       and (not step.has_begun
         or step.state is not :spreading(_)
@@ -119,77 +51,59 @@ pub fn Admin.cancel(edit self, at: Size, edit cluster: Cluster) {
           })
 
     if is_in_time and (other == at or other == at + 1 and was.needs_previous) {
-      @steps[other] == Step { ..was, state: :cancelled }
+      @plan.steps[other] == Step { ..was, state: :cancelled }
     } else {
-      @steps[other] == was
+      @plan.steps[other] == was
     }
   }
 
   // If the step stays, so does all else but the transcript.
-  claim if @steps[at] == (old @steps)[at] {
+  claim if @plan.steps[at] == (old @plan.steps)[at] {
     identical(self, old self)
       and identical(cluster.group, (old cluster).group)
       and identical(cluster.network, (old cluster).network)
       and cluster.now == (old cluster).now
   }
 
-  can_cancel_removal = @steps.get(at + 1) is some(next)
+  can_cancel_removal = @plan.steps.get(at + 1) is some(next)
     and next.needs_previous
     and next.can_be_cancelled(cluster.group)
-  if not @steps[at].can_be_cancelled(cluster.group) {
-    cluster.say(describe_late_cancel(self, at))
-    if can_cancel_removal { cluster.say(describe_still_in_time(self, at + 1)) }
+  if not @plan.steps[at].can_be_cancelled(cluster.group) {
+    cluster.say(describe_late_cancel(@plan, at))
+    if can_cancel_removal { cluster.say(describe_still_in_time(@plan, at + 1)) }
     return
   }
 
-  if at == @current { cluster.withdraw_request() }
-  @call_off(at, edit cluster)
-  if can_cancel_removal { @call_off(at + 1, edit cluster) }
-}
-
-fn Admin.call_off(edit self, at: Size, edit cluster: Cluster) {
-  proved require at < @steps.size and @steps[at].state is :queued | :blocked(_)
-  proved require @steps[at].goal is :hand_over(_, _) or not @steps[at].has_begun
-
-  @steps[at].state = :cancelled
-  if at == @current { @current = next_turn(@steps, at) }
-  cluster.say(describe_step(self, at))
-}
-
-// The step whose turn comes once this one has ended.
-fn next_turn(steps: [Step], ended: Size) -> Size {
-  proved require ended < steps.size
-  claim ended < result <= steps.size
-  claim every at in ended + 1..result { steps[at].state is :cancelled }
-  claim result == steps.size or steps[result].state is not :cancelled
-
-  var at = ended + 1
-  while at < steps.size and steps[at].state is :cancelled { at += 1 }
-  at
+  if at == @plan.current { cluster.withdraw_request() }
+  @plan.call_off(at)
+  cluster.say(describe_step(@plan, at))
+  if can_cancel_removal {
+    @plan.call_off(at + 1)
+    cluster.say(describe_step(@plan, at + 1))
+  }
 }
 
 // Takes the steps as far as they can go at this tick.
 pub fn Admin.act(edit self, edit cluster: Cluster) {
-  while @current < @steps.size {
-    if @steps[@current].state is :queued { @start_waiting(cluster.now) }
-    at = @current
+  while @plan.current < @plan.steps.size {
+    if @plan.steps[@plan.current].state is :queued { @start_waiting(cluster.now) }
+    at = @plan.current
     state = @try_current(edit cluster)
-    @steps[at].state = state
     @asked_term = cluster.primary()?.term
     if state is not :spreading(_) or @asked_term is none { @limit_at = none }
-    if state is :blocked(_) | :spreading(_) {
+    @plan.set_state(state)
+    if @plan.current == at {
       if cluster.now >= @report_at { @report(at, edit cluster) }
       return
     }
 
-    @current = next_turn(@steps, at)
     @report(at, edit cluster)
   }
 }
 
 // The tick at which to act again even if no message arrives.
 pub fn Admin.next_action(self, now: Int) -> Int? {
-  if @current == @steps.size { return none }
+  if @plan.current == @plan.steps.size { return none }
   if @report_at > now { min(@report_at, @limit_at else @report_at) } else { @limit_at }
 }
 
@@ -199,13 +113,16 @@ fn Admin.start_waiting(edit self, now: Int) {
 }
 
 fn Admin.try_current(edit self, edit cluster: Cluster) -> State {
-  // It only tries the step whose turn it is, and never cancels one.
-  claim @current == old @current and @steps.size == (old @steps).size
-  claim every at, was in old @steps { at == @current or @steps[at] == was }
-  claim result is not :cancelled and (result is not :spreading(_) or @steps[@current].has_begun)
+  proved require @plan.current < @plan.steps.size
 
-  step = copy @steps[@current]
-  if step.needs_previous and @steps[@current - 1].state is :refused(_) {
+  // It only tries the step whose turn it is, and never cancels one.
+  claim @plan.current == old @plan.current and @plan.steps.size == (old @plan.steps).size
+  claim every at, was in old @plan.steps { at == @plan.current or @plan.steps[at] == was }
+  claim result is not :cancelled
+    and (result is not :spreading(_) or @plan.steps[@plan.current].has_begun)
+
+  step = copy @plan.steps[@plan.current]
+  if step.needs_previous and @plan.steps[@plan.current - 1].state is :refused(_) {
     return :refused(:replacement_not_added)
   }
 
@@ -221,13 +138,15 @@ fn primary_of(cluster: Cluster) -> read Node {
 }
 
 fn Admin.try_change(edit self, change: Change, edit cluster: Cluster) -> State {
+  proved require @plan.current < @plan.steps.size
+
   // An undone step can come back, if a later election goes to a node that has it.
-  if @steps[@current].has_begun and primary_of(cluster).config.reflects(change) {
+  if @plan.steps[@plan.current].has_begun and primary_of(cluster).config.reflects(change) {
     return spreading_or_finished(primary_of(cluster))
   }
 
-  if @steps[@current].state is :spreading(_) { @undo(edit cluster) }
-  match cluster.request_step(change, step_title(self, @current)) {
+  if @plan.steps[@plan.current].state is :spreading(_) { @undo(edit cluster) }
+  match cluster.request_step(change, step_title(@plan, @plan.current)) {
     :blocked(blockers) => :blocked(:blockers(blockers))
     :refused(refusal) => :refused(:by_primary(refusal))
     :began => {
@@ -244,12 +163,14 @@ fn warn_if_commits_must_wait(edit cluster: Cluster) {
 }
 
 fn Admin.try_handover(edit self, successor: Name, limit: Ticks, edit cluster: Cluster) -> State {
-  if @steps[@current].has_begun and primary_of(cluster).name == successor {
+  proved require @plan.current < @plan.steps.size
+
+  if @plan.steps[@plan.current].has_begun and primary_of(cluster).name == successor {
     cluster.release_writes()
     return :finished
   }
 
-  if @steps[@current].state is :spreading(_) {
+  if @plan.steps[@plan.current].state is :spreading(_) {
     if primary_of(cluster).term == @asked_term {
       return @continue_handover(successor, edit cluster)
     }
@@ -258,7 +179,7 @@ fn Admin.try_handover(edit self, successor: Name, limit: Ticks, edit cluster: Cl
     @undo(edit cluster)
   }
 
-  match cluster.request_handover(successor, step_title(self, @current)) {
+  match cluster.request_handover(successor, step_title(@plan, @plan.current)) {
     :blocked(blockers) => :blocked(:blockers(blockers))
     :refused(refusal) => :refused(:by_primary(refusal))
     :began => {
@@ -271,12 +192,12 @@ fn Admin.try_handover(edit self, successor: Name, limit: Ticks, edit cluster: Cl
 
 // A handover is only refused before its successor stands, since an election can't be called off.
 fn Admin.continue_handover(edit self, successor: Name, edit cluster: Cluster) -> State {
-  proved require @current < @steps.size and @steps[@current].has_begun
+  proved require @plan.current < @plan.steps.size and @plan.steps[@plan.current].has_begun
 
   limit_at = @limit_at else panic("the limit runs until the primary is out of office")
   ground: Ground = match cluster.try_to_hand_over(successor) {
     :stepped_down => {
-      @steps[@current].stood_for = cluster.group.nodes[successor].term
+      @plan.note_election(cluster.group.nodes[successor].term)
       return :spreading(:no_primary)
     }
     :unconfirmed if cluster.now < limit_at => return :spreading(:last_entries)
@@ -289,12 +210,14 @@ fn Admin.continue_handover(edit self, successor: Name, edit cluster: Cluster) ->
 }
 
 fn Admin.begin(edit self, now: Int) {
-  @steps[@current].has_begun = true
+  proved require @plan.current < @plan.steps.size
+
+  @plan.note_beginning()
   @start_waiting(now)
 }
 
 fn Admin.undo(edit self, edit cluster: Cluster) {
-  cluster.say(describe_undoing(self, @current, primary_of(cluster).name))
+  cluster.say(describe_undoing(@plan, @plan.current, primary_of(cluster).name))
   @start_waiting(cluster.now)
 }
 
@@ -304,7 +227,7 @@ fn spreading_or_finished(primary: Node) -> State {
 }
 
 fn Admin.report(edit self, at: Size, edit cluster: Cluster) {
-  line = describe_step(self, at)
+  line = describe_step(@plan, at)
   if line == @last_report { return }
   cluster.say(line)
   @last_report = line
@@ -312,9 +235,9 @@ fn Admin.report(edit self, at: Size, edit cluster: Cluster) {
 
 // Shows the steps that are still open, without taking any of them further.
 pub fn Admin.show_status(self, edit cluster: Cluster) {
-  for at in @current..@steps.size {
-    if @steps[at].state is not :cancelled {
-      cluster.say(describe_step_as(self, at, @state_now(at, cluster)))
+  for at in @plan.current..@plan.steps.size {
+    if @plan.steps[at].state is not :cancelled {
+      cluster.say(describe_step_as(@plan, at, @state_now(at, cluster)))
     }
   }
 }
@@ -322,11 +245,11 @@ pub fn Admin.show_status(self, edit cluster: Cluster) {
 // A crash, an election or a write may have come since the last tick, and then the reason for a wait
 // is stale.
 fn Admin.state_now(self, at: Size, cluster: Cluster) -> State {
-  state = @steps[at].state
+  state = @plan.steps[at].state
   if state is :queued { return state }
   primary = cluster.primary() else return state.without_primary()
   if primary.term != @asked_term { return :queued }
-  (:blocked(_), :hand_over(successor, _)) = (state, @steps[at].goal) else return state
+  (:blocked(_), :hand_over(successor, _)) = (state, @plan.steps[at].goal) else return state
   blockers = primary.handover_blockers(successor) catch _ { panic("only a primary is asked") }
   :blocked(:blockers(blockers))
 }

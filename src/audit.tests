@@ -124,9 +124,9 @@ fn Audit.wait(edit self, ticks: u32?) {
 
 // Lets the administrator act. A handover has to do just what the model of it does.
 fn Audit.act(edit self) {
-  step = @simulation.admin.current
+  step = @simulation.admin.plan.current
   some(:hand_over(successor, limit)) =
-    @simulation.admin.steps.get(step)?.goal else return @simulation.wait(0)
+    @simulation.admin.plan.steps.get(step)?.goal else return @simulation.wait(0)
 
   expected = @model_handover(step, successor, limit)
   @simulation.wait(0)
@@ -191,7 +191,7 @@ fn Audit.end_hold(edit self, primary: Node, last_line: Text) -> List<Text> {
 
 // The reasons that only a handover gives.
 fn Audit.handover_reasons(self, step: Int, primary: Node) -> List<Text> {
-  :hand_over(successor, _) = @simulation.admin.steps[step].goal else return []
+  :hand_over(successor, _) = @simulation.admin.plan.steps[step].goal else return []
   if @refusal(step, primary) is not none { return [] }
 
   var reasons = List<Text>()
@@ -239,11 +239,11 @@ fn Audit.check_handovers(self) {
   for candidacy in @candidacies {
     node = @simulation.cluster.group.nodes[candidacy.name]
     expect node.term >= candidacy.term
-    if @simulation.admin.steps[candidacy.step].state is :refused(_) {
+    if @simulation.admin.plan.steps[candidacy.step].state is :refused(_) {
       expect node.term > candidacy.term or node.role is :follower
     }
 
-    if @simulation.admin.steps[candidacy.step].state is :cancelled
+    if @simulation.admin.plan.steps[candidacy.step].state is :cancelled
         and @simulation.cluster.primary() is some(primary) {
       expect (primary.name, primary.term) != (candidacy.name, candidacy.term)
     }
@@ -253,8 +253,11 @@ fn Audit.check_handovers(self) {
 fn Audit.note_request(edit self) {
   admin = @simulation.admin
   primary = @simulation.cluster.primary() else return
-  if admin.current == admin.steps.size { return }
-  _ = @answers.get_or_insert((admin.current, primary.term), Answers(@nodes_before[primary.name]))
+  if admin.plan.current == admin.plan.steps.size { return }
+  _ = @answers.get_or_insert(
+    (admin.plan.current, primary.term),
+    Answers(@nodes_before[primary.name]),
+  )
 }
 
 fn Audit.overhear(edit self, tick: Int) {
@@ -369,7 +372,7 @@ fn step_in(line: Str) -> Int {
 // Why this primary has to refuse a step, if it does.
 fn Audit.refusal(self, step: Int, primary: Node) -> Text? {
   voters = primary.config.voters
-  match @simulation.admin.steps[step].goal {
+  match @simulation.admin.plan.steps[step].goal {
     :change(:add(name) | :add_replacement(name, _)) if voters.has(name) => "it is already a voter"
     :change(:add(_)) => none
     :change(:add_replacement(_, name)) =>
@@ -386,7 +389,7 @@ fn why_not_removable(name: Name, primary: Node) -> Text? {
 }
 
 fn Audit.check_refused(self, step: Int, reason: Str) {
-  steps = @simulation.admin.steps
+  steps = @simulation.admin.plan.steps
   if steps[step].needs_previous and steps[step - 1].state is :refused(_) {
     expect reason == "its replacement wasn't added"
   } else if not @proceeded.has(step) {  // The model has checked any that had proceeded.
@@ -397,7 +400,7 @@ fn Audit.check_refused(self, step: Int, reason: Str) {
 // The voters that a step would leave, or none if it's a handover or this primary would refuse it.
 fn Audit.new_voters(self, step: Int, primary: Node) -> List<Name>? {
   if @refusal(step, primary) is not none { return none }
-  :change(change) = @simulation.admin.steps[step].goal else return none
+  :change(change) = @simulation.admin.plan.steps[step].goal else return none
   match change {
     :add(name) | :add_replacement(name, _) => copy primary.config.voters + [name]
     :remove(name) => primary.config.voters.filter(voter => voter != name)
@@ -466,7 +469,7 @@ fn Audit.check_reason(self, reason: Str) {
 fn Audit.play_at_random(edit self, edit rng: random.Rng) {
   [name, other] = rng.sample(names(everyone), 2) else panic("there are five names")
   ticks = rng.below(6)
-  is_spreading = @simulation.admin.steps.any(step => step.state is :spreading(_))
+  is_spreading = @simulation.admin.plan.steps.any(step => step.state is :spreading(_))
 
   // Chance alone seldom brings a failover at the worst moment.
   if is_spreading and rng.chance(0.3) and @simulation.cluster.primary() is some(primary) {
@@ -515,7 +518,7 @@ fn Audit.step_past_a_backlog(edit self) {
   name = if primary.name == "a" { "b" } else { "a" }
   change = if primary.config.voters.has(name) { "remove {name}" } else { "add {name}" }
   for line in ["stall a b c d e", "write 500", change, "wait 4"] { @play(line) }
-  expect @simulation.admin.steps.last()?.state == :finished
+  expect @simulation.admin.plan.steps.last()?.state == :finished
 }
 
 test "random scripts keep the rules, and what's printed about their steps is true" {
@@ -559,11 +562,12 @@ test "random scripts keep the rules, and what's printed about their steps is tru
 fn Audit.hand_over_at_random(edit self, edit rng: random.Rng) {
   name = names(everyone)[rng.below(everyone.size)]
   admin = @simulation.admin
-  if admin.current == admin.steps.size {
+  if admin.plan.current == admin.plan.steps.size {
     @play("hand over to {name} within {rng.below(8)}")
     if rng.chance(0.5) { @play("wait 1") }
     @play("write {rng.below(130)}")
-  } else if @hold is not none and admin.steps[admin.current].goal is :hand_over(successor, _) {
+  } else if @hold is not none
+      and admin.plan.steps[admin.plan.current].goal is :hand_over(successor, _) {
     @play("write {rng.below(130)}")
     if rng.chance(0.3) {
       @play("{if rng.chance(0.5) { "crash" } else { "partition" }} {successor}")
@@ -593,7 +597,7 @@ test "random scripts with handovers keep the rules, and each handover does what 
 
     audit.recover()
     expect audit.hold is none
-      and audit.simulation.admin.current == audit.simulation.admin.steps.size
+      and audit.simulation.admin.plan.current == audit.simulation.admin.plan.steps.size
     audit.step_past_a_backlog()
     audit.play("wait")
 
@@ -601,7 +605,7 @@ test "random scripts with handovers keep the rules, and each handover does what 
       == audit.simulation.report()
     transcripts.add(audit.simulation.cluster.transcript.text)
     if audit.candidacies.any(
-      stood => audit.simulation.admin.steps[stood.step].state is :refused(_)
+      stood => audit.simulation.admin.plan.steps[stood.step].state is :refused(_)
     ) {
       transcripts.add("refused after standing")
     }
@@ -628,7 +632,10 @@ test "random scripts with handovers keep the rules, and each handover does what 
 // Goes by what has been printed so far, and by who has been seen to stand and to win.
 fn Audit.is_too_late(self, step: Int) -> Bool {
   if @has_printed(step, ["is finished", "is refused", "is cancelled"]) { return true }
-  if @simulation.admin.steps[step].goal is :change(_) { return @has_printed(step, ["proceeds"]) }
+  if @simulation.admin.plan.steps[step].goal is :change(_) {
+    return @has_printed(step, ["proceeds"])
+  }
+
   @times_printed(step, "proceeds") > @times_printed(step, "is undone") or @is_standing_for(step)
 }
 
@@ -650,7 +657,7 @@ fn term_won(line: Str) -> Int {
 }
 
 fn Audit.cancel(edit self, step: Int) {
-  var expected = List<Text>(), steps = copy @simulation.admin.steps
+  var expected = List<Text>(), steps = copy @simulation.admin.plan.steps
   is_replacement = steps[step].goal is :change(:add_replacement(_, _))
   if @is_too_late(step) {
     expected.push("{@title(step)} can't be cancelled: it is too late")
@@ -672,11 +679,11 @@ fn Audit.cancel(edit self, step: Int) {
   @simulation.perform(:cancel(Size(step)))
   expect @unchecked().lines().map(line => "{line.trim()}")
     == expected.map(line => "{@simulation.cluster.now}  {line}")
-  expect @simulation.admin.steps == steps
+  expect @simulation.admin.plan.steps == steps
   @check()
 }
 
-fn Audit.title(self, step: Int) -> Text { step_title(@simulation.admin, Size(step)) }
+fn Audit.title(self, step: Int) -> Text { step_title(@simulation.admin.plan, Size(step)) }
 
 fn Audit.has_printed(self, step: Int, events: [Str]) -> Bool {
   events.any(event => @times_printed(step, event) > 0)
@@ -689,8 +696,8 @@ fn Audit.times_printed(self, step: Int, event: Str) -> Int {
 // Chance alone seldom asks again for the very step that's being cancelled.
 fn Audit.cancel_at_random(edit self, edit rng: random.Rng) {
   admin = @simulation.admin
-  step = max(admin.current - 1, 0) + rng.below(3)
-  goal = copy admin.steps.get(step)?.goal else return
+  step = max(admin.plan.current - 1, 0) + rng.below(3)
+  goal = copy admin.plan.steps.get(step)?.goal else return
   @cancel(step)
   if rng.chance(0.5) {
     @play(match goal {
@@ -736,7 +743,7 @@ test "random scripts that cancel steps keep the rules, and each cancel does what
 
     audit.recover()
     expect audit.hold is none
-      and audit.simulation.admin.steps.all(
+      and audit.simulation.admin.plan.steps.all(
         step => step.state is :finished | :refused(_) | :cancelled
       )
     audit.step_past_a_backlog()
@@ -744,7 +751,7 @@ test "random scripts that cancel steps keep the rules, and each cancel does what
     // Chance alone seldom cancels a replacement halfway.
     [leaving, joining] = rng.sample(names(everyone), 2) else panic("there are five names")
     for line in ["replace {leaving} with {joining}", "wait {rng.below(8)}"] { audit.play(line) }
-    audit.cancel(audit.simulation.admin.steps.size - 2)
+    audit.cancel(audit.simulation.admin.plan.steps.size - 2)
     audit.play("wait")
 
     expect simulation.run(script.parse(audit.header + audit.lines)).report()

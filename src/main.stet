@@ -34,5 +34,5 @@ fn main() -> u8 {
     return report_error(3, "the output is incomplete: {e}")
   }
 
-  if ended.admin.steps.all(step => step.state is :finished | :cancelled) { 0 } else { 1 }
+  if ended.admin.plan.steps.all(step => step.state is :finished | :cancelled) { 0 } else { 1 }
 }

@@ -30,7 +30,7 @@ pub fn run(script: Script) -> Simulation {
 // uncommitted or held.
 pub fn Simulation.report(self) -> Text {
   var report = "{@cluster.transcript.text}\nAt the end:\n"
-  for at in 0..@admin.steps.size { report.add("  {describe_step(@admin, at)}\n") }
+  for at in 0..@admin.plan.steps.size { report.add("  {describe_step(@admin.plan, at)}\n") }
   report.add(match @cluster.primary() {
     some(node) => "  {node.name} is the primary, in configuration {describe_config(node.config)}\n"
     none => "  there is no primary\n"

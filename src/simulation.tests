@@ -7,7 +7,7 @@ import ./network { Fault }
 const everyone = "abcde"
 
 fn Simulation.states(self) -> List<Text> {
-  List.filled_by(@admin.steps.size, at => describe_step(@admin, at))
+  List.filled_by(@admin.plan.steps.size, at => describe_step(@admin.plan, at))
 }
 
 test "a slow voter is replaced long before the backlog clears" {
@@ -114,7 +114,7 @@ test "a step that a failover undid can come back with the next one" {
   simulation.cluster.partition(["b"])
   simulation.wait(none)
   expect simulation.cluster.transcript.text.contains("is undone by b's election")
-  expect simulation.admin.steps[0].state is :blocked(_)
+  expect simulation.admin.plan.steps[0].state is :blocked(_)
 
   simulation.cluster.apply(:crash, "b")
   simulation.cluster.heal()
@@ -147,7 +147,7 @@ test "a replacement that was undone and then refused can't come back with a late
   simulation.cluster.partition(names("ad"))
   simulation.cluster.elect("b")
   simulation.wait(none)
-  expect simulation.admin.steps[0].state is :refused(_)
+  expect simulation.admin.plan.steps[0].state is :refused(_)
   expect simulation.cluster.group.nodes["d"].config.voters == names("abcd")
 
   simulation.cluster.heal()
@@ -235,7 +235,7 @@ fn changed(take voters: Set<Name>, change: Change) -> Set<Name> {
 fn Simulation.check_voters(self, first_voters: Str) {
   primary = @cluster.primary() else return
   var expected = Set.of(names(first_voters))
-  for step in @admin.steps {
+  for step in @admin.plan.steps {
     if step.state is :finished | :spreading(_) and step.goal is :change(change) {
       expected = changed(expected, change)
     }
@@ -249,7 +249,7 @@ fn Simulation.act_at_random(edit self, edit rng: random.Rng) {
   other = names(everyone)[rng.below(everyone.size)]
   ticks = Ticks(rng.below(6))
   faults: List<Fault> = [:crash, :restart, :restart, :stall, :slow(ticks), :delay(ticks), :resume]
-  is_spreading = @admin.steps.any(step => step.state is :spreading(_))
+  is_spreading = @admin.plan.steps.any(step => step.state is :spreading(_))
   match rng.below(12) {
     // Chance alone seldom brings a failover at the worst moment.
     0..=5 if is_spreading and @cluster.primary() is some(primary) => {
@@ -272,8 +272,8 @@ fn Simulation.act_at_random(edit self, edit rng: random.Rng) {
 fn Simulation.run_at_random(edit self, seed: Int, voters: Str, cancels: Bool = false) {
   var rng = random.new(seed)
   for _ in 0..80 {
-    if cancels and rng.chance(0.15) and @admin.current < @admin.steps.size {
-      @perform(:cancel(@admin.current))
+    if cancels and rng.chance(0.15) and @admin.plan.current < @admin.plan.steps.size {
+      @perform(:cancel(@admin.plan.current))
     }
 
     @act_at_random(edit rng)
@@ -293,7 +293,7 @@ fn Simulation.run_at_random(edit self, seed: Int, voters: Str, cancels: Bool = f
   }
 
   expect @cluster.primary() is not none
-  expect @admin.steps.all(
+  expect @admin.plan.steps.all(
     step => step.state is :finished | :refused(_) or cancels and step.state is :cancelled
   )
 }
@@ -326,7 +326,7 @@ test "whatever fails, a replacement that was undone and then refused never takes
     expect simulation.cluster.transcript.text.contains("is undone by b's election")
 
     simulation.run_at_random(seed, voters)
-    if simulation.admin.steps[0].state is :refused(_) { refused += 1 } else { finished += 1 }
+    if simulation.admin.plan.steps[0].state is :refused(_) { refused += 1 } else { finished += 1 }
   }
 
   expect refused > 50 and finished > 50
@@ -454,7 +454,7 @@ test "a late cancel points to a replacement's removal just when cancelling that 
   tried = run(script.parse("{source}\ncancel 2"))
   is_too_late = ended.report().contains("step 1 (add d) can't be cancelled")
   expect ended.report().contains("step 2 (remove c) can still be cancelled\n")
-    == (is_too_late and tried.admin.steps[1].state is :cancelled)
+    == (is_too_late and tried.admin.plan.steps[1].state is :cancelled)
   if is_too_late {
     expect ended.states() == run(script.parse(source.trim_suffix("cancel 1"))).states()
   }

@@ -1,7 +1,7 @@
 // What a run prints, and the words that it uses for the nodes, the steps and their reasons.
-import ./admin { Admin, Ground, State, Wait }
 import ./config { Config, Name, Stamp }
 import ./node { Blocker, Event, Node, Refusal, Shortfall, max_handover_lag }
+import ./plan { Ground, Plan, State, Wait }
 
 pub type Transcript { pub readonly text: Text = "" }
 
@@ -57,22 +57,22 @@ pub fn describe_log(node: Node) -> Text {
 
 // Steps
 
-pub fn step_title(admin: Admin, at: Size) -> Text {
-  match admin.steps[at].goal {
+pub fn step_title(plan: Plan, at: Size) -> Text {
+  match plan.steps[at].goal {
     :change(:add(name) | :add_replacement(name, _)) => "step {at + 1} (add {name})"
     :change(:remove(name)) => "step {at + 1} (remove {name})"
     :hand_over(name, _) => "step {at + 1} (hand over to {name})"
   }
 }
 
-pub fn describe_step(admin: Admin, at: Size) -> Text {
-  describe_step_as(admin, at, admin.steps[at].state)
+pub fn describe_step(plan: Plan, at: Size) -> Text {
+  describe_step_as(plan, at, plan.steps[at].state)
 }
 
-pub fn describe_step_as(admin: Admin, at: Size, state: State) -> Text {
+pub fn describe_step_as(plan: Plan, at: Size, state: State) -> Text {
   words = match state {
-    :queued if at == admin.current => "is next"
-    :queued => "is queued behind step {admin.current + 1}"
+    :queued if at == plan.current => "is next"
+    :queued => "is queued behind step {plan.current + 1}"
     :blocked(wait) => "is blocked: {describe_wait(wait)}"
     :spreading(wait) => "has begun but isn't finished: {describe_wait(wait)}"
     :finished => "is finished"
@@ -80,19 +80,19 @@ pub fn describe_step_as(admin: Admin, at: Size, state: State) -> Text {
     :cancelled => "is cancelled"
   }
 
-  "{step_title(admin, at)} {words}"
+  "{step_title(plan, at)} {words}"
 }
 
-pub fn describe_undoing(admin: Admin, at: Size, winner: Name) -> Text {
-  "{step_title(admin, at)} is undone by {winner}'s election, and will be tried again"
+pub fn describe_undoing(plan: Plan, at: Size, winner: Name) -> Text {
+  "{step_title(plan, at)} is undone by {winner}'s election, and will be tried again"
 }
 
-pub fn describe_late_cancel(admin: Admin, at: Size) -> Text {
-  "{step_title(admin, at)} can't be cancelled: it is too late"
+pub fn describe_late_cancel(plan: Plan, at: Size) -> Text {
+  "{step_title(plan, at)} can't be cancelled: it is too late"
 }
 
-pub fn describe_still_in_time(admin: Admin, at: Size) -> Text {
-  "{step_title(admin, at)} can still be cancelled"
+pub fn describe_still_in_time(plan: Plan, at: Size) -> Text {
+  "{step_title(plan, at)} can still be cancelled"
 }
 
 pub fn describe_commit_wait(blocker: Blocker) -> Text {

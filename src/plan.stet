@@ -1,0 +1,129 @@
+// The list of steps, and how each of them stands. It's for the administrator to take them.
+import ./config { Change, Name, Term }
+import ./group { Group }
+import ./network { Ticks }
+import ./node { Blocker, Refusal }
+
+// What an open step is waiting for.
+pub type Wait = no_primary | blockers(List<Blocker>) | last_entries
+
+// Why a step is refused.
+pub type Ground = by_primary(Refusal) | replacement_not_added | successor_is_down | out_of_time
+
+pub type State =
+  | queued
+  | blocked(Wait)
+  | spreading(Wait)  // It has begun, but a failover could still undo it.
+  | finished
+  | refused(Ground)
+  | cancelled
+
+pub fn State.without_primary(self) -> State {
+  if self is :spreading(_) { :spreading(:no_primary) } else { :blocked(:no_primary) }
+}
+
+pub type Goal = change(Change) | hand_over(successor: Name, limit: Ticks)
+
+pub data Step {
+  goal: Goal,
+  needs_previous: Bool,  // Whether it's the second half of a replacement.
+  state: State = :queued,
+  has_begun: Bool = false,  // This stays true if a failover undoes the step.
+  stood_for: Term? = none,  // The term of the latest election that a handover has started.
+}
+
+pub spec fn Step.is_open(self) -> Bool { @state is not :finished | :refused(_) | :cancelled }
+
+// An undone step may still take effect. Any later election can bring a change of voters back, but a
+// handover only comes back through the election that it started.
+pub fn Step.can_be_cancelled(self, group: Group) -> Bool {
+  if @state is not :queued | :blocked(_) { return false }
+  :hand_over(successor, _) = @goal else return not @has_begun
+  term = @stood_for else return true
+  group.election_is_over(successor, term)
+}
+
+pub type Plan {
+  pub readonly steps: List<Step> = [],
+  pub readonly current: Size = 0,  // The first step that's still open.
+}
+  // It's the turn of the first step that's open, and no later one has been tried.
+  claim @current <= @steps.size
+  claim every at, step in @steps {
+    if at < @current {
+      not step.is_open()
+    } else if at == @current {
+      step.is_open()
+    } else {
+      not step.has_begun and step.state is :queued | :cancelled
+    }
+  }
+  claim every step in @steps { step.state is not :spreading(_) or step.has_begun }
+  claim every step in @steps { step.stood_for is none or step.has_begun }
+  // A cancelled change of voters has never begun.
+  claim every step in @steps {
+    if step.state is :cancelled and step.goal is :change(_) { not step.has_begun }
+  }
+  claim every method { @follows(old self) }
+
+// The steps keep their order and their numbers, and one that has ended stays as it is.
+pub spec fn Plan.follows(self, earlier: Plan) -> Bool {
+  @steps.size >= earlier.steps.size and every at, was in earlier.steps {
+    @steps[at].goal == was.goal
+      and (@steps[at].has_begun or not was.has_begun)
+      and (was.is_open() or @steps[at] == was)
+  }
+}
+
+pub fn Plan.new() -> Plan { Plan {} }
+
+pub fn Plan.queue(edit self, goal: Goal) { @steps.push(Step { goal, needs_previous: false }) }
+
+// Adds first, so that there are never fewer voters than there were.
+pub fn Plan.queue_replacement(edit self, leaving: Name, joining: Name) {
+  @queue(:change(:add_replacement(joining, leaving)))
+  @steps.push(Step { goal: :change(:remove(leaving)), needs_previous: true })
+}
+
+pub fn Plan.note_beginning(edit self) {
+  proved require @current < @steps.size
+
+  @steps[@current].has_begun = true
+}
+
+pub fn Plan.note_election(edit self, term: Term) {
+  proved require @current < @steps.size and @steps[@current].has_begun
+
+  @steps[@current].stood_for = term
+}
+
+// Says how the current step stands. If it has ended, the turn passes on.
+pub fn Plan.set_state(edit self, take state: State) {
+  proved require @current < @steps.size
+  proved require state is not :cancelled
+    and (state is not :spreading(_) or @steps[@current].has_begun)
+
+  has_ended = state is :finished | :refused(_)
+  @steps[@current].state = state
+  if has_ended { @current = next_turn(@steps, @current) }
+}
+
+pub fn Plan.call_off(edit self, at: Size) {
+  proved require at < @steps.size and @steps[at].state is :queued | :blocked(_)
+  proved require @steps[at].goal is :hand_over(_, _) or not @steps[at].has_begun
+
+  @steps[at].state = :cancelled
+  if at == @current { @current = next_turn(@steps, at) }
+}
+
+// The step whose turn comes once this one has ended.
+fn next_turn(steps: [Step], ended: Size) -> Size {
+  proved require ended < steps.size
+  claim ended < result <= steps.size
+  claim every at in ended + 1..result { steps[at].state is :cancelled }
+  claim result == steps.size or steps[result].state is not :cancelled
+
+  var at = ended + 1
+  while at < steps.size and steps[at].state is :cancelled { at += 1 }
+  at
+}
