@@ -209,8 +209,8 @@ or removes a voter.
   step asks for the same thing, is only tested.
 - That the list of steps is true of the nodes is only tested: that it records each step that proceeds,
   that a finished change stays in effect, and that a refused or cancelled step never takes effect.
-- That the list follows the script is only tested too: that `cancel 2` picks step 2, and that
-  `replace` ties its removal to its addition, so that it's cancelled or refused along with it.
+- That the list follows the script is only tested too: that `cancel 2` picks step 2, and that a
+  replacement's removal is refused along with its addition.
 - An entry is just its index and its term, and a restart loses nothing but a node's role.
 - They end at the values that the nodes return, and the list of steps. The rest of the administrator
   and all that's printed aren't proved, and nor is it proved that a run ends without a panic or fits

@@ -3,7 +3,7 @@ import ./cluster { Cluster }
 import ./config { Change, Name, Term }
 import ./network { Ticks }
 import ./node { Node }
-import ./plan { Ground, Plan, State, Step }
+import ./plan { Goal, Ground, Plan, State, Step }
 import ./transcript {
   describe_commit_wait, describe_late_cancel, describe_step, describe_step_as,
   describe_still_in_time, describe_undoing, step_title,
@@ -23,22 +23,14 @@ pub type Admin {
 
 pub fn Admin.new() -> Admin { Admin {} }
 
-pub fn Admin.queue(edit self, change: Change) { @plan.queue(:change(change)) }
-
-pub fn Admin.queue_handover(edit self, successor: Name, limit: Ticks) {
-  @plan.queue(:hand_over(successor, limit))
-}
-
-pub fn Admin.queue_replacement(edit self, leaving: Name, joining: Name) {
-  @plan.queue_replacement(leaving, joining)
-}
+pub fn Admin.queue(edit self, goal: Goal) { @plan.queue(goal) }
 
 // Calls a step off, unless it's too late. The adding step of a replacement takes its removal along.
 pub fn Admin.cancel(edit self, at: Size, edit cluster: Cluster) {
   require at < @plan.steps.size
 
   // It cancels an open step that has never begun, or an undone handover with no election that could
-  // still take over. Any removal that needs the step goes with it, and it changes no other.
+  // still take over. A replacement's removal goes with its addition, and no other step changes.
   claim @plan.steps.size == (old @plan.steps).size
   claim every other, was in old @plan.steps {
     spec step = (old @plan.steps)[at]
@@ -50,7 +42,8 @@ pub fn Admin.cancel(edit self, at: Size, edit cluster: Cluster) {
             (old cluster).group.election_is_over(successor, term)
           })
 
-    if is_in_time and (other == at or other == at + 1 and was.needs_previous) {
+    spec is_its_removal = other == at + 1 and step.goal is :change(:add_replacement(_, _))
+    if is_in_time and (other == at or is_its_removal) {
       @plan.steps[other] == Step { ..was, state: :cancelled }
     } else {
       @plan.steps[other] == was
@@ -65,9 +58,8 @@ pub fn Admin.cancel(edit self, at: Size, edit cluster: Cluster) {
       and cluster.now == (old cluster).now
   }
 
-  can_cancel_removal = @plan.steps.get(at + 1) is some(next)
-    and next.needs_previous
-    and next.can_be_cancelled(cluster.group)
+  can_cancel_removal =
+    @plan.completes_replacement(at + 1) and @plan.steps[at + 1].can_be_cancelled(cluster.group)
   if not @plan.steps[at].can_be_cancelled(cluster.group) {
     cluster.say(describe_late_cancel(@plan, at))
     if can_cancel_removal { cluster.say(describe_still_in_time(@plan, at + 1)) }
@@ -122,7 +114,8 @@ fn Admin.try_current(edit self, edit cluster: Cluster) -> State {
     and (result is not :spreading(_) or @plan.steps[@plan.current].has_begun)
 
   step = copy @plan.steps[@plan.current]
-  if step.needs_previous and @plan.steps[@plan.current - 1].state is :refused(_) {
+  if @plan.completes_replacement(@plan.current)
+      and @plan.steps[@plan.current - 1].state is :refused(_) {
     return :refused(:replacement_not_added)
   }
 

@@ -390,7 +390,9 @@ fn why_not_removable(name: Name, primary: Node) -> Text? {
 
 fn Audit.check_refused(self, step: Int, reason: Str) {
   steps = @simulation.admin.plan.steps
-  if steps[step].needs_previous and steps[step - 1].state is :refused(_) {
+  if step > 0
+      and steps[step - 1].goal is :change(:add_replacement(_, _))
+      and steps[step - 1].state is :refused(_) {
     expect reason == "its replacement wasn't added"
   } else if not @proceeded.has(step) {  // The model has checked any that had proceeded.
     expect @refusal(step, @simulation.cluster.primary() else panic("there is no primary")) == reason

@@ -26,7 +26,6 @@ pub type Goal = change(Change) | hand_over(successor: Name, limit: Ticks)
 
 pub data Step {
   goal: Goal,
-  needs_previous: Bool,  // Whether it's the second half of a replacement.
   state: State = :queued,
   has_begun: Bool = false,  // This stays true if a failover undoes the step.
   stood_for: Term? = none,  // The term of the latest election that a handover has started.
@@ -64,6 +63,12 @@ pub type Plan {
   claim every step in @steps {
     if step.state is :cancelled and step.goal is :change(_) { not step.has_begun }
   }
+  // A replacement's addition is followed at once by its removal.
+  claim every at, step in @steps {
+    if step.goal is :change(:add_replacement(_, leaving)) {
+      at + 1 < @steps.size and @steps[at + 1].goal == :change(:remove(leaving))
+    }
+  }
   claim every method { @follows(old self) }
 
 // The steps keep their order and their numbers, and one that has ended stays as it is.
@@ -77,12 +82,17 @@ pub spec fn Plan.follows(self, earlier: Plan) -> Bool {
 
 pub fn Plan.new() -> Plan { Plan {} }
 
-pub fn Plan.queue(edit self, goal: Goal) { @steps.push(Step { goal, needs_previous: false }) }
+// A replacement is two steps. It adds first, so that there are never fewer voters than there were.
+pub fn Plan.queue(edit self, goal: Goal) {
+  @steps.push(Step { goal })
+  if goal is :change(:add_replacement(_, leaving)) {
+    @steps.push(Step { goal: :change(:remove(leaving)) })
+  }
+}
 
-// Adds first, so that there are never fewer voters than there were.
-pub fn Plan.queue_replacement(edit self, leaving: Name, joining: Name) {
-  @queue(:change(:add_replacement(joining, leaving)))
-  @steps.push(Step { goal: :change(:remove(leaving)), needs_previous: true })
+// Whether there's a step here, and it's the removal that completes a replacement.
+pub fn Plan.completes_replacement(self, at: Size) -> Bool {
+  at > 0 and @steps.get(at - 1)?.goal is some(:change(:add_replacement(_, _)))
 }
 
 pub fn Plan.note_beginning(edit self) {

@@ -54,9 +54,9 @@ fn Simulation.describe_held_writes(self) -> Text? {
 // Only `wait` takes any time.
 pub fn Simulation.perform(edit self, command: Command) {
   match command {
-    :change(change) => @admin.queue(change)
-    :replace(leaving, joining) => @admin.queue_replacement(leaving, joining)
-    :hand_over(successor, limit) => @admin.queue_handover(successor, limit)
+    :change(change) => @admin.queue(:change(change))
+    :replace(leaving, joining) => @admin.queue(:change(:add_replacement(joining, leaving)))
+    :hand_over(successor, limit) => @admin.queue(:hand_over(successor, limit))
     :cancel(at) => @admin.cancel(at, edit @cluster)
     :write(count) => @cluster.write(count)
     :elect(name) => @cluster.elect(name)

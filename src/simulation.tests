@@ -14,7 +14,7 @@ test "a slow voter is replaced long before the backlog clears" {
   var simulation = Simulation(names("abc"), names("d"))
   for name in names("bc") { simulation.cluster.apply(:slow(50), name) }
   simulation.cluster.write(1000)
-  simulation.admin.queue_replacement("c", "d")
+  simulation.perform(:replace("c", "d"))
   simulation.wait(8)
   expect simulation.states() == ["step 1 (add d) is finished", "step 2 (remove c) is finished"]
   expect simulation.cluster.group.nodes["b"].log.size() == 0 and simulation.cluster.now == 8
@@ -22,7 +22,7 @@ test "a slow voter is replaced long before the backlog clears" {
 
 test "a voter stays if its replacement is refused" {
   var simulation = Simulation(names("abc"), [])
-  simulation.admin.queue_replacement("c", "b")
+  simulation.perform(:replace("c", "b"))
   simulation.wait(none)
   expect simulation.states() == [
     "step 1 (add b) is refused: it is already a voter",
@@ -35,10 +35,10 @@ test "a step that lacks both the configuration and the writes gives both reasons
   simulation.cluster.apply(:stall, "c")
   simulation.cluster.apply(:stall, "d")
   simulation.cluster.write(5)
-  simulation.admin.queue(:add("d"))
+  simulation.perform(:change(:add("d")))
   simulation.wait(none)
   simulation.cluster.partition(names("ade"))
-  simulation.admin.queue(:add("e"))
+  simulation.perform(:change(:add("e")))
   simulation.wait(none)
   expect simulation.states()[1]
     == "step 2 (add e) is blocked: "
@@ -72,7 +72,7 @@ test "with nodes that were down all along, a step delays the next commit just wh
   simulation.cluster.write(1000)
   if not simulation.commits_a_write() { return }
 
-  simulation.admin.queue(each(Change.add(name), Change.remove(name)))
+  simulation.perform(:change(each(Change.add(name), Change.remove(name))))
   simulation.wait(4)
   simulation.cluster.write(1)
   simulation.wait(2)
@@ -104,7 +104,7 @@ test "an answer that has arrived counts, even if that node then fails" {
 
 test "a step that a failover undid can come back with the next one" {
   var simulation = Simulation(names("abc"), [])
-  simulation.admin.queue(:remove("b"))
+  simulation.perform(:change(:remove("b")))
   simulation.wait(2)
   simulation.cluster.partition(["a"])
   simulation.cluster.elect("b")
@@ -128,7 +128,7 @@ test "a step that a failover undid can come back with the next one" {
 
 test "if the leaving voter is elected and the addition survives, only the removal is refused" {
   var simulation = Simulation(names("abc"), names("d"))
-  simulation.admin.queue_replacement("b", "d")
+  simulation.perform(:replace("b", "d"))
   simulation.wait(3)
   simulation.cluster.elect("b")
   simulation.wait(none)
@@ -140,7 +140,7 @@ test "if the leaving voter is elected and the addition survives, only the remova
 
 test "a replacement that was undone and then refused can't come back with a later election" {
   var simulation = Simulation(names("abc"), names("d"))
-  simulation.admin.queue_replacement("b", "d")
+  simulation.perform(:replace("b", "d"))
   simulation.wait(2)
 
   // a and d both hold the configuration that adds d, and need only c's vote.
@@ -256,8 +256,8 @@ fn Simulation.act_at_random(edit self, edit rng: random.Rng) {
       @cluster.partition([copy primary.name])
       @cluster.elect(name)
     }
-    0 => @admin.queue(if rng.chance(0.5) { :add(name) } else { :remove(name) })
-    1 => @admin.queue_replacement(name, other)
+    0 => @perform(:change(if rng.chance(0.5) { :add(name) } else { :remove(name) }))
+    1 => @perform(:replace(name, other))
     2 => @cluster.write(Size(rng.below(150)))
     3 | 4 => @cluster.elect(name)
     5 => @cluster.partition([name, other])
@@ -318,7 +318,7 @@ test "whatever fails, a replacement that was undone and then refused never takes
   for seed in 0..1000 {
     voters = everyone[..3 + seed % 2]
     var simulation = Simulation(names(voters), names(everyone[voters.size..]))
-    simulation.admin.queue_replacement("b", "e")
+    simulation.perform(:replace("b", "e"))
     simulation.wait(2)
     simulation.cluster.partition(names("ae"))
     simulation.cluster.elect("b")
