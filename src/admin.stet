@@ -3,7 +3,7 @@ import ./cluster { Cluster }
 import ./config { Change, Name, Term }
 import ./network { Ticks }
 import ./node { Node }
-import ./plan { Goal, Ground, Plan, State, Step }
+import ./plan { Goal, Ground, Plan, Progress, State, Step }
 import ./transcript {
   describe_commit_wait, describe_late_cancel, describe_step, describe_step_as,
   describe_still_in_time, describe_undoing, step_title,
@@ -16,8 +16,7 @@ pub type Admin {
   pub readonly plan: Plan = Plan(),
   report_at: Int = 0,  // When the current step's wait will have become worth reporting.
   last_report: Text = "",
-  asked_term: Term? = none,  // The term of the primary that the current step's state came from.
-  limit_at: Int? = none,     // When a handover runs out of time, while its primary is in office.
+  state_term: Term? = none,  // The term of the primary that the current step's state came from.
 }
   claim every method { @plan.follows(old @plan) }
 
@@ -35,10 +34,10 @@ pub fn Admin.cancel(edit self, at: Size, edit cluster: Cluster) {
   claim every other, was in old @plan.steps {
     spec step = (old @plan.steps)[at]
     spec is_in_time = step.is_open()
-      and (not step.has_begun
+      and (step.progress is :not_begun
         or step.state is not :spreading(_)
           and step.goal is :hand_over(successor, _)
-          and if step.stood_for is some(term) {
+          and if step.progress is :stood(term) {
             (old cluster).group.election_is_over(successor, term)
           })
 
@@ -78,30 +77,23 @@ pub fn Admin.cancel(edit self, at: Size, edit cluster: Cluster) {
 // Takes the steps as far as they can go at this tick.
 pub fn Admin.act(edit self, edit cluster: Cluster) {
   while @plan.current < @plan.steps.size {
-    if @plan.steps[@plan.current].state is :queued { @start_waiting(cluster.now) }
     at = @plan.current
+    if @plan.steps[at].state is :queued { @start_waiting(cluster.now) }
     state = @try_current(edit cluster)
-    @asked_term = cluster.primary()?.term
-    if state is not :spreading(_) or @asked_term is none { @limit_at = none }
     @plan.set_state(state)
-    if @plan.current == at {
-      if cluster.now >= @report_at { @report(at, edit cluster) }
-      return
-    }
+    @state_term = cluster.primary()?.term
 
-    @report(at, edit cluster)
+    has_ended = @plan.current != at
+    if has_ended or cluster.now >= @report_at { @report(at, edit cluster) }
+    if not has_ended { return }
   }
 }
 
 // The tick at which to act again even if no message arrives.
-pub fn Admin.next_action(self, now: Int) -> Int? {
-  if @plan.current == @plan.steps.size { return none }
-  if @report_at > now { min(@report_at, @limit_at else @report_at) } else { @limit_at }
-}
-
-fn Admin.start_waiting(edit self, now: Int) {
-  @report_at = now + normal_wait
-  @last_report = ""
+pub fn Admin.next_action(self, cluster: Cluster) -> Int? {
+  step = try @plan.steps.get(@plan.current)
+  limit_at = running_limit(step, cluster)
+  if @report_at > cluster.now { min(@report_at, limit_at else @report_at) } else { limit_at }
 }
 
 fn Admin.try_current(edit self, edit cluster: Cluster) -> State {
@@ -111,16 +103,15 @@ fn Admin.try_current(edit self, edit cluster: Cluster) -> State {
   claim @plan.current == old @plan.current and @plan.steps.size == (old @plan.steps).size
   claim every at, was in old @plan.steps { at == @plan.current or @plan.steps[at] == was }
   claim result is not :cancelled
-    and (result is not :spreading(_) or @plan.steps[@plan.current].has_begun)
+    and (result is not :spreading(_) or @plan.current_step().progress is not :not_begun)
 
-  step = copy @plan.steps[@plan.current]
   if @plan.completes_replacement(@plan.current)
       and @plan.steps[@plan.current - 1].state is :refused(_) {
     return :refused(:replacement_not_added)
   }
 
-  if cluster.primary() is none { return step.state.without_primary() }
-  match step.goal {
+  if cluster.primary() is none { return @plan.current_step().state.without_primary() }
+  match copy @plan.current_step().goal {
     :change(change) => @try_change(change, edit cluster)
     :hand_over(successor, limit) => @try_handover(successor, limit, edit cluster)
   }
@@ -130,20 +121,34 @@ fn primary_of(cluster: Cluster) -> read Node {
   cluster.primary() else panic("a step is only tried while there is a primary")
 }
 
+fn Admin.begin(edit self, progress: Progress, now: Int) {
+  proved require @plan.current < @plan.steps.size and progress is not :not_begun
+
+  @plan.set_progress(progress)
+  @start_waiting(now)
+}
+
+fn Admin.undo(edit self, edit cluster: Cluster) {
+  cluster.say(describe_undoing(@plan, @plan.current, primary_of(cluster).name))
+  @start_waiting(cluster.now)
+}
+
+// Changes of voters
+
 fn Admin.try_change(edit self, change: Change, edit cluster: Cluster) -> State {
   proved require @plan.current < @plan.steps.size
 
-  // An undone step can come back, if a later election goes to a node that has it.
-  if @plan.steps[@plan.current].has_begun and primary_of(cluster).config.reflects(change) {
+  // An undone change can come back, if a later election goes to a node that has it.
+  if @plan.current_step().has_begun() and primary_of(cluster).config.reflects(change) {
     return spreading_or_finished(primary_of(cluster))
   }
 
-  if @plan.steps[@plan.current].state is :spreading(_) { @undo(edit cluster) }
+  if @plan.current_step().state is :spreading(_) { @undo(edit cluster) }
   match cluster.request_step(change, step_title(@plan, @plan.current)) {
     :blocked(blockers) => :blocked(:blockers(blockers))
     :refused(refusal) => :refused(:by_primary(refusal))
     :began => {
-      @begin(cluster.now)
+      @begin(:issued, cluster.now)
       warn_if_commits_must_wait(edit cluster)
       spreading_or_finished(primary_of(cluster))
     }
@@ -155,19 +160,26 @@ fn warn_if_commits_must_wait(edit cluster: Cluster) {
   if blocker is some(found) { cluster.say(describe_commit_wait(found)) }
 }
 
+fn spreading_or_finished(primary: Node) -> State {
+  blocker = primary.config_blocker() catch _ { panic("only a primary is asked") }
+  if blocker is some(found) { :spreading(:blockers([found])) } else { :finished }
+}
+
+// Handovers
+
 fn Admin.try_handover(edit self, successor: Name, limit: Ticks, edit cluster: Cluster) -> State {
   proved require @plan.current < @plan.steps.size
 
-  if @plan.steps[@plan.current].has_begun and primary_of(cluster).name == successor {
+  if @plan.current_step().has_begun() and primary_of(cluster).name == successor {
     cluster.release_writes()
     return :finished
   }
 
-  if @plan.steps[@plan.current].state is :spreading(_) {
-    if primary_of(cluster).term == @asked_term {
-      return @continue_handover(successor, edit cluster)
-    }
+  if running_limit(@plan.current_step(), cluster) is some(limit_at) {
+    return @continue_handover(successor, limit_at, edit cluster)
+  }
 
+  if @plan.current_step().state is :spreading(_) {
     cluster.release_writes()
     @undo(edit cluster)
   }
@@ -176,21 +188,32 @@ fn Admin.try_handover(edit self, successor: Name, limit: Ticks, edit cluster: Cl
     :blocked(blockers) => :blocked(:blockers(blockers))
     :refused(refusal) => :refused(:by_primary(refusal))
     :began => {
-      @begin(cluster.now)
-      @limit_at = cluster.now + limit
-      @continue_handover(successor, edit cluster)
+      limit_at = cluster.now + limit
+      @begin(:confirming(primary_of(cluster).term, limit_at), cluster.now)
+      @continue_handover(successor, limit_at, edit cluster)
     }
   }
 }
 
-// A handover is only refused before its successor stands, since an election can't be called off.
-fn Admin.continue_handover(edit self, successor: Name, edit cluster: Cluster) -> State {
-  proved require @plan.current < @plan.steps.size and @plan.steps[@plan.current].has_begun
+// When a handover runs out of time. Its limit lapses once the primary that began it is out of
+// office.
+fn running_limit(step: Step, cluster: Cluster) -> Int? {
+  :confirming(term, limit_at) = step.progress else return none
+  if cluster.primary()?.term == term { limit_at } else { none }
+}
 
-  limit_at = @limit_at else panic("the limit runs until the primary is out of office")
+// A handover is only refused before its successor stands, since an election can't be called off.
+fn Admin.continue_handover(
+  edit self,
+  successor: Name,
+  limit_at: Int,
+  edit cluster: Cluster,
+) -> State {
+  proved require @plan.current < @plan.steps.size
+
   ground: Ground = match cluster.try_to_hand_over(successor) {
     :stepped_down => {
-      @plan.note_election(cluster.group.nodes[successor].term)
+      @plan.set_progress(:stood(cluster.group.nodes[successor].term))
       return :spreading(:no_primary)
     }
     :unconfirmed if cluster.now < limit_at => return :spreading(:last_entries)
@@ -202,21 +225,11 @@ fn Admin.continue_handover(edit self, successor: Name, edit cluster: Cluster) ->
   :refused(ground)
 }
 
-fn Admin.begin(edit self, now: Int) {
-  proved require @plan.current < @plan.steps.size
+// Reports
 
-  @plan.note_beginning()
-  @start_waiting(now)
-}
-
-fn Admin.undo(edit self, edit cluster: Cluster) {
-  cluster.say(describe_undoing(@plan, @plan.current, primary_of(cluster).name))
-  @start_waiting(cluster.now)
-}
-
-fn spreading_or_finished(primary: Node) -> State {
-  blocker = primary.config_blocker() catch _ { panic("only a primary is asked") }
-  if blocker is some(found) { :spreading(:blockers([found])) } else { :finished }
+fn Admin.start_waiting(edit self, now: Int) {
+  @report_at = now + normal_wait
+  @last_report = ""
 }
 
 fn Admin.report(edit self, at: Size, edit cluster: Cluster) {
@@ -229,20 +242,22 @@ fn Admin.report(edit self, at: Size, edit cluster: Cluster) {
 // Shows the steps that are still open, without taking any of them further.
 pub fn Admin.show_status(self, edit cluster: Cluster) {
   for at in @plan.current..@plan.steps.size {
-    if @plan.steps[at].state is not :cancelled {
-      cluster.say(describe_step_as(@plan, at, @state_now(at, cluster)))
-    }
+    step = @plan.steps[at]
+    if step.state is :cancelled { continue }
+    cluster.say(describe_step_as(@plan, at, @state_now(step, cluster)))
   }
 }
 
-// A crash, an election or a write may have come since the last tick, and then the reason for a wait
-// is stale.
-fn Admin.state_now(self, at: Size, cluster: Cluster) -> State {
-  state = @plan.steps[at].state
-  if state is :queued { return state }
-  primary = cluster.primary() else return state.without_primary()
-  if primary.term != @asked_term { return :queued }
-  (:blocked(_), :hand_over(successor, _)) = (state, @plan.steps[at].goal) else return state
+// A step's state is from the last tick, and a crash, an election or a write may have come since.
+fn Admin.state_now(self, step: Step, cluster: Cluster) -> State {
+  if step.state is :queued { return :queued }
+  primary = cluster.primary() else return step.state.without_primary()
+  if primary.term != @state_term { return :queued }  // This primary hasn't been asked yet.
+
+  // A write can put a blocked handover further behind. Every other wait is for answers alone, and
+  // those only arrive at a tick, so its reasons still stand.
+  if step.state is not :blocked(_) { return step.state }
+  :hand_over(successor, _) = step.goal else return step.state
   blockers = primary.handover_blockers(successor) catch _ { panic("only a primary is asked") }
   :blocked(:blockers(blockers))
 }

@@ -107,7 +107,7 @@ fn Audit.wait(edit self, ticks: u32?) {
     is_over = match ticks {
       some(count) => now == start + count
       none => @simulation.cluster.network.next_arrival() is none
-        and @simulation.admin.next_action(now) is none
+        and @simulation.admin.next_action(@simulation.cluster) is none
     }
 
     if is_over {

@@ -24,21 +24,29 @@ pub fn State.without_primary(self) -> State {
 
 pub type Goal = change(Change) | hand_over(successor: Name, limit: Ticks)
 
-pub data Step {
-  goal: Goal,
-  state: State = :queued,
-  has_begun: Bool = false,  // This stays true if a failover undoes the step.
-  stood_for: Term? = none,  // The term of the latest election that a handover has started.
-}
+// How far a step got the last time that it proceeded. That's kept if a failover undoes it.
+pub type Progress =
+  | not_begun
+  // For a change of voters, a primary has issued the new configuration.
+  | issued
+  // For a handover, the primary of this term waits for the last entries until this tick, and then
+  // the successor stands for a term.
+  | confirming(term: Term, limit_at: Int)
+  | stood(term: Term)
+
+pub data Step { goal: Goal, state: State = :queued, progress: Progress = :not_begun }
+
+pub fn Step.has_begun(self) -> Bool { @progress is not :not_begun }
 
 pub spec fn Step.is_open(self) -> Bool { @state is not :finished | :refused(_) | :cancelled }
 
 // An undone step may still take effect. Any later election can bring a change of voters back, but a
-// handover only comes back through the election that it started.
+// handover only comes back through the election that it started. Only its latest try counts, as
+// it can't proceed again until the successor has answered in a term that has been won since.
 pub fn Step.can_be_cancelled(self, group: Group) -> Bool {
   if @state is not :queued | :blocked(_) { return false }
-  :hand_over(successor, _) = @goal else return not @has_begun
-  term = @stood_for else return true
+  :hand_over(successor, _) = @goal else return not @has_begun()
+  :stood(term) = @progress else return true
   group.election_is_over(successor, term)
 }
 
@@ -54,14 +62,15 @@ pub type Plan {
     } else if at == @current {
       step.is_open()
     } else {
-      not step.has_begun and step.state is :queued | :cancelled
+      step.progress is :not_begun and step.state is :queued | :cancelled
     }
   }
-  claim every step in @steps { step.state is not :spreading(_) or step.has_begun }
-  claim every step in @steps { step.stood_for is none or step.has_begun }
+  claim every step in @steps {
+    step.state is not :spreading(_) or step.progress is not :not_begun
+  }
   // A cancelled change of voters has never begun.
   claim every step in @steps {
-    if step.state is :cancelled and step.goal is :change(_) { not step.has_begun }
+    if step.state is :cancelled and step.goal is :change(_) { step.progress is :not_begun }
   }
   // A replacement's addition is followed at once by its removal.
   claim every at, step in @steps {
@@ -75,7 +84,7 @@ pub type Plan {
 pub spec fn Plan.follows(self, earlier: Plan) -> Bool {
   @steps.size >= earlier.steps.size and every at, was in earlier.steps {
     @steps[at].goal == was.goal
-      and (@steps[at].has_begun or not was.has_begun)
+      and (@steps[at].progress is not :not_begun or was.progress is :not_begun)
       and (was.is_open() or @steps[at] == was)
   }
 }
@@ -95,23 +104,23 @@ pub fn Plan.completes_replacement(self, at: Size) -> Bool {
   at > 0 and @steps.get(at - 1)?.goal is some(:change(:add_replacement(_, _)))
 }
 
-pub fn Plan.note_beginning(edit self) {
+pub fn Plan.current_step(self) -> read Step {
   proved require @current < @steps.size
 
-  @steps[@current].has_begun = true
+  @steps[@current]
 }
 
-pub fn Plan.note_election(edit self, term: Term) {
-  proved require @current < @steps.size and @steps[@current].has_begun
+pub fn Plan.set_progress(edit self, progress: Progress) {
+  proved require @current < @steps.size and progress is not :not_begun
 
-  @steps[@current].stood_for = term
+  @steps[@current].progress = progress
 }
 
 // Says how the current step stands. If it has ended, the turn passes on.
 pub fn Plan.set_state(edit self, take state: State) {
   proved require @current < @steps.size
   proved require state is not :cancelled
-    and (state is not :spreading(_) or @steps[@current].has_begun)
+    and (state is not :spreading(_) or @current_step().has_begun())
 
   has_ended = state is :finished | :refused(_)
   @steps[@current].state = state
@@ -120,7 +129,7 @@ pub fn Plan.set_state(edit self, take state: State) {
 
 pub fn Plan.call_off(edit self, at: Size) {
   proved require at < @steps.size and @steps[at].state is :queued | :blocked(_)
-  proved require @steps[at].goal is :hand_over(_, _) or not @steps[at].has_begun
+  proved require @steps[at].goal is :hand_over(_, _) or not @steps[at].has_begun()
 
   @steps[at].state = :cancelled
   if at == @current { @current = next_turn(@steps, at) }

@@ -81,7 +81,7 @@ pub fn Simulation.wait(edit self, ticks: Ticks?) {
     @cluster.send_requests()
 
     // Nothing changes between these moments, so the clock skips to the first of them.
-    next = [@cluster.network.next_arrival(), @admin.next_action(@cluster.now), deadline]
+    next = [@cluster.network.next_arrival(), @admin.next_action(@cluster), deadline]
         .filter_map(tick => tick)
         .min()
       else return
