@@ -35,8 +35,8 @@ pub fn Admin.cancel(edit self, at: Size, edit cluster: Cluster) {
     spec step = (old @plan.steps)[at]
     spec is_in_time = step.is_open()
       and (step.progress is :not_begun
-        or step.state is not :spreading(_)
-          and step.goal is :hand_over(successor, _)
+        or step.state is not :under_way(_)
+          and step.goal is :handover(successor, _)
           and if step.progress is :stood(term) {
             (old cluster).group.election_is_over(successor, term)
           })
@@ -103,7 +103,7 @@ fn Admin.try_current(edit self, edit cluster: Cluster) -> State {
   claim @plan.current == old @plan.current and @plan.steps.size == (old @plan.steps).size
   claim every at, was in old @plan.steps { at == @plan.current or @plan.steps[at] == was }
   claim result is not :cancelled
-    and (result is not :spreading(_) or @plan.current_step().progress is not :not_begun)
+    and (result is not :under_way(_) or @plan.current_step().progress is not :not_begun)
 
   if @plan.completes_replacement(@plan.current)
       and @plan.steps[@plan.current - 1].state is :refused(_) {
@@ -113,7 +113,7 @@ fn Admin.try_current(edit self, edit cluster: Cluster) -> State {
   if cluster.primary() is none { return @plan.current_step().state.without_primary() }
   match copy @plan.current_step().goal {
     :change(change) => @try_change(change, edit cluster)
-    :hand_over(successor, limit) => @try_handover(successor, limit, edit cluster)
+    :handover(successor, limit) => @try_handover(successor, limit, edit cluster)
   }
 }
 
@@ -140,17 +140,17 @@ fn Admin.try_change(edit self, change: Change, edit cluster: Cluster) -> State {
 
   // An undone change can come back, if a later election goes to a node that has it.
   if @plan.current_step().has_begun() and primary_of(cluster).config.reflects(change) {
-    return spreading_or_finished(primary_of(cluster))
+    return under_way_or_finished(primary_of(cluster))
   }
 
-  if @plan.current_step().state is :spreading(_) { @undo(edit cluster) }
-  match cluster.request_step(change, step_title(@plan, @plan.current)) {
+  if @plan.current_step().state is :under_way(_) { @undo(edit cluster) }
+  match cluster.request_change(change, step_title(@plan, @plan.current)) {
     :blocked(blockers) => :blocked(:blockers(blockers))
     :refused(refusal) => :refused(:by_primary(refusal))
     :began => {
       @begin(:issued, cluster.now)
       warn_if_commits_must_wait(edit cluster)
-      spreading_or_finished(primary_of(cluster))
+      under_way_or_finished(primary_of(cluster))
     }
   }
 }
@@ -160,9 +160,9 @@ fn warn_if_commits_must_wait(edit cluster: Cluster) {
   if blocker is some(found) { cluster.say(describe_commit_wait(found)) }
 }
 
-fn spreading_or_finished(primary: Node) -> State {
+fn under_way_or_finished(primary: Node) -> State {
   blocker = primary.config_blocker() catch _ { panic("only a primary is asked") }
-  if blocker is some(found) { :spreading(:blockers([found])) } else { :finished }
+  if blocker is some(found) { :under_way(:blockers([found])) } else { :finished }
 }
 
 // Handovers
@@ -179,7 +179,7 @@ fn Admin.try_handover(edit self, successor: Name, limit: Ticks, edit cluster: Cl
     return @continue_handover(successor, limit_at, edit cluster)
   }
 
-  if @plan.current_step().state is :spreading(_) {
+  if @plan.current_step().state is :under_way(_) {
     cluster.release_writes()
     @undo(edit cluster)
   }
@@ -214,9 +214,9 @@ fn Admin.continue_handover(
   ground: Ground = match cluster.try_to_hand_over(successor) {
     :stepped_down => {
       @plan.set_progress(:stood(cluster.group.nodes[successor].term))
-      return :spreading(:no_primary)
+      return :under_way(:no_primary)
     }
-    :unconfirmed if cluster.now < limit_at => return :spreading(:last_entries)
+    :unconfirmed if cluster.now < limit_at => return :under_way(:last_entries)
     :unconfirmed => :out_of_time
     :successor_is_down => :successor_is_down
   }
@@ -257,7 +257,7 @@ fn Admin.state_now(self, step: Step, cluster: Cluster) -> State {
   // A write can put a blocked handover further behind. Every other wait is for answers alone, and
   // those only arrive at a tick, so its reasons still stand.
   if step.state is not :blocked(_) { return step.state }
-  :hand_over(successor, _) = step.goal else return step.state
+  :handover(successor, _) = step.goal else return step.state
   blockers = primary.handover_blockers(successor) catch _ { panic("only a primary is asked") }
   :blocked(:blockers(blockers))
 }

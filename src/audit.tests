@@ -125,7 +125,7 @@ fn Audit.wait(edit self, ticks: u32?) {
 // Lets the administrator act. A handover has to do just what the model of it does.
 fn Audit.act(edit self) {
   step = @simulation.admin.plan.current
-  some(:hand_over(successor, limit)) =
+  some(:handover(successor, limit)) =
     @simulation.admin.plan.steps.get(step)?.goal else return @simulation.wait(0)
 
   expected = @model_handover(step, successor, limit)
@@ -191,7 +191,7 @@ fn Audit.end_hold(edit self, primary: Node, last_line: Text) -> List<Text> {
 
 // The reasons that only a handover gives.
 fn Audit.handover_reasons(self, step: Int, primary: Node) -> List<Text> {
-  :hand_over(successor, _) = @simulation.admin.plan.steps[step].goal else return []
+  :handover(successor, _) = @simulation.admin.plan.steps[step].goal else return []
   if @refusal(step, primary) is not none { return [] }
 
   var reasons = List<Text>()
@@ -378,8 +378,8 @@ fn Audit.refusal(self, step: Int, primary: Node) -> Text? {
     :change(:add_replacement(_, name)) =>
       "it would replace {name}, which {try why_not_removable(name, primary)}"
     :change(:remove(name)) => "it {try why_not_removable(name, primary)}"
-    :hand_over(name, _) if not voters.has(name) => "it isn't a voter"
-    :hand_over(name, _) => if name == primary.name { "it is already the primary" } else { none }
+    :handover(name, _) if not voters.has(name) => "it isn't a voter"
+    :handover(name, _) => if name == primary.name { "it is already the primary" } else { none }
   }
 }
 
@@ -471,10 +471,10 @@ fn Audit.check_reason(self, reason: Str) {
 fn Audit.play_at_random(edit self, edit rng: random.Rng) {
   [name, other] = rng.sample(names(everyone), 2) else panic("there are five names")
   ticks = rng.below(6)
-  is_spreading = @simulation.admin.plan.steps.any(step => step.state is :spreading(_))
+  is_under_way = @simulation.admin.plan.steps.any(step => step.state is :under_way(_))
 
   // Chance alone seldom brings a failover at the worst moment.
-  if is_spreading and rng.chance(0.3) and @simulation.cluster.primary() is some(primary) {
+  if is_under_way and rng.chance(0.3) and @simulation.cluster.primary() is some(primary) {
     @play("partition {primary.name}")
     @play("elect {name}")
   } else {
@@ -569,7 +569,7 @@ fn Audit.hand_over_at_random(edit self, edit rng: random.Rng) {
     if rng.chance(0.5) { @play("wait 1") }
     @play("write {rng.below(130)}")
   } else if @hold is not none
-      and admin.plan.steps[admin.plan.current].goal is :hand_over(successor, _) {
+      and admin.plan.steps[admin.plan.current].goal is :handover(successor, _) {
     @play("write {rng.below(130)}")
     if rng.chance(0.3) {
       @play("{if rng.chance(0.5) { "crash" } else { "partition" }} {successor}")
@@ -706,7 +706,7 @@ fn Audit.cancel_at_random(edit self, edit rng: random.Rng) {
       :change(:add(name)) => "add {name}"
       :change(:remove(name)) => "remove {name}"
       :change(:add_replacement(joining, leaving)) => "replace {leaving} with {joining}"
-      :hand_over(name, limit) => "hand over to {name} within {limit}"
+      :handover(name, limit) => "hand over to {name} within {limit}"
     })
   }
 

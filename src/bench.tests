@@ -38,12 +38,13 @@ pub fn Bench.talk(edit self, group: Str, with_log: Bool = true) {
   }
 }
 
-// Asks for a step, lets the group talk about anything but the log, and asks again if need be.
-pub fn Bench.step(edit self, name: Str, change: Change, group: Str) -> Outcome {
-  first_outcome = @nodes[name].request_step(change, edit @events)
+// Asks for a change of voters, lets the group talk about anything but the log, and asks again if
+// need be.
+pub fn Bench.request_change(edit self, name: Str, change: Change, group: Str) -> Outcome {
+  first_outcome = @nodes[name].request_change(change, edit @events)
   if first_outcome is not :blocked(_) { return first_outcome }
   @talk(group, with_log: false)
-  @nodes[name].request_step(change, edit @events)
+  @nodes[name].request_change(change, edit @events)
 }
 
 // The same, for a handover.

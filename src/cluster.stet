@@ -69,9 +69,9 @@ pub fn Cluster.write(edit self, count: Size) {
   @report(@group.last_elected.name, events)
 }
 
-// If the step begins, that's announced under its title.
-pub fn Cluster.request_step(edit self, change: Change, title: Str) -> Outcome {
-  // No step begins until a majority of the current voters really has the configuration, and every
+// If the change begins, that's announced under its title.
+pub fn Cluster.request_change(edit self, change: Change, title: Str) -> Outcome {
+  // No change begins until a majority of the current voters really has the configuration, and every
   // write that any primary has ever committed.
   claim if result is :began {
     spec config = (old @group).nodes[(old @group).last_elected.name].config
@@ -100,8 +100,8 @@ pub fn Cluster.request_step(edit self, change: Change, title: Str) -> Outcome {
 
   spec before = @group
   var events = List<Event>()
-  outcome = @group.request_step(@group.last_elected.name, change, edit events) catch _ {
-    panic("a step is only requested when there is a primary")
+  outcome = @group.request_change(@group.last_elected.name, change, edit events) catch _ {
+    panic("a change is only requested when there is a primary")
   }
 
   proof last_elected_is_latest(before, before.nodes[before.last_elected.name])

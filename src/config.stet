@@ -1,4 +1,4 @@
-// Configurations: who votes, how two of them compare, and how one step changes them.
+// Configurations: who votes, how two of them compare, and how one voter is added or removed.
 
 pub type Name = Text
 pub type Term = Int where it >= 0
@@ -63,7 +63,7 @@ pub spec fn differ_by_at_most_one(a: [Name], b: [Name]) -> Bool {
   }
 }
 
-// The configuration that follows this one by one step.
+// The configuration that follows this one by one change.
 pub fn Config.after(self, change: Change) -> Config {
   require not @reflects(change)
   claim result.reflects(change)
@@ -80,7 +80,7 @@ pub fn Config.after(self, change: Change) -> Config {
   Config { stamp: Stamp { ..@stamp, version: @stamp.version + 1 }, voters }
 }
 
-// A step can't split the cluster: a majority from before it and one from after it share a voter.
+// A change can't split the cluster: a majority from before it and one from after it share a voter.
 pub proof fn majorities_overlap(
   a: Config,
   b: Config,

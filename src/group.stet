@@ -251,7 +251,7 @@ pub fn Group.write(edit self, name: Name, count: Size, edit events: List<Event>)
   record(edit @past, proof_only(before), @nodes, name)
 }
 
-pub fn Group.request_step(
+pub fn Group.request_change(
   edit self,
   name: Name,
   change: Change,
@@ -264,8 +264,8 @@ pub fn Group.request_step(
 
   claim if succeeds { (old @nodes)[name].role is :primary(_) }
 
-  // No step begins until a majority of the voters really has the configuration, or a newer one, and
-  // every write that was committed in the primary's term or an earlier one.
+  // No change begins until a majority of the voters really has the configuration, or a newer one,
+  // and every write that was committed in the primary's term or an earlier one.
   claim if succeeds and result is :began {
     spec was = (old @nodes)[name]
     spec voters = was.config.voters
@@ -286,7 +286,7 @@ pub fn Group.request_step(
 
   spec past = @past
   spec before = @nodes
-  outcome = @nodes[name].request_step(change, edit events)
+  outcome = @nodes[name].request_change(change, edit events)
 
   proof conduct.own_work_is_lawful(@past, before[name], @nodes[name])
   record(edit @past, proof_only(before), @nodes, name)
@@ -294,7 +294,7 @@ pub fn Group.request_step(
     spec voters = before[name].config.voters
 
     // The current voters have the configuration.
-    conduct.step_was_confirmed(past, before, before[name], @nodes[name])
+    conduct.change_was_confirmed(past, before, before[name], @nodes[name])
 
     // So do the new ones.
     conduct.counted_majority_is_true(past, before, before[name], @nodes[name].config.voters)
@@ -304,7 +304,7 @@ pub fn Group.request_step(
         or 2 * voters.count(voter => has_entries(@nodes, voter, past.committed_in(term)))
           > voters.size
     } by {
-      conduct.step_was_held(past, before[name], @nodes, @nodes[name], term)
+      conduct.change_was_held(past, before[name], @nodes, @nodes[name], term)
     }
   }
 
@@ -317,7 +317,7 @@ pub fn Group.request_handover(edit self, name: Name, successor: Name) -> Outcome
       and every blocker in blockers { is_accurate(blocker, @nodes[name].config, primary) }
   }
 
-  // A handover waits for all that any other step does, and for its successor's answer.
+  // A handover waits for all that a change does, and for its successor's answer.
   claim if succeeds and result is :began {
     spec node = @nodes[name]
     spec voters = node.config.voters

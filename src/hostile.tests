@@ -16,8 +16,8 @@ type Trial {
   cut_off: List<Name> = [],  // These can talk only to each other.
   stalled: List<Name> = [],  // These receive no log entries.
   watch: Watch = Watch(),
-  requests: Map<Term, Request> = Map(),  // The step that each term's primary is working on.
-  steps_begun: Int = 0,
+  requests: Map<Term, Request> = Map(),  // The change that each term's primary is working on.
+  changes_begun: Int = 0,
 }
 
 data Request { change: Change, committed_before: Size, answers: Answers }
@@ -39,7 +39,7 @@ fn Trial.act(edit self) {
     8..=13 => if @bench.is_primary(name) {
       @bench.write(name, if @rng.chance(0.2) { 130 } else { 1 })
     }
-    14..=79 => if @bench.is_primary(name) { @request_step(name) }
+    14..=79 => if @bench.is_primary(name) { @request_change(name) }
     80..=139 => @in_flight.extend(@bench.nodes[name].outgoing())
     else => @deliver_one()
   }
@@ -65,7 +65,7 @@ fn Trial.deliver_one(edit self) {
   @in_flight.push(answer)
 }
 
-fn Trial.request_step(edit self, name: Name) {
+fn Trial.request_change(edit self, name: Name) {
   before = copy @bench.nodes[name]
   if not @requests.has(before.term) {
     target = @any_name()
@@ -78,12 +78,12 @@ fn Trial.request_step(edit self, name: Name) {
   }
 
   request = copy @requests[before.term]
-  outcome = @bench.nodes[name].request_step(request.change, edit @bench.events)
+  outcome = @bench.nodes[name].request_change(request.change, edit @bench.events)
   if outcome is :blocked(_) { return }
   _ = @requests.swap_remove(before.term)
   if outcome is not :began { return }
 
-  @steps_begun += 1
+  @changes_begun += 1
   voters = before.config.voters
   new_voters = @bench.nodes[name].config.voters
   expect names(everyone).count(each_name => voters.has(each_name) != new_voters.has(each_name)) == 1
@@ -135,7 +135,7 @@ test "no term has two primaries, no committed write is lost, and no step begins 
   var steps = 0, elections = 0
   for seed in 0..1000 {
     trial = run_trial(seed)
-    steps += trial.steps_begun
+    steps += trial.changes_begun
     elections += trial.watch.primaries.size
   }
 

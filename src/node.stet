@@ -64,8 +64,8 @@ pub type Node {
   claim every method {
     if @term == old @term and old @voted_for is not none { @voted_for == old @voted_for }
   }
-  // A candidate's voters never change, and a primary's change only by a step.
-  claim every method except [request_step] {
+  // A candidate's voters never change, and a primary's change only when it's asked for a change.
+  claim every method except [request_change] {
     if @role is not :follower { @config.voters == (old @config).voters }
   }
   // Confirmations aren't carried over to another configuration.

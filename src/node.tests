@@ -105,8 +105,8 @@ test "steps go ahead of a backlog" {
   bench.write("a", 5)
   bench.talk("abc")
   bench.write("a", 1000)
-  expect bench.step("a", :add("d"), "abd") == :began
-  expect bench.step("a", :remove("c"), "abd") == :began
+  expect bench.request_change("a", :add("d"), "abd") == :began
+  expect bench.request_change("a", :remove("c"), "abd") == :began
   expect bench.nodes["a"].config.voters == names("abd") and bench.committed("a") == 5
 }
 
@@ -114,23 +114,23 @@ test "a step waits for a majority of the new voters to hold the configuration an
   var bench = Bench("abc", spares: "de")
   bench.write("a", 5)
   bench.talk("ab")
-  expect bench.step("a", :add("d"), "abd") == :began
+  expect bench.request_change("a", :add("d"), "abd") == :began
 
   no_config = Blocker.config_not_held(Stamp { term: 1, version: 2 }, only("ab", 3))
   no_writes = Blocker.writes_not_held(5, only("ab", 3))
-  expect bench.step("a", :add("e"), "abe") == :blocked([no_config, no_writes])
-  expect bench.step("a", :add("e"), "abd") == :blocked([no_writes])
+  expect bench.request_change("a", :add("e"), "abe") == :blocked([no_config, no_writes])
+  expect bench.request_change("a", :add("e"), "abd") == :blocked([no_writes])
   bench.talk("ad")
-  expect bench.step("a", :add("e"), "a") == :began
+  expect bench.request_change("a", :add("e"), "a") == :began
 }
 
 test "a step waits for answers from a majority of the new voters, among whom a leaver isn't" {
   var bench = Bench("abc", spares: "d")
-  expect bench.step("a", :remove("b"), "abd")
+  expect bench.request_change("a", :remove("b"), "abd")
     == :blocked([:new_voters_not_heard(names("ac"), only("a", 2))])
-  expect bench.step("a", :add("d"), "ab")
+  expect bench.request_change("a", :add("d"), "ab")
     == :blocked([:new_voters_not_heard(names("abcd"), only("ab", 3))])
-  expect bench.step("a", :add("d"), each("ac", "ad")) == :began
+  expect bench.request_change("a", :add("d"), each("ac", "ad")) == :began
 }
 
 test "a new voter's answer from before the step was asked for doesn't count" {
@@ -138,18 +138,18 @@ test "a new voter's answer from before the step was asked for doesn't count" {
   late = bench.deliver(bench.nodes["a"].outgoing()[0]) else panic("no answer")
   bench.talk("ab")
   unheard = Outcome.blocked([:new_voters_not_heard(names("ab"), only("a", 2))])
-  expect bench.step("a", :add("b"), "a") == unheard
+  expect bench.request_change("a", :add("b"), "a") == unheard
   _ = bench.deliver(late)
-  expect bench.step("a", :add("b"), "a") == unheard
-  expect bench.step("a", :add("b"), "ab") == :began
+  expect bench.request_change("a", :add("b"), "a") == unheard
+  expect bench.request_change("a", :add("b"), "ab") == :began
 }
 
 test "the answers for a step that was withdrawn don't count when it's asked for again" {
   var bench = Bench("abc", spares: "d")
-  expect bench.step("a", :add("d"), "a") is :blocked(_)
+  expect bench.request_change("a", :add("d"), "a") is :blocked(_)
   bench.talk("abcd")
   bench.nodes["a"].withdraw_request()
-  expect bench.step("a", :add("d"), "ab")
+  expect bench.request_change("a", :add("d"), "ab")
     == :blocked([:new_voters_not_heard(names("abcd"), only("ab", 3))])
   expect bench.nodes["b"].withdraw_request() fails NotPrimary {}
 }
@@ -159,11 +159,12 @@ test "a new primary takes no step until it has committed in its own term" {
   bench.write("a", 5)
   bench.talk("abc")
   bench.stand("b")
-  expect bench.step("b", :add("d"), "abc") fails NotPrimary {}
+  expect bench.request_change("b", :add("d"), "abc") fails NotPrimary {}
   bench.talk("abc", with_log: false)
-  expect bench.step("b", :add("d"), "abc") == :blocked([:opening_entry_not_held(6, only("b", 2))])
+  expect bench.request_change("b", :add("d"), "abc")
+    == :blocked([:opening_entry_not_held(6, only("b", 2))])
   bench.talk("bc")
-  expect bench.step("b", :add("d"), "b") == :began
+  expect bench.request_change("b", :add("d"), "b") == :began
 }
 
 test "a deposed primary can't take a step on the strength of late answers" {
@@ -172,24 +173,27 @@ test "a deposed primary can't take a step on the strength of late answers" {
   bench.talk("abc")
   bench.stand("b")
   bench.talk("bc")
-  expect bench.step("a", :add("d"), "a") is :blocked(_)
+  expect bench.request_change("a", :add("d"), "a") is :blocked(_)
   _ = bench.deliver(late)
-  expect bench.step("a", :add("d"), "a") is :blocked(_)
+  expect bench.request_change("a", :add("d"), "a") is :blocked(_)
 }
 
 // No node can know of a failover that happens while its answers are on their way.
 test "a step that a deposed primary begins on fresh answers is overruled" {
   var bench = Bench("abc", spares: "d")
-  expect bench.step("a", :add("d"), "a") is :blocked(_)
+  expect bench.request_change("a", :add("d"), "a") is :blocked(_)
   on_their_way = bench.nodes["a"].outgoing().filter_map(request => bench.deliver(request))
   bench.stand("b")
   bench.talk("bc")
-  for name in names("ac") { expect bench.step("b", :remove(name), "bc") == :began }
+  for name in names("ac") {
+    expect bench.request_change("b", :remove(name), "bc") == :began
+  }
+
   bench.write("b", 5)
   expect bench.committed("b") == 6
 
   for answer in on_their_way { _ = bench.deliver(answer) }
-  expect bench.step("a", :add("d"), "a") == :began
+  expect bench.request_change("a", :add("d"), "a") == :began
   bench.talk("abcd")
   expect bench.nodes.all((_, node) => node.config.voters == names("b"))
   expect bench.committed("b") == 6
@@ -197,25 +201,28 @@ test "a step that a deposed primary begins on fresh answers is overruled" {
 
 test "a step that changes nothing, or removes the primary, is refused" {
   var bench = Bench("ab", spares: "c")
-  expect bench.step("a", :add("b"), "ab") == :refused(:already_a_voter)
-  expect bench.step("a", :remove("c"), "ab") == :refused(:not_a_voter)
-  expect bench.step("a", :remove("a"), "ab") == :refused(:is_the_primary)
+  expect bench.request_change("a", :add("b"), "ab") == :refused(:already_a_voter)
+  expect bench.request_change("a", :remove("c"), "ab") == :refused(:not_a_voter)
+  expect bench.request_change("a", :remove("a"), "ab") == :refused(:is_the_primary)
 }
 
 test "a replacement is refused for the first reason that is true, without its new voter's answer" {
   var bench = Bench("abc", spares: "de")
   for leaving in names("ae") {
-    expect bench.step("a", :add_replacement("b", leaving), "ab") == :refused(:already_a_voter)
+    expect bench.request_change("a", :add_replacement("b", leaving), "ab")
+      == :refused(:already_a_voter)
   }
 
-  expect bench.step("a", :add_replacement("d", "e"), "ab") == :refused(:replaces_a_non_voter("e"))
-  expect bench.step("a", :add_replacement("d", "a"), "ab") == :refused(:replaces_the_primary("a"))
+  expect bench.request_change("a", :add_replacement("d", "e"), "ab")
+    == :refused(:replaces_a_non_voter("e"))
+  expect bench.request_change("a", :add_replacement("d", "a"), "ab")
+    == :refused(:replaces_the_primary("a"))
 }
 
 test "removing a slow voter commits what the rest hold" {
   var bench = Bench("ab")
   bench.write("a", 5)
-  expect bench.step("a", :remove("b"), "ab") == :began
+  expect bench.request_change("a", :remove("b"), "ab") == :began
   expect bench.committed("a") == 5
 }
 
@@ -223,7 +230,7 @@ test "the node with the newest log can win once it has learned the newest config
   var bench = Bench("abc", spares: "d")
   bench.write("a", 1)
   bench.talk("ab")
-  expect bench.step("a", :add("d"), "acd") == :began
+  expect bench.request_change("a", :add("d"), "acd") == :began
   bench.talk("acd", with_log: false)
 
   bench.stand("b")

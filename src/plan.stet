@@ -13,16 +13,16 @@ pub type Ground = by_primary(Refusal) | replacement_not_added | successor_is_dow
 pub type State =
   | queued
   | blocked(Wait)
-  | spreading(Wait)  // It has begun, but a failover could still undo it.
+  | under_way(Wait)  // It has begun, but a failover could still undo it.
   | finished
   | refused(Ground)
   | cancelled
 
 pub fn State.without_primary(self) -> State {
-  if self is :spreading(_) { :spreading(:no_primary) } else { :blocked(:no_primary) }
+  if self is :under_way(_) { :under_way(:no_primary) } else { :blocked(:no_primary) }
 }
 
-pub type Goal = change(Change) | hand_over(successor: Name, limit: Ticks)
+pub type Goal = change(Change) | handover(successor: Name, limit: Ticks)
 
 // How far a step got the last time that it proceeded. That's kept if a failover undoes it.
 pub type Progress =
@@ -45,7 +45,7 @@ pub spec fn Step.is_open(self) -> Bool { @state is not :finished | :refused(_) |
 // it can't proceed again until the successor has answered in a term that has been won since.
 pub fn Step.can_be_cancelled(self, group: Group) -> Bool {
   if @state is not :queued | :blocked(_) { return false }
-  :hand_over(successor, _) = @goal else return not @has_begun()
+  :handover(successor, _) = @goal else return not @has_begun()
   :stood(term) = @progress else return true
   group.election_is_over(successor, term)
 }
@@ -66,7 +66,7 @@ pub type Plan {
     }
   }
   claim every step in @steps {
-    step.state is not :spreading(_) or step.progress is not :not_begun
+    step.state is not :under_way(_) or step.progress is not :not_begun
   }
   // A cancelled change of voters has never begun.
   claim every step in @steps {
@@ -120,7 +120,7 @@ pub fn Plan.set_progress(edit self, progress: Progress) {
 pub fn Plan.set_state(edit self, take state: State) {
   proved require @current < @steps.size
   proved require state is not :cancelled
-    and (state is not :spreading(_) or @current_step().has_begun())
+    and (state is not :under_way(_) or @current_step().has_begun())
 
   has_ended = state is :finished | :refused(_)
   @steps[@current].state = state
@@ -129,7 +129,7 @@ pub fn Plan.set_state(edit self, take state: State) {
 
 pub fn Plan.call_off(edit self, at: Size) {
   proved require at < @steps.size and @steps[at].state is :queued | :blocked(_)
-  proved require @steps[at].goal is :hand_over(_, _) or not @steps[at].has_begun()
+  proved require @steps[at].goal is :handover(_, _) or not @steps[at].has_begun()
 
   @steps[at].state = :cancelled
   if at == @current { @current = next_turn(@steps, at) }

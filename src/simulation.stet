@@ -56,7 +56,7 @@ pub fn Simulation.perform(edit self, command: Command) {
   match command {
     :change(change) => @admin.queue(:change(change))
     :replace(leaving, joining) => @admin.queue(:change(:add_replacement(joining, leaving)))
-    :hand_over(successor, limit) => @admin.queue(:hand_over(successor, limit))
+    :hand_over(successor, limit) => @admin.queue(:handover(successor, limit))
     :cancel(at) => @admin.cancel(at, edit @cluster)
     :write(count) => @cluster.write(count)
     :elect(name) => @cluster.elect(name)

@@ -236,7 +236,7 @@ fn Simulation.check_voters(self, first_voters: Str) {
   primary = @cluster.primary() else return
   var expected = Set.of(names(first_voters))
   for step in @admin.plan.steps {
-    if step.state is :finished | :spreading(_) and step.goal is :change(change) {
+    if step.state is :finished | :under_way(_) and step.goal is :change(change) {
       expected = changed(expected, change)
     }
   }
@@ -249,10 +249,10 @@ fn Simulation.act_at_random(edit self, edit rng: random.Rng) {
   other = names(everyone)[rng.below(everyone.size)]
   ticks = Ticks(rng.below(6))
   faults: List<Fault> = [:crash, :restart, :restart, :stall, :slow(ticks), :delay(ticks), :resume]
-  is_spreading = @admin.plan.steps.any(step => step.state is :spreading(_))
+  is_under_way = @admin.plan.steps.any(step => step.state is :under_way(_))
   match rng.below(12) {
     // Chance alone seldom brings a failover at the worst moment.
-    0..=5 if is_spreading and @cluster.primary() is some(primary) => {
+    0..=5 if is_under_way and @cluster.primary() is some(primary) => {
       @cluster.partition([copy primary.name])
       @cluster.elect(name)
     }

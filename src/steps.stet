@@ -96,7 +96,7 @@ pub spec fn is_accurate(blocker: Blocker, config: Config, primary: Primary) -> B
 }
 
 // Begins the step if it can. If it's blocked, ask again once more messages have arrived.
-pub fn Node.request_step(edit self, change: Change, edit events: List<Event>) -> Outcome {
+pub fn Node.request_change(edit self, change: Change, edit events: List<Event>) -> Outcome {
   claim succeeds == (old @role is :primary(_))
   claim differ_by_at_most_one((old @config).voters, @config.voters)
   claim @log == old @log

@@ -61,7 +61,7 @@ pub fn step_title(plan: Plan, at: Size) -> Text {
   match plan.steps[at].goal {
     :change(:add(name) | :add_replacement(name, _)) => "step {at + 1} (add {name})"
     :change(:remove(name)) => "step {at + 1} (remove {name})"
-    :hand_over(name, _) => "step {at + 1} (hand over to {name})"
+    :handover(name, _) => "step {at + 1} (hand over to {name})"
   }
 }
 
@@ -74,7 +74,7 @@ pub fn describe_step_as(plan: Plan, at: Size, state: State) -> Text {
     :queued if at == plan.current => "is next"
     :queued => "is queued behind step {plan.current + 1}"
     :blocked(wait) => "is blocked: {describe_wait(wait)}"
-    :spreading(wait) => "has begun but isn't finished: {describe_wait(wait)}"
+    :under_way(wait) => "has begun but isn't finished: {describe_wait(wait)}"
     :finished => "is finished"
     :refused(ground) => "is refused: {describe_ground(ground)}"
     :cancelled => "is cancelled"

@@ -1,14 +1,14 @@
 // Why every later primary inherits a committed entry, though its electors may be a majority of
 // quite other voters.
 //
-// If no step came between the two terms, the voters that held the entry overlap the electors, as in
-// Raft. Otherwise the primary that took the step inherited the entry, and had its own opening entry
-// held by a majority first, so the argument starts again from that one.
+// If no change came between the two terms, the voters that held the entry overlap the electors, as
+// in Raft. Otherwise the primary that made the change inherited the entry, and had its own opening
+// entry held by a majority first, so the argument starts again from that one.
 part of history
 
-// How much of its log a primary has had held by a majority. A step waits for the opening entry.
+// How much of its log a primary has had held by a majority. A change waits for the opening entry.
 pub spec fn Reign.secured(self) -> Size {
-  if @has_stepped() { max(@committed, @opening) } else { @committed }
+  if @has_changed_voters() { max(@committed, @opening) } else { @committed }
 }
 
 pub spec fn History.is_held_by(self, config: Config, entry: Position) -> Bool {
@@ -99,8 +99,8 @@ pub proof fn secured_entry_is_inherited(history: History, earlier: Term, term: T
       secured_entry_is_inherited(history, between, term)
     }
 
-    if history.has_no_step_between(earlier, term) {
-      // No step came between, so the voters that held the entry are still current.
+    if history.has_no_change_between(earlier, term) {
+      // No change came between, so the voters that held the entry are still current.
       spec holders = if history.is_held_by(writer.latest, entry) {
         writer.latest
       } else {
@@ -110,18 +110,18 @@ pub proof fn secured_entry_is_inherited(history: History, earlier: Term, term: T
       winner_has_caught_up(history, term, reign, holders, entry)
       caught_up_log_inherits(history, term, reign, entry)
     } else {
-      // A primary between them took a step, so this one has its log up to its opening entry.
+      // A primary between them changed the voters, so this one has its log up to its opening entry.
       prove every between: Term {
         if earlier < between < term
-            and history.reigns.get(between) is some(stepper)
-            and stepper.has_stepped() {
+            and history.reigns.get(between) is some(changer)
+            and changer.has_changed_voters() {
           reign.inherits(entry)
         }
       } by {
-        if history.reigns.get(between) is some(stepper) {
+        if history.reigns.get(between) is some(changer) {
           entry_is_a_copy(history, reign.log.entries, Position {
             term: between,
-            index: stepper.secured(),
+            index: changer.secured(),
           })
         }
       }

@@ -377,7 +377,7 @@ proof fn commits_are_allowed(history: History, before: Node, after: Node) {
         and before.role is :primary(earlier)
         and earlier.committed == primary.committed {
       if after.config != before.config {
-        // The step waited for this.
+        // The change waited for this.
         counted_majority_has_held(history, before, after, earlier, before.config, entry.index)
       } else if history.reigns.get(after.term) is some(reign) {
         stays_held(history, middle, reign.latest, entry)

@@ -1,13 +1,15 @@
 // Why a term has only one winner, though its candidates may have different voters.
 //
 // Call a configuration current at the start of a term if it's one of its primary's last two, and no
-// primary has taken a step between the two terms. Any two current configurations are within a step
-// of each other, so their majorities overlap, and only a current one can win an election.
+// primary has changed the voters between the two terms. Any two current configurations are within a
+// change of each other, so their majorities overlap, and only a current one can win an election.
 part of history
 
-spec fn History.has_no_step_between(self, earlier: Term, later: Term) -> Bool {
+spec fn History.has_no_change_between(self, earlier: Term, later: Term) -> Bool {
   every term: Term {
-    if earlier < term < later and @reigns.get(term) is some(reign) { not reign.has_stepped() }
+    if earlier < term < later and @reigns.get(term) is some(reign) {
+      not reign.has_changed_voters()
+    }
   }
 }
 
@@ -15,7 +17,7 @@ spec fn History.is_current(self, config: Config, term: Term) -> Bool {
   config.stamp.term < term
     and @reigns.get(config.stamp.term) is some(reign)
     and (config == reign.latest or config == reign.previous)
-    and @has_no_step_between(config.stamp.term, term)
+    and @has_no_change_between(config.stamp.term, term)
 }
 
 spec fn History.winners_were_current(self, before: Term) -> Bool {
@@ -70,7 +72,7 @@ proof fn winner_stays_current(history: History, bid: Bid, term: Term, electors: 
 
   spec last = Term(at - 1)
   if last == bid.config.stamp.term {
-    // It was one of its own term's last two, as no step from it has settled.
+    // It was one of its own term's last two, as no change from it has settled.
     prove every next: Config {
       if next.stamp.term == last and are_close(bid.config, next) and history.is_settled(next) {
         not bid.config.stamp.is_older_than(next.stamp)
@@ -83,8 +85,8 @@ proof fn winner_stays_current(history: History, bid: Bid, term: Term, electors: 
     if history.reigns.get(last) is some(reign) {
       current_configs_are_close(history, bid.config, reign.bid.config, last)
 
-      // Had this primary taken a step, its first configuration would have settled, and some elector
-      // would have refused the bid for being older.
+      // Had this primary changed the voters, its first configuration would have settled, and some
+      // elector would have refused the bid for being older.
       prove every first: Config {
         if first.stamp.term == last and first.voters == reign.bid.config.voters {
           not history.is_settled(first)

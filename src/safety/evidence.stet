@@ -86,7 +86,7 @@ proof fn secured_log_is_unchallenged(history: History, node: Node, index: Size) 
   }
 }
 
-pub proof fn step_was_confirmed(
+pub proof fn change_was_confirmed(
   history: History,
   nodes: Map<Name, Node>,
   before: Node,
@@ -102,8 +102,8 @@ pub proof fn step_was_confirmed(
   confirmations_are_true(history, nodes, before)
 }
 
-// The voters that a step counted hold all that was committed by its term when it began.
-pub proof fn step_was_held(
+// The voters that a change counted hold all that was committed by its term when it began.
+pub proof fn change_was_held(
   history: History,
   before: Node,
   nodes: Map<Name, Node>,

@@ -19,7 +19,7 @@ pub data Reign {
   bid: Bid,
   electors: List<Name>,
   latest: Config,
-  previous: Config,  // The one before the latest step, or the latest if there has been none.
+  previous: Config,  // The one before the latest change, or the latest if there has been none.
   log: Log,
   opening: Size,
   committed: Size,
@@ -38,7 +38,7 @@ pub spec fn History.pledge(self, name: Name, term: Term) -> Pledge {
 
 pub spec fn History.primary_of(self, term: Term) -> Name? { @reigns.get(term)?.bid.candidate }
 
-pub spec fn Reign.has_stepped(self) -> Bool { @previous.stamp != @latest.stamp }
+pub spec fn Reign.has_changed_voters(self) -> Bool { @previous.stamp != @latest.stamp }
 
 spec fn are_close(a: Config, b: Config) -> Bool {
   opaque
@@ -55,7 +55,7 @@ pub spec fn History.is_settled(self, config: Config) -> Bool {
   2 * config.voters.count(voter => @has_confirmed(voter, config.stamp)) > config.voters.size
 }
 
-// Whether a configuration was followed by a step that has settled.
+// Whether a configuration was followed by a change that has settled.
 spec fn History.is_retired(self, config: Config) -> Bool {
   opaque
   any next: Config {
@@ -95,7 +95,7 @@ spec fn History.has_sound_configs(self, term: Term, reign: Reign) -> Bool {
     and reign.latest.stamp.term == term
     and reign.previous.stamp.term == term
     and are_close(reign.previous, reign.latest)
-    and if reign.has_stepped() {
+    and if reign.has_changed_voters() {
       reign.previous.stamp.is_older_than(reign.latest.stamp)
         and @is_settled(reign.previous)
         and @has_settled_in(term, reign.bid.config.voters)
