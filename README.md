@@ -125,8 +125,8 @@ It's too late for a step that's finished, refused or already cancelled, and then
   a later term than any that has been won.
 
 ## The code
-src/node.stet, src/steps.stet and src/handover.stet have the rules that each node follows, and know
-nothing of the simulation. src/group.stet holds all the nodes, and states the rules that they keep
+src/node.stet, src/steps.stet, src/changes.stet and src/handover.stet have the rules that each node
+follows, and know nothing of the simulation. src/group.stet holds all the nodes, and states the rules that they keep
 together. src/network.stet carries their messages, src/cluster.stet keeps any held writes, and
 src/admin.stet drives the steps.
 

@@ -1,6 +1,6 @@
 // The rules that each node follows. A node has no clock and no network: its host hands it each
 // message, and sends whatever `outgoing` lists, again and again until it's answered.
-part steps, handover, reactions
+part steps, changes, handover, reactions
 
 import ./config { Change, Config, Name, Stamp, Term, differ_by_at_most_one }
 import ./log { Log, Position }
