@@ -156,8 +156,8 @@ fn Admin.try_change(edit self, change: Change, edit cluster: Cluster) -> State {
 }
 
 fn warn_if_commits_must_wait(edit cluster: Cluster) {
-  blocker = primary_of(cluster).commit_blocker() catch _ { panic("only a primary is asked") }
-  if blocker is some(found) { cluster.say(describe_commit_wait(found)) }
+  wait = primary_of(cluster).commit_wait() catch _ { panic("only a primary is asked") }
+  if wait is some(found) { cluster.say(describe_commit_wait(found)) }
 }
 
 fn under_way_or_finished(primary: Node) -> State {

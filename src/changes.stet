@@ -195,19 +195,25 @@ fn voters_blocker_of(next: Config, primary: Primary) -> Blocker? {
   :new_voters_not_heard(next.voters, lack)
 }
 
+// New commits have to wait until more voters have the committed writes.
+pub data CommitWait { up_to: Size, shortfall: Shortfall }
+
 // What new commits have to wait for, if a change has left too few voters with the committed writes.
-pub fn Node.commit_blocker(self) -> Blocker? {
+pub fn Node.commit_wait(self) -> CommitWait? {
   claim succeeds == (@role is :primary(_))
   claim if succeeds and @role is :primary(primary) {
     (result is none) == majority_holds(@config, primary, primary.committed)
-      and if result is some(blocker) {
-        blocker is :writes_not_held(up_to, lack)
-          and up_to == primary.committed
-          and is_shortfall_of(lack, @config.voters, holders_of(@config, primary, up_to))
+      and if result is some(wait) {
+        wait.up_to == primary.committed
+          and is_shortfall_of(
+            wait.shortfall,
+            @config.voters,
+            holders_of(@config, primary, wait.up_to),
+          )
       }
   }
 
   :primary(primary) = @role else fail NotPrimary {}
   holders = @config.voters.filter(voter => primary.held_by(voter) >= primary.committed)
-  :writes_not_held(primary.committed, try shortfall(@config, holders))
+  CommitWait { up_to: primary.committed, shortfall: try shortfall(@config, holders) }
 }

@@ -1,6 +1,6 @@
 // What a run prints, and the words that it uses for the nodes, the steps and their reasons.
 import ./config { Config, Name, Stamp }
-import ./node { Blocker, Event, Node, Refusal, Shortfall, max_handover_lag }
+import ./node { Blocker, CommitWait, Event, Node, Refusal, Shortfall, max_handover_lag }
 import ./plan { Ground, Plan, State, Wait }
 
 pub type Transcript { pub readonly text: Text = "" }
@@ -95,8 +95,8 @@ pub fn describe_still_in_time(plan: Plan, at: Size) -> Text {
   "{step_title(plan, at)} can still be cancelled"
 }
 
-pub fn describe_commit_wait(blocker: Blocker) -> Text {
-  "new commits must wait: {describe_blocker(blocker)}"
+pub fn describe_commit_wait(wait: CommitWait) -> Text {
+  "new commits must wait: {describe_committed_writes(wait.up_to, wait.shortfall)}"
 }
 
 // Reasons
@@ -129,8 +129,7 @@ fn describe_blocker(blocker: Blocker) -> Text {
   match blocker {
     :config_not_held(stamp, shortfall) =>
       "configuration {describe_stamp(stamp)} is {describe_shortfall(shortfall)}"
-    :writes_not_held(up_to, shortfall) =>
-      "committed writes up to entry {up_to} are {describe_shortfall(shortfall)}"
+    :writes_not_held(up_to, shortfall) => describe_committed_writes(up_to, shortfall)
     :opening_entry_not_held(index, shortfall) => "inherited writes, which may be committed, and the new term's entry {index} are {describe_shortfall(shortfall)}"
     :new_voters_not_heard(voters, shortfall) =>
       "the new voters would be {voters.join(" ")}, with answers from {describe_holders(shortfall)}"
@@ -139,6 +138,10 @@ fn describe_blocker(blocker: Blocker) -> Text {
     :backlog_not_held(_, shortfall) =>
       "all but the last {max_handover_lag} entries are {describe_shortfall(shortfall)}"
   }
+}
+
+fn describe_committed_writes(up_to: Size, shortfall: Shortfall) -> Text {
+  "committed writes up to entry {up_to} are {describe_shortfall(shortfall)}"
 }
 
 // Other voters may hold it too, if their answers haven't reached the primary.
