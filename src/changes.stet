@@ -214,6 +214,6 @@ pub fn Node.commit_wait(self) -> CommitWait? {
   }
 
   :primary(primary) = @role else fail NotPrimary {}
-  holders = @config.voters.filter(voter => primary.held_by(voter) >= primary.committed)
+  holders = find_holders(@config, primary, primary.committed)
   CommitWait { up_to: primary.committed, shortfall: try shortfall(@config, holders) }
 }

@@ -2,7 +2,8 @@
 part of node
 
 // Writes are held while the last entries are confirmed, so a handover begins with no more than
-// these.
+// these. The spec functions below write the rule's 100 for themselves, so that a slip in this
+// constant fails the proof and doesn't just change the claims with it.
 pub const max_handover_lag = 100
 
 spec fn may_succeed(config: Config, primary_name: Name, successor: Name) -> Bool {
@@ -151,7 +152,7 @@ fn handover_blockers_of(
   if not primary.confirmed.has(successor) { blockers.push(:successor_not_heard(successor)) }
   if primary.held_by(successor) < backlog { blockers.push(:successor_behind(successor)) }
 
-  holders = config.voters.filter(voter => primary.held_by(voter) >= backlog)
+  holders = find_holders(config, primary, backlog)
   if shortfall(config, holders) is some(lack) { blockers.push(:backlog_not_held(backlog, lack)) }
   blockers
 }
@@ -165,7 +166,7 @@ pub fn Node.can_hand_over(self, successor: Name) -> Bool {
       and majority_holds(@config, primary, @log.size()))
 
   :primary(primary) = @role else return false
-  holders = @config.voters.filter(voter => primary.held_by(voter) >= @log.size())
+  holders = find_holders(@config, primary, @log.size())
   holders.has(successor) and holders.size >= @config.majority()
 }
 

@@ -56,6 +56,7 @@ spec fn confirmers_of(voters: [Name], primary: Primary) -> [Name] {
   voters.filter(voter => primary.confirmed.has(voter))
 }
 
+// This is apart from `find_holders`, so that one slip can't change both the code and its claims.
 spec fn holders_of(config: Config, primary: Primary, index: Int) -> [Name] {
   config.voters.filter(voter => primary.held_by(voter) >= index)
 }
@@ -125,12 +126,17 @@ fn log_blocker_of(config: Config, primary: Primary) -> Blocker? {
   }
 
   index = max(primary.committed, primary.opening)
-  lack = try shortfall(config, config.voters.filter(voter => primary.held_by(voter) >= index))
+  lack = try shortfall(config, find_holders(config, primary, index))
   if index > primary.committed {
     :opening_entry_not_held(index, lack)
   } else {
     :writes_not_held(index, lack)
   }
+}
+
+// The voters that have confirmed the log up to this entry.
+fn find_holders(config: Config, primary: Primary, index: Size) -> List<Name> {
+  config.voters.filter(voter => primary.held_by(voter) >= index)
 }
 
 fn shortfall(config: Config, take holders: List<Name>) -> Shortfall? {
