@@ -6,7 +6,7 @@ import ./group {
 import ./message { Message }
 import ./network { Fault, Network }
 import ./node { Event, Node, Outcome }
-import ./safety/conduct { has_config, has_entries }
+import ./safety/conduct { has_config, has_entries, majority_has_config, majority_has_entries }
 import ./transcript { Transcript, describe_config, describe_event, describe_node }
 
 pub type Cluster {
@@ -75,20 +75,16 @@ pub fn Cluster.request_change(edit self, change: Change, title: Str) -> Outcome 
   // write that any primary has ever committed.
   claim if result is :began {
     spec config = (old @group).nodes[(old @group).last_elected.name].config
-    2 * config.voters.count(voter => has_config((old @group).nodes, voter, config.stamp))
-        > config.voters.size
-      and every term: Term {
-        2 * config.voters.count(
-          voter => has_entries(@group.nodes, voter, (old @group).committed_in(term))
-        ) > config.voters.size
-      }
+    majority_has_config((old @group).nodes, config.voters, config.stamp) and every term: Term {
+      majority_has_entries(@group.nodes, config.voters, (old @group).committed_in(term))
+    }
   }
 
   // A majority of the new voters really has that configuration too.
   claim if result is :began {
     spec stamp = (old @group).nodes[(old @group).last_elected.name].config.stamp
     spec voters = @group.nodes[@group.last_elected.name].config.voters
-    2 * voters.count(voter => has_config((old @group).nodes, voter, stamp)) > voters.size
+    majority_has_config((old @group).nodes, voters, stamp)
   }
 
   // The holders that a blocker names really do hold what it says.
@@ -131,12 +127,9 @@ pub fn Cluster.request_handover(edit self, successor: Name, title: Str) -> Outco
   claim if result is :began {
     spec config = @group.nodes[@group.last_elected.name].config
     has_config(@group.nodes, successor, config.stamp)
-      and 2 * config.voters.count(voter => has_config(@group.nodes, voter, config.stamp))
-        > config.voters.size
+      and majority_has_config(@group.nodes, config.voters, config.stamp)
       and every term: Term {
-        2 * config.voters.count(
-          voter => has_entries(@group.nodes, voter, @group.committed_in(term))
-        ) > config.voters.size
+        majority_has_entries(@group.nodes, config.voters, @group.committed_in(term))
       }
   }
 
@@ -182,8 +175,7 @@ pub fn Cluster.try_to_hand_over(edit self, successor: Name) -> Handover {
     spec primary = nodes[(old @group).last_elected.name]
     not (old @network).is_down(successor)
       and has_entries(nodes, successor, primary.log.entries)
-      and 2 * primary.config.voters.count(voter => has_entries(nodes, voter, primary.log.entries))
-        > primary.config.voters.size
+      and majority_has_entries(nodes, primary.config.voters, primary.log.entries)
   } else {
     identical(self, old self)
   }

@@ -7,7 +7,10 @@ import ./config { Change, Config, Name, Term }
 import ./log { Position }
 import ./message { Message }
 import ./node { Blocker, Event, Node, Outcome, is_accurate }
-import ./safety/conduct { all_fit, has_config, has_entries, message_fits, node_fits, record }
+import ./safety/conduct {
+  all_fit, has_config, has_entries, majority_has_config, majority_has_entries, message_fits,
+  node_fits, record,
+}
 import ./safety/history { History }
 
 pub data Winner { name: Name, term: Term }
@@ -148,8 +151,7 @@ pub proof fn blocker_is_true(group: Group, node: Node, blocker: Blocker) {
 pub proof fn whole_log_is_held(group: Group, node: Node, successor: Name) {
   require group.has(node), node.name == group.last_elected.name, node.can_hand_over(successor)
   claim has_entries(group.nodes, successor, node.log.entries)
-  claim 2 * node.config.voters.count(voter => has_entries(group.nodes, voter, node.log.entries))
-    > node.config.voters.size
+  claim majority_has_entries(group.nodes, node.config.voters, node.log.entries)
 
   // An acknowledged entry is only dropped for a later primary, and there has been none.
   last_elected_is_latest(group, node)
@@ -269,19 +271,15 @@ pub fn Group.request_change(
   claim if succeeds and result is :began {
     spec was = (old @nodes)[name]
     spec voters = was.config.voters
-    2 * voters.count(voter => has_config(old @nodes, voter, was.config.stamp)) > voters.size
-      and every term: Term {
-        term > was.term
-          or 2 * voters.count(voter => has_entries(@nodes, voter, (old self).committed_in(term)))
-            > voters.size
-      }
+    majority_has_config(old @nodes, voters, was.config.stamp) and every term: Term {
+      term > was.term or majority_has_entries(@nodes, voters, (old self).committed_in(term))
+    }
   }
 
   // A majority of the new voters really has that configuration too.
   claim if succeeds and result is :began {
     spec voters = @nodes[name].config.voters
-    2 * voters.count(voter => has_config(old @nodes, voter, (old @nodes)[name].config.stamp))
-      > voters.size
+    majority_has_config(old @nodes, voters, (old @nodes)[name].config.stamp)
   }
 
   spec past = @past
@@ -300,9 +298,7 @@ pub fn Group.request_change(
     conduct.counted_majority_is_true(past, before, before[name], @nodes[name].config.voters)
 
     prove every term: Term {
-      term > before[name].term
-        or 2 * voters.count(voter => has_entries(@nodes, voter, past.committed_in(term)))
-          > voters.size
+      term > before[name].term or majority_has_entries(@nodes, voters, past.committed_in(term))
     } by {
       conduct.change_was_held(past, before[name], @nodes, @nodes[name], term)
     }
@@ -323,10 +319,9 @@ pub fn Group.request_handover(edit self, name: Name, successor: Name) -> Outcome
     spec voters = node.config.voters
     node.role is :primary(_)
       and has_config(@nodes, successor, node.config.stamp)
-      and 2 * voters.count(voter => has_config(@nodes, voter, node.config.stamp)) > voters.size
-      and (name != @last_elected.name or every term: Term {
-        2 * voters.count(voter => has_entries(@nodes, voter, @committed_in(term))) > voters.size
-      })
+      and majority_has_config(@nodes, voters, node.config.stamp)
+      and (name != @last_elected.name
+        or every term: Term { majority_has_entries(@nodes, voters, @committed_in(term)) })
   }
 
   spec before = @nodes
@@ -340,9 +335,7 @@ pub fn Group.request_handover(edit self, name: Name, successor: Name) -> Outcome
     conduct.counted_majority_is_true(@past, @nodes, node, voters)
     if name == @last_elected.name {
       last_elected_is_latest(self, node)
-      prove every term: Term {
-        2 * voters.count(voter => has_entries(@nodes, voter, @committed_in(term))) > voters.size
-      } by {
+      prove every term: Term { majority_has_entries(@nodes, voters, @committed_in(term)) } by {
         conduct.latest_commits_are_held(@past, @nodes, node, term)
       }
     }

@@ -9,6 +9,16 @@ pub spec fn has_entries(nodes: Map<Name, Node>, name: Name, entries: [Term]) -> 
   entries.is_empty() or nodes.get(name) is some(node) and entries.is_prefix_of(node.log.entries)
 }
 
+// Whether more than half of these voters really have this configuration, or a newer one.
+pub spec fn majority_has_config(nodes: Map<Name, Node>, voters: [Name], stamp: Stamp) -> Bool {
+  2 * voters.count(voter => has_config(nodes, voter, stamp)) > voters.size
+}
+
+// Whether more than half of these voters really have logs that begin with these entries.
+pub spec fn majority_has_entries(nodes: Map<Name, Node>, voters: [Name], entries: [Term]) -> Bool {
+  2 * voters.count(voter => has_entries(nodes, voter, entries)) > voters.size
+}
+
 pub proof fn confirmations_are_true(history: History, nodes: Map<Name, Node>, node: Node) {
   require all_fit(history, nodes), node_fits(history, node)
   claim if node.role is :primary(primary) {
@@ -30,7 +40,7 @@ pub proof fn counted_majority_is_true(
   require all_fit(history, nodes), node_fits(history, node)
   require node.role is :primary(primary)
     and 2 * voters.count(voter => primary.confirmed.has(voter)) > voters.size
-  claim 2 * voters.count(voter => has_config(nodes, voter, node.config.stamp)) > voters.size
+  claim majority_has_config(nodes, voters, node.config.stamp)
 
   confirmations_are_true(history, nodes, node)
 }
@@ -96,8 +106,7 @@ pub proof fn change_was_confirmed(
   require is_own_work(before, after), after.config != before.config
 
   spec config = before.config
-  claim 2 * config.voters.count(voter => has_config(nodes, voter, config.stamp))
-    > config.voters.size
+  claim majority_has_config(nodes, config.voters, config.stamp)
 
   confirmations_are_true(history, nodes, before)
 }
@@ -119,9 +128,7 @@ pub proof fn change_was_held(
   require is_own_work(before, after), after.config != before.config, after.log == before.log
   require term <= before.term
 
-  claim 2
-      * before.config.voters.count(voter => has_entries(nodes, voter, history.committed_in(term)))
-    > before.config.voters.size
+  claim majority_has_entries(nodes, before.config.voters, history.committed_in(term))
 
   if before.role is :primary(primary) {
     spec index = max(primary.committed, primary.opening)
@@ -147,8 +154,7 @@ pub proof fn latest_commits_are_held(
   require every later: Term { later <= node.term or history.primary_of(later) is none }
   require node.role is :primary(primary)
     and majority_holds(node.config, primary, max(primary.committed, primary.opening))
-  claim 2 * node.config.voters.count(voter => has_entries(nodes, voter, history.committed_in(term)))
-    > node.config.voters.size
+  claim majority_has_entries(nodes, node.config.voters, history.committed_in(term))
 
   if node.role is :primary(primary) {
     spec index = max(primary.committed, primary.opening)
