@@ -1,7 +1,7 @@
 // The nodes, the network between them and the clock.
 import ./config { Change, Name, Term }
 import ./group {
-  Group, blocker_is_true, ended_elections_stay_over, last_elected_is_latest, whole_log_is_held,
+  Group, blockers_are_true, ended_elections_stay_over, last_elected_is_latest, whole_log_is_held,
 }
 import ./message { Message }
 import ./network { Fault, Network }
@@ -46,9 +46,11 @@ pub fn Cluster.say(edit self, line: Str) { @transcript.add(@now, line) }
 // The primary that writes and steps are sent to. Clients follow the latest election, and never go
 // back to an earlier primary.
 pub fn Cluster.primary(self) -> read Node? {
-  node = @group.nodes[@group.last_elected.name]
+  node = @group.winner()
   if node.role is :primary(_) { node } else { none }
 }
+
+fn Cluster.winner_name(self) -> Name { @group.last_elected.name }
 
 pub fn Cluster.write(edit self, count: Size) {
   // A write is held or passed on, but never both.
@@ -61,12 +63,13 @@ pub fn Cluster.write(edit self, count: Size) {
     return @say("the writes are held")
   }
 
+  name = @winner_name()
   var events = List<Event>()
-  @group.write(@group.last_elected.name, count, edit events) catch _ {
+  @group.write(name, count, edit events) catch _ {
     @say("the writes are rejected: there is no primary")
   }
 
-  @report(@group.last_elected.name, events)
+  @report(name, events)
 }
 
 // If the change begins, that's announced under its title.
@@ -74,7 +77,7 @@ pub fn Cluster.request_change(edit self, change: Change, title: Str) -> Outcome 
   // No change begins until a majority of the current voters really has the configuration, and every
   // write that any primary has ever committed.
   claim if result is :began {
-    spec config = (old @group).nodes[(old @group).last_elected.name].config
+    spec config = (old @group).winner().config
     majority_has_config((old @group).nodes, config.voters, config.stamp) and every term: Term {
       majority_has_entries(@group.nodes, config.voters, (old @group).committed_in(term))
     }
@@ -82,39 +85,29 @@ pub fn Cluster.request_change(edit self, change: Change, title: Str) -> Outcome 
 
   // A majority of the new voters really has that configuration too.
   claim if result is :began {
-    spec stamp = (old @group).nodes[(old @group).last_elected.name].config.stamp
-    spec voters = @group.nodes[@group.last_elected.name].config.voters
+    spec stamp = (old @group).winner().config.stamp
+    spec voters = @group.winner().config.voters
     majority_has_config((old @group).nodes, voters, stamp)
   }
 
   // The holders that a blocker names really do hold what it says.
-  claim if result is :blocked(blockers) {
-    every blocker in blockers {
-      @group.bears_out(blocker, @group.nodes[@group.last_elected.name])
-    }
-  }
+  claim @group.bears_out_blockers(result)
 
   spec before = @group
+  name = @winner_name()
   var events = List<Event>()
-  outcome = @group.request_change(@group.last_elected.name, change, edit events) catch _ {
+  outcome = @group.request_change(name, change, edit events) catch _ {
     panic("a change is only requested when there is a primary")
   }
 
-  proof last_elected_is_latest(before, before.nodes[before.last_elected.name])
-  proof if outcome is :blocked(blockers) {
-    spec node = @group.nodes[@group.last_elected.name]
-    prove every blocker in blockers { @group.bears_out(blocker, node) } by {
-      blocker_is_true(@group, node, blocker)
-    }
-  }
+  proof last_elected_is_latest(before, before.winner())
+  proof blockers_are_true(@group, outcome)
 
   if outcome is :began {
-    @say(
-      "{title} proceeds: configuration {describe_config(@group.nodes[@group.last_elected.name].config)}"
-    )
+    @say("{title} proceeds: configuration {describe_config(@group.winner().config)}")
   }
 
-  @report(@group.last_elected.name, events)
+  @report(name, events)
   outcome
 }
 
@@ -125,7 +118,7 @@ pub fn Cluster.request_handover(edit self, successor: Name, title: Str) -> Outco
   // No handover begins until its successor and a majority really have the configuration, and a
   // majority really has every write that any primary has ever committed.
   claim if result is :began {
-    spec config = @group.nodes[@group.last_elected.name].config
+    spec config = @group.winner().config
     has_config(@group.nodes, successor, config.stamp)
       and majority_has_config(@group.nodes, config.voters, config.stamp)
       and every term: Term {
@@ -133,22 +126,13 @@ pub fn Cluster.request_handover(edit self, successor: Name, title: Str) -> Outco
       }
   }
 
-  claim if result is :blocked(blockers) {
-    every blocker in blockers {
-      @group.bears_out(blocker, @group.nodes[@group.last_elected.name])
-    }
-  }
+  claim @group.bears_out_blockers(result)
 
-  outcome = @group.request_handover(@group.last_elected.name, successor) catch _ {
+  outcome = @group.request_handover(@winner_name(), successor) catch _ {
     panic("a handover is only requested when there is a primary")
   }
 
-  proof if outcome is :blocked(blockers) {
-    spec node = @group.nodes[@group.last_elected.name]
-    prove every blocker in blockers { @group.bears_out(blocker, node) } by {
-      blocker_is_true(@group, node, blocker)
-    }
-  }
+  proof blockers_are_true(@group, outcome)
 
   if outcome is :began {
     @is_holding = true
@@ -161,7 +145,7 @@ pub fn Cluster.request_handover(edit self, successor: Name, title: Str) -> Outco
 // Makes the primary forget any step that it was asked for, so that no other gets its answers.
 pub fn Cluster.withdraw_request(edit self) {
   // A node that's out of office has forgotten already.
-  @group.withdraw_request(@group.last_elected.name) catch _ {}
+  @group.withdraw_request(@winner_name()) catch _ {}
 }
 
 pub type Handover = unconfirmed | successor_is_down | stepped_down
@@ -172,7 +156,7 @@ pub fn Cluster.try_to_hand_over(edit self, successor: Name) -> Handover {
   // have its whole log. Otherwise no node does anything, so no election starts.
   claim if result is :stepped_down {
     spec nodes = (old @group).nodes
-    spec primary = nodes[(old @group).last_elected.name]
+    spec primary = (old @group).winner()
     not (old @network).is_down(successor)
       and has_entries(nodes, successor, primary.log.entries)
       and majority_has_entries(nodes, primary.config.voters, primary.log.entries)
@@ -180,13 +164,14 @@ pub fn Cluster.try_to_hand_over(edit self, successor: Name) -> Handover {
     identical(self, old self)
   }
 
-  if not @group.nodes[@group.last_elected.name].can_hand_over(successor) { return :unconfirmed }
+  if not @group.winner().can_hand_over(successor) { return :unconfirmed }
   if @network.is_down(successor) { return :successor_is_down }
 
-  proof whole_log_is_held(@group, @group.nodes[@group.last_elected.name], successor)
+  proof whole_log_is_held(@group, @group.winner(), successor)
+  name = @winner_name()
   var events = List<Event>()
-  @group.hand_over(@group.last_elected.name, successor, edit events)
-  @report(@group.last_elected.name, events)
+  @group.hand_over(name, successor, edit events)
+  @report(name, events)
   @elect(successor)
   :stepped_down
 }
@@ -208,7 +193,7 @@ pub fn Cluster.release_writes(edit self) {
   @is_holding = false
   if count == 0 { return }
 
-  name = copy @group.last_elected.name
+  name = @winner_name()
   var events = List<Event>()
   @group.write(name, count, edit events) catch _ {
     panic("writes are only released when there is a primary")

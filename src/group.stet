@@ -22,7 +22,7 @@ pub type Group {
 }
   claim all_fit(@past, @nodes)
   // That is the winner of the latest term that has had one.
-  claim @primary_of(@last_elected.term) == @last_elected.name
+  claim @nodes.has(@last_elected.name) and @primary_of(@last_elected.term) == @last_elected.name
   claim every term: Term { term <= @last_elected.term or @primary_of(term) is none }
   // A term's primary is never changed, and what it has committed is never taken back.
   claim every method {
@@ -99,8 +99,15 @@ pub proof fn logs_match(group: Group, a: Node, b: Node, entry: Position) {
   conduct.node_logs_match(group.past, a, b, entry)
 }
 
+// Whether all that any blockers say agrees with what this primary has heard.
+pub spec fn has_accurate_blockers(outcome: Outcome, node: Node) -> Bool {
+  :blocked(blockers) = outcome else return true
+  node.role is :primary(primary)
+    and every blocker in blockers { is_accurate(blocker, node.config, primary) }
+}
+
 // Whether each holder that a blocker names has, right now, what it says that they hold.
-pub spec fn Group.bears_out(self, blocker: Blocker, primary: Node) -> Bool {
+spec fn Group.bears_out(self, blocker: Blocker, primary: Node) -> Bool {
   match blocker {
     :config_not_held(stamp, lack) => every name in lack.holders { has_config(@nodes, name, stamp) }
     :new_voters_not_heard(_, lack) => every name in lack.holders {
@@ -117,6 +124,12 @@ pub spec fn Group.bears_out(self, blocker: Blocker, primary: Node) -> Bool {
   }
 }
 
+// The same, for every blocker in an answer of the latest winner's.
+pub spec fn Group.bears_out_blockers(self, outcome: Outcome) -> Bool {
+  :blocked(blockers) = outcome else return true
+  every blocker in blockers { @bears_out(blocker, @winner()) }
+}
+
 pub proof fn last_elected_is_latest(group: Group, node: Node) {
   require group.has(node), node.name == group.last_elected.name, node.role is :primary(_)
   claim every term: Term {
@@ -128,7 +141,18 @@ pub proof fn last_elected_is_latest(group: Group, node: Node) {
   conduct.winner_has_reached(group.past, node, group.last_elected.term)
 }
 
-pub proof fn blocker_is_true(group: Group, node: Node, blocker: Blocker) {
+pub proof fn blockers_are_true(group: Group, outcome: Outcome) {
+  require has_accurate_blockers(outcome, group.winner())
+  claim group.bears_out_blockers(outcome)
+
+  if outcome is :blocked(blockers) {
+    prove every blocker in blockers { group.bears_out(blocker, group.winner()) } by {
+      blocker_is_true(group, group.winner(), blocker)
+    }
+  }
+}
+
+proof fn blocker_is_true(group: Group, node: Node, blocker: Blocker) {
   require group.has(node), node.name == group.last_elected.name
   require node.role is :primary(primary) and is_accurate(blocker, node.config, primary)
   claim group.bears_out(blocker, node)
@@ -167,7 +191,7 @@ pub proof fn whole_log_is_held(group: Group, node: Node, successor: Name) {
 }
 
 pub fn Group.new(voters: [Name], members: [Name]) -> Group {
-  require not voters.is_empty()
+  require not voters.is_empty(), members.has(voters[0])
 
   nodes = Map.of(members, name => (name, Node.new(name, members, voters)))
   proof conduct.new_nodes_fit(members, Config.first(voters), voters[0], nodes)
@@ -176,6 +200,13 @@ pub fn Group.new(voters: [Name], members: [Name]) -> Group {
     last_elected: Winner { name: voters[0], term: 1 },
     past: proof_only(conduct.first_history(members, Config.first(voters), voters[0])),
   }
+}
+
+// The winner of the latest term that has had one, whether or not it's still the primary.
+pub fn Group.winner(self) -> read Node {
+  claim @has(result) and @primary_of(@last_elected.term) == result.name
+
+  @nodes[@last_elected.name]
 }
 
 // Whether it's too late for this node to become the latest winner by an election for this term.
@@ -259,11 +290,7 @@ pub fn Group.request_change(
   change: Change,
   edit events: List<Event>,
 ) -> Outcome {
-  claim if succeeds and result is :blocked(blockers) {
-    @nodes[name].role is :primary(primary)
-      and every blocker in blockers { is_accurate(blocker, @nodes[name].config, primary) }
-  }
-
+  claim if succeeds { has_accurate_blockers(result, @nodes[name]) }
   claim if succeeds { (old @nodes)[name].role is :primary(_) }
 
   // No change begins until a majority of the voters really has the configuration, or a newer one,
@@ -308,10 +335,7 @@ pub fn Group.request_change(
 }
 
 pub fn Group.request_handover(edit self, name: Name, successor: Name) -> Outcome {
-  claim if succeeds and result is :blocked(blockers) {
-    @nodes[name].role is :primary(primary)
-      and every blocker in blockers { is_accurate(blocker, @nodes[name].config, primary) }
-  }
+  claim if succeeds { has_accurate_blockers(result, @nodes[name]) }
 
   // A handover waits for all that a change does, and for its successor's answer.
   claim if succeeds and result is :began {
