@@ -1,15 +1,13 @@
 // Plays random scripts a tick at a time, and checks the rules of NOTES.md, and each line about a
 // step, against what the nodes really hold. The command then has to print the same for the script.
 import random
-import ./bench { names, terms_in }
 import ./config { Name, Term }
 import ./node { Node }
 import ./script
 import ./simulation { Simulation }
+import ./testing/bench { everyone, names, terms_in }
+import ./testing/watch { Answers, Watch, holds, stamp_of }
 import ./transcript { step_title }
-import ./watch { Answers, Watch, holds, stamp_of }
-
-const everyone = "abcde"
 
 type Audit {
   simulation: Simulation,

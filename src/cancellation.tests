@@ -1,7 +1,6 @@
 // Whole runs of the command, for cancelling a step.
-import server/scenarios { CommandResult, run_command }
-import ./main
-import ./maintenance { expect_run }
+import server/scenarios
+import ./testing/command { expect_mistake, expect_run }
 
 test "a blocked replacement is cancelled, and the next takes its turn" with scenarios {
   source = """
@@ -296,13 +295,10 @@ test "a removal is only cancelled once, and its addition keeps its checks" with 
 }
 
 test "cancelling a step that a later line queues is a mistake, and nothing is run" with scenarios {
-  scenarios.run(main.main, autostart: false, () => {
-    expect run_command("", input: "voters a b c\nspares d e\nadd d\ncancel 2\nadd e\n")
-      == CommandResult {
-        exit_code: 2,
-        stderr: "membership: line 4: `2` isn't the number of a step that an earlier line queued\n",
-      }
-  })
+  expect_mistake(
+    "voters a b c\nspares d e\nadd d\ncancel 2\nadd e\n",
+    "line 4: `2` isn't the number of a step that an earlier line queued",
+  )
 }
 
 test "an undone handover to a node that has died is cancelled, and that node is replaced"

@@ -1,4 +1,4 @@
-import ./bench { names }
+import ./testing/bench { names }
 
 fn Cluster.settle(edit self) {
   loop {

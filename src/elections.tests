@@ -1,6 +1,6 @@
 // Whole runs of the command, for elections.
 import server/scenarios
-import ./maintenance { expect_run }
+import ./testing/command { expect_run }
 
 test "a voter that was removed while it was down deposes the primary by standing" with scenarios {
   source = """

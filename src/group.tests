@@ -1,4 +1,4 @@
-import ./bench { names }
+import ./testing/bench { names }
 
 test "a rival can't win a term with a repeat of the winner's votes" {
   var group = Group(names("abc"), names("abc")), events = List<Event>()

@@ -2,12 +2,10 @@
 // for election and change their voters at random. The checks look at what the nodes really hold,
 // and use none of their rules.
 import random
-import ./bench { Bench, names, terms_in }
 import ./config { Change, Name, Term }
 import ./message { Message }
-import ./watch { Answers, Watch, holds, stamp_of }
-
-const everyone = "abcde"
+import ./testing/bench { Bench, everyone, names, terms_in }
+import ./testing/watch { Answers, Watch, holds, stamp_of }
 
 type Trial {
   rng: random.Rng,

@@ -1,4 +1,4 @@
-import ./bench { terms_in }
+import ./testing/bench { terms_in }
 
 fn at(term: Term, index: Size) -> Position { Position { term, index } }
 

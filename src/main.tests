@@ -1,6 +1,7 @@
 // These tests run the real main on a simulated machine.
 import tasks
-import server/scenarios { CommandResult, run_command, start_command }
+import server/scenarios { CommandResult, run_command, start_command, write_file }
+import ./testing/command { expect_mistake, with_tool }
 
 const backlog: Str = embed "../examples/backlog.txt"
 const backlog_output: Str = embed "../examples/backlog.out"
@@ -11,12 +12,9 @@ const failover_output: Str = embed "../examples/failover.out"
 const handover: Str = embed "../examples/handover.txt"
 const handover_output: Str = embed "../examples/handover.out"
 
-fn with_tool(scene: fn()) {
-  scenarios.run(main, autostart: false, files: [("backlog.txt", backlog)], scene)
-}
-
 test "the examples, from a file or from standard input" with scenarios {
   with_tool(() => {
+    write_file("backlog.txt", backlog)
     expect run_command("backlog.txt") == CommandResult { stdout: backlog_output }
     expect run_command("", input: blocked) == CommandResult { stdout: blocked_output }
     expect run_command("-", input: failover) == CommandResult { stdout: failover_output }
@@ -80,12 +78,10 @@ test "a script that's missing or wrong ends the tool with 2, and nothing is run"
 }
 
 test "voters with a # in their names are a mistake, and aren't read as one voter" with scenarios {
-  with_tool(() => {
-    expect run_command("", input: "voters db#1 db#2 db#3\nwrite 5\n") == CommandResult {
-      exit_code: 2,
-      stderr: "membership: line 1: `#` only starts a comment at the start of a line or after white space\n",
-    }
-  })
+  expect_mistake(
+    "voters db#1 db#2 db#3\nwrite 5\n",
+    "line 1: `#` only starts a comment at the start of a line or after white space",
+  )
 }
 
 test "a damaged script doesn't hang or crash the program" (position: u16, new_byte: u8?) {
@@ -101,6 +97,7 @@ test "a damaged script doesn't hang or crash the program" (position: u16, new_by
 
 test "a reader that goes away ends the tool with 141" with scenarios {
   with_tool(() => {
+    write_file("backlog.txt", backlog)
     process = start_command("backlog.txt")
     process.close_output()
     expect process.wait_for_exit(1m) == 141

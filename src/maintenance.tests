@@ -1,12 +1,6 @@
 // Whole runs of the command, for the checks that come before a step begins.
-import server/scenarios { CommandResult, run_command }
-import ./main
-
-pub fn expect_run(source: Str, exit_code: u8, stdout: Str) {
-  scenarios.run(main.main, autostart: false, () => {
-    expect run_command("", input: source) == CommandResult { exit_code, stdout }
-  })
-}
+import server/scenarios
+import ./testing/command { expect_run }
 
 test "a replacement waits for a new voter that is down, while writes go on" with scenarios {
   source = """

@@ -1,5 +1,5 @@
-import ./bench { names }
 import ./log { Position }
+import ./testing/bench { names }
 
 fn note(from: Str, to: Str) -> Message { Message { from, to, term: 1, body: :term_is_over } }
 

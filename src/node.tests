@@ -1,4 +1,4 @@
-import ./bench { Bench, names, terms_in }
+import ./testing/bench { Bench, names, terms_in }
 
 test "a majority elects a primary, which reissues the configuration in its term" {
   var bench = Bench("abc", spares: "d")

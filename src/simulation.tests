@@ -1,14 +1,8 @@
 import random
-import tasks
-import ./bench { names }
 import ./config { Change }
 import ./network { Fault }
-
-const everyone = "abcde"
-
-fn Simulation.states(self) -> List<Text> {
-  List.filled_by(@admin.plan.steps.size, at => describe_step(@admin.plan, at))
-}
+import ./testing/bench { everyone, names }
+import ./testing/play { play, report_in_little_memory, states_of, status_of_step, transcript_of }
 
 test "a slow voter is replaced long before the backlog clears" {
   var simulation = Simulation(names("abc"), names("d"))
@@ -16,7 +10,7 @@ test "a slow voter is replaced long before the backlog clears" {
   simulation.cluster.write(1000)
   simulation.perform(:replace("c", "d"))
   simulation.wait(8)
-  expect simulation.states() == ["step 1 (add d) is finished", "step 2 (remove c) is finished"]
+  expect states_of(simulation) == ["step 1 (add d) is finished", "step 2 (remove c) is finished"]
   expect simulation.cluster.group.nodes["b"].log.size() == 0 and simulation.cluster.now == 8
 }
 
@@ -24,7 +18,7 @@ test "a voter stays if its replacement is refused" {
   var simulation = Simulation(names("abc"), [])
   simulation.perform(:replace("c", "b"))
   simulation.wait(none)
-  expect simulation.states() == [
+  expect states_of(simulation) == [
     "step 1 (add b) is refused: it is already a voter",
     "step 2 (remove c) is refused: its replacement wasn't added",
   ]
@@ -40,7 +34,7 @@ test "a step that lacks both the configuration and the writes gives both reasons
   simulation.cluster.partition(names("ade"))
   simulation.perform(:change(:add("e")))
   simulation.wait(none)
-  expect simulation.states()[1]
+  expect states_of(simulation)[1]
     == "step 2 (add e) is blocked: "
       + "configuration (term 1, version 2) is confirmed by only a d (3 voters needed); "
       + "committed writes up to entry 5 are confirmed by only a b (3 voters needed)"
@@ -123,7 +117,7 @@ test "a step that a failover undid can come back with the next one" {
     simulation.wait(none)
   }
 
-  expect simulation.states() == ["step 1 (remove b) is finished"]
+  expect states_of(simulation) == ["step 1 (remove b) is finished"]
 }
 
 test "if the leaving voter is elected and the addition survives, only the removal is refused" {
@@ -132,7 +126,7 @@ test "if the leaving voter is elected and the addition survives, only the remova
   simulation.wait(3)
   simulation.cluster.elect("b")
   simulation.wait(none)
-  expect simulation.states() == [
+  expect states_of(simulation) == [
     "step 1 (add d) is finished",
     "step 2 (remove b) is refused: it is the primary, so hand over first",
   ]
@@ -159,14 +153,6 @@ test "a replacement that was undone and then refused can't come back with a late
   }
 
   expect simulation.cluster.primary()?.config.voters == names("abc")
-}
-
-// What a `status` at the end of this script says about the first open step.
-fn status_of_step(source: Str) -> Text {
-  transcript = run(script.parse("{source}\nstatus")).cluster.transcript.text
-  shown = transcript.cut_text("> status\n").1 else panic("there is no status")
-  line = shown.lines().first_where(text => text.contains("  step ")) else panic("there is no step")
-  line.cut_text("  step ").1 else panic("the line has a step")
 }
 
 test "status gives no reason that an election or a crash has just made untrue" {
@@ -202,10 +188,6 @@ test "a second partition doesn't let a step out from behind the first" {
     == "1 (add d) is blocked: "
       + "configuration (term 1, version 1) is confirmed by only a (2 voters needed); "
       + "the new voters would be a b c d, with answers from only a (3 voters needed)"
-}
-
-fn report_in_little_memory(source: Str) -> Text {
-  tasks.isolated(limits: tasks.Limits { memory: 1 << 22 }, () => run(script.parse(source)).report())
 }
 
 test "a voter is replaced behind the largest write that a script may have" {
@@ -345,37 +327,34 @@ test "whatever fails, a cancelled change never takes effect" {
   for event in ["is cancelled", "too late", "is undone"] { expect transcripts.count(event) > 50 }
 }
 
-fn transcript_of(source: Str) -> Text {
-  run(script.parse("voters a b c\n{source}")).cluster.transcript.text
-}
-
 test "an election by hand refuses a handover that never proceeded, and finishes one that did" {
-  expect transcript_of("hand over to b\nelect b")
+  expect transcript_of("voters a b c\nhand over to b\nelect b")
     .ends_with("4  step 1 (hand over to b) is refused: it is already the primary\n")
 
   // b is cut off as it stands, so a's election undoes the handover. Then b stands again, by hand.
-  undone = "hand over to b\nwait 2\npartition b\nelect a\nwait 2\nstall b c\nheal\nwait"
-  ended = run(script.parse("voters a b c\n{undone}\nelect b\nwait\nresume b c\nelect c"))
+  undone =
+    "voters a b c\nhand over to b\nwait 2\npartition b\nelect a\nwait 2\nstall b c\nheal\nwait"
+  ended = play("{undone}\nelect b\nwait\nresume b c\nelect c")
   expect ended.cluster.transcript.text.contains("is undone by a's election")
   expect ended.cluster.transcript.text.count("proceeds") == 1
-  expect ended.states() == ["step 1 (hand over to b) is finished"]
+  expect states_of(ended) == ["step 1 (hand over to b) is finished"]
 }
 
 test "a successor that wins and is deposed within one tick isn't given the held writes" {
-  transcript = transcript_of("hand over to b\nwait 3\nwrite 5\nelect c")
+  transcript = transcript_of("voters a b c\nhand over to b\nwait 3\nwrite 5\nelect c")
   expect transcript.contains("4  b is elected") and transcript.contains("4  b steps down")
   expect transcript.contains("5  c takes the held writes, up to entry 6\n")
   expect transcript.ends_with("b has committed its whole log, up to entry 7\n")
 }
 
 test "a handover with a limit of 0 is refused as it proceeds, unless all is confirmed" {
-  expect transcript_of("slow b by 1\nwrite 1\nhand over to b within 0").ends_with(
+  expect transcript_of("voters a b c\nslow b by 1\nwrite 1\nhand over to b within 0").ends_with(
     "2  step 1 (hand over to b) is refused: the last entries weren't confirmed in time\n"
   )
 }
 
 test "a write of nothing leaves no held writes to show or to take" {
-  transcript = transcript_of("hand over to b\nwait 2\nwrite 0\nstatus")
+  transcript = transcript_of("voters a b c\nhand over to b\nwait 2\nwrite 0\nstatus")
   expect transcript.contains("2  the writes are held\n") and not transcript.contains("held writes")
 }
 
@@ -438,10 +417,10 @@ test "cancelling a later step leaves the current one its answers" {
 
 test "it's too late to cancel an addition that has proceeded, but not its removal" {
   source = "voters a b c\nspares d\nreplace c with d\nwait 2\ncancel 1"
-  kept = run(script.parse(source))
+  kept = play(source)
   expect kept.report().contains("2  step 1 (add d) can't be cancelled: it is too late\n")
-  expect kept.states() == ["step 1 (add d) is finished", "step 2 (remove c) is finished"]
-  expect run(script.parse("{source}\ncancel 2")).states()
+  expect states_of(kept) == ["step 1 (add d) is finished", "step 2 (remove c) is finished"]
+  expect states_of(play("{source}\ncancel 2"))
     == ["step 1 (add d) is finished", "step 2 (remove c) is cancelled"]
 }
 
@@ -450,18 +429,18 @@ test "a late cancel points to a replacement's removal just when cancelling that 
   fault = each("heal", "stall b d", "crash d", "partition a\nelect b", "elect c")
   source = "voters a b c\nspares d\nwrite 5\nreplace c with d\nwait {each(0..8)}\n{fault}"
     + "\nwait {each(0..8)}\ncancel 1"
-  ended = run(script.parse(source))
-  tried = run(script.parse("{source}\ncancel 2"))
+  ended = play(source)
+  tried = play("{source}\ncancel 2")
   is_too_late = ended.report().contains("step 1 (add d) can't be cancelled")
   expect ended.report().contains("step 2 (remove c) can still be cancelled\n")
     == (is_too_late and tried.admin.plan.steps[1].state is :cancelled)
   if is_too_late {
-    expect ended.states() == run(script.parse(source.trim_suffix("cancel 1"))).states()
+    expect states_of(ended) == states_of(play(source.trim_suffix("cancel 1")))
   }
 }
 
 test "it's too late to cancel a step that a failover undid, since it can come back" {
-  undone = "remove b\nwait 2\npartition a\nelect b\nwait 2\npartition b\nwait"
+  undone = "voters a b c\nremove b\nwait 2\npartition a\nelect b\nwait 2\npartition b\nwait"
   transcript = transcript_of("{undone}\ncancel 1\ncrash b\nheal\nelect a\nwait\nelect a")
   (before, some(after)) = transcript.cut_text("> cancel 1\n") else panic("there is no cancel")
   expect before.contains("step 1 (remove b) is undone by b's election")
@@ -475,20 +454,21 @@ test "it's too late to cancel a handover that has proceeded, and its writes aren
     "write 1\nhand over to b\nwait 3\nwrite 5\ncancel 1",
   )
 
-  transcript = transcript_of(source)
+  transcript = transcript_of("voters a b c\n{source}")
   expect transcript.contains("3  step 1 (hand over to b) can't be cancelled: it is too late\n")
   expect transcript.contains("b takes the held writes, up to entry 7\n")
 }
 
 test "it's too late to cancel a handover that no election has undone, even if its successor is down" {
   // c has voted for b, so a loses.
-  transcript = transcript_of("hand over to b\nwait 2\ncrash b\nelect a\nwait\ncancel 1")
+  transcript =
+    transcript_of("voters a b c\nhand over to b\nwait 2\ncrash b\nelect a\nwait\ncancel 1")
   expect not transcript.contains("is undone")
   expect transcript.ends_with("step 1 (hand over to b) can't be cancelled: it is too late\n")
 }
 
 // b is cut off as it stands for term 2, and a wins that term.
-const undone_handover = "hand over to b\nwait 2\npartition b\nwait\nelect a\nwait"
+const undone_handover = "voters a b c\nhand over to b\nwait 2\npartition b\nwait\nelect a\nwait"
 
 test "an undone handover is cancelled, even with no primary or while its successor stands by hand" {
   transcript = transcript_of("{undone_handover}\n{each("crash a", "elect b")}\ncancel 1")

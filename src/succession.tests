@@ -1,6 +1,6 @@
 // Whole runs of the command, for handing over the primary's role.
 import server/scenarios
-import ./maintenance { expect_run }
+import ./testing/command { expect_run }
 
 test "a handover gives each reason that is true, until none is" with scenarios {
   source = """

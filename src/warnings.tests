@@ -1,6 +1,6 @@
 // Whole runs of the command, for the warnings that writes aren't being committed.
 import server/scenarios
-import ./maintenance { expect_run }
+import ./testing/command { expect_run }
 
 test "the summary says that writes are stuck, and the exit code goes by the steps" with scenarios {
   source = """

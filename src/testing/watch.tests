@@ -1,8 +1,8 @@
 // An observer of a whole cluster. It looks at what the nodes really hold, and uses none of their
 // rules.
-import ./config { Name, Term }
-import ./message { Message }
-import ./node { Node }
+import ../config { Name, Term }
+import ../message { Message }
+import ../node { Node }
 
 pub type Watch {
   pub readonly primaries: Map<Term, Name> = Map(),

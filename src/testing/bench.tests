@@ -1,8 +1,11 @@
 // A few nodes for tests, whose messages are delivered by hand.
-import ./config { Change, Name, Term }
-import ./log { Log }
-import ./message { Message }
-import ./node { Event, Node, Outcome }
+import ../config { Change, Name, Term }
+import ../log { Log }
+import ../message { Message }
+import ../node { Event, Node, Outcome }
+
+// The five nodes of a random run, one for each letter.
+pub const everyone = "abcde"
 
 pub data Bench { nodes: Map<Name, Node>, events: List<Event> = [] }
 
