@@ -50,24 +50,6 @@ test "one step that is refused, or has begun but isn't finished, ends the tool w
   })
 }
 
-test "a step after a failover waits for a primary, and then for the inherited writes"
-    with scenarios {
-  with_tool(() => {
-    ran = run_command(
-      "",
-      input: "voters a b c\nwrite 3\nwait\ncrash a\nremove a\nwait\nstall c\nelect b\nwait\nstatus",
-    )
-
-    expect ran.exit_code == 1
-    expect ran.stdout.contains("5  step 1 (remove a) is blocked: there is no primary\n")
-    expect ran.stdout.contains("b: primary, term 2, log 4 (none committed in this term), ")
-    expect ran.stdout.contains(
-      "  step 1 (remove a) is blocked: inherited writes, which may be committed, and the new term's "
-        + "entry 4 are confirmed by only b (2 voters needed)\n  b is the primary"
-    )
-  })
-}
-
 test "a script that's missing or wrong ends the tool with 2, and nothing is run" with scenarios {
   with_tool(() => {
     expect run_command("x")

@@ -1,6 +1,6 @@
-// Whole runs of the command, for elections.
-import server/scenarios
-import ./testing/command { expect_run }
+// Elections that a script calls, and what they do to the primary and the steps.
+import server/scenarios { run_command }
+import ../testing/command { expect_run, with_tool }
 
 test "a voter that was removed while it was down deposes the primary by standing" with scenarios {
   source = """
@@ -185,4 +185,22 @@ test "a split vote is settled by a voter that comes back" with scenarios {
     """
 
   expect_run(source, 0, output)
+}
+
+test "a step after a failover waits for a primary, and then for the inherited writes"
+    with scenarios {
+  with_tool(() => {
+    ran = run_command(
+      "",
+      input: "voters a b c\nwrite 3\nwait\ncrash a\nremove a\nwait\nstall c\nelect b\nwait\nstatus",
+    )
+
+    expect ran.exit_code == 1
+    expect ran.stdout.contains("5  step 1 (remove a) is blocked: there is no primary\n")
+    expect ran.stdout.contains("b: primary, term 2, log 4 (none committed in this term), ")
+    expect ran.stdout.contains(
+      "  step 1 (remove a) is blocked: inherited writes, which may be committed, and the new term's "
+        + "entry 4 are confirmed by only b (2 voters needed)\n  b is the primary"
+    )
+  })
 }

@@ -1,6 +1,7 @@
-// Whole runs of the command, for cancelling a step.
+// Cancelling a step.
 import server/scenarios
-import ./testing/command { expect_mistake, expect_run }
+import ../testing/command { expect_mistake, expect_run }
+import ../testing/play { play, states_of, status_of_step, transcript_of }
 
 test "a blocked replacement is cancelled, and the next takes its turn" with scenarios {
   source = """
@@ -500,4 +501,88 @@ test "when it's too late for a replacement's addition, its removal is pointed ou
     """
 
   expect_run(source, 0, output)
+}
+
+test "a step doesn't count the answers for a cancelled one that asked for the same" {
+  // d answers for step 1, and is down by the time that step 2 is asked for.
+  change =
+    "voters a b c\nspares d\ncrash b c\nadd d\nadd d\nwait\ncrash d\nrestart b\ncancel 1\nwait"
+  expect status_of_step(change)
+    == "2 (add d) is blocked: "
+      + "the new voters would be a b c d, with answers from only a b (3 voters needed)"
+
+  handover = "voters a b c\nhand over to b\nwait 1\ncrash b\ncancel 1\nhand over to b\nwait"
+  expect status_of_step(handover) == "2 (hand over to b) is blocked: b hasn't answered"
+}
+
+test "cancelling a later step leaves the current one its answers" {
+  source =
+    "voters a b c\nspares d\ncrash b c\nadd d\nadd d\nwait\ncrash d\ncancel 2\nrestart b\nwait"
+  expect status_of_step(source).starts_with("1 (add d) has begun but isn't finished: ")
+}
+
+test "it's too late to cancel an addition that has proceeded, but not its removal" {
+  source = "voters a b c\nspares d\nreplace c with d\nwait 2\ncancel 1"
+  kept = play(source)
+  expect kept.report().contains("2  step 1 (add d) can't be cancelled: it is too late\n")
+  expect states_of(kept) == ["step 1 (add d) is finished", "step 2 (remove c) is finished"]
+  expect states_of(play("{source}\ncancel 2"))
+    == ["step 1 (add d) is finished", "step 2 (remove c) is cancelled"]
+}
+
+// This knows none of the rules for cancelling, and just tries the second cancel.
+test "a late cancel points to a replacement's removal just when cancelling that keeps the voter" {
+  fault = each("heal", "stall b d", "crash d", "partition a\nelect b", "elect c")
+  source = "voters a b c\nspares d\nwrite 5\nreplace c with d\nwait {each(0..8)}\n{fault}"
+    + "\nwait {each(0..8)}\ncancel 1"
+  ended = play(source)
+  tried = play("{source}\ncancel 2")
+  is_too_late = ended.report().contains("step 1 (add d) can't be cancelled")
+  expect ended.report().contains("step 2 (remove c) can still be cancelled\n")
+    == (is_too_late and tried.admin.plan.steps[1].state is :cancelled)
+  if is_too_late {
+    expect states_of(ended) == states_of(play(source.trim_suffix("cancel 1")))
+  }
+}
+
+test "it's too late to cancel a step that a failover undid, since it can come back" {
+  undone = "voters a b c\nremove b\nwait 2\npartition a\nelect b\nwait 2\npartition b\nwait"
+  transcript = transcript_of("{undone}\ncancel 1\ncrash b\nheal\nelect a\nwait\nelect a")
+  (before, some(after)) = transcript.cut_text("> cancel 1\n") else panic("there is no cancel")
+  expect before.contains("step 1 (remove b) is undone by b's election")
+  expect after.contains("step 1 (remove b) can't be cancelled: it is too late\n")
+  expect after.contains("step 1 (remove b) is finished\n") and not after.contains("proceeds")
+}
+
+test "it's too late to cancel a handover that has proceeded, and its writes aren't lost" {
+  source = each(
+    "slow b by 3\nwrite 1\nhand over to b\nwait 3\nwrite 5\ncancel 1",
+    "write 1\nhand over to b\nwait 3\nwrite 5\ncancel 1",
+  )
+
+  transcript = transcript_of("voters a b c\n{source}")
+  expect transcript.contains("3  step 1 (hand over to b) can't be cancelled: it is too late\n")
+  expect transcript.contains("b takes the held writes, up to entry 7\n")
+}
+
+test "it's too late to cancel a handover that no election has undone, even if its successor is down" {
+  // c has voted for b, so a loses.
+  transcript =
+    transcript_of("voters a b c\nhand over to b\nwait 2\ncrash b\nelect a\nwait\ncancel 1")
+  expect not transcript.contains("is undone")
+  expect transcript.ends_with("step 1 (hand over to b) can't be cancelled: it is too late\n")
+}
+
+// b is cut off as it stands for term 2, and a wins that term.
+const undone_handover = "voters a b c\nhand over to b\nwait 2\npartition b\nwait\nelect a\nwait"
+
+test "an undone handover is cancelled, even with no primary or while its successor stands by hand" {
+  transcript = transcript_of("{undone_handover}\n{each("crash a", "elect b")}\ncancel 1")
+  expect transcript.contains("9  step 1 (hand over to b) is cancelled\n")
+}
+
+test "it's too late to cancel an undone handover that has proceeded again" {
+  transcript = transcript_of("{undone_handover}\nheal\nwait 2\ncrash b\ncancel 1")
+  expect transcript.count("proceeds") == 2
+  expect transcript.contains("11  step 1 (hand over to b) can't be cancelled: it is too late\n")
 }

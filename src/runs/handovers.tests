@@ -1,6 +1,11 @@
-// Whole runs of the command, for handing over the primary's role.
+// Handing over the primary's role, and the writes that are held meanwhile.
+import random
 import server/scenarios
-import ./testing/command { expect_run }
+import ../network { Fault, Ticks }
+import ../simulation { Simulation }
+import ../testing/bench { everyone, names }
+import ../testing/command { expect_run }
+import ../testing/play { play, states_of, transcript_of }
 
 test "a handover gives each reason that is true, until none is" with scenarios {
   source = """
@@ -369,4 +374,67 @@ test "writes stay held if the primary crashes, and the limit lapses" with scenar
     """
 
   expect_run(source, 1, output)
+}
+
+test "an election by hand refuses a handover that never proceeded, and finishes one that did" {
+  expect transcript_of("voters a b c\nhand over to b\nelect b")
+    .ends_with("4  step 1 (hand over to b) is refused: it is already the primary\n")
+
+  // b is cut off as it stands, so a's election undoes the handover. Then b stands again, by hand.
+  undone =
+    "voters a b c\nhand over to b\nwait 2\npartition b\nelect a\nwait 2\nstall b c\nheal\nwait"
+  ended = play("{undone}\nelect b\nwait\nresume b c\nelect c")
+  expect ended.cluster.transcript.text.contains("is undone by a's election")
+  expect ended.cluster.transcript.text.count("proceeds") == 1
+  expect states_of(ended) == ["step 1 (hand over to b) is finished"]
+}
+
+test "a successor that wins and is deposed within one tick isn't given the held writes" {
+  transcript = transcript_of("voters a b c\nhand over to b\nwait 3\nwrite 5\nelect c")
+  expect transcript.contains("4  b is elected") and transcript.contains("4  b steps down")
+  expect transcript.contains("5  c takes the held writes, up to entry 6\n")
+  expect transcript.ends_with("b has committed its whole log, up to entry 7\n")
+}
+
+test "a handover with a limit of 0 is refused as it proceeds, unless all is confirmed" {
+  expect transcript_of("voters a b c\nslow b by 1\nwrite 1\nhand over to b within 0").ends_with(
+    "2  step 1 (hand over to b) is refused: the last entries weren't confirmed in time\n"
+  )
+}
+
+test "a write of nothing leaves no held writes to show or to take" {
+  transcript = transcript_of("voters a b c\nhand over to b\nwait 2\nwrite 0\nstatus")
+  expect transcript.contains("2  the writes are held\n") and not transcript.contains("held writes")
+}
+
+// This only counts the entries, and knows none of a handover's rules.
+test "however slow the network, handovers and changes of voters reject and lose no write" {
+  set_time_limit(120s)
+  var handovers = 0
+  for seed in 0..500 {
+    var simulation = Simulation(names("abc"), names("de")), rng = random.new(seed), written = 0
+    for _ in 0..80 {
+      name = names(everyone)[rng.below(everyone.size)]
+      ticks = Ticks(rng.below(8))
+      count = u32(rng.below(150))
+      written += count
+      simulation.perform(:write(count))
+      simulation.perform(match rng.below(10) {
+        0 | 1 => :hand_over(name, ticks)
+        2 => :change(if rng.chance(0.6) { :add(name) } else { :remove(name) })
+        3 => :fault(rng.choice([Fault.stall, :slow(ticks), :delay(ticks)]) else :stall, [name])
+        4 => :fault(:resume, names(everyone))
+        else => :wait(ticks)
+      })
+    }
+
+    simulation.perform(:fault(:resume, names(everyone)))
+    simulation.wait(none)
+    elections = simulation.cluster.transcript.text.count(" is elected")
+    node = simulation.cluster.primary() else panic("there is no primary")
+    expect node.role is :primary(primary) and primary.committed == written + elections
+    handovers += elections
+  }
+
+  expect handovers > 1000
 }

@@ -1,6 +1,10 @@
-// Whole runs of the command, for the warnings that writes aren't being committed.
+// When commits are held up, and the warnings that say so.
 import server/scenarios
-import ./testing/command { expect_run }
+import ../config { Change }
+import ../script { Command }
+import ../simulation { Simulation }
+import ../testing/bench { everyone, names }
+import ../testing/command { expect_run }
 
 test "the summary says that writes are stuck, and the exit code goes by the steps" with scenarios {
   source = """
@@ -198,4 +202,46 @@ test "removing a dead voter before adding the spare keeps the commits going" wit
     """
 
   expect_run(source, 0, output)
+}
+
+test "no step stops the commits by counting on a node that was already down" {
+  voter_count = each(1..=5)
+  down = names("bcde").filter(_ => each(false, true))
+  name = each(names(everyone))
+  var simulation = Simulation(names(everyone[..voter_count]), names(everyone[voter_count..]))
+  simulation.wait(none)
+  simulation.perform(:fault(:crash, down))
+  was_working = commits_a_write(edit simulation)
+  simulation.perform(
+    each(Command.change(:add(name)), Command.change(:remove(name)), Command.replace(name, "e"))
+  )
+
+  simulation.wait(none)
+  expect commits_a_write(edit simulation) == was_working
+}
+
+// This only times a write, and knows nothing of who has confirmed what.
+test "with nodes that were down all along, a step delays the next commit just when it warns" {
+  voter_count = each(1..=5)
+  down = names("bcde").filter(_ => each(false, true))
+  name = each(names(everyone))
+  var simulation = Simulation(names(everyone[..voter_count]), names(everyone[voter_count..]))
+  simulation.perform(:fault(:crash, down))
+  simulation.cluster.write(1000)
+  if not commits_a_write(edit simulation) { return }
+
+  simulation.perform(:change(each(Change.add(name), Change.remove(name))))
+  simulation.wait(4)
+  simulation.cluster.write(1)
+  simulation.wait(2)
+  transcript = simulation.cluster.transcript.text
+  expect transcript.contains("new commits must wait")
+    == not transcript.contains("has committed its whole log, up to entry 1002")
+}
+
+fn commits_a_write(edit simulation: Simulation) -> Bool {
+  simulation.cluster.write(1)
+  simulation.wait(none)
+  node = simulation.cluster.group.nodes["a"]
+  node.role is :primary(primary) and primary.committed == node.log.size()
 }
