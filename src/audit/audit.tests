@@ -1,51 +1,51 @@
 // Plays random scripts a tick at a time, and checks the rules of NOTES.md, and each line about a
 // step, against what the nodes really hold. The command then has to print the same for the script.
-import random
-import ./config { Name, Term }
-import ./node { Node }
-import ./script
-import ./simulation { Simulation }
-import ./testing/bench { everyone, names, terms_in }
-import ./testing/watch { Answers, Watch, holds, stamp_of }
-import ./transcript { step_title }
+import ../config { Name, Term }
+import ../node { Node }
+import ../script { Command }
+import ../simulation { Simulation }
+import ../testing/bench { everyone, names, terms_in }
+import ../testing/play { play }
+import ../testing/watch { Answers, Watch, holds, stamp_of }
+import ../transcript { step_title }
 
-type Audit {
-  simulation: Simulation,
+pub type Audit {
+  pub readonly simulation: Simulation,
   header: Text,      // The script's `voters` and `spares` lines.
   lines: Text = "",  // The rest of it, so far.
-  watch: Watch = Watch(),
+  pub readonly watch: Watch = Watch(),
   nodes_before: Map<Name, Node>,  // As they were at the last check.
   checked_up_to: Size = 0,  // In the transcript.
   stood_with: Map<(Name, Term), (Term, Int)> = Map(),  // Each candidate's configuration.
   answered: Map<(Name, Term), Size> = Map(),  // How much log each node has been heard to hold.
   answers: Map<(Int, Term), Answers> = Map(),  // For each step, from each primary that was asked.
-  hold: Hold? = none,
+  pub readonly hold: Hold? = none,
   proceeded: Set<Int> = Set(),  // The handovers that have ever proceeded.
-  candidacies: List<Candidacy> = [],
+  pub readonly candidacies: List<Candidacy> = [],
 }
 
 // A handover that has proceeded under the primary of this term, and the writes since then.
-data Hold { term: Term, limit_at: Int, writes: Int = 0 }
+pub data Hold { term: Term, limit_at: Int, writes: Int = 0 }
 
 // An election that a handover started.
-data Candidacy { step: Int, name: Name, term: Term }
+pub data Candidacy { step: Int, name: Name, term: Term }
 
-fn Audit.new(voters: [Name], spares: [Name]) -> Audit {
+pub fn Audit.new(voters: [Name], spares: [Name]) -> Audit {
   var header = "voters {voters.join(" ")}\n"
   if not spares.is_empty() { header.add("spares {spares.join(" ")}\n") }
   started = Simulation(voters, spares)
   Audit { nodes_before: started.cluster.group.nodes, simulation: started, header }
 }
 
-fn Audit.play(edit self, line: Str) {
+pub fn Audit.play(edit self, line: Str) {
   @lines.add("{line}\n")
   @simulation.cluster.say("> {line}")
-  match script.parse(@header + line).lines[0].command {
+  match @parse_latest(line) {
     :wait(ticks) => @wait(ticks)
+    :cancel(step) => @cancel(step)
     :write(count) if edit @hold is some(hold) => {
       hold.writes += count
-      @simulation.perform(:write(count))
-      expect @unchecked().ends_with("  the writes are held\n")
+      expect @perform(:write(count)).ends_with("  the writes are held\n")
       expect @simulation.cluster.group.nodes.all(
         (name, node) => node.log.size() == @nodes_before[name].log.size()
       )
@@ -58,6 +58,26 @@ fn Audit.play(edit self, line: Str) {
   }
 
   if line == "status" { @check_summary() }
+}
+
+// Only a `cancel` depends on the lines before it, and it would be slow to read them for every line.
+fn Audit.parse_latest(self, line: Str) -> Command {
+  lines = script.parse(@header + if line.starts_with("cancel") { @lines[..] } else { line }).lines
+  lines[lines.size - 1].command
+}
+
+// Returns what the command printed.
+fn Audit.perform(edit self, command: Command) -> Text {
+  start = @simulation.cluster.transcript.text.size
+  @simulation.perform(command)
+  @simulation.cluster.transcript.text[start..]
+}
+
+// Ends the script. The command has to print the same for it, though it skips the idle ticks.
+pub fn Audit.finish(edit self) {
+  @play("wait")
+  expect play(@header + @lines).report() == @simulation.report()
+  check_turns(@simulation.cluster.transcript.text)
 }
 
 // If the run ended at this `status`, its summary would give the primary's log just when some of
@@ -127,9 +147,8 @@ fn Audit.act(edit self) {
     @simulation.admin.plan.steps.get(step)?.goal else return @simulation.wait(0)
 
   expected = @model_handover(step, successor, limit)
-  @simulation.wait(0)
   expect expected
-    == @unchecked()
+    == @perform(:wait(0))
       .lines()
       .map(line => "{line.trim().cut(' ').1?.trim() else panic("a line has a tick")}")
       .filter(
@@ -466,169 +485,6 @@ fn Audit.check_reason(self, reason: Str) {
   }
 }
 
-fn Audit.play_at_random(edit self, edit rng: random.Rng) {
-  [name, other] = rng.sample(names(everyone), 2) else panic("there are five names")
-  ticks = rng.below(6)
-  is_under_way = @simulation.admin.plan.steps.any(step => step.state is :under_way(_))
-
-  // Chance alone seldom brings a failover at the worst moment.
-  if is_under_way and rng.chance(0.3) and @simulation.cluster.primary() is some(primary) {
-    @play("partition {primary.name}")
-    @play("elect {name}")
-  } else {
-    @play(match rng.below(20) {
-      0 => "add {name}"
-      1 => "remove {name}"
-      2 => "replace {name} with {other}"
-      3..=5 => "write {rng.below(150)}"
-      6..=8 => "elect {name}"
-      9 => "partition {name} {other}"
-      10..=12 => "heal"
-      13 => "crash {name}"
-      14 | 15 => "restart {name}"
-      16 => "stall {name} {other}"
-      17 => "slow {name} {other} by {ticks}"
-      18 => "delay {name} by {ticks}"
-      else => "resume {name} {other}"
-    })
-  }
-
-  // The administrator hasn't acted on that line yet, but what's shown has to be true all the same.
-  if rng.chance(0.25) { @play("status") }
-  @play(if rng.chance(0.1) { "wait" } else { "wait {rng.below(4)}" })
-}
-
-// Mends every fault, and finds a primary. Every voter then has every write that was ever committed.
-fn Audit.recover(edit self) {
-  for line in ["heal", "restart a b c d e", "resume a b c d e", "wait"] { @play(line) }
-  for name in names(everyone.repeat(3)) {
-    if @simulation.cluster.primary() is none { @play("elect {name}") }
-    @play("wait")
-  }
-
-  primary = @simulation.cluster.primary() else panic("nobody could be elected")
-  for voter in primary.config.voters {
-    expect terms_in(@simulation.cluster.group.nodes[voter].log) == @watch.committed
-  }
-}
-
-// Whatever has happened before, a step takes two round trips while no log is moving at all.
-fn Audit.step_past_a_backlog(edit self) {
-  primary = copy @simulation.cluster.primary() else panic("there is no primary")
-  name = if primary.name == "a" { "b" } else { "a" }
-  change = if primary.config.voters.has(name) { "remove {name}" } else { "add {name}" }
-  for line in ["stall a b c d e", "write 500", change, "wait 4"] { @play(line) }
-  expect @simulation.admin.plan.steps.last()?.state == :finished
-}
-
-test "random scripts keep the rules, and what's printed about their steps is true" {
-  set_time_limit(120s)
-  var transcripts = ""
-  for seed in 0..500 {
-    voter_count = 1 + seed % everyone.size
-    var audit = Audit(names(everyone[..voter_count]), names(everyone[voter_count..]))
-    var rng = random.new(seed)
-    for _ in 0..80 { audit.play_at_random(edit rng) }
-    audit.recover()
-    audit.step_past_a_backlog()
-    audit.play("wait")
-
-    expect simulation.run(script.parse(audit.header + audit.lines)).report()
-      == audit.simulation.report()
-    transcripts.add(audit.simulation.cluster.transcript.text)
-  }
-
-  // Scripts in which nothing happened would pass too.
-  for event in [
-    "proceeds",
-    "is undone",
-    "is elected",
-    "drops",
-    "its configuration is older",
-    "is confirmed by",
-    "committed writes up to",
-    "inherited writes",
-    "is blocked: the new voters",
-    "; the new voters",
-    "which isn't a voter",
-    "which is the primary",
-    "new commits must wait",
-  ] {
-    expect transcripts.count(event) >= 20
-  }
-}
-
-// Chance alone seldom brings a write or a fault while the writes are held.
-fn Audit.hand_over_at_random(edit self, edit rng: random.Rng) {
-  name = names(everyone)[rng.below(everyone.size)]
-  admin = @simulation.admin
-  if admin.plan.current == admin.plan.steps.size {
-    @play("hand over to {name} within {rng.below(8)}")
-    if rng.chance(0.5) { @play("wait 1") }
-    @play("write {rng.below(130)}")
-  } else if @hold is not none
-      and admin.plan.steps[admin.plan.current].goal is :handover(successor, _) {
-    @play("write {rng.below(130)}")
-    if rng.chance(0.3) {
-      @play("{if rng.chance(0.5) { "crash" } else { "partition" }} {successor}")
-    }
-  } else if rng.chance(0.3) {
-    for line in ["heal", "restart {name}", "resume a b c d e"] { @play(line) }
-  }
-
-  if rng.chance(0.25) { @play("status") }
-  @play("wait {rng.below(3)}")
-}
-
-test "random scripts with handovers keep the rules, and each handover does what its model does" {
-  set_time_limit(120s)
-  var transcripts = ""
-  for seed in 0..500 {
-    voter_count = 1 + seed % everyone.size
-    var audit = Audit(names(everyone[..voter_count]), names(everyone[voter_count..]))
-    var rng = random.new(seed)
-    for _ in 0..120 {
-      if rng.chance(0.3) {
-        audit.play_at_random(edit rng)
-      } else {
-        audit.hand_over_at_random(edit rng)
-      }
-    }
-
-    audit.recover()
-    expect audit.hold is none
-      and audit.simulation.admin.plan.current == audit.simulation.admin.plan.steps.size
-    audit.step_past_a_backlog()
-    audit.play("wait")
-
-    expect simulation.run(script.parse(audit.header + audit.lines)).report()
-      == audit.simulation.report()
-    transcripts.add(audit.simulation.cluster.transcript.text)
-    if audit.candidacies.any(
-      stood => audit.simulation.admin.plan.steps[stood.step].state is :refused(_)
-    ) {
-      transcripts.add("refused after standing")
-    }
-  }
-
-  for event in [
-    "hasn't answered",
-    "entries to confirm",
-    "all but the last",
-    "aren't confirmed",
-    "it is handing over",
-    "takes the held writes",
-    "held writes: ",
-    "is undone",
-    "is refused: it is down",
-    "in time",
-    "it is already the primary",
-    "refused after standing",
-  ] {
-    expect transcripts.count(event) >= 20
-  }
-}
-
 // Goes by what has been printed so far, and by who has been seen to stand and to win.
 fn Audit.is_too_late(self, step: Int) -> Bool {
   if @has_printed(step, ["is finished", "is refused", "is cancelled"]) { return true }
@@ -640,7 +496,7 @@ fn Audit.is_too_late(self, step: Int) -> Bool {
 }
 
 // Whether this handover's successor is standing in its election, for a later term than any won.
-fn Audit.is_standing_for(self, step: Int) -> Bool {
+pub fn Audit.is_standing_for(self, step: Int) -> Bool {
   @candidacies.any(stood => {
     node = @simulation.cluster.group.nodes[stood.name]
     stood.step == step
@@ -656,7 +512,7 @@ fn term_won(line: Str) -> Int {
   rest.cut(',').0.to_int() else panic("`{line}` has no term")
 }
 
-fn Audit.cancel(edit self, step: Int) {
+fn Audit.cancel(edit self, step: Size) {
   var expected = List<Text>(), steps = copy @simulation.admin.plan.steps
   is_replacement = steps[step].goal is :change(:add_replacement(_, _))
   if @is_too_late(step) {
@@ -673,11 +529,8 @@ fn Audit.cancel(edit self, step: Int) {
     }
   }
 
-  @lines.add("cancel {step + 1}\n")
-  @simulation.cluster.say("> cancel {step + 1}")
-  @check()
-  @simulation.perform(:cancel(Size(step)))
-  expect @unchecked().lines().map(line => "{line.trim()}")
+  printed = @perform(:cancel(step))
+  expect printed.lines().map(line => "{line.trim()}")
     == expected.map(line => "{@simulation.cluster.now}  {line}")
   expect @simulation.admin.plan.steps == steps
   @check()
@@ -685,30 +538,12 @@ fn Audit.cancel(edit self, step: Int) {
 
 fn Audit.title(self, step: Int) -> Text { step_title(@simulation.admin.plan, Size(step)) }
 
-fn Audit.has_printed(self, step: Int, events: [Str]) -> Bool {
+pub fn Audit.has_printed(self, step: Int, events: [Str]) -> Bool {
   events.any(event => @times_printed(step, event) > 0)
 }
 
 fn Audit.times_printed(self, step: Int, event: Str) -> Int {
   @simulation.cluster.transcript.text.count("{@title(step)} {event}")
-}
-
-// Chance alone seldom asks again for the very step that's being cancelled.
-fn Audit.cancel_at_random(edit self, edit rng: random.Rng) {
-  admin = @simulation.admin
-  step = max(admin.plan.current - 1, 0) + rng.below(3)
-  goal = copy admin.plan.steps.get(step)?.goal else return
-  @cancel(step)
-  if rng.chance(0.5) {
-    @play(match goal {
-      :change(:add(name)) => "add {name}"
-      :change(:remove(name)) => "remove {name}"
-      :change(:add_replacement(joining, leaving)) => "replace {leaving} with {joining}"
-      :handover(name, limit) => "hand over to {name} within {limit}"
-    })
-  }
-
-  if rng.chance(0.25) { @play("status") }
 }
 
 // The steps take their turns in order, and no more is heard of one that has been cancelled.
@@ -724,83 +559,4 @@ fn check_turns(transcript: Str) {
       turn = step
     }
   }
-}
-
-test "random scripts that cancel steps keep the rules, and each cancel does what its model does" {
-  set_time_limit(120s)
-  var transcripts = ""
-  for seed in 0..500 {
-    voter_count = 1 + seed % everyone.size
-    var audit = Audit(names(everyone[..voter_count]), names(everyone[voter_count..]))
-    var rng = random.new(seed)
-    for _ in 0..120 {
-      match rng.below(4) {
-        0 => audit.cancel_at_random(edit rng)
-        1 => audit.hand_over_at_random(edit rng)
-        else => audit.play_at_random(edit rng)
-      }
-    }
-
-    audit.recover()
-    expect audit.hold is none
-      and audit.simulation.admin.plan.steps.all(
-        step => step.state is :finished | :refused(_) | :cancelled
-      )
-    audit.step_past_a_backlog()
-
-    // Chance alone seldom cancels a replacement halfway.
-    [leaving, joining] = rng.sample(names(everyone), 2) else panic("there are five names")
-    for line in ["replace {leaving} with {joining}", "wait {rng.below(8)}"] { audit.play(line) }
-    audit.cancel(audit.simulation.admin.plan.steps.size - 2)
-    audit.play("wait")
-
-    expect simulation.run(script.parse(audit.header + audit.lines)).report()
-      == audit.simulation.report()
-    check_turns(audit.simulation.cluster.transcript.text)
-    transcripts.add(audit.simulation.cluster.transcript.text)
-  }
-
-  for event in ["is cancelled", "too late", "can still be", "is undone", "takes the held writes"] {
-    expect transcripts.count(event) >= 20
-  }
-}
-
-// b stands for a handover, perhaps for a later term than the others know of, and a beats it to an
-// election. a is then often cut off before it can tell anyone.
-fn Audit.undo_a_handover(edit self, edit rng: random.Rng) {
-  for line in ["slow c d e by 4", "write 10", "hand over to b", "wait 3", "partition b"] {
-    @play(line)
-  }
-
-  for _ in 0..rng.below(3) { @play("elect b") }
-  for line in ["wait", "write {rng.below(9)}", "elect a", "wait 2"] { @play(line) }
-  expect @has_printed(0, ["is undone"])
-  if rng.chance(0.5) {
-    for line in ["heal", "partition a"] { @play(line) }
-  }
-}
-
-// Chance alone seldom cancels an undone handover, or lets its election be won afterward.
-test "whatever fails, an undone handover can be cancelled just when its election can't take over" {
-  set_time_limit(120s)
-  var cancelled = 0, too_late = 0, won_late = 0
-  for seed in 0..500 {
-    var audit = Audit(names(everyone), []), rng = random.new(seed)
-    audit.undo_a_handover(edit rng)
-    was_standing = audit.is_standing_for(0)
-    for _ in 0..20 {
-      if rng.chance(0.5) { audit.cancel(0) }
-      audit.play_at_random(edit rng)
-    }
-
-    audit.recover()
-    check_turns(audit.simulation.cluster.transcript.text)
-    if audit.has_printed(0, ["is cancelled"]) { cancelled += 1 }
-    if was_standing { too_late += 1 }
-    if was_standing and audit.watch.primaries.get(audit.candidacies[0].term) == "b" {
-      won_late += 1
-    }
-  }
-
-  expect cancelled >= 20 and too_late >= 20 and won_late >= 20
 }
