@@ -4,21 +4,24 @@ import ../config { Name, Term }
 import ../node { Node }
 import ../script { Command }
 import ../simulation { Simulation }
-import ../testing/bench { everyone, names, terms_in }
+import ../testing/bench { terms_in }
 import ../testing/play { play }
-import ../testing/watch { Answers, Watch, holds, stamp_of }
+import ../testing/watch { holds, stamp_of }
 import ../transcript { step_title }
+import ./goals { new_voters_of, refusal_of }
+import ./printed { names_after, step_in }
+import ./safety { Safety, check_changes }
+import ./summary { check_summary }
+import ./warnings { check_warnings }
+import ./witness { Witness, is_majority, opening_of }
 
 pub type Audit {
   pub readonly simulation: Simulation,
-  header: Text,      // The script's `voters` and `spares` lines.
-  lines: Text = "",  // The rest of it, so far.
-  pub readonly watch: Watch = Watch(),
-  nodes_before: Map<Name, Node>,  // As they were at the last check.
+  header: Text,             // The script's `voters` and `spares` lines.
+  lines: Text = "",         // The rest of it, so far.
   checked_up_to: Size = 0,  // In the transcript.
-  stood_with: Map<(Name, Term), (Term, Int)> = Map(),  // Each candidate's configuration.
-  answered: Map<(Name, Term), Size> = Map(),  // How much log each node has been heard to hold.
-  answers: Map<(Int, Term), Answers> = Map(),  // For each step, from each primary that was asked.
+  pub readonly witness: Witness,
+  safety: Safety = Safety(),
   pub readonly hold: Hold? = none,
   proceeded: Set<Int> = Set(),  // The handovers that have ever proceeded.
   pub readonly candidacies: List<Candidacy> = [],
@@ -34,7 +37,7 @@ pub fn Audit.new(voters: [Name], spares: [Name]) -> Audit {
   var header = "voters {voters.join(" ")}\n"
   if not spares.is_empty() { header.add("spares {spares.join(" ")}\n") }
   started = Simulation(voters, spares)
-  Audit { nodes_before: started.cluster.group.nodes, simulation: started, header }
+  Audit { witness: Witness(started), simulation: started, header }
 }
 
 pub fn Audit.play(edit self, line: Str) {
@@ -47,7 +50,7 @@ pub fn Audit.play(edit self, line: Str) {
       hold.writes += count
       expect @perform(:write(count)).ends_with("  the writes are held\n")
       expect @simulation.cluster.group.nodes.all(
-        (name, node) => node.log.size() == @nodes_before[name].log.size()
+        (name, node) => node.log.size() == @witness.nodes_before[name].log.size()
       )
       @check()
     }
@@ -57,7 +60,7 @@ pub fn Audit.play(edit self, line: Str) {
     }
   }
 
-  if line == "status" { @check_summary() }
+  if line == "status" { check_summary(@simulation, @witness, @hold?.writes else 0) }
 }
 
 // Only a `cancel` depends on the lines before it, and it would be slow to read them for every line.
@@ -80,46 +83,12 @@ pub fn Audit.finish(edit self) {
   check_turns(@simulation.cluster.transcript.text)
 }
 
-// If the run ended at this `status`, its summary would give the primary's log just when some of
-// that isn't committed, and in the same words.
-fn Audit.check_summary(self) {
-  report = @simulation.report()
-  primary = @simulation.cluster.primary() else {
-    expect not report.contains("hasn't committed")
-    return
-  }
-
-  count = if @has_committed_in_term(primary) {
-    "{@watch.committed.size} committed"
-  } else {
-    "none committed in this term"
-  }
-
-  log = "log {primary.log.size()} ({count})"
-  expect report.contains(
-    "{@simulation.cluster.now}  {primary.name}: primary, term {primary.term}, {log}, "
-  )
-
-  var expected = List<Text>()
-  if terms_in(primary.log) != @watch.committed {
-    expected.push("  {primary.name} hasn't committed its whole log: {log}")
-  }
-
-  if @hold is some(hold) and hold.writes > 0 { expected.push("  held writes: {hold.writes}") }
-  ending = report.cut_text("  {primary.name} is the primary, in ").1 else panic("it isn't named")
-  expect ending.lines()[1..].map(line => "{line}") == expected
-}
-
-fn Audit.has_committed_in_term(self, primary: Node) -> Bool {
-  primary.term == 1 or @watch.committed.last() == primary.term
-}
-
 // Checks the nodes both before and after the administrator acts at each tick.
 fn Audit.wait(edit self, ticks: u32?) {
   start = @simulation.cluster.now
   loop {
     @act()
-    @note_request()
+    @witness.note_request(@simulation)
     @check()
     now = @simulation.cluster.now
     is_over = match ticks {
@@ -134,7 +103,7 @@ fn Audit.wait(edit self, ticks: u32?) {
       return
     }
 
-    @overhear(now + 1)
+    @witness.overhear(@simulation, now + 1)
     @simulation.cluster.advance_to(now + 1)
     @check()
   }
@@ -168,10 +137,13 @@ fn Audit.model_handover(edit self, step: Int, successor: Name, limit: u32) -> Li
 
   var lines = List<Text>()
   if @hold is none {
-    if not is_majority(primary, @heard(step, primary)) { return [] }
-    if @refusal(step, primary) is some(reason) { return ["{title} is refused: {reason}"] }
-    secured = max(@watch.committed.size, opening_of(primary))
-    if not is_majority(primary, @confirmers(primary, secured)) { return [] }
+    if not is_majority(primary, @witness.heard(step, primary)) { return [] }
+    if refusal_of(@simulation.admin.plan.steps[step].goal, primary) is some(reason) {
+      return ["{title} is refused: {reason}"]
+    }
+
+    secured = max(@witness.watch.committed.size, opening_of(primary))
+    if not is_majority(primary, @witness.confirmers(primary, secured)) { return [] }
     if not @handover_reasons(step, primary).is_empty() { return [] }
     @proceeded.add(step)
     @hold = Hold { term: primary.term, limit_at: cluster.now + limit }
@@ -183,7 +155,7 @@ fn Audit.model_handover(edit self, step: Int, successor: Name, limit: u32) -> Li
     return @end_hold(primary, undone)
   }
 
-  holders = @confirmers(primary, primary.log.size())
+  holders = @witness.confirmers(primary, primary.log.size())
   if not holders.has(successor) or not is_majority(primary, holders) {
     if @hold?.limit_at != cluster.now { return lines }
     late = "{title} is refused: the last entries weren't confirmed in time"
@@ -209,10 +181,10 @@ fn Audit.end_hold(edit self, primary: Node, last_line: Text) -> List<Text> {
 // The reasons that only a handover gives.
 fn Audit.handover_reasons(self, step: Int, primary: Node) -> List<Text> {
   :handover(successor, _) = @simulation.admin.plan.steps[step].goal else return []
-  if @refusal(step, primary) is not none { return [] }
+  if refusal_of(@simulation.admin.plan.steps[step].goal, primary) is not none { return [] }
 
   var reasons = List<Text>()
-  close = @confirmers(primary, primary.log.size() - 100)
+  close = @witness.confirmers(primary, primary.log.size() - 100)
   expect close.all(
     voter => holds(
       @simulation.cluster.group.nodes[voter],
@@ -220,7 +192,10 @@ fn Audit.handover_reasons(self, step: Int, primary: Node) -> List<Text> {
     )
   )
 
-  if not @heard(step, primary).has(successor) { reasons.push("{successor} hasn't answered") }
+  if not @witness.heard(step, primary).has(successor) {
+    reasons.push("{successor} hasn't answered")
+  }
+
   if not close.has(successor) {
     reasons.push("{successor} has more than 100 entries to confirm")
   }
@@ -233,19 +208,6 @@ fn Audit.handover_reasons(self, step: Int, primary: Node) -> List<Text> {
   }
 
   reasons
-}
-
-// The voters that have answered since this primary was asked for the step, if it has been.
-fn Audit.heard(self, step: Int, primary: Node) -> List<Name> {
-  @answers.get((step, primary.term))?.among(primary.config.voters) else [copy primary.name]
-}
-
-fn is_majority(primary: Node, voters: [Name]) -> Bool {
-  2 * voters.size > primary.config.voters.size
-}
-
-fn opening_of(primary: Node) -> Int {
-  if primary.term == 1 { 0 } else { 1 + terms_in(primary.log).count(term => term < primary.term) }
 }
 
 // No held write goes missing, a refused handover has no election that could still be won, and no
@@ -267,142 +229,26 @@ fn Audit.check_handovers(self) {
   }
 }
 
-fn Audit.note_request(edit self) {
-  admin = @simulation.admin
-  primary = @simulation.cluster.primary() else return
-  if admin.plan.current == admin.plan.steps.size { return }
-  _ = @answers.get_or_insert(
-    (admin.plan.current, primary.term),
-    Answers(@nodes_before[primary.name]),
-  )
-}
-
-fn Audit.overhear(edit self, tick: Int) {
-  var network = copy @simulation.cluster.network
-  for message in network.take_arrivals(tick) {
-    for _, edit answers in @answers { answers.overhear(message) }
-    :entries_held(up_to) = message.body else continue
-    edit most = @answered.get_or_insert((message.from, message.term), 0)
-    most = max(most, up_to)
-  }
-}
-
-// The primary, and each voter whose answer for this entry has reached it.
-fn Audit.confirmers(self, primary: Node, index: Int) -> List<Name> {
-  primary.config.voters.filter(
-    voter => voter == primary.name or (@answered.get((voter, primary.term)) else 0) >= index
-  )
-}
-
 fn Audit.unchecked(self) -> Text { @simulation.cluster.transcript.text[@checked_up_to..] }
 
 fn Audit.check(edit self) {
-  @check_votes()
+  @safety.check_votes(@simulation, @witness)
   @check_handovers()
 
   // This comes before the watch hears of any writes that a step itself has just committed.
   unchecked = @unchecked()
   @checked_up_to += unchecked.size
-  @check_steps(unchecked)
-  @check_warnings(unchecked.lines())
+  check_changes(@simulation, @witness, unchecked)
+  check_warnings(@simulation, @witness, unchecked.lines())
 
-  @watch.check_primaries(@simulation.cluster.group.nodes)
+  @witness.check_primaries(@simulation)
   for line in unchecked.lines() {
     if line.cut_text(" is blocked: ").1 is some(reasons) { @check_blocked(step_in(line), reasons) }
     if line.cut_text(" is refused: ").1 is some(reason) { @check_refused(step_in(line), reason) }
     if line.cut_text(" isn't finished: ").1 is some(reason) { @check_unfinished(reason) }
   }
 
-  @nodes_before = @simulation.cluster.group.nodes
-}
-
-fn Audit.check_votes(edit self) {
-  for name, node in @simulation.cluster.group.nodes {
-    before = @nodes_before[name]
-    if (node.term, node.voted_for) == (before.term, before.voted_for) { continue }
-    candidate = node.voted_for else continue
-    if candidate == name {
-      @stood_with[(name, node.term)] = stamp_of(before)
-    } else {
-      expect @stood_with[(candidate, node.term)] >= stamp_of(before)
-    }
-  }
-}
-
-// Each change that's announced is of one voter, after a majority has come to hold the configuration
-// and every write that any primary has committed, and a majority of the new voters has answered. A
-// primary's voters change in no other way.
-fn Audit.check_steps(self, announcements: Str) {
-  primary = @simulation.cluster.primary() else {
-    expect not announcements.contains(" proceeds: configuration")
-    return
-  }
-
-  nodes = @simulation.cluster.group.nodes
-  var voters = copy @nodes_before[primary.name].config.voters
-  var version = @nodes_before[primary.name].config.stamp.version
-  for line in announcements.lines().filter(line => line.contains(" proceeds: configuration")) {
-    stamp = (primary.term, version)
-    expect 2 * voters.count(voter => stamp_of(nodes[voter]) >= stamp) > voters.size
-    expect 2 * voters.count(voter => holds(nodes[voter], @watch.committed)) > voters.size
-
-    version += 1
-    next = names_after(line, "(term {primary.term}, version {version}) with voters ")
-    expect names(everyone).count(name => voters.has(name) != next.has(name)) == 1
-    expect 2 * @answers[(step_in(line), primary.term)].among(next).size > next.size
-    expect @new_voters(step_in(line), @nodes_before[primary.name]) == next
-    voters = next
-  }
-
-  expect primary.config.voters == voters
-}
-
-// A change is followed at once by a warning just when too few of the new voters have been heard to
-// hold the committed writes. There's no such warning anywhere else.
-fn Audit.check_warnings(self, lines: [Str]) {
-  var expected = List<(Int, Text)>()
-  for at, line in lines {
-    if not line.contains(" proceeds: configuration") { continue }
-    primary = @simulation.cluster.primary() else panic("there is no primary")
-    holders = @confirmers(primary, @watch.committed.size)
-    if is_majority(primary, holders) { continue }
-    warning = "{@simulation.cluster.now}  new commits must wait: "
-      + "committed writes up to entry {@watch.committed.size} are confirmed by only "
-      + "{holders.join(" ")} ({primary.config.voters.size / 2 + 1} voters needed)"
-    expected.push((at + 1, warning))
-  }
-
-  expect lines.count(line => line.contains("must wait")) == expected.size
-  for (at, warning) in expected { expect lines[at].trim() == warning }
-}
-
-fn names_after(text: Str, marker: Str) -> List<Name> {
-  rest = text.cut_text(marker).1 else panic("`{text}` doesn't have `{marker}`")
-  rest.words().map(word => "{word}")
-}
-
-// The position of the step that a line is about.
-fn step_in(line: Str) -> Int {
-  (names_after(line, "  step ")[0].to_int() else panic("`{line}` has no step number")) - 1
-}
-
-// Why this primary has to refuse a step, if it does.
-fn Audit.refusal(self, step: Int, primary: Node) -> Text? {
-  voters = primary.config.voters
-  match @simulation.admin.plan.steps[step].goal {
-    :change(:add(name) | :add_replacement(name, _)) if voters.has(name) => "it is already a voter"
-    :change(:add(_)) => none
-    :change(:add_replacement(_, name)) =>
-      "it would replace {name}, which {try why_not_removable(name, primary)}"
-    :change(:remove(name)) => "it {try why_not_removable(name, primary)}"
-    :handover(name, _) if not voters.has(name) => "it isn't a voter"
-    :handover(name, _) => if name == primary.name { "it is already the primary" } else { none }
-  }
-}
-
-fn why_not_removable(name: Name, primary: Node) -> Text? {
-  if not primary.config.voters.has(name) { return "isn't a voter" }
-  if name == primary.name { "is the primary, so hand over first" } else { none }
+  @witness.remember_nodes(@simulation)
 }
 
 fn Audit.check_refused(self, step: Int, reason: Str) {
@@ -412,17 +258,10 @@ fn Audit.check_refused(self, step: Int, reason: Str) {
       and steps[step - 1].state is :refused(_) {
     expect reason == "its replacement wasn't added"
   } else if not @proceeded.has(step) {  // The model has checked any that had proceeded.
-    expect @refusal(step, @simulation.cluster.primary() else panic("there is no primary")) == reason
-  }
-}
-
-// The voters that a step would leave, or none if it's a handover or this primary would refuse it.
-fn Audit.new_voters(self, step: Int, primary: Node) -> List<Name>? {
-  if @refusal(step, primary) is not none { return none }
-  :change(change) = @simulation.admin.plan.steps[step].goal else return none
-  match change {
-    :add(name) | :add_replacement(name, _) => copy primary.config.voters + [name]
-    :remove(name) => primary.config.voters.filter(voter => voter != name)
+    expect refusal_of(
+      @simulation.admin.plan.steps[step].goal,
+      @simulation.cluster.primary() else panic("there is no primary"),
+    ) == reason
   }
 }
 
@@ -430,8 +269,9 @@ fn Audit.new_voters(self, step: Int, primary: Node) -> List<Name>? {
 // a handover's own reasons.
 fn Audit.check_blocked(self, step: Int, text: Str) {
   var reasons = text.split_text("; ").list()
-  if @simulation.cluster.primary() is some(primary) and @new_voters(step, primary) is some(next) {
-    heard = @answers[(step, primary.term)].among(next)
+  if @simulation.cluster.primary() is some(primary)
+      and new_voters_of(@simulation.admin.plan.steps[step].goal, primary) is some(next) {
+    heard = @witness.answers[(step, primary.term)].among(next)
     if 2 * heard.size <= next.size {
       expect reasons.pop()
         == "the new voters would be {next.join(" ")}, with answers from only {heard.join(" ")} "
@@ -471,17 +311,17 @@ fn Audit.check_reason(self, reason: Str) {
     (term, version) = stamp_of(primary)
     expect reason == "configuration (term {term}, version {version}) is {shortfall}"
     expect holders.all(holder => stamp_of(nodes[holder]) >= (term, version))
-  } else if @has_committed_in_term(primary) {
-    expect reason == "committed writes up to entry {@watch.committed.size} are {shortfall}"
-    expect holders.all(holder => holds(nodes[holder], @watch.committed))
-    expect holders == @confirmers(primary, @watch.committed.size)
+  } else if @witness.has_committed_in_term(primary) {
+    expect reason == "committed writes up to entry {@witness.watch.committed.size} are {shortfall}"
+    expect holders.all(holder => holds(nodes[holder], @witness.watch.committed))
+    expect holders == @witness.confirmers(primary, @witness.watch.committed.size)
   } else {
     opening = opening_of(primary)
     expect reason
       == "inherited writes, which may be committed, and the new term's entry "
         + "{opening} are {shortfall}"
     expect holders.all(holder => holds(nodes[holder], primary.log.entries_after(0, opening)))
-    expect holders == @confirmers(primary, opening)
+    expect holders == @witness.confirmers(primary, opening)
   }
 }
 

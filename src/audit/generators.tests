@@ -102,7 +102,8 @@ pub fn recover(edit audit: Audit) {
 
   primary = audit.simulation.cluster.primary() else panic("nobody could be elected")
   for voter in primary.config.voters {
-    expect terms_in(audit.simulation.cluster.group.nodes[voter].log) == audit.watch.committed
+    expect terms_in(audit.simulation.cluster.group.nodes[voter].log)
+      == audit.witness.watch.committed
   }
 
   plan = audit.simulation.admin.plan

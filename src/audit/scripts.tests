@@ -135,7 +135,7 @@ test "whatever fails, an undone handover can be cancelled just when its election
     recover(edit audit)
     if audit.has_printed(0, ["is cancelled"]) { cancelled += 1 }
     if was_standing { too_late += 1 }
-    if was_standing and audit.watch.primaries.get(audit.candidacies[0].term) == "b" {
+    if was_standing and audit.witness.watch.primaries.get(audit.candidacies[0].term) == "b" {
       won_late += 1
     }
   })
