@@ -2,6 +2,7 @@
 import random
 import ../testing/bench { everyone, names, terms_in }
 import ./audit { Audit }
+import ./printed { has_printed }
 
 // Queues a change, writes, calls an election, or makes or mends a fault, and then waits.
 pub fn play_at_random(edit audit: Audit, edit rng: random.Rng) {
@@ -44,7 +45,7 @@ pub fn hand_over_at_random(edit audit: Audit, edit rng: random.Rng) {
     audit.play("hand over to {name} within {rng.below(8)}")
     if rng.chance(0.5) { audit.play("wait 1") }
     audit.play("write {rng.below(130)}")
-  } else if audit.hold is not none
+  } else if audit.handovers.hold is not none
       and admin.plan.steps[admin.plan.current].goal is :handover(successor, _) {
     audit.play("write {rng.below(130)}")
     if rng.chance(0.3) {
@@ -85,7 +86,7 @@ pub fn undo_a_handover(edit audit: Audit, edit rng: random.Rng) {
 
   for _ in 0..rng.below(3) { audit.play("elect b") }
   for line in ["wait", "write {rng.below(9)}", "elect a", "wait 2"] { audit.play(line) }
-  expect audit.has_printed(0, ["is undone"])
+  expect has_printed(audit.simulation, 0, ["is undone"])
   if rng.chance(0.5) {
     for line in ["heal", "partition a"] { audit.play(line) }
   }
@@ -107,7 +108,7 @@ pub fn recover(edit audit: Audit) {
   }
 
   plan = audit.simulation.admin.plan
-  expect audit.hold is none and plan.current == plan.steps.size
+  expect audit.handovers.hold is none and plan.current == plan.steps.size
   expect plan.steps.all(step => step.state is :finished | :refused(_) | :cancelled)
 }
 

@@ -30,16 +30,17 @@ pub fn Safety.check_votes(edit self, simulation: Simulation, witness: Witness) {
 // Each change that's announced is of one voter, after a majority has come to hold the configuration
 // and every write that any primary has committed, and a majority of the new voters has answered. A
 // primary's voters change in no other way.
-pub fn check_changes(simulation: Simulation, witness: Witness, announcements: Str) {
+pub fn check_changes(simulation: Simulation, witness: Witness, lines: [Str]) {
+  announcements = lines.filter(line => line.contains(" proceeds: configuration"))
   primary = simulation.cluster.primary() else {
-    expect not announcements.contains(" proceeds: configuration")
+    expect announcements.is_empty()
     return
   }
 
   nodes = simulation.cluster.group.nodes
   var voters = copy witness.nodes_before[primary.name].config.voters
   var version = witness.nodes_before[primary.name].config.stamp.version
-  for line in announcements.lines().filter(line => line.contains(" proceeds: configuration")) {
+  for line in announcements {
     stamp = (primary.term, version)
     expect 2 * voters.count(voter => stamp_of(nodes[voter]) >= stamp) > voters.size
     expect 2 * voters.count(voter => holds(nodes[voter], witness.watch.committed)) > voters.size

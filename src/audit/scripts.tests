@@ -6,6 +6,7 @@ import ./generators {
   cancel_at_random, hand_over_at_random, play_at_random, recover, step_past_a_backlog,
   undo_a_handover,
 }
+import ./printed { has_printed }
 
 // Audits this many scripts, which take turns at each number of voters, and returns their
 // transcripts.
@@ -70,7 +71,7 @@ test "random scripts with handovers keep the rules, and each handover does what 
     recover(edit audit)
     step_past_a_backlog(edit audit)
     steps = audit.simulation.admin.plan.steps
-    if audit.candidacies.any(stood => steps[stood.step].state is :refused(_)) {
+    if audit.handovers.candidacies.any(stood => steps[stood.step].state is :refused(_)) {
       refused_after_standing += 1
     }
   })
@@ -126,16 +127,17 @@ test "whatever fails, an undone handover can be cancelled just when its election
   var cancelled = 0, too_late = 0, won_late = 0
   _ = audit_scripts(500, [5], (edit audit, edit rng) => {
     undo_a_handover(edit audit, edit rng)
-    was_standing = audit.is_standing_for(0)
+    was_standing = audit.handovers.is_standing_for(audit.simulation, 0)
     for _ in 0..20 {
       if rng.chance(0.5) { audit.play("cancel 1") }
       play_at_random(edit audit, edit rng)
     }
 
     recover(edit audit)
-    if audit.has_printed(0, ["is cancelled"]) { cancelled += 1 }
+    if has_printed(audit.simulation, 0, ["is cancelled"]) { cancelled += 1 }
     if was_standing { too_late += 1 }
-    if was_standing and audit.witness.watch.primaries.get(audit.candidacies[0].term) == "b" {
+    if was_standing
+        and audit.witness.watch.primaries.get(audit.handovers.candidacies[0].term) == "b" {
       won_late += 1
     }
   })
