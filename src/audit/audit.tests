@@ -1,6 +1,7 @@
 // Plays a script a tick at a time, and has each checker in this folder look at the nodes and at
 // what's printed:
 // - safety.tests checks votes and changes of voters, and the witness checks primaries and commits.
+// - ../testing/voters.tests checks that the voters are what the steps' states say.
 // - reasons.tests checks each reason that's given for a wait or a refusal.
 // - handovers.tests, cancels.tests, warnings.tests and summary.tests each have a model of one
 //   thing.
@@ -11,6 +12,7 @@ import ../network { Ticks }
 import ../script { Command }
 import ../simulation { Simulation }
 import ../testing/play { play }
+import ../testing/voters { check_voters }
 import ./cancels { check_turns, predict_cancel }
 import ./handovers { Handovers, handover_lines_in }
 import ./printed { without_ticks }
@@ -22,6 +24,7 @@ import ./witness { Witness }
 
 pub type Audit {
   pub readonly simulation: Simulation,
+  first_voters: List<Name>,
   header: Text,             // The script's `voters` and `spares` lines.
   lines: Text = "",         // The rest of it, so far.
   checked_up_to: Size = 0,  // In the transcript.
@@ -34,7 +37,7 @@ pub fn Audit.new(voters: [Name], spares: [Name]) -> Audit {
   var header = "voters {voters.join(" ")}\n"
   if not spares.is_empty() { header.add("spares {spares.join(" ")}\n") }
   started = Simulation(voters, spares)
-  Audit { witness: Witness(started), simulation: started, header }
+  Audit { witness: Witness(started), simulation: started, first_voters: voters, header }
 }
 
 pub fn Audit.play(edit self, line: Str) {
@@ -83,7 +86,7 @@ fn Audit.wait(edit self, ticks: Ticks?) {
     if is_over {
       // A plain wait runs on to a handover's limit.
       expect ticks is not none or @handovers.hold is none or @simulation.cluster.primary() is none
-      return
+      return check_voters(@simulation, @first_voters)
     }
 
     @witness.overhear(@simulation, now + 1)

@@ -7,11 +7,12 @@ import ./printed { has_printed }
 // Queues a change, writes, calls an election, or makes or mends a fault, and then waits.
 pub fn play_at_random(edit audit: Audit, edit rng: random.Rng) {
   [name, other] = rng.sample(names(everyone), 2) else panic("there are five names")
+  nodes = if rng.chance(0.5) { "{name}" } else { "{name} {other}" }
   ticks = rng.below(6)
   is_under_way = audit.simulation.admin.plan.steps.any(step => step.state is :under_way(_))
 
   // Chance alone seldom brings a failover at the worst moment.
-  if is_under_way and rng.chance(0.3) and audit.simulation.cluster.primary() is some(primary) {
+  if is_under_way and rng.chance(0.5) and audit.simulation.cluster.primary() is some(primary) {
     audit.play("partition {primary.name}")
     audit.play("elect {name}")
   } else {
@@ -21,14 +22,14 @@ pub fn play_at_random(edit audit: Audit, edit rng: random.Rng) {
       2 => "replace {name} with {other}"
       3..=5 => "write {rng.below(150)}"
       6..=8 => "elect {name}"
-      9 => "partition {name} {other}"
+      9 => "partition {nodes}"
       10..=12 => "heal"
       13 => "crash {name}"
       14 | 15 => "restart {name}"
-      16 => "stall {name} {other}"
-      17 => "slow {name} {other} by {ticks}"
+      16 => "stall {nodes}"
+      17 => "slow {nodes} by {ticks}"
       18 => "delay {name} by {ticks}"
-      else => "resume {name} {other}"
+      else => "resume {nodes}"
     })
   }
 
@@ -92,6 +93,15 @@ pub fn undo_a_handover(edit audit: Audit, edit rng: random.Rng) {
   }
 }
 
+// b is elected while it's being replaced, and a and e are left with the configuration that adds e.
+pub fn undo_a_replacement(edit audit: Audit) {
+  for line in ["replace b with e", "wait 2", "partition a e", "elect b", "wait 2"] {
+    audit.play(line)
+  }
+
+  expect has_printed(audit.simulation, 0, ["is undone by b's election"])
+}
+
 // Mends every fault, and finds a primary. Every voter then has every write that was ever committed,
 // and every step has ended.
 pub fn recover(edit audit: Audit) {
@@ -109,7 +119,10 @@ pub fn recover(edit audit: Audit) {
 
   plan = audit.simulation.admin.plan
   expect audit.handovers.hold is none and plan.current == plan.steps.size
-  expect plan.steps.all(step => step.state is :finished | :refused(_) | :cancelled)
+  has_cancels = audit.simulation.cluster.transcript.text.contains("> cancel")
+  expect plan.steps.all(
+    step => step.state is :finished | :refused(_) or has_cancels and step.state is :cancelled
+  )
 }
 
 // Whatever has happened before, a step takes two round trips while no log is moving at all.

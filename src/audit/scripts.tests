@@ -4,7 +4,7 @@ import ../testing/bench { everyone, names }
 import ./audit { Audit }
 import ./generators {
   cancel_at_random, hand_over_at_random, play_at_random, recover, step_past_a_backlog,
-  undo_a_handover,
+  undo_a_handover, undo_a_replacement,
 }
 import ./printed { has_printed }
 
@@ -143,4 +143,50 @@ test "whatever fails, an undone handover can be cancelled just when its election
   })
 
   expect cancelled >= 20 and too_late >= 20 and won_late >= 20
+}
+
+test "whatever fails, the voters are what the steps' states say, and every step ends once it's mended" {
+  set_time_limit(120s)
+  transcripts = audit_scripts(1500, one_to_five, (edit audit, edit rng) => {
+    for _ in 0..80 { play_at_random(edit audit, edit rng) }
+    recover(edit audit)
+  })
+
+  expect_often(transcripts, ["is undone"], at_least: 51)
+}
+
+// The runs above seldom elect the very voter that is being replaced.
+test "whatever fails, a replacement that was undone and then refused never takes effect" {
+  set_time_limit(120s)
+  var refused = 0, finished = 0
+  _ = audit_scripts(1000, [3, 4], (edit audit, edit rng) => {
+    undo_a_replacement(edit audit)
+    for _ in 0..80 { play_at_random(edit audit, edit rng) }
+    recover(edit audit)
+    if audit.simulation.admin.plan.steps[0].state is :refused(_) {
+      refused += 1
+    } else {
+      finished += 1
+    }
+  })
+
+  expect refused > 50 and finished > 50
+}
+
+test "whatever fails, a cancelled change never takes effect" {
+  set_time_limit(120s)
+  transcripts = audit_scripts(1000, one_to_five, (edit audit, edit rng) => {
+    for _ in 0..80 {
+      plan = audit.simulation.admin.plan
+      if rng.chance(0.15) and plan.current < plan.steps.size {
+        audit.play("cancel {plan.current + 1}")
+      }
+
+      play_at_random(edit audit, edit rng)
+    }
+
+    recover(edit audit)
+  })
+
+  expect_often(transcripts, ["is cancelled", "too late", "is undone"], at_least: 51)
 }

@@ -199,8 +199,18 @@ test "a replacement that was undone and then refused can't come back with a late
   for name in names(each("aaac", "dddc")) {
     simulation.cluster.elect(name)
     simulation.wait(none)
-    check_voters(simulation, "abc")
+    check_voters(simulation, names("abc"))
   }
 
+  expect simulation.cluster.primary()?.config.voters == names("abc")
+}
+
+// No script can ask for this, since it's a mistake there.
+test "a node that would replace itself is refused, whether or not it's a voter" {
+  var simulation = Simulation(names("abc"), names("d"))
+  name = each("a", "b", "d")
+  simulation.perform(:replace(name, name))
+  simulation.wait(none)
+  expect simulation.admin.plan.steps.all(step => step.state is :refused(_))
   expect simulation.cluster.primary()?.config.voters == names("abc")
 }

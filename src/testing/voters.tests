@@ -1,7 +1,6 @@
 // Checks the primary's voters against what's said of the steps.
 import ../config { Change, Name }
 import ../simulation { Simulation }
-import ./bench { names }
 
 fn changed(take voters: Set<Name>, change: Change) -> Set<Name> {
   match change {
@@ -13,9 +12,9 @@ fn changed(take voters: Set<Name>, change: Change) -> Set<Name> {
 }
 
 // The primary's voters are what the finished steps made them, and perhaps the one that's under way.
-pub fn check_voters(simulation: Simulation, first_voters: Str) {
+pub fn check_voters(simulation: Simulation, first_voters: [Name]) {
   primary = simulation.cluster.primary() else return
-  var expected = Set.of(names(first_voters))
+  var expected = Set.of(first_voters)
   for step in simulation.admin.plan.steps {
     if step.state is :finished | :under_way(_) and step.goal is :change(change) {
       expected = changed(expected, change)
