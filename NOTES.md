@@ -31,9 +31,6 @@
   only the removal is refused.
 - A refusal comes when it's the step's turn and a majority has confirmed the current configuration,
   and goes by the primary of that moment. A step that a failover undid is checked afresh.
-- `remove` of the primary is refused.
-- The answers that a cancelled step had gathered count for no later step, even one that asks for the
-  same thing.
 - Cancelling an undone handover doesn't stop its successor from standing. It may still win a term
   that's already past, which gives it no writes or steps, and `elect` can still make it the primary.
 - A blocked handover gives the current voters' reasons, and then each of these that is true, unless
@@ -45,20 +42,17 @@
   elected, and even after it was undone, unless it has been cancelled. Any other winner undoes it,
   even the old primary. Steps go by the primary that's in office once a tick's messages have all
   arrived, so a successor that wins and is deposed within one tick doesn't finish it.
-- A new primary adds one entry in its own term, and begins no step until a majority holds it. That's
-  so even if the same node is elected again, or nothing was ever written.
+- A node that's elected again adds an entry like any other winner, and entry numbers include those.
 - A deposed primary that hasn't heard may begin a step, so long as its successor overrules it. The
   command only sends steps to the latest primary, so a script never sees this.
 - A wait is printed once it has lasted two ticks, and again whenever its reason changes.
 - Writes and steps go to the winner of the latest term. If that node is down or has stepped down,
   steps wait, and writes are rejected unless they're being held. That's so even if an earlier primary
   still thinks that it's in charge.
-- An election that fails still raises the term, so it deposes a primary that hears of it. A node that
-  has missed some terms may need more than one `elect`.
+- A node that has missed some terms may need more than one `elect`.
 - A candidate that is shown a newer configuration adopts it and gives up that election.
-- Every node is sent the configuration, but only voters are sent the log, up to 100 entries for each
-  round trip. So a spare starts to catch up when it's added.
-- Entry numbers include the one entry that each elected primary adds.
+- Every node is sent the configuration. A voter is sent up to 100 entries of the log for each round
+  trip, and a spare only starts to catch up when it's added.
 - A fault loses the messages in flight that it blocks. Those that a crashed node had already sent
   still arrive, and `slow`, `delay` and `resume` only affect messages that are sent later.
 - A message between two delayed nodes gets both delays, even if one `delay` named them both.

@@ -1,14 +1,33 @@
 # Membership outside the log
 
-Simulates a replicated database whose voters can be changed while its write log is backed up.
-Configurations travel apart from the log, and are compared by term and then by version. You give it
-a script of changes and faults, and it shows which steps proceed and what blocks the others.
+This program simulates a replicated database whose membership can change while its writes are badly
+backed up. It lets an administrator try out a maintenance plan, such as replacing a slow server. You
+give it a script of changes and faults, and it shows which steps proceed and what blocks the others.
+
+## The words it uses
+- A *node* is one server. Each keeps a *log*, which is a list with one entry for each write.
+- A *voter* is a node that votes in elections and is sent the log. A *spare* is a node that can be
+  made a voter later. A *majority* is more than half of the voters.
+- The *primary* is the voter in charge. It takes the writes and copies them to the other voters. A
+  write is *committed* once the primary knows that a majority has it and that no election can undo it.
+- A *term* is a number that goes up with each election, and has at most one primary. A *failover* is
+  an election that ends one primary's term and brings in the next.
+- A *configuration* is the list of voters, marked with a term and a version. Of two configurations,
+  the one with the later term is newer, and within a term the version decides. Configurations travel
+  apart from the log, which is why a change of voters needn't wait behind a backlog of writes.
+- A *step* is one item of your plan. It's either a *change*, which adds or removes one voter, or a
+  *handover*, which makes another voter the primary.
+- A *tick* is the unit of simulated time. A message normally takes one.
+
+## Running it
+Build the program, and give it a script on standard input. This one stops the log from reaching b and
+c, makes 5,000 writes, and then replaces c with the spare d.
 
     stet build -o membership
-    ./membership examples/backlog.txt
     printf 'voters a b c\nspares d\nstall b c\nwrite 5000\nreplace c with d\n' | ./membership
 
-The last of those prints the following. The numbers on the left are ticks.
+It prints the following, with the tick on the left. The replacement is over by tick 8, long before
+the writes are committed.
 
 ```text
     0  > stall b c
@@ -26,23 +45,25 @@ At the end:
   a is the primary, in configuration (term 1, version 3) with voters a b d
 ```
 
-Each script in examples/ has its output beside it. The exit code is 0 if every step is finished or
-cancelled, 1 if one was refused or is still waiting, 2 if the script is wrong or can't be read, and 3
-if the output can't be written.
+You can also name a file, as in `./membership examples/backlog.txt`. Each script in examples/ has its
+output beside it.
+
+The exit code is 0 if every step is finished or cancelled, 1 if one was refused or is still waiting,
+2 if the script is wrong or can't be read, and 3 if the output can't be written.
 
 If the run ends with a primary that hasn't committed its whole log, the summary says so in a line such
 as `a hasn't committed its whole log: log 5 (0 committed)`. The exit code still goes by the steps alone.
 
 ## Scripts
 A script has one command on each line. `#` starts a comment at the start of a line or after white
-space, and anywhere else outside a comment it's a mistake. A message takes one tick. Only `wait` lets
-time pass, and every script ends with one, whether or not it's written.
+space, and anywhere else outside a comment it's a mistake. Only `wait` lets time pass, and every
+script ends with one, whether or not it's written.
 
 | Command | What it does |
 |-|-|
 | `voters a b c` | Comes first. The first voter is the primary of term 1. |
 | `spares d e` | Comes next, if there are nodes to add later. |
-| `add d`, `remove c` | Queues a step. Steps are taken one at a time, in order. |
+| `add d`, `remove c` | Queues a step. Steps are taken one at a time, in order. Removing the primary is refused. |
 | `replace c with d` | Queues `add d`, and then `remove c`, which is refused if the first is. The first is also refused if c is the primary or isn't a voter. |
 | `hand over to b`, `hand over to b within 30` | Queues a step that makes b the primary without losing a write. The number is a limit in ticks, 10 if none is given. |
 | `cancel 2` | Calls off step 2, which an earlier line must have queued, unless it's too late. |
@@ -68,8 +89,22 @@ Meanwhile the voters stay as they are, writes go on, and later steps queue behin
 - **An answer that has arrived counts, even if that node then fails.** So a step can still leave too
   few working voters, as in examples/blocked.txt. Nor does an answer say anything about the log, so
   a stalled voter can still hold up commits.
-- **Change voters before an election, where there's a choice.** After any election, a step waits for
-  the whole backlog that the new primary inherited, since any of it may be committed.
+
+## Elections
+A node only stands for election when your script says `elect`, or for a handover. The winner adds one
+entry of its own to the log.
+- **Change voters before an election, where there's a choice.** After any election, a step waits until
+  a majority has the winner's entry and the whole backlog before it, since any of that may be
+  committed. So stalled logs block a step even if nothing was ever written, as in `stall b c`,
+  `elect a`, `replace c with d`.
+- **A failed election can depose the primary.** Standing raises the term, and a primary steps down
+  when it hears of a later one. That's so even if the candidate was removed while it was down, and
+  hasn't heard. There's then no primary, and writes are rejected until you `elect` a voter that wins.
+- **The order of the `voters` line can decide an election.** Messages that are due in one tick arrive
+  in the order that they were sent, and the nodes send their requests in the order that they were
+  listed. After `voters a b c`, `elect b`, `wait` and `write 5`, a and c are in the same state. But
+  `elect a` then wins, and the 5 uncommitted writes are dropped, while `elect c` loses and leaves no
+  primary.
 
 ## Replacing a dead voter
 A step goes ahead even if no majority of the new voters has confirmed the committed writes. Nothing
@@ -110,9 +145,11 @@ itself. The same goes if b crashes or loses, or if the primary crashes first. Wr
 ## Cancelling
 `cancel` takes no time and needs no primary. The step keeps its number, and `status` no longer lists
 it. If it was its turn, the next open step takes its turn at the next `wait`, and needs answers of its
-own. Cancelling the adding step of a `replace` also cancels its removal. Cancelling the removal leaves
-the addition as it was, with the same checks. If it's too late for the addition but not for the removal,
-a second line says so, as in `step 2 (remove c) can still be cancelled`. The removal goes ahead unless
+own, even if it asks for the same thing.
+
+Cancelling the adding step of a `replace` also cancels its removal. Cancelling the removal leaves the
+addition as it was, with the same checks. If it's too late for the addition but not for the removal, a
+second line says so, as in `step 2 (remove c) can still be cancelled`. The removal goes ahead unless
 you then cancel it.
 
 It's too late for a step that's finished, refused or already cancelled, and then nothing changes.
@@ -124,124 +161,60 @@ It's too late for a step that's finished, refused or already cancelled, and then
   exception is while the successor is still standing, in the election that the handover started, for
   a later term than any that has been won.
 
-## The code
-src/node.stet, src/steps.stet, src/changes.stet and src/handover.stet have the rules that each node
-follows, and know nothing of the simulation. src/group.stet holds all the nodes, and states the rules that they keep
-together. src/network.stet carries their messages, src/cluster.stet keeps any held writes, and
-src/admin.stet drives the steps.
-
-src/safety/ is the proof of the group's rules, and does nothing at run time. Start at history.stet.
-The two main arguments are in elections.stet and commits.stet, and conduct.stet ties them to the
-real nodes.
-
 ## What's proved
-**For the whole cluster,** with any number of nodes, in any order of writes, steps, elections and
-restarts, and however messages are lost, repeated, delayed or reordered. That includes every run of
-the command, since its network is proved to deliver only what a node has sent.
+The compiler proves these for any number of nodes, in any order of writes, steps, elections and
+restarts, and however messages are lost, repeated, delayed or reordered.
 - No term has two primaries.
-- A committed write is never lost, however the voters change. The primary that committed it has it, and
-  so does every primary of a later term, in the same place. Even while there's no primary, some node
-  has it.
-- No step begins until a majority of the current voters really has the configuration, or a newer
-  one, and a majority really has every write that has been committed. A majority of the new voters
-  really has that configuration too.
+- A committed write is never lost, however the voters change.
+- A change adds or removes one voter, and a primary's voters change in no other way.
+- No step begins until a majority of the current voters really has the configuration, or a newer one,
+  and a majority really has every committed write. A majority of the new voters has that configuration
+  too.
+- A change that the primary allows, and that has the answers it needs, begins however many of that
+  primary's own writes are uncommitted.
 - A node never votes for a candidate whose configuration is older than its own.
-- When a blocked step says that some voters have confirmed something, they really hold it, with one
-  exception below.
 - The primary only steps down for a handover if its successor is up, and that node and a majority
-  really hold its whole log. A try that falls short of that changes nothing, so it starts no election.
-- The election that a cancelled handover has on record never gives writes and steps a new primary
-  afterward. That it records the right election is only tested, and so is that `cancel` is allowed as
-  early as described above.
-- While writes are held, each is counted and reaches no log. The count changes in no other way until
-  they're released, which adds just that many entries to the primary's log and clears it. When they're
-  released is only tested.
-
-**For one node,** in any state and for any message from another node. A *change* is a step that adds
-or removes a voter.
-- A change adds or removes just the voter that it names, and a primary's voters change in no other
-  way. Any majority from before a step shares a voter with any majority from after it.
-- No step begins until the primary has counted a majority of the current voters as holding the
-  configuration, and a majority as holding all that it has committed or inherited. It counts another
-  node only on that node's own answer in the current term, and itself for just what's in its log. A
-  node only answers for what it holds.
-- No step begins until the primary has counted a majority of the new voters too. It asks afresh for
-  each step, and counts only itself and the answers to that request. For a step that follows a
-  cancelled one, see below.
-- Once a majority has confirmed the configuration, a change is refused just if it would change
-  nothing, remove the primary, or add a replacement for the primary or for a node that isn't a voter.
-  The reason is the first that is true, and the configuration stays as it is.
-- Once it has all three majorities, any other change does begin, however many writes of the primary's
-  own term are uncommitted.
-- A blocked change gives one reason for each majority that is missing, with the new voters' last. One
-  that would be refused never gives that one. Each names the right configuration, entry or new voters,
-  just the voters that the primary has counted, and the smallest number that is a majority.
-- A primary finds that new commits must wait just when it hasn't counted a majority of its voters as
-  holding the committed writes. It names the right entry, voters and majority. That this is printed
-  when a change proceeds is only tested.
-- Asking for a handover changes no voters and no log. It begins just when the primary has counted
-  those majorities, its successor has answered afresh, and that node and a majority have confirmed
-  all but 100 entries. One to the primary or a non-voter is refused, for that reason, once a majority
-  has answered. A blocked one gives just the reasons that are true, in order.
-- A node's requests carry its own term, configuration and log. A candidate counts only the votes
-  that were granted in its term, and takes office only with a majority of them.
-- A node never changes its vote within a term, and never goes back to an older configuration.
-
-**For the list of steps,** in any order of queuing, cancelling and waiting.
-- Steps keep their order and their numbers, and it's always the turn of the first that's open. Once
-  the list has a step as finished, refused or cancelled, that never changes.
-- `cancel` calls a step off just if the list has it as open and as never having proceeded, or as an
-  undone handover that has no election on record that could still take over. It also calls off any
-  removal that's tied to that step, and changes no other. One that's too late changes no step, node,
-  message or tick.
-
-**Where the proofs stop:**
-- They say that nothing goes wrong, and not that an election is ever won or a write ever committed.
-- The rules about steps and their reasons are for the latest primary, which is the only one that the
-  command asks. For a deposed primary that hasn't heard, it's proved that a step waits for the writes
-  committed in its own term and earlier ones, but not later ones.
-- A blocked step lists the voters that have confirmed something, and others may hold it too. That the
-  primary counts every answer that reaches it is only tested.
-- That the voters named for "all but the last 100 entries" really hold them is only tested where
-  those entries are all inherited from earlier primaries.
-- That a step only counts answers sent after it was asked for isn't proved of the whole cluster,
-  though each node's part in that is. That a cancelled step's answers aren't reused, when the next
-  step asks for the same thing, is only tested.
-- That the list of steps is true of the nodes is only tested: that it records each step that proceeds,
-  that a finished change stays in effect, and that a refused or cancelled step never takes effect.
-- That the list follows the script is only tested too: that `cancel 2` picks step 2, and that a
-  replacement's removal is refused along with its addition.
-- An entry is just its index and its term, and a restart loses nothing but a node's role.
-- They end at the values that the nodes return, and the list of steps. The rest of the administrator
-  and all that's printed aren't proved, and nor is it proved that a run ends without a panic or fits
-  in memory.
-
-That no node is handed a message from itself is checked at run time.
+  really have its whole log.
+- Held writes reach no log until they're released, and then the primary adds exactly that many.
+- Steps keep their order and their numbers. Once a step is listed as finished, refused or cancelled,
+  it stays so.
 
 ## What's only tested
-- That what's printed about a step is true of the nodes, in `status` too, that a change gets past a
-  backlog in two round trips, and that a primary can be elected and bring every voter up to date once
-  the faults are mended. This is tried in 500 random scripts, with rules 1 to 6 of NOTES.md
-  checked on the way.
-- That a step warns that new commits must wait, and the summary warns of an uncommitted log, just when
-  that's true. This is tried in the same scripts.
-- That a handover proceeds, keeps its limit, makes its successor stand, and is finished, refused or
-  undone at the right tick, that the held writes are released just then or else reported, and that a
-  refused one leaves no election that could still be won. This is tried against a model in 500 more
-  random scripts. In 500 runs with slow and stalled nodes, every write ends up committed.
-- That finished changes stay finished, that refused ones take no effect, and that each one ends once
-  the faults are mended and there's a primary. This is tried in 1,500 random runs, and in 1,000 more
-  that begin with a replacement that the leaving voter's election has undone.
-- That a cancelled step never takes effect, that its answers count for no other step, and that
-  `cancel` prints what's true. This is tried against a model in 500 random scripts, and the voters are
-  checked in 1,000 more random runs. Another 500 scripts begin with an undone handover, whose
-  election can often still be won.
-- That a step doesn't stop the commits by counting on a node that was already down. This is tried
-  with one to five voters, and every set of crashed nodes that spares the primary. So is that, where
-  those nodes missed the committed writes, a step delays the next commit just when it warns.
-- That a deposed primary's step also waits for every write that was committed before it was asked
-  for. This is tried, along with the cluster's other rules, in 1,000 random runs of five nodes, with
-  lost, repeated and reordered messages, partitions and restarts.
-- That a backlog of any size takes little memory.
-- What each fault does to the network, the reading of scripts, the exit codes and the rest of what's
-  printed.
+These are tried in worked cases, and most of them in thousands of random scripts as well.
+- What's printed is true of the nodes, including each reason, each warning and the summary.
+- A finished change stays in effect, and a refused or cancelled step never takes effect.
+- A step only counts answers that were sent after it was asked for.
+- A handover keeps its limit, ends at the right tick, and releases its held writes just then.
+- `cancel` calls off the step that you name just when it isn't too late.
+- Once the faults are mended, a primary can be elected, every step ends and every voter catches up.
+- Scripts are read correctly, faults do what the table says, and the exit code is right.
+- A run doesn't crash, and a backlog of any size takes little memory.
+
+Programmers will find the fine print under "Where the proofs stop" at the top of src/group.stet and
+src/plan.stet. `stet prove --list-claims` lists every claim, including the smaller ones.
+
+## The code
+| In src/ | What it has |
+|-|-|
+| main.stet, script.stet | The command, and the reading of its script. |
+| simulation.stet | The loop that plays a script, and the closing summary. |
+| plan.stet | The list of steps, and how each of them stands. |
+| admin.stet | The administrator, who takes the steps and sees them through failovers. |
+| transcript.stet | The printed lines, and the words for nodes, steps and reasons. |
+| cluster.stet | The nodes, the network and the clock together, and any held writes. |
+| network.stet | The messages in flight, and the faults. |
+| group.stet | All the nodes, and the rules that they keep together. |
+| node.stet | One node's rules for elections and the log. It knows nothing of the simulation. |
+| steps.stet, changes.stet, handover.stet | More of a node's rules: for any step, for a change, and for a handover. |
+| reactions.stet | All that a node may do, summed up for the proof. |
+| primary.stet | What a primary has heard from the other nodes. |
+| config.stet, log.stet, message.stet | Configurations, the log, and what nodes say to each other. |
+| safety/ | The proof of the group's rules, which does nothing at run time. Start at history.stet. The main arguments are in elections.stet and commits.stet, and conduct.stet ties them to the real nodes. |
+| runs/ | Tests of whole runs, with a file for each subject. A module's own tests are beside it. |
+| audit/ | Random scripts, and the checkers and models that judge them. Start at audit.tests. |
+| hostile.tests | Random runs of the nodes alone, on a network that loses, repeats and reorders messages. |
+| testing/ | The helpers that the tests share. |
+
+`stet prove` checks the proofs, and `stet test --scripts` runs the tests. That includes test/run.sh,
+which gives the built program large scripts. slow/largest-write.sh takes minutes, so it's run by hand.
+NOTES.md has the rules that must always hold, and the smaller ones that this page leaves out.

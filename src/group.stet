@@ -2,7 +2,23 @@
 // in any order, and however their messages are lost, repeated or overtaken.
 //
 // `past` is only there for the proofs. Each method shows that its node acted lawfully, and
-// src/safety has the rest of the argument.
+// src/safety has the rest of the argument. The cluster's network is proved to deliver only what a
+// node has sent, so these rules hold in every run of the command.
+//
+// Where the proofs stop:
+// - They say that nothing goes wrong, and not that an election is ever won or a write committed.
+//   Nor do they say that a run ends without a panic, or fits in memory.
+// - An entry is just its index and its term, and a restart loses nothing but a node's role.
+// - The rules about steps and their reasons are for the latest primary, which is the only one that
+//   the command asks. A deposed primary that hasn't heard is proved to make a change wait for the
+//   writes committed in its own term and earlier ones. That it also waits for any other that was
+//   committed before it was asked is only tested, in hostile.tests.
+// - The voters that a blocker names really hold what it says, and others may hold it too. For "all
+//   but the last 100 entries", that's only tested where those are all inherited. That the primary
+//   counts every answer that reaches it is only tested too.
+// - That a step only counts answers sent after it was asked for isn't proved of the whole cluster,
+//   though each node's part in that is.
+// - That no node is handed a message from itself is checked at run time.
 import ./config { Change, Config, Name, Term }
 import ./log { Position }
 import ./message { Message }

@@ -1,8 +1,9 @@
 // These tests run the real main on a simulated machine.
 import tasks
 import server/scenarios { CommandResult, run_command, start_command, write_file }
-import ./testing/command { expect_mistake, with_tool }
+import ./testing/command { expect_mistake, expect_run, with_tool }
 
+const readme: Str = embed "../README.md"
 const backlog: Str = embed "../examples/backlog.txt"
 const backlog_output: Str = embed "../examples/backlog.out"
 const blocked: Str = embed "../examples/blocked.txt"
@@ -20,6 +21,15 @@ test "the examples, from a file or from standard input" with scenarios {
     expect run_command("-", input: failover) == CommandResult { stdout: failover_output }
     expect run_command("", input: handover) == CommandResult { stdout: handover_output }
   })
+}
+
+test "the example in README.md runs as shown" with scenarios {
+  source = between(readme, "printf '", "' | ./membership").replace("\\n", "\n")
+  expect_run(source, 0, between(readme, "```text\n", "```"))
+}
+
+fn between(text: Str, start: Str, end: Str) -> Str {
+  (text.cut_text(start).1 else panic("there is no `{start}`")).cut_text(end).0
 }
 
 test "steps that are refused or left blocked end the tool with 1" with scenarios {

@@ -1,4 +1,15 @@
 // The list of steps, and how each of them stands. It's for the administrator to take them.
+//
+// Where the proofs stop: they cover this list, what `Admin.cancel` does to it, and the values that
+// the nodes return. The rest of the administrator, and all that's printed, are only tested. So are
+// these:
+// - That the list is true of the nodes: that it records each step that proceeds, that a finished
+//   change stays in effect, and that a refused or cancelled step never takes effect.
+// - That a handover has the right election on record. It's proved that the one on record when it's
+//   cancelled never gives writes and steps a new primary afterward.
+// - That `cancel 2` picks step 2, and that a replacement's removal is refused with its addition.
+// - That a cancelled step's answers aren't reused, when the next step asks for the same thing.
+// - When held writes are released, and that the warning is printed when new commits must wait.
 import ./config { Change, Name, Term }
 import ./group { Group }
 import ./network { Ticks }
@@ -41,8 +52,8 @@ pub fn Step.has_begun(self) -> Bool { @progress is not :not_begun }
 pub spec fn Step.is_open(self) -> Bool { @state is not :finished | :refused(_) | :cancelled }
 
 // An undone step may still take effect. Any later election can bring a change of voters back, but a
-// handover only comes back through the election that it started. Only its latest try counts, as
-// it can't proceed again until the successor has answered in a term that has been won since.
+// handover only comes back through the election that it started. Only its latest try counts. To
+// proceed again it needs the successor's answer to a new primary, so any earlier election is over.
 pub fn Step.can_be_cancelled(self, group: Group) -> Bool {
   if @state is not :queued | :blocked(_) { return false }
   :handover(successor, _) = @goal else return not @has_begun()
