@@ -70,17 +70,16 @@ pub fn describe_step(plan: Plan, at: Size) -> Text {
 }
 
 pub fn describe_step_as(plan: Plan, at: Size, state: State) -> Text {
-  words = match state {
-    :queued if at == plan.current => "is next"
-    :queued => "is queued behind step {plan.current + 1}"
-    :blocked(wait) => "is blocked: {describe_wait(wait)}"
-    :under_way(wait) => "has begun but isn't finished: {describe_wait(wait)}"
-    :finished => "is finished"
-    :refused(ground) => "is refused: {describe_ground(ground)}"
-    :cancelled => "is cancelled"
+  title = step_title(plan, at)
+  match state {
+    :queued if at == plan.current => "{title} is next"
+    :queued => "{title} is queued behind step {plan.current + 1}"
+    :blocked(wait) => "{title} is blocked: {describe_wait(wait)}"
+    :under_way(wait) => "{title} has begun but isn't finished: {describe_wait(wait)}"
+    :finished => "{title} is finished"
+    :refused(ground) => "{title} is refused: {describe_ground(ground)}"
+    :cancelled => "{title} is cancelled"
   }
-
-  "{step_title(plan, at)} {words}"
 }
 
 pub fn describe_undoing(plan: Plan, at: Size, winner: Name) -> Text {
