@@ -107,7 +107,7 @@ entry of its own to the log.
   primary.
 
 ## Replacing a dead voter
-A step goes ahead even if no majority of the new voters has confirmed the committed writes. Nothing
+A change goes ahead even if no majority of the new voters has confirmed the committed writes. Nothing
 more can be committed until one has, so this line comes straight after the step's "proceeds" line:
 
     new commits must wait: committed writes up to entry 1000000 are confirmed by only a b (3 voters needed)
